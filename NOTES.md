@@ -1,0 +1,48 @@
+# Notes
+
+## Open questions
+The brief is silent on these. Each line says what the app does until the owner decides otherwise.
+
+- **May a volunteer look for their own family?** Yes. On that inquiry they are the family: they see
+  what they typed, and they can't read its stone.
+- **Does a second look replace the first?** No. By then the volunteer has seen what the others read,
+  so both readings count, and a slip stays marked as a disagreement for the editor to explain.
+- **What if the cemetery has the family's name,** as Lublin in Lublin? The editor has to describe
+  the place in other words. There is no way to override the check.
+- **What if two families ask about one grave?** Those are two inquiries, each with its own readings.
+  The app doesn't know that they are the same grave.
+
+## Rules that always hold
+
+### Who may see and do what
+| Person | May | May not |
+|-|-|-|
+| A visitor | Join, and sign in | See any inquiry |
+| A family historian (anyone who joins) | Ask about a grave, follow or withdraw their own inquiries, and read their answers | See anyone else's inquiry, or learn who read the stone |
+| A volunteer | Also see the graves that need a visit, and save one reading on each visit | See what another family wrote or was told |
+| An editor | See every inquiry and reading, send volunteers, answer, and appoint volunteers | Read a stone, or change a reading |
+| An admin | Do what an editor does, and appoint editors and admins | The same |
+
+### Reading blind
+1. A volunteer never sees the name or year that someone else hopes for, nor their message or answer.
+2. Directions for volunteers never contain the hoped-for surname or year.
+3. A volunteer sees the readings from a visit only after saving their own, on that visit or a later
+   one.
+4. Nobody who could have seen the hoped-for name reads that stone: not the family, not an editor,
+   and not someone who has been an editor since the inquiry came in.
+5. A reading is saved in its reader's own name, while its visit is open, and is never changed or
+   removed.
+
+### Combining readings
+6. Only readings of equal length are lined up.
+7. A character is settled only when someone could read it, and everyone who could read it agrees.
+   A majority settles nothing.
+8. A letter with an accent mark is never taken for the plain one: Ł isn't L, and Ż, Ź and Z are
+   three letters.
+
+### Answering
+9. What a family asked is saved in their own name, and never changes.
+10. Only an editor sends volunteers or answers, and only the family withdraws.
+11. An inquiry that has been answered or withdrawn stays as it is, and an answer never changes.
+12. A family is told "Confirmed" only if every character of the surname and year is settled, and is
+    the one that they hoped for.
