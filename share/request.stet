@@ -1,0 +1,21 @@
+// What a family asks.
+import ./lettering { Surname, Year }
+
+pub type Cemetery = Text
+  where not it.is_blank() and it.char_count() <= 150,
+    "Name the cemetery and its town, in up to 150 characters."
+
+pub type Plot = Text where it.char_count() <= 150, "Keep this to 150 characters."
+pub type Note = Text where it.char_count() <= 2_000, "Keep this to 2,000 characters."
+
+// A stone usually has two years, and a family may know either one.
+pub table LifeEvent | label: Str {
+  died              | "died"
+  born              | "born"
+}
+
+// What the family hopes that the stone says.
+pub data Hope { surname: Surname, event: LifeEvent, year: Year }
+
+// All of this is kept from volunteers, since a family may write the name anywhere in it.
+pub data Request { hope: Hope, cemetery: Cemetery, plot: Plot, message: Note }

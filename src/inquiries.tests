@@ -1,0 +1,54 @@
+import test_tabs { css }
+import server/scenarios { anonymous, kill, start }
+import ../share/lettering { Surname, Year }
+import ../share/request { Hope, LifeEvent }
+import ./account { joined }
+import ./main { play }
+
+pub fn asking_for(surname: Surname, year: Year, event: LifeEvent = :died) -> Request {
+  Request {
+    hope: Hope { surname, event, year },
+    cemetery: "Stary Cmentarz, Tarnów",
+    plot: "Section 4, row 2",
+    message: "",
+  }
+}
+
+test "a family asks about a grave, and is told of a mistake first" with scenarios, test_tabs {
+  play(() => {
+    tab = joined("ann").open_tab("/")
+    tab.click("Ask about a grave")
+    tab.type("Surname", "Wiśniewska")
+    tab.type("In the year", "2028")
+    tab.type("Cemetery and town", "Stary Cmentarz, Tarnów")
+    tab.click("Send inquiry")
+    expect tab.is_visible("That year hasn't come yet.") and tab.value("Surname") == "Wiśniewska"
+    tab.type("In the year", "1912")
+    tab.click("Send inquiry")
+    expect tab.texts(css("li")) == ["Wiśniewska, died 1912"]
+  })
+}
+
+test "a family's list has only their own inquiries, newest first" with scenarios {
+  play(() => {
+    (ann, bo) = (joined("ann"), joined("bo"))
+    for family in [copy ann, bo, copy ann] {
+      _ = family.send(Server.inquiries.ask(asking_for("Nowak", 1912)))
+    }
+
+    expect ann.send(Server.inquiries.mine()).map(it => it.number) == [3, 1]
+    expect anonymous().send(Server.inquiries.mine()) fails e and e.kind is :signed_out
+  })
+}
+
+test "an inquiry is saved once, even if it's sent again after a crash" with scenarios {
+  play(() => {
+    ann = joined("ann")
+    same_call = ann.with_header("idempotency-key", "k1")
+    _ = same_call.send(Server.inquiries.ask(asking_for("Nowak", 1912)))
+    kill()
+    start([])
+    expect same_call.send(Server.inquiries.ask(asking_for("Nowak", 1912))) == 1
+    expect ann.send(Server.inquiries.mine()).size == 1
+  })
+}
