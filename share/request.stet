@@ -9,9 +9,9 @@ pub type Plot = Text where it.char_count() <= 150, "Keep this to 150 characters.
 pub type Note = Text where it.char_count() <= 2_000, "Keep this to 2,000 characters."
 
 // A stone usually has two years, and a family may know either one.
-pub table LifeEvent | label: Str {
-  died              | "died"
-  born              | "born"
+pub table LifeEvent | year_label: Str {
+  died              | "Year of death"
+  born              | "Year of birth"
 }
 
 // What the family hopes that the stone says.

@@ -1,8 +1,9 @@
 // Who may see and do what. Queries and mutations get their rows from these functions, and don't
 // test the user themselves.
 import calls
-import server/backend { User }
+import server/backend { Staff, User }
 import server/private_rows
+import ../share/roles { Role }
 import ./state { Asked, State }
 
 // What a family asked, for that family.
@@ -13,3 +14,9 @@ pub fn asked(db: State, user: User, number: Int) -> Asked {
 
 // A stranger gets the same words whether or not the inquiry exists.
 fn no_such_inquiry() -> calls.CallError { calls.not_found("That inquiry can't be found.") }
+
+pub fn check_may_appoint(staff: Staff, role: Role) {
+  if not roles.with_rank(staff.role).may_appoint(role) {
+    fail calls.forbidden("Only an admin can appoint an editor or another admin.")
+  }
+}

@@ -19,11 +19,11 @@ test "a family asks about a grave, and is told of a mistake first" with scenario
     tab = joined("ann").open_tab("/")
     tab.click("Ask about a grave")
     tab.type("Surname", "Wiśniewska")
-    tab.type("In the year", "2028")
+    tab.type("Year", "2028")
     tab.type("Cemetery and town", "Stary Cmentarz, Tarnów")
     tab.click("Send inquiry")
     expect tab.is_visible("That year hasn't come yet.") and tab.value("Surname") == "Wiśniewska"
-    tab.type("In the year", "1912")
+    tab.type("Year", "1912")
     tab.click("Send inquiry")
     expect tab.texts(css("li")) == ["Wiśniewska, died 1912"]
   })

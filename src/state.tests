@@ -18,10 +18,10 @@ fn is_allowed(user_id: Str, role: Int = 0, make_edit: fn(edit State)) -> Bool {
   tx.broken_rule is none  // It's an Error, whose text() is the rule's message, or else its name.
 }
 
-test "only staff can set someone else's name" {
+test "only an editor can set someone else's name" {
   expect is_allowed("ann", db => db.names.put("ann", "Ann"))
   expect not is_allowed("bo", db => db.names.put("ann", "Ann"))
-  expect is_allowed("bo", Role.staff.rank(), db => db.names.put("ann", "Ann"))
+  expect is_allowed("bo", Role.editor.rank, db => db.names.put("ann", "Ann"))
 }
 
 test "a request is saved in its family's name, and never changes" {

@@ -1,9 +1,11 @@
-// The page. Each screen is a view with an address. To add one, write it in a file of its own and
-// import that file here.
+// The page. Each screen is a view with an address, in one of the files that's imported here.
 import calls { CallError }
+import router
 import site
-import ./layout { Layout }
+import ../../src/account
+import ./layout { Layout, Shell }
 import ./account_screen
+import ./ask_screen
 import ./inquiries_screen
 import ./people_screen
 import ./reset_screens
@@ -12,14 +14,21 @@ import ./sign_in { SignInForm }
 // The page's settings, which an ordinary app leaves as they are.
 const config = site.Config {}
 
+// Takes each person to where their work is.
+view Home() at "/" in Shell {
+  task go_to_work { router.replace("/inquiries") }
+}
+
 // This takes a screen's place if there's no such address, or if a query that the screen awaits is
 // refused.
 view ErrorPage(error: CallError) at else in Layout {
   // If a session has just ended, the layout is already offering a sign-in.
   if error.kind is :signed_out and not Server.session_ended {
-    <SignInForm/>
+    <main class="flow narrow"><SignInForm/></main>
   } else {
-    <h1>{error.message}</h1>
-    <a href="/">"Go to the first page"</a>
+    <main class="flow narrow">
+      <h1>{error.message}</h1>
+      <a href="/">"Go to the first page"</a>
+    </main>
   }
 }
