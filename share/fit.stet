@@ -1,0 +1,128 @@
+// Whether a combined line could be what a family hopes for.
+import ./collation { Cell, Lineup, is_faithful, line_up, was_read }
+
+pub table Fit | label: Str {
+  matches     | "Matches"
+  possible    | "Could fit"
+  ruled_out   | "Doesn't fit"
+  unread      | "Nothing legible"
+}
+
+// How one cell stands against the character that's hoped for there. A cell is `contested` if some
+// of its readers saw that character and others didn't.
+pub type Mark = agrees | gap | contested | differs
+
+pub fn mark(cell: Cell, hoped: Char) -> Mark {
+  match cell {
+    :unread => :gap
+    :settled(letter) => if letter == hoped { :agrees } else { :differs }
+    :disputed(letters) => if letters.has(hoped) { :contested } else { :differs }
+  }
+}
+
+// If nothing in a line could be read, its length is only a guess, so that rules nothing out.
+pub fn lineup_fit(cells: [Cell], hoped: [Char]) -> Fit {
+  claim (result is :unread) == is_illegible(cells)
+  claim (result is :matches) == (not is_illegible(cells) and spells(cells, hoped))
+  claim (result is :ruled_out) == (not is_illegible(cells) and not leaves_room(cells, hoped))
+
+  if cells.all(cell => cell is :unread) { return :unread }
+  if cells.size != hoped.size { return :ruled_out }
+
+  var fit = Fit.matches
+  for position, cell in cells {
+    match mark(cell, hoped[position]) {
+      :differs => return :ruled_out
+      :gap | :contested => fit = :possible
+      :agrees => {}
+    }
+  }
+
+  fit
+}
+
+// If readers counted different lengths, nobody knows who is right. So a line only matches, or is
+// ruled out, if that's so for every length at which something was read.
+pub fn line_fit(lineups: [Lineup], hoped: [Char]) -> Fit {
+  if lineups.all(lineup => lineup_fit(lineup.cells, hoped) is :unread) { return :unread }
+  if lineups.all(lineup => lineup_fit(lineup.cells, hoped) is :unread | :matches) {
+    return :matches
+  }
+
+  if lineups.all(lineup => lineup_fit(lineup.cells, hoped) is :unread | :ruled_out) {
+    return :ruled_out
+  }
+
+  :possible
+}
+
+pub table together(surname: Fit, year: Fit) -> Fit {
+  :ruled_out | _          => :ruled_out
+  _          | :ruled_out => :ruled_out
+  :matches   | :matches   => :matches
+  :unread    | :unread    => :unread
+  _          | _          => :possible
+}
+
+// ## What a family can rely on
+
+// A match means that someone read each hoped-for character, and nobody read anything else.
+pub proof fn a_match_is_uncontested(lines: [List<Char>], hoped: [Char]) {
+  spec is_match = line_fit(line_up(lines), hoped) is :matches
+  claim if is_match {
+    every position in 0..hoped.size { was_read(hoped[position], lines, hoped.size, position) }
+  }
+
+  claim if is_match {
+    every line in lines { is_blank(line) or is_worn_copy(line, hoped) }
+  }
+}
+
+pub proof fn wear_never_rules_a_name_out(lines: [List<Char>], hoped: [Char]) {
+  require every line in lines { is_blank(line) or is_worn_copy(line, hoped) }
+  claim line_fit(line_up(lines), hoped) is not :ruled_out
+
+  prove every lineup in line_up(lines) { lineup_fit(lineup.cells, hoped) is not :ruled_out } by {
+    worn_copies_leave_room(lineup.cells, lines, hoped)
+  }
+}
+
+proof fn worn_copies_leave_room(cells: [Cell], lines: [List<Char>], hoped: [Char]) {
+  require is_faithful(cells, lines)
+  require every line in lines { is_blank(line) or is_worn_copy(line, hoped) }
+  claim is_illegible(cells) or leaves_room(cells, hoped)
+
+  prove every i in 0..cells.size {
+    every letter: Char {
+      if was_read(letter, lines, cells.size, i) { cells.size == hoped.size and letter == hoped[i] }
+    }
+  }
+}
+
+// ## What the claims mean
+
+spec fn is_illegible(cells: [Cell]) -> Bool {
+  every cell in cells { cell is :unread }
+}
+
+spec fn spells(cells: [Cell], hoped: [Char]) -> Bool {
+  cells.size == hoped.size and (every i in 0..cells.size { cells[i] == :settled(hoped[i]) })
+}
+
+spec fn leaves_room(cells: [Cell], hoped: [Char]) -> Bool {
+  cells.size == hoped.size
+    and (every i in 0..cells.size {
+      cells[i] is :unread
+        or cells[i] == :settled(hoped[i])
+        or (cells[i] is :disputed(letters) and letters.has(hoped[i]))
+    })
+}
+
+pub spec fn is_blank(line: [Char]) -> Bool {
+  every i in 0..line.size { line[i] == '?' }
+}
+
+// Whether `line` is `hoped`, with any number of its characters worn away.
+pub spec fn is_worn_copy(line: [Char], hoped: [Char]) -> Bool {
+  line.size == hoped.size and (every i in 0..line.size { line[i] == '?' or line[i] == hoped[i] })
+}
