@@ -17,5 +17,7 @@ pub table LifeEvent | year_label: Str {
 // What the family hopes that the stone says.
 pub data Hope { surname: Surname, event: LifeEvent, year: Year }
 
+pub fn Hope.words(self) -> Text { "{@surname}, {@event.name} {@year}" }
+
 // All of this is kept from volunteers, since a family may write the name anywhere in it.
 pub data Request { hope: Hope, cemetery: Cemetery, plot: Plot, message: Note }

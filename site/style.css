@@ -18,6 +18,31 @@ h2 { font-size: 1.3rem }
 /* Fields that share a line while there's room. */
 .fields { display: grid; gap: 1rem; grid-template-columns: repeat(auto-fit, minmax(9rem, 1fr)); align-items: start }
 
+/* A screen's work, with its details beside it. */
+.with-aside { display: grid; gap: 2rem; grid-template-columns: minmax(0, 1fr); align-items: start }
+@media (min-width: 60rem) { .with-aside { grid-template-columns: minmax(0, 1fr) 18rem } }
+aside h2 { font-size: 1.1rem }
+
+.facts { display: grid; gap: 0.75rem }
+.facts dt { color: var(--muted-foreground); font-size: 0.85em }
+.facts dd, .prose { margin: 0; white-space: pre-line; overflow-wrap: anywhere }
+
+/* Cards that are each one link. */
+.tiles { display: grid; gap: 1rem; grid-template-columns: repeat(auto-fill, minmax(min(19rem, 100%), 1fr)); padding: 0; list-style: none }
+.tiles > li { position: relative; display: flex; flex-direction: column; gap: 0.35rem; margin: 0; overflow-wrap: anywhere }
+.tiles > li:hover { border-color: var(--primary) }
+.tiles a { color: inherit; text-decoration: none }
+.tiles a::after { content: ""; position: absolute; inset: 0 }
+.tiles footer { display: flex; flex-wrap: wrap; align-items: center; justify-content: space-between; gap: 0.5rem; margin-top: auto; padding-top: 0.75rem }
+
+.steps { display: grid; gap: 1.5rem; list-style: none; counter-reset: step }
+.steps li { display: grid; grid-template-columns: 2rem 1fr; gap: 0.15rem 1rem; margin: 0; counter-increment: step }
+.steps li::before { content: counter(step); grid-row: span 2; display: grid; place-items: center; height: 2rem; border: 1px solid var(--border); border-radius: 50% }
+.steps li[aria-current]::before { border: 0; background: var(--primary); color: var(--primary-foreground) }
+.steps li:has(~ [aria-current])::before { content: "✓"; color: var(--primary-text) }
+.steps h2 { font-size: 1.15rem }
+.steps p { color: var(--muted-foreground) }
+
 .sign-in { width: 100%; max-width: 24rem; margin-inline: auto }
 .signed-out { visibility: hidden }
 .sign-in-again { width: 26rem; border: 0; background: none; box-shadow: none }

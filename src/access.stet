@@ -2,18 +2,34 @@
 // test the user themselves.
 import calls
 import server/backend { Staff, User }
-import server/private_rows
+import server/private_rows { Private }
 import ../share/roles { Role }
-import ./state { Asked, State }
-
-// What a family asked, for that family.
-pub fn asked(db: State, user: User, number: Int) -> Asked {
-  stored = db.requests.get(number) else fail no_such_inquiry()
-  stored.read(private_rows.read_as(user.id)) else fail no_such_inquiry()
-}
+import ./state { Asked, Inquiry, State }
 
 // A stranger gets the same words whether or not the inquiry exists.
 fn no_such_inquiry() -> calls.CallError { calls.not_found("That inquiry can't be found.") }
+
+// ## Families
+
+// Returns none if the row is someone else's.
+pub fn own<T>(user: User, stored: Private<T>) -> read T? {
+  from stored
+  claim if result is not none { stored.owner == user.id }
+
+  stored.read(private_rows.read_as(user.id))
+}
+
+pub fn own_inquiry(db: State, user_id: Str, number: Int) -> Inquiry {
+  if not db.is_family(user_id, number) { fail no_such_inquiry() }
+  db.inquiries.get(number) else fail no_such_inquiry()
+}
+
+pub fn own_request(db: State, user: User, number: Int) -> Asked {
+  stored = db.requests.get(number) else fail no_such_inquiry()
+  own(user, stored) else fail no_such_inquiry()
+}
+
+// ## Editors
 
 pub fn check_may_appoint(staff: Staff, role: Role) {
   if not roles.with_rank(staff.role).may_appoint(role) {

@@ -4,16 +4,25 @@ import time
 import server/backend { Tx, User }
 import server/private_rows { Private }
 import ../share/request { Request }
+import ../share/stage { Stage }
 import ./access
-import ./state { Asked, State }
+import ./state { Asked, Inquiry, State }
 
-pub data OwnInquiry { key number: Int, request: Request }
+pub data OwnInquiry { key number: Int, request: Request, asked_at: Moment, stage: Stage }
+
+fn shown(db: State, user: User, number: Int) -> OwnInquiry {
+  asked = access.own_request(db, user, number)
+  stage = access.own_inquiry(db, user.id, number).stage
+  OwnInquiry { number, request: asked.request, asked_at: asked.at, stage }
+}
 
 // The newest come first.
 export query mine(user: User, db: State) -> List<OwnInquiry> {
   numbers = db.requests.all_with_key(it => it.family, user.id).keys().reversed()
-  numbers.map(number => OwnInquiry { number, request: access.asked(db, user, number).request })
+  numbers.map(number => shown(db, user, number))
 }
+
+export query one(user: User, db: State, number: Int) -> OwnInquiry { shown(db, user, number) }
 
 // Returns the new inquiry's number.
 export mutation ask(edit db: State, edit tx: Tx, request: Request) -> Int {
@@ -23,5 +32,17 @@ export mutation ask(edit db: State, edit tx: Tx, request: Request) -> Int {
 
   number = db.requests.size() + 1
   db.requests.insert(number, Private(tx.user_id, Asked { request, at: tx.now }))
+  db.inquiries.insert(number, Inquiry { stage: :received, changed_at: tx.now })
   number
+}
+
+// The family doesn't mind how far the inquiry has got, so this needs no Seen.
+export mutation withdraw(edit db: State, edit tx: Tx, number: Int) {
+  inquiry = access.own_inquiry(db, tx.user_id, number)
+  if inquiry.stage is :withdrawn { return }
+  if inquiry.stage is :answered {
+    fail calls.invalid("This inquiry has already been answered.")
+  }
+
+  db.inquiries.put(number, Inquiry { ..inquiry, stage: :withdrawn, changed_at: tx.now })
 }

@@ -25,7 +25,11 @@ test "a family asks about a grave, and is told of a mistake first" with scenario
     expect tab.is_visible("That year hasn't come yet.") and tab.value("Surname") == "Wiśniewska"
     tab.type("Year", "1912")
     tab.click("Send inquiry")
-    expect tab.texts(css("li")) == ["Wiśniewska, died 1912"]
+    expect tab.texts(css("h1")) == ["Wiśniewska, died 1912"]
+    expect tab.texts(css("[aria-current=step] h2")) == ["An editor looks up the grave"]
+    tab.click("My inquiries")
+    expect tab.texts(css(".tiles h2")) == ["Wiśniewska, died 1912"]
+    expect tab.texts(css(".tiles .badge")) == ["Received"]
   })
 }
 
@@ -50,5 +54,31 @@ test "an inquiry is saved once, even if it's sent again after a crash" with scen
     start([])
     expect same_call.send(Server.inquiries.ask(asking_for("Nowak", 1912))) == 1
     expect ann.send(Server.inquiries.mine()).size == 1
+  })
+}
+
+test "a family withdraws an inquiry, once they've said that they're sure"
+    with scenarios, test_tabs {
+  play(() => {
+    ann = joined("ann")
+    tab = ann.open_tab("/inquiries/{ann.send(Server.inquiries.ask(asking_for("Nowak", 1912)))}")
+    tab.click("Withdraw inquiry")
+    tab.click("Cancel")
+    expect ann.send(Server.inquiries.one(1)).stage is :received
+    tab.click("Withdraw inquiry")
+    tab.click("Withdraw")
+    expect ann.send(Server.inquiries.one(1)).stage is :withdrawn
+    expect not tab.is_visible("Withdraw inquiry")
+  })
+}
+
+test "a stranger can't open or withdraw an inquiry, or tell that it exists" with scenarios {
+  play(() => {
+    _ = joined("ann").send(Server.inquiries.ask(asking_for("Nowak", 1912)))
+    bo = joined("bo")
+    for number in [1, 2] {
+      expect bo.send(Server.inquiries.one(number)) fails e and e.kind is :not_found
+      expect bo.send(Server.inquiries.withdraw(number)) fails e and e.kind is :not_found
+    }
   })
 }

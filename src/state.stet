@@ -6,6 +6,8 @@ import server/saved_state
 import server/store
 import ../share/request { Request }
 import ../share/roles { Role }
+import ../share/stage { Stage }
+import ./rules
 
 // A form shows the message that follows each `where`.
 pub type UserName = Text
@@ -19,12 +21,16 @@ pub RequestIndexes is store.Indexes<Int, Private<Asked>> {
   fn add_keys(edit self, _number: Int, request: Private<Asked>) { @family.add(request.owner) }
 }
 
+// The part of an inquiry that says nothing of what the family hopes for.
+pub data Inquiry { stage: Stage, changed_at: Moment }
+
 // Only access.stet can look inside a row that's Private.
 pub type State {
   // By user id. Show these to others, and not email addresses.
   pub names: store.Table<Text, UserName> = store.Table(),
   // By the inquiry's number, and owned by the family.
   pub requests: store.Table<Int, Private<Asked>, store.InMemory, RequestIndexes> = store.Table(),
+  pub inquiries: store.Table<Int, Inquiry> = store.Table(),  // by number
 }
 
 pub State is store.Tables
@@ -47,22 +53,34 @@ pub State is saved_state.Stored {
   keeps_jobs = true
   staff_role = Role.editor.rank  // The lowest rank for an export that takes `Staff`.
 
-  // This runs after every change, whichever mutation, job or sign-up made it. If a rule is broken,
-  // nothing is saved. To add a rule, copy one of these, and test it in state.tests.
+  // This runs after every change. If a rule is broken, nothing is saved.
   fn rules(before: State, after: State, edit tx: saved_state.Tx) {
-    // A new table won't compile until it's listed here. Give it a rule, or write `name: _`.
-    State { names, requests } = after
+    // A new table won't compile until it's listed here. Give it a rule too.
+    State { names: _, requests: _, inquiries: _ } = after
 
-    only_own_name = names.all_changes(before.names, (member_id, _, _) => member_id == tx.user_id)
     tx.guard_rule(
       "only an editor can set someone else's name",
-      only_own_name or tx.role >= Role.editor.rank,
+      rules.names_are_own(before, after, tx),
     )
 
-    asked_in_own_name = requests.all_changes(before.requests, (_, old_request, new_request) => {
-      old_request is none and new_request?.owner == tx.user_id
-    })
+    kept_requests = tx.keeps_rule(
+      "a request is in its family's name, and never changes",
+      rules.requests_are_fixed(before, after, tx),
+    )
+    proved require kept_requests
 
-    tx.guard_rule("a request is saved in its family's name, and never changes", asked_in_own_name)
+    kept_closed =
+      tx.keeps_rule("a closed inquiry stays as it is", rules.closed_stay_closed(before, after))
+    proved require kept_closed
+
+    kept_stages = tx.keeps_rule(
+      "the family asks and withdraws, and an editor does the rest",
+      rules.stages_are_earned(before, after, tx),
+    )
+    proved require kept_stages
   }
+}
+
+pub fn State.is_family(self, user_id: Str, number: Int) -> Bool {
+  @requests.get(number) is some(request) and request.owner == user_id
 }

@@ -7,6 +7,7 @@ import ./layout { Layout, Shell }
 import ./account_screen
 import ./ask_screen
 import ./inquiries_screen
+import ./inquiry_screen
 import ./people_screen
 import ./reset_screens
 import ./sign_in { SignInForm }

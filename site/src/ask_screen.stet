@@ -13,9 +13,9 @@ view AskScreen() at "/inquiries/new" in Shell {
     </hgroup>
     <form
       on.submit={
-        _ = await Server.inquiries.ask(form)
+        number = await Server.inquiries.ask(form)
         form.reset()
-        router.push("/inquiries")
+        router.push("/inquiries/{number}")
       }
     >
       <HopeFields/>

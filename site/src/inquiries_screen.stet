@@ -1,5 +1,8 @@
 // A family's own inquiries.
-import ../../src/inquiries
+import icons { Icon }
+import locale
+import ../../src/inquiries { OwnInquiry }
+import ./labels { StageBadge }
 import ./layout { Shell }
 
 view InquiriesScreen() at "/inquiries" in Shell {
@@ -11,11 +14,28 @@ view InquiriesScreen() at "/inquiries" in Shell {
       <h1>"My inquiries"</h1>
       <a class="button primary" href="/inquiries/new">"Ask about a grave"</a>
     </header>
-    <ul class="list">
-      for inquiry in @mine {
-        hope = inquiry.request.hope
-        <li>"{hope.surname}, {hope.event.name} {hope.year}"</li>
-      }
+    if @mine.is_empty() {
+      <div class="empty">
+        <Icon name={icons.search}/>
+        <h2>"Is it your ancestor's grave?"</h2>
+        <p>
+          "Tell us the surname and year that you hope to find, and volunteers will go and read the stone."
+        </p>
+      </div>
+    }
+    <ul class="tiles">
+      for inquiry in @mine { <InquiryTile inquiry={inquiry}/> }
     </ul>
   </main>
+}
+
+view InquiryTile(inquiry: OwnInquiry) {
+  <li class="card">
+    <h2><a href="/inquiries/{inquiry.number}">{inquiry.request.hope.words()}</a></h2>
+    <p>{inquiry.request.cemetery}</p>
+    <footer>
+      <StageBadge stage={inquiry.stage}/>
+      <small class="muted">"No. {inquiry.number} · {locale.moment_date(inquiry.asked_at)}"</small>
+    </footer>
+  </li>
 }

@@ -1,0 +1,18 @@
+// Small pieces that several screens show.
+import ../../share/request { Request }
+import ../../share/stage { Stage }
+
+pub view StageBadge(stage: Stage) {
+  <span class="badge" class.primary={stage is :visiting}>{stage.label}</span>
+}
+
+// One line of a <dl class="facts">, which is left out if there's nothing to say.
+pub view Fact(name: Str, text: Str) {
+  if not text.is_blank() { <div><dt>{name}</dt><dd>{text}</dd></div> }
+}
+
+pub view RequestFacts(request: Request) {
+  <Fact name="Cemetery" text={request.cemetery}/>
+  <Fact name="Grave" text={request.plot}/>
+  <Fact name="Message" text={request.message}/>
+}

@@ -1,0 +1,56 @@
+// These tests break each rule on purpose. The mutations never do, so nothing else would notice if a
+// rule were weakened or removed.
+import server/private_rows { Private }
+import server/saved_state
+import ../share/stage { Stage }
+import ./inquiries { asking_for }
+import ./state { Asked, Inquiry }
+
+fn request_by(family: Str, year: Int = 1912) -> Private<Asked> {
+  Private(family, Asked { request: asking_for("Nowak", year), at: Moment.epoch() })
+}
+
+fn at_stage(stage: Stage) -> Inquiry { Inquiry { stage, changed_at: Moment.epoch() } }
+
+// Ann has asked twice about a Nowak who died in 1912. The first inquiry is with volunteers, and she
+// has withdrawn the second.
+fn sample_state() -> State {
+  var db = State {}
+  for number in 1..=2 { db.requests.insert(number, request_by("ann")) }
+  db.inquiries.insert(1, at_stage(:visiting))
+  db.inquiries.insert(2, at_stage(:withdrawn))
+  db
+}
+
+fn is_allowed(user_id: Str, role: Role, make_edit: fn(edit State)) -> Bool {
+  before = sample_state()
+  var after = copy before, tx = saved_state.fake_tx(user_id, Moment.epoch(), role.rank)
+  make_edit(edit after)
+  saved_state.run_rules(before, after, edit tx)
+  tx.broken_rule is none
+}
+
+test "only an editor can set someone else's name" {
+  expect is_allowed("ann", :family, db => db.names.put("ann", "Ann"))
+  expect not is_allowed("bo", :volunteer, db => db.names.put("ann", "Ann"))
+  expect is_allowed("ewa", :editor, db => db.names.put("ann", "Ann"))
+}
+
+test "a request is in its family's name, and never changes" {
+  expect is_allowed("bo", :family, db => db.requests.put(9, request_by("bo")))
+  expect not is_allowed("bo", :admin, db => db.requests.put(9, request_by("ann")))
+  expect not is_allowed("ann", :admin, db => db.requests.put(1, request_by("ann", year: 1913)))
+  expect not is_allowed("ann", :admin, db => db.requests.remove(1))
+}
+
+test "a closed inquiry stays as it is" {
+  expect not is_allowed("ewa", :editor, db => db.inquiries.put(2, at_stage(:visiting)))
+}
+
+test "the family asks and withdraws, and an editor does the rest" {
+  expect is_allowed("ann", :family, db => db.inquiries.put(1, at_stage(:withdrawn)))
+  expect not is_allowed("ewa", :editor, db => db.inquiries.put(1, at_stage(:withdrawn)))
+  expect not is_allowed("ann", :volunteer, db => db.inquiries.put(1, at_stage(:answered)))
+  expect not is_allowed("ann", :family, db => db.inquiries.put(each(1, 9), at_stage(:received)))
+  expect not is_allowed("ann", :admin, db => db.inquiries.remove(1))
+}
