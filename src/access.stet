@@ -30,6 +30,22 @@ pub fn own_request(db: State, user: User, number: Int) -> Asked {
 }
 
 // ## Editors
+// The server only makes a Staff for an editor or an admin, and they may see every row.
+
+pub fn for_editor<T>(_staff: Staff, stored: Private<T>) -> read T {
+  from stored
+
+  stored.read(private_rows.read_as(stored.owner)) else panic("a row's owner can read it")
+}
+
+pub fn any_inquiry(db: State, _staff: Staff, number: Int) -> Inquiry {
+  db.inquiries.get(number) else fail no_such_inquiry()
+}
+
+pub fn any_request(db: State, staff: Staff, number: Int) -> Asked {
+  stored = db.requests.get(number) else fail no_such_inquiry()
+  for_editor(staff, stored)
+}
 
 pub fn check_may_appoint(staff: Staff, role: Role) {
   if not roles.with_rank(staff.role).may_appoint(role) {

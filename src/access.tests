@@ -2,6 +2,7 @@ import server/access_test { Customer }
 import server/scenarios { anonymous }
 import server/two_worlds
 import ./account { joined, signed_in }
+import ./desk { grave_to_visit }
 import ./main { play }
 import ./people { invited }
 
@@ -32,7 +33,7 @@ test "only staff can tell what a member's email address is" with scenarios {
   })
 }
 
-const not_for_volunteers = "/_calls/people/*"
+const not_for_volunteers = "/_calls/people/* /_calls/desk/*"
 
 // This is called for each of two users, on one server. If the test can't make an export work, it
 // prints a line to add here, and a release waits for that.
@@ -42,10 +43,11 @@ fn set_up_users(name: Str) -> Customer {
   ((clerk, _), (leaver, leaver_id)) =
     (invited("clerk-{name}", :editor), invited("left-{name}", :editor))
   (volunteer, _) = invited("volunteer-{name}", :volunteer)
+  _ = grave_to_visit(user)
   Customer {
     people: [user],
     staff: [copy admin, clerk, copy volunteer],  // They may see every user's data.
-    staff_only: ["/_calls/people/*"],
+    staff_only: ["/_calls/people/*", "/_calls/desk/*"],
     refused: [(signed_out, "/_calls/account/me"), (volunteer, not_for_volunteers)],
     leavers: [(leaver, admin.new_call(Server.people.set_disabled(leaver_id, true)))],
   }

@@ -2,6 +2,7 @@
 // readings, this ignores accent marks and endings, since "Wisniewscy" gives away "Wiśniewska".
 import text_search
 import unicode
+import ../share/brief { Brief }
 import ../share/request { Hope }
 
 // The endings that a surname takes in Polish, without their accent marks, and English plurals.
@@ -10,8 +11,16 @@ const endings = """
   iego iemu owej owie owna owny
   """
 
+// Returns the name of a field that gives the hope away, and the word in it that does.
+pub fn find_in_brief(brief: Brief, hope: Hope) -> (Text, Text)? {
+  if find(brief.cemetery, hope) is some(word) { return ("cemetery", word) }
+  if find(brief.plot, hope) is some(word) { return ("plot", word) }
+  if find(brief.directions, hope) is some(word) { return ("directions", word) }
+  none
+}
+
 // Returns the first word or number in `text` that would tell a volunteer what's hoped for.
-pub fn find(text: Str, hope: Hope) -> Text? {
+fn find(text: Str, hope: Hope) -> Text? {
   stems = name_parts(hope.surname).flat_map(part => stems_of(part))
   word = words_in(text).first_where(word => stems.any(stem => is_form_of(word, stem)))
   if word is not none { return word }

@@ -1,7 +1,9 @@
 // What each rule in `State.rules` means. Each function is given the data before and after a change,
 // and says whether the change is allowed. rules.tests breaks each one on purpose.
+import server/private_rows { Private }
 import server/saved_state { Tx }
 import ../share/roles { Role }
+import ./giveaway
 import ./state { State }
 
 fn is_editor(tx: Tx) -> Bool { tx.role >= Role.editor.rank }
@@ -29,4 +31,20 @@ pub fn stages_are_earned(before: State, after: State, tx: Tx) -> Bool {
       some(:visiting) | some(:answered) => is_editor(tx)
     }
   })
+}
+
+pub fn briefs_are_blind(before: State, after: State, tx: Tx) -> Bool {
+  after.visits.all_changes(before.visits, ((number, _), _, new_visit) => {
+    visit = new_visit else return false
+    stored = after.requests.get(number) else return false
+    asked = inside(stored) else return false
+    is_editor(tx) and giveaway.find_in_brief(visit.brief, asked.request.hope) is none
+  })
+}
+
+// A rule has to see a row whoever owns it. All that leaves this module is yes or no.
+fn inside<T>(stored: Private<T>) -> read T? {
+  from stored
+
+  stored.read(private_rows.read_as(stored.owner))
 }

@@ -3,8 +3,10 @@
 import server/private_rows { Private }
 import server/saved_state
 import ../share/stage { Stage }
+import ../share/request { Note }
+import ./desk { brief_with }
 import ./inquiries { asking_for }
-import ./state { Asked, Inquiry }
+import ./state { Asked, Inquiry, Visit }
 
 fn request_by(family: Str, year: Int = 1912) -> Private<Asked> {
   Private(family, Asked { request: asking_for("Nowak", year), at: Moment.epoch() })
@@ -53,4 +55,18 @@ test "the family asks and withdraws, and an editor does the rest" {
   expect not is_allowed("ann", :volunteer, db => db.inquiries.put(1, at_stage(:answered)))
   expect not is_allowed("ann", :family, db => db.inquiries.put(each(1, 9), at_stage(:received)))
   expect not is_allowed("ann", :admin, db => db.inquiries.remove(1))
+}
+
+fn visit_with(directions: Note) -> Visit {
+  Visit { brief: brief_with(directions), requested_at: Moment.epoch() }
+}
+
+test "an editor writes the directions, without the name or year" {
+  expect is_allowed("ewa", :editor, db => db.visits.put((1, 1), visit_with("By the gate")))
+  expect not is_allowed("ann", :volunteer, db => db.visits.put((1, 1), visit_with("By the gate")))
+  expect not is_allowed(
+    "ewa",
+    :editor,
+    db => db.visits.put((1, 1), visit_with(each("Nowak", "1912"))),
+  )
 }

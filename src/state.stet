@@ -4,6 +4,7 @@ import server/members
 import server/private_rows { Private }
 import server/saved_state
 import server/store
+import ../share/brief { Brief }
 import ../share/request { Request }
 import ../share/roles { Role }
 import ../share/stage { Stage }
@@ -21,8 +22,11 @@ pub RequestIndexes is store.Indexes<Int, Private<Asked>> {
   fn add_keys(edit self, _number: Int, request: Private<Asked>) { @family.add(request.owner) }
 }
 
-// The part of an inquiry that says nothing of what the family hopes for.
-pub data Inquiry { stage: Stage, changed_at: Moment }
+// The part of an inquiry that says nothing of what the family hopes for. `visit` is the number of
+// its latest visit, or 0 before the first.
+pub data Inquiry { stage: Stage, visit: Int = 0, changed_at: Moment }
+
+pub data Visit { brief: Brief, requested_at: Moment }
 
 // Only access.stet can look inside a row that's Private.
 pub type State {
@@ -31,6 +35,8 @@ pub type State {
   // By the inquiry's number, and owned by the family.
   pub requests: store.Table<Int, Private<Asked>, store.InMemory, RequestIndexes> = store.Table(),
   pub inquiries: store.Table<Int, Inquiry> = store.Table(),  // by number
+  // By the inquiry's number, and then the visit's.
+  pub visits: store.Table<(Int, Int), Visit> = store.Table(),
 }
 
 pub State is store.Tables
@@ -56,7 +62,7 @@ pub State is saved_state.Stored {
   // This runs after every change. If a rule is broken, nothing is saved.
   fn rules(before: State, after: State, edit tx: saved_state.Tx) {
     // A new table won't compile until it's listed here. Give it a rule too.
-    State { names: _, requests: _, inquiries: _ } = after
+    State { names: _, requests: _, inquiries: _, visits: _ } = after
 
     tx.guard_rule(
       "only an editor can set someone else's name",
@@ -78,6 +84,12 @@ pub State is saved_state.Stored {
       rules.stages_are_earned(before, after, tx),
     )
     proved require kept_stages
+
+    kept_briefs = tx.keeps_rule(
+      "an editor writes the directions, without the name or year",
+      rules.briefs_are_blind(before, after, tx),
+    )
+    proved require kept_briefs
   }
 }
 

@@ -6,6 +6,7 @@ import ../../src/account
 import ./layout { Layout, Shell }
 import ./account_screen
 import ./ask_screen
+import ./case_screen
 import ./inquiries_screen
 import ./inquiry_screen
 import ./people_screen

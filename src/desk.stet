@@ -1,0 +1,88 @@
+// What an editor does with one inquiry.
+import calls { Seen }
+import server/backend { Staff, Tx }
+import ../share/brief { Brief }
+import ../share/request { Hope, Request }
+import ../share/stage { Stage }
+import ./access
+import ./account
+import ./giveaway
+import ./state { Inquiry, State, Visit }
+
+// All that an editor's decision rests on. The page sends it back, and the decision is refused if
+// any of it has changed since. `brief` is the latest visit's.
+pub data Standing { number: Int, stage: Stage, visit: Int, brief: Brief? }
+
+pub data CaseVisit { key number: Int, brief: Brief, requested_at: Moment }
+
+pub data Case {
+  standing: Standing,
+  request: Request,
+  family: Text,
+  asked_at: Moment,
+  visits: List<CaseVisit>,
+}
+
+fn standing(db: State, number: Int, inquiry: Inquiry) -> Standing {
+  Standing {
+    number,
+    stage: inquiry.stage,
+    visit: inquiry.visit,
+    brief: db.visits.get((number, inquiry.visit))?.brief,
+  }
+}
+
+export query one(staff: Staff, db: State, number: Int) -> Case {
+  inquiry = access.any_inquiry(db, staff, number)
+  asked = access.any_request(db, staff, number)
+  Case {
+    standing: standing(db, number, inquiry),
+    request: asked.request,
+    family: account.name_of(db, db.requests.get(number)?.owner else ""),
+    asked_at: asked.at,
+    visits: db.visits.all().under(number).map(row => CaseVisit {
+      number: row.key().1,
+      brief: row.value().brief,
+      requested_at: row.value().requested_at,
+    }),
+  }
+}
+
+// Returns the inquiry, if it's still open and stands as the editor saw it.
+fn undecided(db: State, staff: Staff, seen: Seen<Standing>) -> Inquiry {
+  number = seen.value.number
+  inquiry = access.any_inquiry(db, staff, number)
+  if inquiry.stage is :withdrawn { fail calls.invalid("The family has withdrawn this inquiry.") }
+  if inquiry.stage is :answered {
+    fail calls.invalid("This inquiry has already been answered.")
+  }
+
+  seen.check_unchanged(standing(db, number, inquiry))
+  inquiry
+}
+
+// Asks for a visit, or corrects its directions.
+export mutation send_volunteers(
+  staff: Staff,
+  edit db: State,
+  edit tx: Tx,
+  seen: Seen<Standing>,
+  brief: Brief,
+) {
+  number = seen.value.number
+  inquiry = undecided(db, staff, seen)
+  check_gives_nothing_away(brief, access.any_request(db, staff, number).request.hope)
+  visit = max(inquiry.visit, 1)
+  db.visits.put((number, visit), Visit { brief, requested_at: tx.now })
+  db.inquiries.put(number, Inquiry { stage: :visiting, visit, changed_at: tx.now })
+}
+
+fn check_gives_nothing_away(brief: Brief, hope: Hope) {
+  claim succeeds == (giveaway.find_in_brief(brief, hope) is none)
+
+  (field, word) = giveaway.find_in_brief(brief, hope) else return
+  fail calls.invalid(
+    "“{word}” would tell volunteers what the family hopes to find. Put it another way.",
+    field: field,
+  )
+}
