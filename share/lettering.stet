@@ -13,6 +13,13 @@ pub type Surname = Text
 
 pub type Year = Int where 1000 <= it <= 9999, "Enter a year of four digits."
 
+// A volunteer's lines, which may be blank or have gaps.
+pub type NameLine = Text
+  where is_name_line(it), "Type up to 40 letters, with a ? for each one that you can't read."
+
+pub type YearLine = Text
+  where is_year_line(it), "Type four digits, with a ? for each one that you can't read."
+
 // Returns one character for each that a mason would cut. Case and spacing are evened out, but
 // accent marks are kept. A letter that was typed with a separate accent becomes one character.
 pub fn carved(typed: Str) -> List<Char> {
@@ -36,9 +43,17 @@ fn capital(character: Char) -> Char {
 pub fn spelled(characters: [Char]) -> Text { characters.map(character => "{character}").join("") }
 
 fn is_name_line(typed: Str) -> Bool {
-  // The size is tested first, so that a huge text isn't worked on.
-  if typed.size > 10 * max_letters { return false }
+  if not is_short(typed) { return false }
   characters = carved(typed)
   characters.size <= max_letters
     and characters.all(it => unicode.is_letter(it) or it is ' ' | '-' | '\'' | '?')
 }
+
+fn is_year_line(typed: Str) -> Bool {
+  if not is_short(typed) { return false }
+  characters = carved(typed)
+  characters.size is 0 | 4 and characters.all(it => it.is_digit() or it == illegible)
+}
+
+// This is tested first, so that no work is done on a huge text.
+fn is_short(typed: Str) -> Bool { typed.size <= 10 * max_letters }

@@ -21,3 +21,10 @@ test "a surname has letters, and no gaps" {
   expect Surname.of(each("", " ", "--", "Now?k", "Nowak2", "Nowak\u{200b}")) is none
   expect Surname.of("ż".repeat(40)) is not none and Surname.of("ż".repeat(41)) is none
 }
+
+test "a reading may have gaps or be blank, and a year has four characters" {
+  expect NameLine.of(each("", "?", "n?w?k", "Ż??-??Ś")) is not none
+  expect NameLine.of(each("N0WAK", "NOW*K", "NOW...")) is none
+  expect YearLine.of(each("", "1912", " 19?2 ", "????")) is not none
+  expect YearLine.of(each("912", "19123", "19I2", "1 12")) is none
+}

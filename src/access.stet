@@ -4,10 +4,27 @@ import calls
 import server/backend { Staff, User }
 import server/private_rows { Private }
 import ../share/roles { Role }
-import ./state { Asked, Inquiry, State }
+import ../share/stage { Stage }
+import ./state { Asked, Inquiry, Reading, State }
 
 // A stranger gets the same words whether or not the inquiry exists.
 fn no_such_inquiry() -> calls.CallError { calls.not_found("That inquiry can't be found.") }
+
+// A reading that its viewer may see.
+pub data OpenReading { visit: Int, reader_id: Text, reading: Reading }
+
+// Only this module can call this, and each caller first decides who may see how many visits.
+fn readings_through(db: State, number: Int, last_visit: Int) -> List<OpenReading> {
+  var found = List<OpenReading>()
+  for row in db.readings.all().under(number) {
+    ((_, visit, reader_id), stored) = (row.key(), row.value())
+    if visit > last_visit { break }
+    reading = stored.read(private_rows.read_as(stored.owner)) else panic("its owner can read it")
+    found.push(OpenReading { visit, reader_id, reading })
+  }
+
+  found
+}
 
 // ## Families
 
@@ -27,6 +44,100 @@ pub fn own_inquiry(db: State, user_id: Str, number: Int) -> Inquiry {
 pub fn own_request(db: State, user: User, number: Int) -> Asked {
   stored = db.requests.get(number) else fail no_such_inquiry()
   own(user, stored) else fail no_such_inquiry()
+}
+
+// ## Volunteers
+
+const not_waiting = "This grave isn't waiting for a visit."
+
+fn check_volunteer(user: User) {
+  if roles.with_rank(user.role) is not :volunteer {
+    fail calls.forbidden(volunteer_refusal(user.role))
+  }
+}
+
+fn volunteer_refusal(rank: Int) -> Str {
+  if roles.with_rank(rank).is_editor() {
+    "Editors can see the hoped-for names, so they don't read stones."
+  } else {
+    "Only volunteers read stones. An editor can make you one."
+  }
+}
+
+// Returns why this person may not save a reading now, or none if they may. The lists ask this too,
+// so the page offers only what the server would allow.
+pub fn reading_refusal(db: State, user_id: Str, rank: Int, number: Int) -> Str? {
+  if roles.with_rank(rank) is not :volunteer { return volunteer_refusal(rank) }
+  inquiry = db.inquiries.get(number) else return not_waiting
+  if inquiry.stage is not :visiting { return not_waiting }
+  if db.is_family(user_id, number) {
+    return "This is your own inquiry, so others have to read the stone."
+  }
+
+  if db.former_editors.get(user_id) is some(last) and number <= last {
+    return "You were an editor while this inquiry was open, so others have to read the stone."
+  }
+
+  if db.readings.has((number, inquiry.visit, user_id)) {
+    return "You've already saved your reading for this visit."
+  }
+
+  none
+}
+
+pub fn inquiry_to_read(db: State, user_id: Str, rank: Int, number: Int) -> Inquiry {
+  if reading_refusal(db, user_id, rank, number) is some(reason) { fail calls.forbidden(reason) }
+  db.inquiries.get(number) else fail no_such_inquiry()
+}
+
+// A volunteer can open a grave that they may read now, or have read before.
+pub fn inquiry_to_visit(db: State, user: User, number: Int) -> Inquiry {
+  check_volunteer(user)
+  if last_visit_read(db, user, number) is none {
+    return inquiry_to_read(db, user.id, user.role, number)
+  }
+
+  db.inquiries.get(number) else fail no_such_inquiry()
+}
+
+pub fn numbers_to_read(db: State, user: User) -> List<Int> {
+  check_volunteer(user)
+  visiting = db.inquiries.all_with_key(it => it.stage, Stage.visiting.name).keys()
+  visiting.filter(number => reading_refusal(db, user.id, user.role, number) is none)
+}
+
+pub fn numbers_read(db: State, user: User) -> List<Int> {
+  check_volunteer(user)
+  var numbers = List<Int>()
+  for (number, _, _) in db.readings.all_with_key(it => it.reader, user.id).keys() {
+    if numbers.last() != number { numbers.push(number) }
+  }
+
+  numbers
+}
+
+// A volunteer sees the readings up to their own latest visit. While another is wanted from them
+// they see none, so that they look at the stone afresh.
+pub fn readings_for_volunteer(db: State, user: User, number: Int) -> List<OpenReading> {
+  // Whatever a volunteer is shown, they have saved a reading on that visit or a later one.
+  claim every shown in result {
+    any visit: Int {
+      visit >= shown.visit and db.readings.row((number, visit, user.id)) is not none
+    }
+  }
+
+  if reading_refusal(db, user.id, user.role, number) is none { return [] }
+  last_visit = last_visit_read(db, user, number) else return []
+  readings_through(db, number, last_visit)
+}
+
+fn last_visit_read(db: State, user: User, number: Int) -> Int? {
+  inquiry = try db.inquiries.get(number)
+  for visit in reverse 1..=inquiry.visit {
+    if db.readings.has((number, visit, user.id)) { return visit }
+  }
+
+  none
 }
 
 // ## Editors

@@ -5,6 +5,7 @@ import ./account { joined, signed_in }
 import ./desk { grave_to_visit }
 import ./main { play }
 import ./people { invited }
+import ./visits { read_stone }
 
 // This fails if a user can see or change what's another's, or use what's only for staff. It finds
 // each export by itself, so keep it when you replace the example. If the app is meant to share
@@ -43,11 +44,11 @@ fn set_up_users(name: Str) -> Customer {
   ((clerk, _), (leaver, leaver_id)) =
     (invited("clerk-{name}", :editor), invited("left-{name}", :editor))
   (volunteer, _) = invited("volunteer-{name}", :volunteer)
-  _ = grave_to_visit(user)
+  read_stone(volunteer, grave_to_visit(user), "NOW??")
   Customer {
     people: [user],
     staff: [copy admin, clerk, copy volunteer],  // They may see every user's data.
-    staff_only: ["/_calls/people/*", "/_calls/desk/*"],
+    staff_only: ["/_calls/people/*", "/_calls/desk/*", "/_calls/visits/*"],
     refused: [(signed_out, "/_calls/account/me"), (volunteer, not_for_volunteers)],
     leavers: [(leaver, admin.new_call(Server.people.set_disabled(leaver_id, true)))],
   }

@@ -18,7 +18,12 @@ import ./routes
 import ./state { database }
 
 // These are the only ways to look inside a private row.
-claim never uses private_rows.read_as except [access.own, access.for_editor, state.State.rules]
+claim never uses private_rows.read_as except [
+  access.own,
+  access.for_editor,
+  access.readings_through,
+  state.State.rules,
+]
 
 fn main() {
   system.private_file_modes()  // so that this machine's other users can't read what it saves

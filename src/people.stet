@@ -78,8 +78,10 @@ export mutation withdraw(staff: Staff, edit db: State, edit tx: Tx, id: Text) {
   db.names.remove(id)
 }
 
-export mutation set_role(staff: Staff, edit _db: State, edit tx: Tx, id: Text, role: Role) {
+export mutation set_role(staff: Staff, edit db: State, edit tx: Tx, id: Text, role: Role) {
   access.check_may_appoint(staff, role)
+  was_editor = tx.members.get(id) is some(member) and roles.with_rank(member.role).is_editor()
+  if was_editor and not role.is_editor() { db.former_editors.put(id, db.requests.size()) }
   members.set_role(edit tx, id, role.rank, members.as_staff(staff), database)
 }
 

@@ -42,6 +42,30 @@ pub fn briefs_are_blind(before: State, after: State, tx: Tx) -> Bool {
   })
 }
 
+pub fn readings_are_fixed(before: State, after: State, tx: Tx) -> Bool {
+  after.readings.all_changes(
+    before.readings,
+    ((number, visit, reader_id), old_reading, new_reading) => {
+      inquiry = before.inquiries.get(number) else return false
+      is_own = reader_id == tx.user_id and new_reading?.owner == tx.user_id
+      old_reading is none and is_own and inquiry.stage is :visiting and inquiry.visit == visit
+    },
+  )
+}
+
+pub fn readers_are_blind(before: State, after: State, tx: Tx) -> Bool {
+  after.readings.all_changes(before.readings, ((number, _, reader_id), _, _) => {
+    saw_as_editor = before.former_editors.get(reader_id) is some(last) and number <= last
+    tx.role == Role.volunteer.rank and not saw_as_editor and not before.is_family(reader_id, number)
+  })
+}
+
+pub fn editors_are_remembered(before: State, after: State, tx: Tx) -> Bool {
+  after.former_editors.all_changes(before.former_editors, (_, _, last) => {
+    is_editor(tx) and last == after.requests.size()
+  })
+}
+
 // A rule has to see a row whoever owns it. All that leaves this module is yes or no.
 fn inside<T>(stored: Private<T>) -> read T? {
   from stored

@@ -2,25 +2,37 @@
 // rule were weakened or removed.
 import server/private_rows { Private }
 import server/saved_state
+import ../share/lettering { NameLine }
 import ../share/stage { Stage }
 import ../share/request { Note }
 import ./desk { brief_with }
 import ./inquiries { asking_for }
-import ./state { Asked, Inquiry, Visit }
+import ./state { Asked, Inquiry, Reading, Visit }
+import ./visits { carving }
 
 fn request_by(family: Str, year: Int = 1912) -> Private<Asked> {
   Private(family, Asked { request: asking_for("Nowak", year), at: Moment.epoch() })
 }
 
-fn at_stage(stage: Stage) -> Inquiry { Inquiry { stage, changed_at: Moment.epoch() } }
+fn at_stage(stage: Stage) -> Inquiry { Inquiry { stage, visit: 1, changed_at: Moment.epoch() } }
+
+fn reading_by(reader: Str, surname: NameLine = "NOWAK") -> Private<Reading> {
+  Private(reader, Reading {
+    inscription: carving(surname, died: "1912"),
+    remarks: "",
+    at: Moment.epoch(),
+  })
+}
 
 // Ann has asked twice about a Nowak who died in 1912. The first inquiry is with volunteers, and she
-// has withdrawn the second.
+// has withdrawn the second. Bo has read the first stone, and Ida was an editor when it came in.
 fn sample_state() -> State {
   var db = State {}
   for number in 1..=2 { db.requests.insert(number, request_by("ann")) }
   db.inquiries.insert(1, at_stage(:visiting))
   db.inquiries.insert(2, at_stage(:withdrawn))
+  db.readings.insert((1, 1, "bo"), reading_by("bo"))
+  db.former_editors.insert("ida", 1)
   db
 }
 
@@ -69,4 +81,31 @@ test "an editor writes the directions, without the name or year" {
     :editor,
     db => db.visits.put((1, 1), visit_with(each("Nowak", "1912"))),
   )
+}
+
+test "a reading is its reader's own, for an open visit, and never changes" {
+  expect is_allowed("cy", :volunteer, db => db.readings.put((1, 1, "cy"), reading_by("cy")))
+  for key in [(1, 1, "di"), (1, 2, "cy"), (2, 1, "cy")] {
+    expect not is_allowed("cy", :volunteer, db => db.readings.put(key, reading_by("cy")))
+  }
+
+  expect not is_allowed("cy", :volunteer, db => db.readings.put((1, 1, "cy"), reading_by("di")))
+  expect not is_allowed(
+    "bo",
+    :volunteer,
+    db => db.readings.put((1, 1, "bo"), reading_by("bo", surname: "?")),
+  )
+  expect not is_allowed("bo", :volunteer, db => db.readings.remove((1, 1, "bo")))
+}
+
+test "nobody who could have seen the name reads the stone" {
+  for (name, role) in [("ann", Role.volunteer), ("ida", Role.volunteer), ("ewa", Role.editor)] {
+    expect not is_allowed(name, role, db => db.readings.put((1, 1, name), reading_by(name)))
+  }
+}
+
+test "what a former editor has seen isn't forgotten" {
+  expect is_allowed("ewa", :admin, db => db.former_editors.put("ida", 2))
+  expect not is_allowed("ewa", :admin, db => db.former_editors.put("ida", 0))
+  expect not is_allowed("ewa", :admin, db => db.former_editors.remove("ida"))
 }

@@ -5,7 +5,8 @@ import server/private_rows { Private }
 import server/saved_state
 import server/store
 import ../share/brief { Brief }
-import ../share/request { Request }
+import ../share/inscription { Inscription }
+import ../share/request { Note, Request }
 import ../share/roles { Role }
 import ../share/stage { Stage }
 import ./rules
@@ -28,15 +29,35 @@ pub data Inquiry { stage: Stage, visit: Int = 0, changed_at: Moment }
 
 pub data Visit { brief: Brief, requested_at: Moment }
 
+pub data InquiryIndexes { stage: store.Index<Text> }
+
+pub InquiryIndexes is store.Indexes<Int, Inquiry> {
+  fn add_keys(edit self, _number: Int, inquiry: Inquiry) { @stage.add(inquiry.stage.name) }
+}
+
+// The inquiry's number, the visit's number and the volunteer's id.
+pub type ReadingKey = (Int, Int, Text)
+pub data Reading { inscription: Inscription, remarks: Note, at: Moment }
+pub data ReadingIndexes { reader: store.Index<Text> }
+
+pub ReadingIndexes is store.Indexes<ReadingKey, Private<Reading>> {
+  fn add_keys(edit self, _key: ReadingKey, reading: Private<Reading>) { @reader.add(reading.owner) }
+}
+
 // Only access.stet can look inside a row that's Private.
 pub type State {
   // By user id. Show these to others, and not email addresses.
   pub names: store.Table<Text, UserName> = store.Table(),
   // By the inquiry's number, and owned by the family.
   pub requests: store.Table<Int, Private<Asked>, store.InMemory, RequestIndexes> = store.Table(),
-  pub inquiries: store.Table<Int, Inquiry> = store.Table(),  // by number
+  pub inquiries: store.Table<Int, Inquiry, store.InMemory, InquiryIndexes> = store.Table(),
   // By the inquiry's number, and then the visit's.
   pub visits: store.Table<(Int, Int), Visit> = store.Table(),
+  // Owned by the volunteer.
+  pub readings: store.Table<ReadingKey, Private<Reading>, store.InMemory, ReadingIndexes> =
+    store.Table(),
+  // For someone who was once an editor, the number of the last inquiry that they could open.
+  pub former_editors: store.Table<Text, Int> = store.Table(),
 }
 
 pub State is store.Tables
@@ -62,7 +83,7 @@ pub State is saved_state.Stored {
   // This runs after every change. If a rule is broken, nothing is saved.
   fn rules(before: State, after: State, edit tx: saved_state.Tx) {
     // A new table won't compile until it's listed here. Give it a rule too.
-    State { names: _, requests: _, inquiries: _, visits: _ } = after
+    State { names: _, requests: _, inquiries: _, visits: _, readings: _, former_editors: _ } = after
 
     tx.guard_rule(
       "only an editor can set someone else's name",
@@ -90,9 +111,30 @@ pub State is saved_state.Stored {
       rules.briefs_are_blind(before, after, tx),
     )
     proved require kept_briefs
+
+    kept_readings = tx.keeps_rule(
+      "a reading is its reader's own, for an open visit, and never changes",
+      rules.readings_are_fixed(before, after, tx),
+    )
+    proved require kept_readings
+
+    kept_readers = tx.keeps_rule(
+      "nobody who could have seen the name reads the stone",
+      rules.readers_are_blind(before, after, tx),
+    )
+    proved require kept_readers
+
+    tx.guard_rule(
+      "what a former editor has seen isn't forgotten",
+      rules.editors_are_remembered(before, after, tx),
+    )
   }
 }
 
 pub fn State.is_family(self, user_id: Str, number: Int) -> Bool {
   @requests.get(number) is some(request) and request.owner == user_id
+}
+
+pub fn State.reading_count(self, number: Int, visit: Int) -> Int {
+  @readings.count_under((number, visit))
 }

@@ -1,0 +1,30 @@
+// Readings as volunteers and editors are shown them.
+import ../share/inscription { Inscription }
+import ./access { OpenReading }
+import ./account
+import ./state { State }
+
+// A second look is by someone who read the stone on an earlier visit, and could then see what the
+// others had read.
+pub data ShownReading {
+  visit: Int,
+  reader: Text,
+  is_own: Bool,
+  is_second_look: Bool,
+  inscription: Inscription,
+  remarks: Text,
+  at: Moment,
+}
+
+// Puts them in the order that they were saved.
+pub fn shown(db: State, readings: [OpenReading], viewer_id: Str) -> List<ShownReading> {
+  readings.sorted_by(it => (it.visit, it.reading.at)).map(open => ShownReading {
+    visit: open.visit,
+    reader: account.name_of(db, open.reader_id),
+    is_own: open.reader_id == viewer_id,
+    is_second_look: readings.any(it => it.reader_id == open.reader_id and it.visit < open.visit),
+    inscription: open.reading.inscription,
+    remarks: open.reading.remarks,
+    at: open.reading.at,
+  })
+}

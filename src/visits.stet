@@ -1,0 +1,76 @@
+// What a volunteer does: finds a grave that needs a visit, and saves what they read there. Nothing
+// here looks at what a family wrote.
+import calls { Seen }
+import server/backend { Tx, User }
+import server/private_rows { Private }
+import ../share/brief { Brief }
+import ../share/inscription { Inscription }
+import ../share/request { Note }
+import ./access
+import ./readings { ShownReading }
+import ./state { Reading, State }
+
+// What a volunteer was asked to do. A reading is refused if this has changed since they saw it,
+// since they may have been at the wrong grave.
+pub data Errand { number: Int, visit: Int, brief: Brief }
+
+// `is_wanted` says that this volunteer may save a reading now. `reading_count` is for the latest
+// visit.
+pub data Grave {
+  errand: Errand,
+  requested_at: Moment,
+  reading_count: Int,
+  is_wanted: Bool,
+  is_open: Bool,
+}
+
+pub data Graves { to_read: List<Grave>, read: List<Grave> }
+pub data GraveDetail { grave: Grave, readings: List<ShownReading> }
+
+fn grave(db: State, user: User, number: Int) -> Grave {
+  inquiry = access.inquiry_to_visit(db, user, number)
+  visit = db.visits.get((number, inquiry.visit)) else panic("volunteers were sent")
+  Grave {
+    errand: Errand { number, visit: inquiry.visit, brief: visit.brief },
+    requested_at: visit.requested_at,
+    reading_count: db.reading_count(number, inquiry.visit),
+    is_wanted: access.reading_refusal(db, user.id, user.role, number) is none,
+    is_open: inquiry.stage.is_open(),
+  }
+}
+
+// The graves to read begin with the oldest inquiry, and those that were read with the newest.
+export query list(user: User, db: State) -> Graves {
+  wanted = access.numbers_to_read(db, user)
+  done = access.numbers_read(db, user).filter(number => not wanted.has(number)).reversed()
+  Graves {
+    to_read: wanted.map(number => grave(db, user, number)),
+    read: done.map(number => grave(db, user, number)),
+  }
+}
+
+export query one(user: User, db: State, number: Int) -> GraveDetail {
+  GraveDetail {
+    grave: grave(db, user, number),
+    readings: readings.shown(db, access.readings_for_volunteer(db, user, number), user.id),
+  }
+}
+
+export mutation save_reading(
+  edit db: State,
+  edit tx: Tx,
+  seen: Seen<Errand>,
+  inscription: Inscription,
+  remarks: Note,
+) {
+  number = seen.value.number
+  inquiry = access.inquiry_to_read(db, tx.user_id, tx.role, number)
+  visit = db.visits.get((number, inquiry.visit)) else panic("volunteers were sent")
+  seen.check_unchanged(Errand { number, visit: inquiry.visit, brief: visit.brief })
+  if inscription.is_blank() and remarks.is_blank() {
+    fail calls.invalid("Type what you can read, or say here why you can't.", field: "remarks")
+  }
+
+  reading = Reading { inscription, remarks, at: tx.now }
+  db.readings.insert((number, inquiry.visit, tx.user_id), Private(tx.user_id, reading))
+}

@@ -1,0 +1,120 @@
+import server/scenarios { TestClient }
+import ../share/lettering { NameLine, YearLine }
+import ../share/roles { Role }
+import ./account { joined, signed_in }
+import ./desk { grave_to_visit, request_visit }
+import ./inquiries { asking_for }
+import ./main { play }
+import ./people { invited }
+
+pub fn volunteer(name: Str) -> TestClient { invited(name, :volunteer).0 }
+
+pub fn errand(reader: TestClient, number: Int) -> Seen<Errand> {
+  Seen.of(reader.send(Server.visits.one(number)).grave.errand)
+}
+
+pub fn carving(surname: NameLine, died: YearLine = "", born: YearLine = "") -> Inscription {
+  Inscription { surname, born, died }
+}
+
+pub fn read_stone(
+  reader: TestClient,
+  number: Int,
+  surname: NameLine,
+  died: YearLine = "",
+  born: YearLine = "",
+) {
+  reader.send(Server.visits.save_reading(errand(reader, number), carving(surname, died, born), ""))
+}
+
+pub fn surnames_shown(reader: TestClient, number: Int) -> List<Text> {
+  reader.send(Server.visits.one(number)).readings.map(it => Text(it.inscription.surname))
+}
+
+fn numbers_to_read(reader: TestClient) -> List<Int> {
+  reader.send(Server.visits.list()).to_read.map(grave => grave.errand.number)
+}
+
+test "a volunteer sees the others' readings only after saving their own" with scenarios {
+  play(() => {
+    (ann, bo, cy) = (joined("ann"), volunteer("bo"), volunteer("cy"))
+    (first, second) = (grave_to_visit(ann), grave_to_visit(ann))
+    read_stone(bo, first, "NOW??")
+    read_stone(cy, second, "?????")
+    expect surnames_shown(cy, first).is_empty()
+    read_stone(cy, first, "??WAK")
+    expect surnames_shown(cy, first) == ["NOW??", "??WAK"]
+    expect surnames_shown(bo, first) == ["NOW??", "??WAK"]
+  })
+}
+
+test "a reading can't be replaced once the others' have been seen" with scenarios {
+  play(() => {
+    (number, bo) = (grave_to_visit(joined("ann")), volunteer("bo"))
+    read_stone(bo, number, "NOW??")
+    expect bo.send(Server.visits.save_reading(errand(bo, number), carving("NOWAK"), "")) fails e
+      and e.message == "You've already saved your reading for this visit."
+    expect surnames_shown(bo, number) == ["NOW??"] and numbers_to_read(bo).is_empty()
+  })
+}
+
+test "a grave is hidden from volunteers until an editor sends them" with scenarios {
+  play(() => {
+    (ann, bo) = (joined("ann"), volunteer("bo"))
+    number = ann.send(Server.inquiries.ask(asking_for("Nowak", 1912)))
+    expect numbers_to_read(bo).is_empty()
+    expect bo.send(Server.visits.one(number)) fails e and e.kind is :forbidden
+    request_visit(signed_in("admin"), number)
+    expect numbers_to_read(bo) == [number]
+  })
+}
+
+test "nobody reads a stone if they know what's hoped for, or aren't a volunteer" with scenarios {
+  play(() => {
+    (bo, cy) = (volunteer("bo"), volunteer("cy"))
+    number = grave_to_visit(bo)
+    saving = Server.visits.save_reading(errand(cy, number), carving("NOWAK"), "")
+    expect numbers_to_read(bo).is_empty()
+    for other in [bo, joined("ann"), invited("ewa", :editor).0, signed_in("admin")] {
+      expect other.send(saving) fails e and e.kind is :forbidden
+      expect other.send(Server.visits.one(number)) fails e and e.kind is :forbidden
+    }
+  })
+}
+
+test "an editor who becomes a volunteer reads only for later inquiries" with scenarios {
+  play(() => {
+    (ann, bo, (ewa, ewa_id)) = (joined("ann"), volunteer("bo"), invited("ewa", :editor))
+    seen_as_editor = grave_to_visit(ann)
+    for role in [Role.family, Role.volunteer] {
+      signed_in("admin").send(Server.people.set_role(ewa_id, role))
+    }
+
+    later = grave_to_visit(ann)
+    expect numbers_to_read(ewa) == [later]
+    saving = Server.visits.save_reading(errand(bo, seen_as_editor), carving("NOWAK"), "")
+    expect ewa.send(saving) fails e and e.message.starts_with("You were an editor")
+  })
+}
+
+test "an empty reading needs a remark" with scenarios {
+  play(() => {
+    (number, bo) = (grave_to_visit(joined("ann")), volunteer("bo"))
+    expect bo.send(Server.visits.save_reading(errand(bo, number), carving(" "), " ")) fails e
+      and e.kind is :invalid
+    bo.send(Server.visits.save_reading(errand(bo, number), carving(""), "The stone has fallen."))
+  })
+}
+
+test "a reading is refused if the directions have changed, or the inquiry has closed"
+    with scenarios {
+  play(() => {
+    (ann, bo) = (joined("ann"), volunteer("bo"))
+    number = grave_to_visit(ann)
+    saving = Server.visits.save_reading(errand(bo, number), carving("NOWAK"), "")
+    request_visit(signed_in("admin"), number, directions: "The other gate")
+    expect bo.send(saving) fails e and e.code == "changed_elsewhere"
+    ann.send(Server.inquiries.withdraw(number))
+    expect bo.send(saving) fails e and e.message == "This grave isn't waiting for a visit."
+  })
+}
