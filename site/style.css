@@ -23,6 +23,10 @@ h2 { font-size: 1.3rem }
 @media (min-width: 60rem) { .with-aside { grid-template-columns: minmax(0, 1fr) 18rem } }
 aside h2 { font-size: 1.1rem }
 
+.beside-stone { display: grid; gap: 2rem; grid-template-columns: minmax(0, 1fr); align-items: center }
+@media (min-width: 48rem) { .beside-stone { grid-template-columns: minmax(0, 1fr) minmax(0, 1fr) } }
+input.capitals { font-family: var(--font-heading); font-size: 1.3rem; letter-spacing: 0.15em; text-transform: uppercase }
+
 .facts { display: grid; gap: 0.75rem }
 .facts dt { color: var(--muted-foreground); font-size: 0.85em }
 .facts dd, .prose { margin: 0; white-space: pre-line; overflow-wrap: anywhere }

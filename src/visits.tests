@@ -1,3 +1,4 @@
+import test_tabs { css }
 import server/scenarios { TestClient }
 import ../share/lettering { NameLine, YearLine }
 import ../share/roles { Role }
@@ -116,5 +117,55 @@ test "a reading is refused if the directions have changed, or the inquiry has cl
     expect bo.send(saving) fails e and e.code == "changed_elsewhere"
     ann.send(Server.inquiries.withdraw(number))
     expect bo.send(saving) fails e and e.message == "This grave isn't waiting for a visit."
+  })
+}
+
+// ## Through the page
+
+test "a volunteer types a reading with the Polish keys, checks it and saves it"
+    with scenarios, test_tabs {
+  play(() => {
+    number = grave_to_visit(joined("ann"), surname: "Żółtek")
+    read_stone(volunteer("cy"), number, "???T??", died: "??12")
+    tab = volunteer("bo").open_tab("/")
+    tab.click("Stary Cmentarz, Tarnów")
+    tab.type("Surname", "ż")
+    for key in ["Ó", "Ł", "?", "?", "?"] { tab.click(key) }
+    tab.type("Year of death", "19")
+    tab.click("Save my reading")
+    expect tab.is_visible("Type four digits, with a ? for each one that you can't read.")
+    tab.type("Year of death", "19??")
+    expect tab.texts(css(".carving")) == ["Ż Ó Ł ? ? ?", "1 9 ? ?"]
+
+    tab.click("Save my reading")
+    expect tab.is_visible("Save “ŻÓŁ??? · 19??”?") and tab.has_text(css("dialog"), "6 characters")
+    tab.click("Look again")
+    expect not tab.received_text().contains("???T??")
+    tab.click("Save my reading")
+    tab.click("Save")
+    expect tab.texts(css(".carving")) == ["Ż Ó Ł T ? ?", "1 9 1 2"]
+    expect not tab.received_text().contains("Żółtek")
+  })
+}
+
+test "a volunteer's lists have the graves that wait, and those that they've read"
+    with scenarios, test_tabs {
+  play(() => {
+    (ann, bo) = (joined("ann"), volunteer("bo"))
+    tab = bo.open_tab("/")
+    expect tab.is_visible("No grave is waiting for you.")
+    for _ in 1..=5 { _ = grave_to_visit(ann) }
+    read_stone(volunteer("cy"), 2, "NOW??")
+    for number in [3, 4] { read_stone(bo, number, "NOW??") }
+    for number in [4, 5] { ann.send(Server.inquiries.withdraw(number)) }
+
+    tab.reload()
+    expect tab.texts(css("#to-read .badge")) == ["0 readings", "1 reading"]
+    expect tab.texts(css("#read small")) == ["No. 4 · Section 4, row 2", "No. 3 · Section 4, row 2"]
+    expect tab.texts(css("#read .badge")) == ["Closed", "Open"]
+    tab.type("Cemetery or town", "tarnow")
+    expect tab.count(css("#to-read li")) == 2
+    tab.type("Cemetery or town", "Lublin")
+    expect tab.is_visible("No grave is waiting there.")
   })
 }

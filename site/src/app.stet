@@ -7,6 +7,8 @@ import ./layout { Layout, Shell }
 import ./account_screen
 import ./ask_screen
 import ./case_screen
+import ./grave_screen
+import ./graves_screen
 import ./inquiries_screen
 import ./inquiry_screen
 import ./people_screen
@@ -18,7 +20,14 @@ const config = site.Config {}
 
 // Takes each person to where their work is.
 view Home() at "/" in Shell {
-  task go_to_work { router.replace("/inquiries") }
+  live me = await Server.account.me()
+
+  task go_to_work {
+    match @me.role {
+      :volunteer => router.replace("/graves")
+      else => router.replace("/inquiries")
+    }
+  }
 }
 
 // This takes a screen's place if there's no such address, or if a query that the screen awaits is

@@ -1,8 +1,10 @@
 // The form with which a family asks about a grave.
 import router
+import unicode
 import ../../share/request { LifeEvent }
 import ../../src/inquiries
 import ./layout { Field, Shell }
+import ./letter_field { LetterField, polish_letters }
 
 view AskScreen() at "/inquiries/new" in Shell {
   <title>"Ask about a grave"</title>
@@ -12,6 +14,7 @@ view AskScreen() at "/inquiries/new" in Shell {
       <p>"Volunteers will read the stone without knowing whom you hope to find."</p>
     </hgroup>
     <form
+      id="ask"
       on.submit={
         number = await Server.inquiries.ask(form)
         form.reset()
@@ -31,7 +34,14 @@ view AskScreen() at "/inquiries/new" in Shell {
 view HopeFields() {
   <div class="card stack">
     <h2>"Whom do you hope to find?"</h2>
-    <Field label="Surname" name="hope.surname" lang="pl" spellcheck="false" required autofocus/>
+    <LetterField
+      label="Surname"
+      name="hope.surname"
+      form_id="ask"
+      keys={unicode.lower(polish_letters)}
+      required
+      autofocus
+    />
     <p class="muted">
       "Spell it as it would be carved. Accent marks count, so Zak isn't Żak, and a woman's stone says Kowalska where a man's says Kowalski."
     </p>

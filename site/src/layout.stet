@@ -31,6 +31,11 @@ pub view Shell(children: view()) in Layout {
     <header>
       <a class="brand" href="/"><Icon name={icons.landmark}/>"Headstone Desk"</a>
       <nav>
+        if @me.role is :volunteer {
+          <a href="/graves" aria-current={current_if("graves")}>
+            <Icon name={icons.map_pin}/>"Graves"
+          </a>
+        }
         <a href="/inquiries" aria-current={current_if("inquiries")}>
           <Icon name={icons.mail}/>
           "My inquiries"

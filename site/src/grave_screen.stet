@@ -1,0 +1,38 @@
+// One grave, as a volunteer sees it: first the form, and afterward everyone's readings.
+import ../../share/stone
+import ../../src/visits
+import ./headstone { Headstone }
+import ./layout { Shell }
+import ./reading_form { ReadingForm }
+
+view GraveScreen(number: Int) at "/graves/{number}" in Shell {
+  live detail = await Server.visits.one(number)
+  live errand = @detail.grave.errand
+
+  <title>"Grave {number}"</title>
+  <main class="flow">
+    <hgroup>
+      <h1>{@errand.brief.cemetery}</h1>
+      <p>{["No. {number}", @errand.brief.plot].filter(part => not part.is_blank()).join(" · ")}</p>
+    </hgroup>
+    if not @errand.brief.directions.is_blank() {
+      <blockquote class="prose">{@errand.brief.directions}</blockquote>
+    }
+    if @detail.grave.is_wanted {
+      <ReadingForm errand={@errand}/>
+    } else {
+      <p class="alert success">
+        "Thank you. Your reading is saved"
+        if @detail.grave.is_open {
+          ", and the editor can see it."
+        } else {
+          ", and the inquiry is closed."
+        }
+      </p>
+      <Headstone
+        stone={stone.combine(@detail.readings.map(it => it.inscription))}
+        caption="From {@detail.readings.size.with_noun("reading", "readings")}"
+      />
+    }
+  </main>
+}

@@ -1,0 +1,82 @@
+// The form in which a volunteer types what they can read, beside a stone that shows it.
+import calls
+import widgets/dialog
+import ../../share/collation { Lineup, line_up }
+import ../../share/inscription { Inscription, Line }
+import ../../share/lettering { carved, spelled }
+import ../../share/request { Note }
+import ../../share/stone { Stone }
+import ../../src/visits { Errand }
+import ./headstone { Headstone }
+import ./layout { Field }
+import ./letter_field { LetterField, polish_letters }
+
+pub view ReadingForm(errand: Errand) {
+  live decision = calls.deciding_on(errand)
+  var surname = ""
+  var born = ""
+  var died = ""
+  live preview = Stone { surname: alone(@surname), born: alone(@born), died: alone(@died) }
+
+  fn save(inscription: Inscription, remarks: Note) {
+    if inscription.is_blank() or await is_sure(inscription) {
+      await Server.visits.save_reading(@decision.seen, inscription, remarks)
+    }
+  }
+
+  <div class="beside-stone">
+    <form id="reading" class="card" key={errand.number} on.submit={await save(form)}>
+      <h2>"What can you read?"</h2>
+      <p class="muted">
+        "Type a ? for each character that you can't make out, or whose accent mark you're unsure of. Don't guess. Leave a line blank if it isn't there, or you can't count its characters."
+      </p>
+      <LetterField
+        label="Surname"
+        name="surname"
+        form_id="reading"
+        keys="?{polish_letters}"
+        class="capitals"
+        autocapitalize="characters"
+        on.input={@surname = value}
+      />
+      <div class="fields">
+        <YearField line={:born} on.input={@born = value}/>
+        <YearField line={:died} on.input={@died = value}/>
+      </div>
+      <div>
+        <label>
+          "Remarks"
+          <textarea
+            name="remarks"
+            rows="2"
+            placeholder="Moss, cracks, the light, other words on the stone"
+          ></textarea>
+        </label>
+      </div>
+      <footer><button class="primary">"Save my reading"</button></footer>
+    </form>
+    <Headstone stone={@preview} caption="You'll see other readings once you've saved yours."/>
+  </div>
+}
+
+view YearField(line: Line, ...input) {
+  <Field label={line.label} name={line.name} class="capitals" autocomplete="off" .../>
+}
+
+fn alone(typed: Str) -> List<Lineup> { line_up([carved(typed)]) }
+
+// Readings are lined up by their length, so a miscounted gap is the slip that matters most.
+fn is_sure(inscription: Inscription) -> Bool {
+  surname = inscription.characters(:surname)
+  await dialog.confirm(
+    "Save {summary(inscription)}?",
+    detail: "That's {surname.size.with_noun("character", "characters")} in the surname. Count them on the stone once more, since a saved reading can't be changed.",
+    accept: "Save",
+    decline: "Look again",
+  )
+}
+
+fn summary(inscription: Inscription) -> Text {
+  lines = Line.all.map(line => spelled(inscription.characters(line)))
+  "“{lines.filter(line => not line.is_empty()).join(" · ")}”"
+}
