@@ -1,6 +1,8 @@
 // What all the readings of one stone add up to.
 import ./collation { Lineup, line_up }
+import ./fit { Fit, line_fit, together }
 import ./inscription { Inscription, Line }
+import ./request { Hope }
 
 pub data Stone { surname: List<Lineup>, born: List<Lineup>, died: List<Lineup> }
 
@@ -22,4 +24,15 @@ pub fn Stone.lineups(self, line: Line) -> [Lineup] {
     :born => @born
     :died => @died
   }
+}
+
+pub fn Stone.fit_of(self, line: Line, hope: Hope) -> Fit {
+  line_fit(@lineups(line), hope.characters(line))
+}
+
+pub fn Stone.fit(self, hope: Hope) -> Fit {
+  claim (result is :matches)
+    == (@fit_of(:surname, hope) is :matches and @fit_of(hope.year_line(), hope) is :matches)
+
+  together(@fit_of(:surname, hope), @fit_of(hope.year_line(), hope))
 }

@@ -158,6 +158,10 @@ pub fn any_request(db: State, staff: Staff, number: Int) -> Asked {
   for_editor(staff, stored)
 }
 
+pub fn readings_for_editor(db: State, _staff: Staff, number: Int) -> List<OpenReading> {
+  readings_through(db, number, Int.max_value())
+}
+
 pub fn check_may_appoint(staff: Staff, role: Role) {
   if not roles.with_rank(staff.role).may_appoint(role) {
     fail calls.forbidden("Only an admin can appoint an editor or another admin.")

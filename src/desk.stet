@@ -7,11 +7,13 @@ import ../share/stage { Stage }
 import ./access
 import ./account
 import ./giveaway
+import ./readings { ShownReading }
 import ./state { Inquiry, State, Visit }
 
 // All that an editor's decision rests on. The page sends it back, and the decision is refused if
-// any of it has changed since. `brief` is the latest visit's.
-pub data Standing { number: Int, stage: Stage, visit: Int, brief: Brief? }
+// any of it has changed since. `brief` and `reading_count` are the latest visit's. Readings never
+// change, so their count is enough.
+pub data Standing { number: Int, stage: Stage, visit: Int, brief: Brief?, reading_count: Int }
 
 pub data CaseVisit { key number: Int, brief: Brief, requested_at: Moment }
 
@@ -21,6 +23,7 @@ pub data Case {
   family: Text,
   asked_at: Moment,
   visits: List<CaseVisit>,
+  readings: List<ShownReading>,
 }
 
 fn standing(db: State, number: Int, inquiry: Inquiry) -> Standing {
@@ -29,6 +32,7 @@ fn standing(db: State, number: Int, inquiry: Inquiry) -> Standing {
     stage: inquiry.stage,
     visit: inquiry.visit,
     brief: db.visits.get((number, inquiry.visit))?.brief,
+    reading_count: db.reading_count(number, inquiry.visit),
   }
 }
 
@@ -45,6 +49,7 @@ export query one(staff: Staff, db: State, number: Int) -> Case {
       brief: row.value().brief,
       requested_at: row.value().requested_at,
     }),
+    readings: readings.shown(db, access.readings_for_editor(db, staff, number), staff.id),
   }
 }
 
@@ -61,7 +66,7 @@ fn undecided(db: State, staff: Staff, seen: Seen<Standing>) -> Inquiry {
   inquiry
 }
 
-// Asks for a visit, or corrects its directions.
+// Asks for a new visit. If nobody has been on the latest one yet, this corrects that instead.
 export mutation send_volunteers(
   staff: Staff,
   edit db: State,
@@ -72,7 +77,8 @@ export mutation send_volunteers(
   number = seen.value.number
   inquiry = undecided(db, staff, seen)
   check_gives_nothing_away(brief, access.any_request(db, staff, number).request.hope)
-  visit = max(inquiry.visit, 1)
+  is_correction = inquiry.visit > 0 and db.reading_count(number, inquiry.visit) == 0
+  visit = if is_correction { inquiry.visit } else { inquiry.visit + 1 }
   db.visits.put((number, visit), Visit { brief, requested_at: tx.now })
   db.inquiries.put(number, Inquiry { stage: :visiting, visit, changed_at: tx.now })
 }

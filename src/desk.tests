@@ -1,11 +1,12 @@
 import test_tabs { css }
-import server/scenarios { TestClient }
+import server/scenarios { TestClient, wait }
 import ../share/lettering { Surname, Year }
 import ../share/request { Note, Request }
 import ./account { joined, signed_in }
 import ./inquiries { asking_for }
 import ./main { play }
 import ./people { invited }
+import ./visits { read_stone, surnames_shown, volunteer }
 
 pub fn brief_with(directions: Note) -> Brief {
   Brief { cemetery: "Stary Cmentarz, Tarnów", plot: "Section 4, row 2", directions }
@@ -83,5 +84,73 @@ test "volunteers aren't sent for an inquiry that has been withdrawn" with scenar
     number = grave_to_visit(ann)
     ann.send(Server.inquiries.withdraw(number))
     expect request_visit(editor, number) fails e and "{e}".contains("The family has withdrawn")
+  })
+}
+
+test "an editor sees the readings lined up, and how they fit" with scenarios, test_tabs {
+  play(() => {
+    number = grave_to_visit(joined("ann"), surname: "Żółtek")
+    tab = signed_in("admin").open_tab("/desk/{number}")
+    expect tab.is_visible("No volunteer has saved a reading yet.")
+    read_stone(volunteer("bo"), number, "ŻÓ??E?", died: "19??", born: "1850")
+    read_stone(volunteer("cy"), number, "ZÓŁ?E?", died: "?912")
+    read_stone(volunteer("di"), number, "Ż????")
+    wait(15s)
+
+    expect tab.texts(css("#verdict h2")) == ["The stone could have this name and year"]
+    expect tab.texts(css("#verdict dd")) == [
+      "Could fit 3 of 6 characters agree, 1 disputed, 2 illegible. Some readers counted another length.",
+      "Matches 4 of 4 characters agree.",
+    ]
+    expect tab.texts(css(".surname tr")) == [
+      "bo Ż Ó ? ? E ?", "cy Z Ó Ł ? E ?", "Combined Ż / Z Ó Ł ? E ?", "Hoped for Ż Ó Ł T E K",
+      "di Ż ? ? ? ?", "Combined Ż ? ? ? ?",
+    ]
+    expect tab.texts(css(".reading .clash")) == ["Ż", "Z"]
+    expect tab.texts(css(".surname .filled")) == ["Ł", "Ż"]
+    expect tab.texts(css(".mark-contested")) == ["Ż"] and tab.texts(css(".mark-gap")) == ["T", "K"]
+    expect tab.texts(css(".born tr")) == ["bo 1 8 5 0", "Combined 1 8 5 0"]
+    expect tab.is_visible("ŻÓŁTEK has 6 characters, and this has 5.")
+  })
+}
+
+test "a year of birth isn't compared with the year of death" with scenarios, test_tabs {
+  play(() => {
+    editor = signed_in("admin")
+    number = joined("ann").send(Server.inquiries.ask(asking_for("Nowak", 1912, event: :born)))
+    request_visit(editor, number)
+    read_stone(volunteer("bo"), number, "NOWAK", died: "1912", born: "18?2")
+    tab = editor.open_tab("/desk/{number}")
+    expect tab.texts(css("#verdict h2")) == ["The stone doesn't fit"]
+    expect tab.texts(css(".born .mark-differs")) == ["9"]
+  })
+}
+
+test "another visit adds to the readings, and each volunteer reads it blind" with scenarios {
+  play(() => {
+    (editor, bo, cy) = (signed_in("admin"), volunteer("bo"), volunteer("cy"))
+    number = grave_to_visit(joined("ann"))
+    read_stone(bo, number, "NOW??")
+    request_visit(editor, number, directions: "Take a torch")
+    read_stone(cy, number, "???AK")
+    expect surnames_shown(cy, number) == ["NOW??", "???AK"]
+      and surnames_shown(bo, number).is_empty()
+    read_stone(bo, number, "NOWI?")
+    case = editor.send(Server.desk.one(number))
+    expect case.visits.map(it => it.brief.directions) == ["", "Take a torch"]
+    expect case.readings.map(it => (it.visit, it.is_second_look))
+      == [(1, false), (2, false), (2, true)]
+  })
+}
+
+test "closing an inquiry doesn't show a volunteer the visit that they missed" with scenarios {
+  play(() => {
+    (ann, bo) = (joined("ann"), volunteer("bo"))
+    number = grave_to_visit(ann)
+    read_stone(bo, number, "NOW??")
+    request_visit(signed_in("admin"), number)
+    read_stone(volunteer("cy"), number, "???AK")
+    ann.send(Server.inquiries.withdraw(number))
+    expect surnames_shown(bo, number) == ["NOW??"]
   })
 }

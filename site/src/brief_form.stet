@@ -4,7 +4,8 @@ import ../../src/desk { Case, Standing }
 import ./layout { Field }
 
 pub fn purpose(standing: Standing) -> Str {
-  if standing.visit == 0 { "Send volunteers" } else { "Correct the directions" }
+  if standing.visit == 0 { return "Send volunteers" }
+  if standing.reading_count == 0 { "Correct the directions" } else { "Ask for another visit" }
 }
 
 pub view BriefForm(case: Case, on.send: Brief) {

@@ -3,10 +3,13 @@ import calls
 import locale
 import widgets/toasts
 import ../../share/brief { Brief }
+import ../../share/stone
 import ../../src/desk { Case, CaseVisit }
 import ./brief_form { BriefForm }
+import ./comparison { Comparison, ReadingLog }
 import ./labels { Fact, RequestFacts, StageBadge }
 import ./layout { Shell }
+import ./verdict { Verdict }
 
 view CaseScreen(number: Int) at "/desk/{number}" in Shell {
   live case = await Server.desk.one(number)
@@ -22,6 +25,16 @@ view CaseScreen(number: Int) at "/desk/{number}" in Shell {
     </header>
     <div class="with-aside">
       <div class="stack">
+        if not @case.readings.is_empty() {
+          <Verdict
+            stone={stone.combine(@case.readings.map(it => it.inscription))}
+            hope={@case.request.hope}
+            reading_count={@case.readings.size}
+          />
+          <Comparison readings={@case.readings} hope={@case.request.hope}/>
+        } else if @case.standing.stage is :visiting {
+          <p class="empty">"No volunteer has saved a reading yet."</p>
+        }
         if @case.standing.stage.is_open() { <Decision case={@case}/> }
       </div>
       <aside class="stack">
@@ -30,6 +43,10 @@ view CaseScreen(number: Int) at "/desk/{number}" in Shell {
           <RequestFacts request={@case.request}/>
           <Fact name="Received" text={locale.moment_date(@case.asked_at)}/>
         </dl>
+        if not @case.readings.is_empty() {
+          <h2>"Readings"</h2>
+          <ReadingLog readings={@case.readings}/>
+        }
         for visit in @case.visits { <VisitFacts visit={visit}/> }
       </aside>
     </div>

@@ -1,6 +1,7 @@
 // One grave, as a volunteer sees it: first the form, and afterward everyone's readings.
 import ../../share/stone
 import ../../src/visits
+import ./comparison { Comparison, ReadingLog }
 import ./headstone { Headstone }
 import ./layout { Shell }
 import ./reading_form { ReadingForm }
@@ -29,10 +30,16 @@ view GraveScreen(number: Int) at "/graves/{number}" in Shell {
           ", and the inquiry is closed."
         }
       </p>
-      <Headstone
-        stone={stone.combine(@detail.readings.map(it => it.inscription))}
-        caption="From {@detail.readings.size.with_noun("reading", "readings")}"
-      />
+      <div class="with-aside">
+        <Comparison readings={@detail.readings}/>
+        <aside class="stack">
+          <Headstone
+            stone={stone.combine(@detail.readings.map(it => it.inscription))}
+            caption="From {@detail.readings.size.with_noun("reading", "readings")}"
+          />
+          <ReadingLog readings={@detail.readings}/>
+        </aside>
+      </div>
     }
   </main>
 }

@@ -1,9 +1,21 @@
 // Small pieces that several screens show.
+import ../../share/fit { Fit }
 import ../../share/request { Request }
 import ../../share/stage { Stage }
 
 pub view StageBadge(stage: Stage) {
   <span class="badge" class.primary={stage is :visiting}>{stage.label}</span>
+}
+
+pub view FitBadge(fit: Fit) {
+  <span
+    class="badge"
+    class.success={fit is :matches}
+    class.warning={fit is :possible}
+    class.danger={fit is :ruled_out}
+  >
+    {fit.label}
+  </span>
 }
 
 // One line of a <dl class="facts">, which is left out if there's nothing to say.

@@ -1,0 +1,24 @@
+import ./collation { lined_up }
+import ./lettering { carved }
+
+fn why(hoped: Str, typed: [Str]) -> Text { explain(lined_up(typed), carved(hoped)) }
+
+test "each character is counted once" {
+  expect why("Kowalczyk", ["KOW?L???U", "KAW?L?Z??"])
+    == "4 of 9 characters agree, 1 different, 1 disputed, 3 illegible."
+}
+
+test "a near miss is pointed out, but only if nothing else differs" {
+  expect why("Żołądek", ["ZOLADEK"])
+    == "4 of 7 characters agree, 3 different. Only accent marks differ."
+  expect why("Żołądek", ["ZOLADAK"]) == "3 of 7 characters agree, 4 different."
+  expect why("Górska", ["GÓRSKI"]).ends_with("as between a man's name and a woman's.")
+  expect why("Górska", ["GARSKI"]) == "4 of 6 characters agree, 2 different."
+}
+
+test "lengths that don't agree are explained" {
+  expect why("Nowak", ["NOWACKI", "?????"]) == "No reading has 5 characters."
+  expect why("Nowak", ["NOWACKI", "NOWAK"])
+    == "5 of 5 characters agree. Some readers counted another length."
+  expect why("Nowak", ["???"]) == "Nobody has made out any of it."
+}

@@ -1,0 +1,122 @@
+// Readings lined up character by character, with what they add up to underneath.
+import locale
+import ../../share/collation { Cell, Lineup }
+import ../../share/fit { Mark }
+import ../../share/inscription { Line }
+import ../../share/lettering { illegible, spelled }
+import ../../share/request { Hope }
+import ../../share/stone
+import ../../src/readings { ShownReading }
+import ./headstone { Character, visible }
+
+// Only an editor's screen has a `hope` to pass.
+pub view Comparison(readings: [ShownReading], hope: Hope? = none) {
+  live combined = stone.combine(readings.map(it => it.inscription))
+
+  <div class="card comparison">
+    for line in Line.all {
+      lineups = @combined.lineups(line)
+      if lineups.size > 1 {
+        <p class="alert warning">
+          "{line.label}: readers counted {lengths(lineups)} characters. Only readings of equal length are lined up."
+        </p>
+      }
+      for lineup in lineups key lineup.cells.size {
+        <Grid
+          line={line}
+          cells={lineup.cells}
+          readings={readings}
+          hoped={hope?.characters(line) else []}
+        />
+      }
+    }
+    <p class="legend muted">
+      <span><span class="swatch filled"></span>"Read by one person only"</span>
+      <span><span class="swatch clash"></span>"Readers disagree"</span>
+      <span><b>"?"</b>"Illegible"</span>
+    </p>
+  </div>
+}
+
+fn lengths(lineups: [Lineup]) -> Text { locale.list(lineups.map(lineup => "{lineup.cells.size}")) }
+
+view Grid(line: Line, cells: [Cell], readings: [ShownReading], hoped: [Char]) {
+  live aligned = readings.filter(it => it.inscription.characters(line).size == cells.size)
+
+  <div class="scroller" tabindex="0" role="group" aria-label={line.label}>
+    <table class="grid {line.name}">
+      <caption>{line.label}</caption>
+      <tbody>
+        for i, reading in @aligned key i {
+          <tr class="reading">
+            <th scope="row">{reader_label(reading)}</th>
+            for position, character in reading.inscription.characters(line) key position {
+              <td
+                class.gap={character == illegible}
+                class.clash={character != illegible and cells[position] is :disputed(_)}
+              >
+                "{visible(character)}"
+              </td>
+            }
+          </tr>
+        }
+        <tr class="combined">
+          <th scope="row">"Combined"</th>
+          for position, cell in cells key position {
+            <td class.filled={has_one_reader(@aligned, line, position)}>
+              <Character cell={cell}/>
+            </td>
+          }
+        </tr>
+        if hoped.size == cells.size { <HopedRow cells={cells} hoped={hoped}/> }
+      </tbody>
+    </table>
+  </div>
+  if not hoped.is_empty() and hoped.size != cells.size {
+    <p class="muted length">
+      "{spelled(hoped)} has {hoped.size} characters, and this has {cells.size}."
+    </p>
+  }
+}
+
+view HopedRow(cells: [Cell], hoped: [Char]) {
+  <tr class="hoped">
+    <th scope="row">"Hoped for"</th>
+    for position, character in hoped key position {
+      mark = fit.mark(cells[position], character)
+      <td class="mark-{mark.name}" title={meaning(mark)}>"{visible(character)}"</td>
+    }
+  </tr>
+}
+
+table meaning(mark: Mark) -> Str {
+  :agrees    => "This is what was read"
+  :gap       => "Nobody could read this"
+  :contested => "Some readers saw this, and some didn't"
+  :differs   => "Something else was read"
+}
+
+fn has_one_reader(aligned: [ShownReading], line: Line, position: Int) -> Bool {
+  aligned.count(it => it.inscription.characters(line)[position] != illegible) == 1
+}
+
+fn reader_label(reading: ShownReading) -> Text {
+  name = if reading.is_own { "You" } else { reading.reader }
+  if reading.is_second_look { "{name}, again" } else { name }
+}
+
+// Who read the stone and when, with whatever they noticed.
+pub view ReadingLog(readings: [ShownReading]) {
+  <ul class="list" aria-label="Readings">
+    for i, reading in readings key i {
+      <li>
+        <div>
+          {reader_label(reading)}
+          <small>"Visit {reading.visit} · {locale.moment_date(reading.at)}"</small>
+          if reading.is_second_look { <small>"Read after seeing the earlier readings"</small> }
+          if not reading.remarks.is_blank() { <p class="prose">"“{reading.remarks}”"</p> }
+        </div>
+      </li>
+    }
+  </ul>
+}
