@@ -153,6 +153,10 @@ pub fn any_inquiry(db: State, _staff: Staff, number: Int) -> Inquiry {
   db.inquiries.get(number) else fail no_such_inquiry()
 }
 
+pub fn all_inquiries(db: State, _staff: Staff) -> List<(Int, Inquiry)> {
+  db.inquiries.all().to_list()
+}
+
 pub fn any_request(db: State, staff: Staff, number: Int) -> Asked {
   stored = db.requests.get(number) else fail no_such_inquiry()
   for_editor(staff, stored)

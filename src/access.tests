@@ -34,7 +34,7 @@ test "only staff can tell what a member's email address is" with scenarios {
   })
 }
 
-const not_for_volunteers = "/_calls/people/* /_calls/desk/*"
+const not_for_volunteers = "/_calls/people/* /_calls/desk/* /_calls/queue/*"
 
 // This is called for each of two users, on one server. If the test can't make an export work, it
 // prints a line to add here, and a release waits for that.
@@ -48,7 +48,7 @@ fn set_up_users(name: Str) -> Customer {
   Customer {
     people: [user],
     staff: [copy admin, clerk, copy volunteer],  // They may see every user's data.
-    staff_only: ["/_calls/people/*", "/_calls/desk/*", "/_calls/visits/*"],
+    staff_only: ["/_calls/people/*", "/_calls/desk/*", "/_calls/queue/*", "/_calls/visits/*"],
     refused: [(signed_out, "/_calls/account/me"), (volunteer, not_for_volunteers)],
     leavers: [(leaver, admin.new_call(Server.people.set_disabled(leaver_id, true)))],
   }

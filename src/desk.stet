@@ -42,7 +42,7 @@ export query one(staff: Staff, db: State, number: Int) -> Case {
   Case {
     standing: standing(db, number, inquiry),
     request: asked.request,
-    family: account.name_of(db, db.requests.get(number)?.owner else ""),
+    family: account.family_name(db, number),
     asked_at: asked.at,
     visits: db.visits.all().under(number).map(row => CaseVisit {
       number: row.key().1,

@@ -1,5 +1,6 @@
 // Readings as volunteers and editors are shown them.
 import ../share/inscription { Inscription }
+import ../share/stone { Stone }
 import ./access { OpenReading }
 import ./account
 import ./state { State }
@@ -27,4 +28,8 @@ pub fn shown(db: State, readings: [OpenReading], viewer_id: Str) -> List<ShownRe
     remarks: open.reading.remarks,
     at: open.reading.at,
   })
+}
+
+pub fn combined(readings: [OpenReading]) -> Stone {
+  stone.combine(readings.map(it => it.reading.inscription))
 }

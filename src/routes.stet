@@ -6,6 +6,7 @@ import ./account_mail
 import ./desk
 import ./inquiries
 import ./people
+import ./queue
 import ./reset
 import ./state { database }
 import ./visits
@@ -23,6 +24,7 @@ pub fn add(edit router: backend.Router) {
   desk.add_routes(edit router)
   inquiries.add_routes(edit router)
   people.add_routes(edit router)
+  queue.add_routes(edit router)
   reset.add_routes(edit router)
   visits.add_routes(edit router)
   backend.add_sign_out(edit router, database)

@@ -7,6 +7,7 @@ import ./layout { Layout, Shell }
 import ./account_screen
 import ./ask_screen
 import ./case_screen
+import ./desk_screen
 import ./grave_screen
 import ./graves_screen
 import ./inquiries_screen
@@ -25,7 +26,8 @@ view Home() at "/" in Shell {
   task go_to_work {
     match @me.role {
       :volunteer => router.replace("/graves")
-      else => router.replace("/inquiries")
+      :editor | :admin => router.replace("/desk")
+      :family => router.replace("/inquiries")
     }
   }
 }

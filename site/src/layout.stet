@@ -31,6 +31,9 @@ pub view Shell(children: view()) in Layout {
     <header>
       <a class="brand" href="/"><Icon name={icons.landmark}/>"Headstone Desk"</a>
       <nav>
+        if @me.role.is_editor() {
+          <a href="/desk" aria-current={current_if("desk")}><Icon name={icons.inbox}/>"Desk"</a>
+        }
         if @me.role is :volunteer {
           <a href="/graves" aria-current={current_if("graves")}>
             <Icon name={icons.map_pin}/>"Graves"

@@ -1,0 +1,66 @@
+// The editors' list of inquiries, sorted into piles by whose turn it is.
+import fields
+import server/backend { Staff }
+import ../share/fit { Fit }
+import ../share/pile { Pile, Status }
+import ./access
+import ./account
+import ./readings
+import ./state { Inquiry, State }
+
+// `fit` is none until someone has read the stone.
+pub data Entry {
+  number: Int,
+  hope: Text,
+  family: Text,
+  cemetery: Text,
+  status: Status,
+  reading_count: Int,
+  fit: Fit?,
+  changed_at: Moment,
+}
+
+pub Entry is fields.Fields
+
+pub data PileSize { pile: Pile, size: Int }
+pub data Queue { sizes: List<PileSize>, entries: List<Entry> }
+
+export query list(staff: Staff, db: State, pile: Pile) -> Queue {
+  statuses = access.all_inquiries(db, staff)
+    .map(((number, inquiry)) => (number, status_of(db, number, inquiry)))
+  Queue {
+    sizes: Pile.all.map(it => PileSize {
+      pile: it,
+      size: statuses.count(((_, status)) => status.pile == it),
+    }),
+    entries: statuses
+      .filter(((_, status)) => status.pile == pile)
+      .map(((number, status)) => entry(db, staff, number, status)),
+  }
+}
+
+fn status_of(db: State, number: Int, inquiry: Inquiry) -> Status {
+  match inquiry.stage {
+    :received => :new
+    :visiting => if db.reading_count(number, inquiry.visit) == 0 { :waiting } else { :read }
+    :answered => :answered
+    :withdrawn => :withdrawn
+  }
+}
+
+fn entry(db: State, staff: Staff, number: Int, status: Status) -> Entry {
+  request = access.any_request(db, staff, number).request
+  saved = access.readings_for_editor(db, staff, number)
+  inquiry = access.any_inquiry(db, staff, number)
+  Entry {
+    number,
+    hope: request.hope.words(),
+    family: account.family_name(db, number),
+    cemetery: request.cemetery,
+    status,
+    reading_count: saved.size,
+    fit: if saved.is_empty() { none } else { readings.combined(saved).fit(request.hope) },
+    changed_at: saved.map(it => it.reading.at).filter(at => at > inquiry.changed_at).max()
+      else inquiry.changed_at,
+  }
+}

@@ -1,0 +1,44 @@
+import test_tabs { css, role }
+import server/scenarios { wait }
+import ./account { joined, signed_in }
+import ./desk { grave_to_visit, request_visit }
+import ./inquiries { asking_for }
+import ./main { play }
+import ./visits { read_stone, volunteer }
+
+test "the desk sorts inquiries by whose turn it is" with scenarios, test_tabs {
+  play(() => {
+    (ann, bo, editor) = (joined("ann"), volunteer("bo"), signed_in("admin"))
+    _ = ann.send(Server.inquiries.ask(asking_for("Bąk", 1901)))
+    for year in 1902..=1905 { _ = grave_to_visit(ann, year: year) }
+    read_stone(bo, 3, "NOW??", died: "1902")
+    request_visit(editor, 3)
+    ann.send(Server.inquiries.withdraw(5))
+    wait(3h)
+    read_stone(bo, 2, "NOW??", died: "1902")
+    read_stone(volunteer("cy"), 2, "??WAK")
+    wait(61m)
+
+    tab = editor.open_tab("/")
+    place = "Stary Cmentarz, Tarnów ann"
+    expect tab.texts(role(:tab)) == ["Your turn 2", "With volunteers 2", "Closed 1"]
+    expect tab.texts(css("tbody tr")) == [
+      "Bąk, died 1901 1 {place} New 0 4 hours ago",
+      "Nowak, died 1902 2 {place} Readings in 2 Matches 1 hour ago",
+    ]
+    tab.click("With volunteers 2")
+    expect tab.texts(css("tbody tr")) == [
+      "Nowak, died 1903 3 {place} Awaiting a visit 1 Doesn't fit 4 hours ago",
+      "Nowak, died 1904 4 {place} Awaiting a visit 0 4 hours ago",
+    ]
+    tab.click("Closed 1")
+    tab.click("Nowak, died 1905")
+    expect tab.address() == "/desk/5"
+  })
+}
+
+test "an empty desk says so" with scenarios, test_tabs {
+  play(() => {
+    expect signed_in("admin").open_tab("/").is_visible("Nothing is waiting for an editor.")
+  })
+}
