@@ -3,9 +3,10 @@
 import calls
 import server/backend { Staff, User }
 import server/private_rows { Private }
+import ../share/inscription { Inscription }
 import ../share/roles { Role }
 import ../share/stage { Stage }
-import ./state { Asked, Inquiry, Reading, State }
+import ./state { Answer, Asked, Inquiry, Reading, State }
 
 // A stranger gets the same words whether or not the inquiry exists.
 fn no_such_inquiry() -> calls.CallError { calls.not_found("That inquiry can't be found.") }
@@ -44,6 +45,17 @@ pub fn own_inquiry(db: State, user_id: Str, number: Int) -> Inquiry {
 pub fn own_request(db: State, user: User, number: Int) -> Asked {
   stored = db.requests.get(number) else fail no_such_inquiry()
   own(user, stored) else fail no_such_inquiry()
+}
+
+pub fn own_answer(db: State, user: User, number: Int) -> Answer? {
+  stored = try db.answers.get(number)
+  copy (try own(user, stored))
+}
+
+// A family sees what was read once they've been answered, but not who read it.
+pub fn inscriptions_for_family(db: State, user: User, number: Int) -> List<Inscription> {
+  if own_answer(db, user, number) is none { return [] }
+  readings_through(db, number, Int.max_value()).map(it => it.reading.inscription)
 }
 
 // ## Volunteers
@@ -160,6 +172,11 @@ pub fn all_inquiries(db: State, _staff: Staff) -> List<(Int, Inquiry)> {
 pub fn any_request(db: State, staff: Staff, number: Int) -> Asked {
   stored = db.requests.get(number) else fail no_such_inquiry()
   for_editor(staff, stored)
+}
+
+pub fn any_answer(db: State, staff: Staff, number: Int) -> Answer? {
+  stored = try db.answers.get(number)
+  copy for_editor(staff, stored)
 }
 
 pub fn readings_for_editor(db: State, _staff: Staff, number: Int) -> List<OpenReading> {

@@ -10,10 +10,6 @@ pub type UserName = state.UserName
 
 pub fn name_of(db: State, user_id: Str) -> Text { db.names.get(user_id) else "" }
 
-pub fn family_name(db: State, number: Int) -> Text {
-  name_of(db, db.requests.get(number)?.owner else "")
-}
-
 pub data Me { name: Text, role: Role }
 
 export query me(user: User, db: State) -> Me {

@@ -1,14 +1,17 @@
 // What an editor does with one inquiry.
 import calls { Seen }
 import server/backend { Staff, Tx }
+import server/private_rows { Private }
 import ../share/brief { Brief }
-import ../share/request { Hope, Request }
+import ../share/finding { Finding }
+import ../share/request { Hope, Note, Request }
 import ../share/stage { Stage }
 import ./access
 import ./account
+import ./answers { ShownAnswer }
 import ./giveaway
 import ./readings { ShownReading }
-import ./state { Inquiry, State, Visit }
+import ./state { Answer, Inquiry, State, Visit }
 
 // All that an editor's decision rests on. The page sends it back, and the decision is refused if
 // any of it has changed since. `brief` and `reading_count` are the latest visit's. Readings never
@@ -24,6 +27,7 @@ pub data Case {
   asked_at: Moment,
   visits: List<CaseVisit>,
   readings: List<ShownReading>,
+  answer: ShownAnswer?,
 }
 
 fn standing(db: State, number: Int, inquiry: Inquiry) -> Standing {
@@ -42,7 +46,7 @@ export query one(staff: Staff, db: State, number: Int) -> Case {
   Case {
     standing: standing(db, number, inquiry),
     request: asked.request,
-    family: account.family_name(db, number),
+    family: account.name_of(db, db.family_id(number)),
     asked_at: asked.at,
     visits: db.visits.all().under(number).map(row => CaseVisit {
       number: row.key().1,
@@ -50,6 +54,7 @@ export query one(staff: Staff, db: State, number: Int) -> Case {
       requested_at: row.value().requested_at,
     }),
     readings: readings.shown(db, access.readings_for_editor(db, staff, number), staff.id),
+    answer: access.any_answer(db, staff, number).map(it => answers.shown(db, it)),
   }
 }
 
@@ -91,4 +96,25 @@ fn check_gives_nothing_away(brief: Brief, hope: Hope) {
     "“{word}” would tell volunteers what the family hopes to find. Put it another way.",
     field: field,
   )
+}
+
+export mutation answer(
+  staff: Staff,
+  edit db: State,
+  edit tx: Tx,
+  seen: Seen<Standing>,
+  finding: Finding,
+  message: Note,
+) {
+  number = seen.value.number
+  inquiry = undecided(db, staff, seen)
+  hope = access.any_request(db, staff, number).request.hope
+  fit = readings.combined(access.readings_for_editor(db, staff, number)).fit(hope)
+  if not finding.is_supported_by(fit) {
+    fail calls.invalid("The readings don't support that answer.", field: "finding")
+  }
+
+  sent = Answer { finding, message, editor_id: tx.user_id, at: tx.now }
+  db.answers.insert(number, Private(db.family_id(number), sent))
+  db.inquiries.put(number, Inquiry { ..inquiry, stage: :answered, changed_at: tx.now })
 }

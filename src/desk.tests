@@ -1,4 +1,4 @@
-import test_tabs { css }
+import test_tabs { css, role }
 import server/scenarios { TestClient, wait }
 import ../share/lettering { Surname, Year }
 import ../share/request { Note, Request }
@@ -37,13 +37,13 @@ test "an editor sends volunteers, once the name is out of the directions"
     }))
 
     tab = invited("ewa", :editor).0.open_tab("/desk/1")
-    tab.click(css("footer button"))
+    tab.click(role(:button, "Send volunteers"))
     expect tab.texts(css(".field-error"))
       == ["“Nowaków” would tell volunteers what the family hopes to find. Put it another way."]
 
     tab.type("Section, row and grave", "Section 4")
     tab.type("Directions", "Under the lime tree")
-    tab.click(css("footer button"))
+    tab.click(role(:button, "Send volunteers"))
     expect tab.has_text(css("aside"), "Under the lime tree")
     expect ann.send(Server.inquiries.one(1)).stage is :visiting
   })

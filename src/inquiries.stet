@@ -5,15 +5,41 @@ import server/backend { Tx, User }
 import server/private_rows { Private }
 import ../share/request { Request }
 import ../share/stage { Stage }
+import ../share/stone { Stone }
 import ./access
+import ./answers { ShownAnswer }
 import ./state { Asked, Inquiry, State }
 
-pub data OwnInquiry { key number: Int, request: Request, asked_at: Moment, stage: Stage }
+pub data Outcome { answer: ShownAnswer, stone: Stone, reading_count: Int }
+
+pub data OwnInquiry {
+  key number: Int,
+  request: Request,
+  asked_at: Moment,
+  stage: Stage,
+  outcome: Outcome?,
+}
+
+fn outcome(db: State, user: User, number: Int) -> Outcome? {
+  answer = try access.own_answer(db, user, number)
+  inscriptions = access.inscriptions_for_family(db, user, number)
+  Outcome {
+    answer: answers.shown(db, answer),
+    stone: stone.combine(inscriptions),
+    reading_count: inscriptions.size,
+  }
+}
 
 fn shown(db: State, user: User, number: Int) -> OwnInquiry {
   asked = access.own_request(db, user, number)
   stage = access.own_inquiry(db, user.id, number).stage
-  OwnInquiry { number, request: asked.request, asked_at: asked.at, stage }
+  OwnInquiry {
+    number,
+    request: asked.request,
+    asked_at: asked.at,
+    stage,
+    outcome: outcome(db, user, number),
+  }
 }
 
 // The newest come first.

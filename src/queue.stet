@@ -1,6 +1,7 @@
 // The editors' list of inquiries, sorted into piles by whose turn it is.
 import fields
 import server/backend { Staff }
+import ../share/finding { Finding }
 import ../share/fit { Fit }
 import ../share/pile { Pile, Status }
 import ./access
@@ -17,6 +18,7 @@ pub data Entry {
   status: Status,
   reading_count: Int,
   fit: Fit?,
+  finding: Finding?,
   changed_at: Moment,
 }
 
@@ -55,11 +57,12 @@ fn entry(db: State, staff: Staff, number: Int, status: Status) -> Entry {
   Entry {
     number,
     hope: request.hope.words(),
-    family: account.family_name(db, number),
+    family: account.name_of(db, db.family_id(number)),
     cemetery: request.cemetery,
     status,
     reading_count: saved.size,
     fit: if saved.is_empty() { none } else { readings.combined(saved).fit(request.hope) },
+    finding: access.any_answer(db, staff, number)?.finding,
     changed_at: saved.map(it => it.reading.at).filter(at => at > inquiry.changed_at).max()
       else inquiry.changed_at,
   }

@@ -3,6 +3,7 @@
 import server/private_rows { Private }
 import server/saved_state { Tx }
 import ../share/roles { Role }
+import ../share/stone
 import ./giveaway
 import ./state { State }
 
@@ -28,7 +29,8 @@ pub fn stages_are_earned(before: State, after: State, tx: Tx) -> Bool {
       none => false
       some(:received) => old_inquiry is none and after.is_family(tx.user_id, number)
       some(:withdrawn) => after.is_family(tx.user_id, number)
-      some(:visiting) | some(:answered) => is_editor(tx)
+      some(:visiting) => is_editor(tx)
+      some(:answered) => is_editor(tx) and after.answers.has(number)
     }
   })
 }
@@ -64,6 +66,30 @@ pub fn editors_are_remembered(before: State, after: State, tx: Tx) -> Bool {
   after.former_editors.all_changes(before.former_editors, (_, _, last) => {
     is_editor(tx) and last == after.requests.size()
   })
+}
+
+pub fn answers_are_fixed(before: State, after: State, tx: Tx) -> Bool {
+  after.answers.all_changes(before.answers, (number, old_answer, new_answer) => {
+    answer = new_answer else return false
+    closes_it = before.inquiries.get(number)?.stage.is_open() == true
+      and after.inquiries.get(number)?.stage == :answered
+    old_answer is none and closes_it and is_editor(tx) and after.is_family(answer.owner, number)
+  })
+}
+
+pub fn confirmations_are_true(before: State, after: State) -> Bool {
+  after.answers.all_changes(before.answers, (number, _, new_answer) => {
+    stored = new_answer else return true
+    inside(stored)?.finding != :confirmed or is_full_match(after, number)
+  })
+}
+
+fn is_full_match(db: State, number: Int) -> Bool {
+  stored = db.requests.get(number) else return false
+  asked = inside(stored) else return false
+  readings = db.readings.all().under(number).values()
+  inscriptions = readings.filter_map(reading => inside(reading)?.inscription)
+  stone.combine(inscriptions).fit(asked.request.hope) is :matches
 }
 
 // A rule has to see a row whoever owns it. All that leaves this module is yes or no.

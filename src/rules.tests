@@ -2,12 +2,13 @@
 // rule were weakened or removed.
 import server/private_rows { Private }
 import server/saved_state
+import ../share/finding { Finding }
 import ../share/lettering { NameLine }
 import ../share/stage { Stage }
 import ../share/request { Note }
 import ./desk { brief_with }
 import ./inquiries { asking_for }
-import ./state { Asked, Inquiry, Reading, Visit }
+import ./state { Answer, Asked, Inquiry, Reading, Visit }
 import ./visits { carving }
 
 fn request_by(family: Str, year: Int = 1912) -> Private<Asked> {
@@ -16,7 +17,7 @@ fn request_by(family: Str, year: Int = 1912) -> Private<Asked> {
 
 fn at_stage(stage: Stage) -> Inquiry { Inquiry { stage, visit: 1, changed_at: Moment.epoch() } }
 
-fn reading_by(reader: Str, surname: NameLine = "NOWAK") -> Private<Reading> {
+fn reading_by(reader: Str, surname: NameLine = "NOWA?") -> Private<Reading> {
   Private(reader, Reading {
     inscription: carving(surname, died: "1912"),
     remarks: "",
@@ -108,4 +109,25 @@ test "what a former editor has seen isn't forgotten" {
   expect is_allowed("ewa", :admin, db => db.former_editors.put("ida", 2))
   expect not is_allowed("ewa", :admin, db => db.former_editors.put("ida", 0))
   expect not is_allowed("ewa", :admin, db => db.former_editors.remove("ida"))
+}
+
+fn force_answer(edit db: State, number: Int, finding: Finding, family: Str = "ann") {
+  answer = Answer { finding, message: "", editor_id: "ewa", at: Moment.epoch() }
+  db.answers.put(number, Private(family, answer))
+  db.inquiries.put(number, at_stage(:answered))
+}
+
+test "an editor answers the family once" {
+  expect is_allowed("ewa", :editor, db => force_answer(edit db, 1, :possible))
+  expect not is_allowed("ann", :volunteer, db => force_answer(edit db, 1, :possible))
+  expect not is_allowed("ewa", :editor, db => force_answer(edit db, 1, :possible, family: "bo"))
+  expect not is_allowed("ewa", :editor, db => db.inquiries.put(1, at_stage(:answered)))
+  expect not is_allowed("ewa", :editor, db => {
+    force_answer(edit db, 1, :possible)
+    db.inquiries.put(1, at_stage(:visiting))
+  })
+}
+
+test "only a full match is confirmed" {
+  expect not is_allowed("ewa", :editor, db => force_answer(edit db, 1, :confirmed))
 }

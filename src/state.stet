@@ -5,6 +5,7 @@ import server/private_rows { Private }
 import server/saved_state
 import server/store
 import ../share/brief { Brief }
+import ../share/finding { Finding }
 import ../share/inscription { Inscription }
 import ../share/request { Note, Request }
 import ../share/roles { Role }
@@ -44,7 +45,9 @@ pub ReadingIndexes is store.Indexes<ReadingKey, Private<Reading>> {
   fn add_keys(edit self, _key: ReadingKey, reading: Private<Reading>) { @reader.add(reading.owner) }
 }
 
-// Only access.stet can look inside a row that's Private.
+pub data Answer { finding: Finding, message: Note, editor_id: Text, at: Moment }
+
+// Only access.stet and the rules can look inside a row that's Private.
 pub type State {
   // By user id. Show these to others, and not email addresses.
   pub names: store.Table<Text, UserName> = store.Table(),
@@ -56,6 +59,8 @@ pub type State {
   // Owned by the volunteer.
   pub readings: store.Table<ReadingKey, Private<Reading>, store.InMemory, ReadingIndexes> =
     store.Table(),
+  // By the inquiry's number, and owned by the family. With a reading, this would reveal the name.
+  pub answers: store.Table<Int, Private<Answer>> = store.Table(),
   // For someone who was once an editor, the number of the last inquiry that they could open.
   pub former_editors: store.Table<Text, Int> = store.Table(),
 }
@@ -83,7 +88,15 @@ pub State is saved_state.Stored {
   // This runs after every change. If a rule is broken, nothing is saved.
   fn rules(before: State, after: State, edit tx: saved_state.Tx) {
     // A new table won't compile until it's listed here. Give it a rule too.
-    State { names: _, requests: _, inquiries: _, visits: _, readings: _, former_editors: _ } = after
+    State {
+      names: _,
+      requests: _,
+      inquiries: _,
+      visits: _,
+      readings: _,
+      answers: _,
+      former_editors: _,
+    } = after
 
     tx.guard_rule(
       "only an editor can set someone else's name",
@@ -124,11 +137,21 @@ pub State is saved_state.Stored {
     )
     proved require kept_readers
 
+    kept_answers =
+      tx.keeps_rule("an editor answers the family once", rules.answers_are_fixed(before, after, tx))
+    proved require kept_answers
+
+    tx.guard_rule("only a full match is confirmed", rules.confirmations_are_true(before, after))
+
     tx.guard_rule(
       "what a former editor has seen isn't forgotten",
       rules.editors_are_remembered(before, after, tx),
     )
   }
+}
+
+pub fn State.family_id(self, number: Int) -> Text {
+  @requests.get(number)?.owner else panic("an inquiry has a request")
 }
 
 pub fn State.is_family(self, user_id: Str, number: Int) -> Bool {

@@ -1,18 +1,17 @@
 // One inquiry, as an editor sees it.
-import calls
 import locale
-import widgets/toasts
-import ../../share/brief { Brief }
 import ../../share/stone
-import ../../src/desk { Case, CaseVisit }
-import ./brief_form { BriefForm }
+import ../../src/desk { CaseVisit }
+import ./answer { AnswerCard }
 import ./comparison { Comparison, ReadingLog }
+import ./decision { Decision }
 import ./labels { Fact, RequestFacts, StageBadge }
 import ./layout { Shell }
 import ./verdict { Verdict }
 
 view CaseScreen(number: Int) at "/desk/{number}" in Shell {
   live case = await Server.desk.one(number)
+  live combined = stone.combine(@case.readings.map(it => it.inscription))
 
   <title>"Inquiry {number}"</title>
   <main class="flow">
@@ -25,17 +24,16 @@ view CaseScreen(number: Int) at "/desk/{number}" in Shell {
     </header>
     <div class="with-aside">
       <div class="stack">
+        if @case.answer is some(answer) { <AnswerCard answer={answer}/> }
         if not @case.readings.is_empty() {
-          <Verdict
-            stone={stone.combine(@case.readings.map(it => it.inscription))}
-            hope={@case.request.hope}
-            reading_count={@case.readings.size}
-          />
+          <Verdict stone={@combined} hope={@case.request.hope} reading_count={@case.readings.size}/>
           <Comparison readings={@case.readings} hope={@case.request.hope}/>
         } else if @case.standing.stage is :visiting {
           <p class="empty">"No volunteer has saved a reading yet."</p>
         }
-        if @case.standing.stage.is_open() { <Decision case={@case}/> }
+        if @case.standing.stage.is_open() {
+          <Decision case={@case} fit={@combined.fit(@case.request.hope)}/>
+        }
       </div>
       <aside class="stack">
         <h2>"What the family asked"</h2>
@@ -60,17 +58,4 @@ view VisitFacts(visit: CaseVisit) {
     <Fact name="Volunteers were sent to" text="{visit.brief.cemetery}\n{visit.brief.plot}"/>
     <Fact name="Directions" text={visit.brief.directions}/>
   </dl>
-}
-
-view Decision(case: Case) {
-  live decision = calls.deciding_on(case.standing)
-
-  fn send_volunteers(brief: Brief) {
-    await Server.desk.send_volunteers(@decision.seen, brief)
-    toasts.show("The grave is on the volunteers' list.", kind: :success)
-  }
-
-  <div class="card stack">
-    <BriefForm case={case} on.send={await send_volunteers(value)}/>
-  </div>
 }

@@ -64,6 +64,7 @@ view Entries(entries: List<Entry>, pile: Pile) {
           class.success={entry.status is :read}
         >
           {entry.status.label}
+          if entry.finding is some(finding) { ": {finding.label}" }
         </span>
         "fit" => if entry.fit is some(fit) { <FitBadge fit={fit}/> }
         "changed_at" => <RelativeTime at={entry.changed_at} is_past={true}/>

@@ -2,7 +2,7 @@
 import icons { Icon }
 import locale
 import ../../src/inquiries { OwnInquiry }
-import ./labels { StageBadge }
+import ./labels { FindingBadge, StageBadge }
 import ./layout { Shell }
 
 view InquiriesScreen() at "/inquiries" in Shell {
@@ -34,7 +34,11 @@ view InquiryTile(inquiry: OwnInquiry) {
     <h2><a href="/inquiries/{inquiry.number}">{inquiry.request.hope.words()}</a></h2>
     <p>{inquiry.request.cemetery}</p>
     <footer>
-      <StageBadge stage={inquiry.stage}/>
+      if inquiry.outcome is some(outcome) {
+        <FindingBadge finding={outcome.answer.finding}/>
+      } else {
+        <StageBadge stage={inquiry.stage}/>
+      }
       <small class="muted">"No. {inquiry.number} · {locale.moment_date(inquiry.asked_at)}"</small>
     </footer>
   </li>

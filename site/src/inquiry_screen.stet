@@ -2,8 +2,10 @@
 import locale
 import widgets/dialog
 import ../../src/inquiries { OwnInquiry }
+import ./answer { AnswerCard }
 import ./labels { Fact, RequestFacts }
 import ./layout { Shell }
+import ./verdict { Verdict }
 
 view InquiryScreen(number: Int) at "/inquiries/{number}" in Shell {
   live inquiry = await Server.inquiries.one(number)
@@ -15,7 +17,20 @@ view InquiryScreen(number: Int) at "/inquiries/{number}" in Shell {
       <p>"Inquiry no. {number}"</p>
     </hgroup>
     <div class="with-aside">
-      <Progress inquiry={@inquiry}/>
+      if @inquiry.outcome is some(outcome) {
+        <div class="stack">
+          <AnswerCard answer={outcome.answer}/>
+          if outcome.reading_count > 0 {
+            <Verdict
+              stone={outcome.stone}
+              hope={@inquiry.request.hope}
+              reading_count={outcome.reading_count}
+            />
+          }
+        </div>
+      } else {
+        <Progress inquiry={@inquiry}/>
+      }
       <aside class="stack">
         <h2>"What you asked"</h2>
         <dl class="facts">

@@ -1,4 +1,5 @@
 // Small pieces that several screens show.
+import ../../share/finding { Finding }
 import ../../share/fit { Fit }
 import ../../share/request { Request }
 import ../../share/stage { Stage }
@@ -15,6 +16,17 @@ pub view FitBadge(fit: Fit) {
     class.danger={fit is :ruled_out}
   >
     {fit.label}
+  </span>
+}
+
+pub view FindingBadge(finding: Finding) {
+  <span
+    class="badge"
+    class.success={finding is :confirmed}
+    class.warning={finding is :possible}
+    class.danger={finding is :different}
+  >
+    {finding.label}
   </span>
 }
 

@@ -33,5 +33,5 @@ table headline(fit: Fit) -> Str {
   :matches   => "The stone has this name and year"
   :possible  => "The stone could have this name and year"
   :ruled_out => "The stone doesn't fit"
-  :unread    => "Nothing could be made out yet"
+  :unread    => "Nothing could be made out"
 }

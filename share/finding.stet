@@ -1,0 +1,29 @@
+// What an editor can tell a family.
+import ./fit { Fit }
+
+pub table Finding | label: Str         | meaning: Str {
+  confirmed       | "Confirmed"        | "The stone has the surname and year that you hoped for."
+  possible        | "Possible"         | "This could be the person, but the stone leaves it open."
+  different       | "Not a match"      | "The stone doesn't have the surname and year that you hoped for."
+  unreadable      | "Couldn't be read" | "The stone couldn't be found, or too little of it could be read."
+}
+
+// Between a full match and nothing at all, the editor's judgment decides. Masons misspell names, so
+// even a stone that doesn't fit may be the right one.
+pub table Finding.is_supported_by(self, fit: Fit) -> Bool {
+  :confirmed  | :matches => true
+  :confirmed  | _        => false
+  _           | :matches => false
+  :unreadable | _        => true
+  _           | :unread  => false
+  _           | _        => true
+}
+
+// A full match is always confirmed, and nothing else is.
+claim every fit: Fit { Finding.confirmed.is_supported_by(fit) == (fit is :matches) }
+claim every finding: Finding { finding.is_supported_by(:matches) == (finding is :confirmed) }
+
+// An editor always has something that they can answer.
+claim every fit: Fit {
+  any finding: Finding { finding.is_supported_by(fit) }
+}

@@ -1,0 +1,54 @@
+// Where an editor decides between answering and sending volunteers.
+import calls
+import widgets/dialog
+import widgets/tabs
+import widgets/toasts
+import ../../share/brief { Brief }
+import ../../share/fit { Fit }
+import ../../src/desk { Case }
+import ./answer { AnswerForm, Reply }
+import ./brief_form { BriefForm }
+
+type Choice = answer | visit
+
+pub view Decision(case: Case, fit: Fit) {
+  live decision = calls.deciding_on(case.standing)
+  var choice = if case.standing.reading_count > 0 { Choice.answer } else { Choice.visit }
+
+  fn send_volunteers(brief: Brief) {
+    await Server.desk.send_volunteers(@decision.seen, brief)
+    toasts.show("The grave is on the volunteers' list.", kind: :success)
+  }
+
+  fn send_answer(reply: Reply) {
+    question = "Tell {case.family} “{reply.finding.label}”?"
+    detail = "This closes the inquiry, and an answer can't be changed."
+    if await dialog.confirm(question, detail: detail, accept: "Send") {
+      await Server.desk.answer(@decision.seen, reply.finding, reply.message)
+      toasts.show("The answer has been sent.", kind: :success)
+    }
+  }
+
+  <div class="card stack">
+    <tabs.Tabs
+      id="decision"
+      aria-label="Next step"
+      items={Choice.all}
+      selected={@choice}
+      on.select={@choice = value}
+    >
+      view label(tab) {
+        if tab is :answer { "Answer the family" } else { "{brief_form.purpose(case.standing)}" }
+      }
+    </tabs.Tabs>
+    // Both forms stay drawn, so that a look at one doesn't lose what's typed in the other.
+    <tabs.Panel id="decision">
+      <div hidden={@choice is not :answer}>
+        <AnswerForm fit={fit} on.send={await send_answer(value)}/>
+      </div>
+      <div hidden={@choice is not :visit}>
+        <BriefForm case={case} on.send={await send_volunteers(value)}/>
+      </div>
+    </tabs.Panel>
+  </div>
+}

@@ -1,0 +1,91 @@
+import test_tabs { css, role }
+import server/scenarios { TestClient }
+import ../share/lettering { NameLine, YearLine }
+import ./account { joined, signed_in }
+import ./desk { as_seen, grave_to_visit, request_visit }
+import ./inquiries { asking_for }
+import ./main { play }
+import ./people { invited }
+import ./visits { read_stone, volunteer }
+
+pub fn answer(editor: TestClient, number: Int, finding: Finding) {
+  editor.send(Server.desk.answer(as_seen(editor, number), finding, ""))
+}
+
+test "an editor answers, and the family sees that with the stone" with scenarios, test_tabs {
+  play(() => {
+    ann = joined("ann")
+    number = grave_to_visit(ann, surname: "Żak")
+    read_stone(volunteer("bogdan"), number, "ŻA?", died: "1912")
+    read_stone(volunteer("celina"), number, "Z??", died: "1???")
+    family = ann.open_tab("/inquiries/{number}")
+    expect family.texts(css("[aria-current=step] h2")) == ["Volunteers read the stone"]
+    expect family.count(css(".carving")) == 0
+
+    office = invited("ewa", :editor).0.open_tab("/desk/{number}")
+    expect office.texts(css("fieldset b")) == ["Possible", "Not a match", "Couldn't be read"]
+    office.click(role(:radio, "Possible"))
+    office.type("Message to the family", "The last letter has flaked off.")
+    office.click("Send answer")
+    office.click("Send")
+    expect office.has_text(css("#answer"), "The last letter has flaked off.")
+    expect not office.is_visible("Send answer")
+
+    family.reload()
+    expect family.texts(css("#answer > *")) == [
+      "Possible",
+      "This could be the person, but the stone leaves it open.",
+      "The last letter has flaked off.",
+      "ewa, Mar 1, 2027",
+    ]
+    expect family.texts(css(".carving")) == ["Ż / Z A ?", "1 9 1 2"]
+    expect family.texts(css("figcaption")) == ["From 2 readings"]
+    expect not family.received_text().contains("bogdan")
+    family.click("My inquiries")
+    expect family.texts(css(".tiles .badge")) == ["Possible"]
+    office.visit("/desk?pile=closed")
+    expect office.texts(css("tbody .status")) == ["Answered: Possible"]
+  })
+}
+
+test "a stone is confirmed only once every character is settled" with scenarios {
+  play(() => {
+    (ann, editor) = (joined("ann"), signed_in("admin"))
+    number = grave_to_visit(ann)
+    for (name, surname, died) in [("bo", "NOW??", "19??"), ("cy", "??WAK", "???2")] {
+      read_stone(volunteer(name), number, NameLine(surname), died: YearLine(died))
+      expect editor.send(Server.desk.answer(as_seen(editor, number), :confirmed, "")) fails e
+        and e.kind is :invalid
+    }
+
+    read_stone(volunteer("di"), number, "", died: "??1?")
+    expect answer(editor, number, :different) fails _
+    answer(editor, number, :confirmed)
+    expect ann.send(Server.inquiries.one(number)).outcome?.answer.finding is some(:confirmed)
+  })
+}
+
+test "with no readings, an editor can only say that it couldn't be read" with scenarios {
+  play(() => {
+    editor = signed_in("admin")
+    number = joined("ann").send(Server.inquiries.ask(asking_for("Nowak", 1912)))
+    for finding in [Finding.confirmed, Finding.possible, Finding.different] {
+      expect answer(editor, number, finding) fails _
+    }
+
+    answer(editor, number, :unreadable)
+  })
+}
+
+test "an answer is final" with scenarios {
+  play(() => {
+    (ann, bo, editor) = (joined("ann"), volunteer("bo"), signed_in("admin"))
+    number = grave_to_visit(ann)
+    answer(editor, number, :unreadable)
+    expect answer(editor, number, :unreadable) fails e and "{e}".contains("already been answered")
+    expect request_visit(editor, number) fails e and "{e}".contains("already been answered")
+    expect ann.send(Server.inquiries.withdraw(number)) fails e
+      and e.message == "This inquiry has already been answered."
+    expect bo.send(Server.visits.list()).to_read.is_empty()
+  })
+}
