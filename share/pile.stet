@@ -1,4 +1,6 @@
 // Where an inquiry stands, in the words that editors see.
+import ./stage { Stage }
+
 pub table Pile | label: Str        | if_empty: Str {
   desk         | "Your turn"       | "Nothing is waiting for an editor."
   out          | "With volunteers" | "No grave is waiting for a visit."
@@ -11,4 +13,14 @@ pub table Status | label: Str         | pile: Pile {
   waiting        | "Awaiting a visit" | :out
   answered       | "Answered"         | :closed
   withdrawn      | "Withdrawn"        | :closed
+}
+
+// `reading_count` is for the latest visit.
+pub fn Status.of_inquiry(stage: Stage, reading_count: Int) -> Status {
+  match stage {
+    :received => :new
+    :visiting => if reading_count == 0 { :waiting } else { :read }
+    :answered => :answered
+    :withdrawn => :withdrawn
+  }
 }

@@ -97,7 +97,7 @@ test "an editor sees the readings lined up, and how they fit" with scenarios, te
     read_stone(volunteer("di"), number, "Ż????")
     wait(15s)
 
-    expect tab.texts(css("#verdict h2")) == ["The stone could have this name and year"]
+    expect tab.texts(css("#verdict h2")) == ["The reading could be this name"]
     expect tab.texts(css("#verdict dd")) == [
       "Could fit 3 of 6 characters agree, 1 disputed, 2 illegible. Some readers counted another length.",
       "Matches 4 of 4 characters agree.",
@@ -121,7 +121,7 @@ test "a year of birth isn't compared with the year of death" with scenarios, tes
     request_visit(editor, number)
     read_stone(volunteer("bo"), number, "NOWAK", died: "1912", born: "18?2")
     tab = editor.open_tab("/desk/{number}")
-    expect tab.texts(css("#verdict h2")) == ["The stone doesn't fit"]
+    expect tab.texts(css("#verdict h2")) == ["The reading doesn't fit"]
     expect tab.texts(css(".born .mark-differs")) == ["9"]
   })
 }

@@ -18,7 +18,10 @@ test "a family asks about a grave, and is told of a mistake first" with scenario
   play(() => {
     tab = joined("ann").open_tab("/")
     tab.click("Ask about a grave")
-    tab.type("Surname", "Wiśniewska")
+    tab.type("Surname", "Winiewska")
+    tab.press_in("Surname", "home")
+    for _ in 1..=2 { tab.press("arrowright") }
+    tab.click("ś")
     tab.type("Year", "2028")
     tab.type("Cemetery and town", "Stary Cmentarz, Tarnów")
     tab.click("Send inquiry")
@@ -29,7 +32,7 @@ test "a family asks about a grave, and is told of a mistake first" with scenario
     expect tab.texts(css("[aria-current=step] h2")) == ["An editor looks up the grave"]
     tab.click("My inquiries")
     expect tab.texts(css(".tiles h2")) == ["Wiśniewska, died 1912"]
-    expect tab.texts(css(".tiles .badge")) == ["Received"]
+    expect tab.texts(css(".tiles .status")) == ["Received"]
   })
 }
 

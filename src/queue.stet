@@ -42,12 +42,7 @@ export query list(staff: Staff, db: State, pile: Pile) -> Queue {
 }
 
 fn status_of(db: State, number: Int, inquiry: Inquiry) -> Status {
-  match inquiry.stage {
-    :received => :new
-    :visiting => if db.reading_count(number, inquiry.visit) == 0 { :waiting } else { :read }
-    :answered => :answered
-    :withdrawn => :withdrawn
-  }
+  Status.of_inquiry(inquiry.stage, db.reading_count(number, inquiry.visit))
 }
 
 fn entry(db: State, staff: Staff, number: Int, status: Status) -> Entry {

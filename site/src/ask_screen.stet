@@ -1,10 +1,9 @@
 // The form with which a family asks about a grave.
 import router
-import unicode
 import ../../share/request { LifeEvent }
 import ../../src/inquiries
 import ./layout { Field, Shell }
-import ./letter_field { LetterField, polish_letters }
+import ./letter_field { LetterField }
 
 view AskScreen() at "/inquiries/new" in Shell {
   <title>"Ask about a grave"</title>
@@ -38,7 +37,7 @@ view HopeFields() {
       label="Surname"
       name="hope.surname"
       form_id="ask"
-      keys={unicode.lower(polish_letters)}
+      keys="ąćęłńóśźżŁŚŻ"
       required
       autofocus
     />

@@ -1,16 +1,18 @@
 // One inquiry, as an editor sees it.
 import locale
+import ../../share/pile { Status }
 import ../../share/stone
 import ../../src/desk { CaseVisit }
 import ./answer { AnswerCard }
 import ./comparison { Comparison, ReadingLog }
 import ./decision { Decision }
-import ./labels { Fact, RequestFacts, StageBadge }
+import ./labels { Fact, RequestFacts, StatusLabel }
 import ./layout { Shell }
 import ./verdict { Verdict }
 
 view CaseScreen(number: Int) at "/desk/{number}" in Shell {
   live case = await Server.desk.one(number)
+  live status = Status.of_inquiry(@case.standing.stage, @case.standing.reading_count)
   live combined = stone.combine(@case.readings.map(it => it.inscription))
 
   <title>"Inquiry {number}"</title>
@@ -20,7 +22,7 @@ view CaseScreen(number: Int) at "/desk/{number}" in Shell {
         <h1>{@case.request.hope.words()}</h1>
         <p>"Inquiry no. {number}, from {@case.family}"</p>
       </hgroup>
-      <StageBadge stage={@case.standing.stage}/>
+      <StatusLabel status={@status} finding={@case.answer?.finding}/>
     </header>
     <div class="with-aside">
       <div class="stack">
@@ -30,6 +32,8 @@ view CaseScreen(number: Int) at "/desk/{number}" in Shell {
           <Comparison readings={@case.readings} hope={@case.request.hope}/>
         } else if @case.standing.stage is :visiting {
           <p class="empty">"No volunteer has saved a reading yet."</p>
+        } else if @case.standing.stage is :withdrawn {
+          <p class="empty">"The family withdrew this before anyone had read the stone."</p>
         }
         if @case.standing.stage.is_open() {
           <Decision case={@case} fit={@combined.fit(@case.request.hope)}/>

@@ -13,6 +13,7 @@ import ./headstone { Character, visible }
 pub view Comparison(readings: [ShownReading], hope: Hope? = none) {
   live combined = stone.combine(readings.map(it => it.inscription))
 
+  if readings.all(it => it.inscription.is_blank()) { return }
   <div class="card comparison">
     for line in Line.all {
       lineups = @combined.lineups(line)
@@ -31,7 +32,7 @@ pub view Comparison(readings: [ShownReading], hope: Hope? = none) {
       }
     }
     <p class="legend muted">
-      <span><span class="swatch filled"></span>"Read by one person only"</span>
+      <span><span class="swatch filled"></span>"Read only once"</span>
       <span><span class="swatch clash"></span>"Readers disagree"</span>
       <span><b>"?"</b>"Illegible"</span>
     </p>
@@ -63,7 +64,7 @@ view Grid(line: Line, cells: [Cell], readings: [ShownReading], hoped: [Char]) {
         <tr class="combined">
           <th scope="row">"Combined"</th>
           for position, cell in cells key position {
-            <td class.filled={has_one_reader(@aligned, line, position)}>
+            <td class.filled={was_read_once(@aligned, line, position)}>
               <Character cell={cell}/>
             </td>
           }
@@ -96,7 +97,7 @@ table meaning(mark: Mark) -> Str {
   :differs   => "Something else was read"
 }
 
-fn has_one_reader(aligned: [ShownReading], line: Line, position: Int) -> Bool {
+fn was_read_once(aligned: [ShownReading], line: Line, position: Int) -> Bool {
   aligned.count(it => it.inscription.characters(line)[position] != illegible) == 1
 }
 

@@ -4,7 +4,7 @@ import widgets/relative_time { RelativeTime }
 import widgets/tabs
 import ../../share/pile { Pile }
 import ../../src/queue { Entry }
-import ./labels { FitBadge }
+import ./labels { FitBadge, StatusLabel }
 import ./layout { Shell }
 
 view DeskScreen(edit pile: Pile = :desk) at "/desk" in Shell {
@@ -41,9 +41,9 @@ view Entries(entries: List<Entry>, pile: Pile) {
     data_table.column("hope", "Hoped for", cell_class: "wrap"),
     data_table.column("number", "No."),
     data_table.column("cemetery", "Cemetery", cell_class: "wrap"),
-    data_table.column("family", "From", cell_class: "wrap"),
+    data_table.column("family", "From", cell_class: "wrap wide-only"),
     data_table.column("status", "Status", searchable: false),
-    data_table.column("reading_count", "Readings", searchable: false),
+    data_table.column("reading_count", "Readings", cell_class: "wide-only", searchable: false),
     data_table.column("fit", "Fit", searchable: false),
     data_table.column("changed_at", "Last change"),
   ]
@@ -58,14 +58,7 @@ view Entries(entries: List<Entry>, pile: Pile) {
     view cell(entry, field) {
       match field {
         "hope" => <a class="row-link" href="/desk/{entry.number}">{entry.hope}</a>
-        "status" => <span
-          class="status"
-          class.primary={entry.status is :new}
-          class.success={entry.status is :read}
-        >
-          {entry.status.label}
-          if entry.finding is some(finding) { ": {finding.label}" }
-        </span>
+        "status" => <StatusLabel status={entry.status} finding={entry.finding}/>
         "fit" => if entry.fit is some(fit) { <FitBadge fit={fit}/> }
         "changed_at" => <RelativeTime at={entry.changed_at} is_past={true}/>
         else => "{@table.cell_text(entry, field)}"

@@ -17,7 +17,7 @@ view GraveScreen(number: Int) at "/graves/{number}" in Shell {
       <p>{["No. {number}", @errand.brief.plot].filter(part => not part.is_blank()).join(" · ")}</p>
     </hgroup>
     if not @errand.brief.directions.is_blank() {
-      <blockquote class="prose">{@errand.brief.directions}</blockquote>
+      <p class="directions prose">{@errand.brief.directions}</p>
     }
     if @detail.grave.is_wanted {
       <ReadingForm errand={@errand}/>

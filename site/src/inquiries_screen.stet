@@ -2,7 +2,7 @@
 import icons { Icon }
 import locale
 import ../../src/inquiries { OwnInquiry }
-import ./labels { FindingBadge, StageBadge }
+import ./labels { FindingBadge }
 import ./layout { Shell }
 
 view InquiriesScreen() at "/inquiries" in Shell {
@@ -37,7 +37,7 @@ view InquiryTile(inquiry: OwnInquiry) {
       if inquiry.outcome is some(outcome) {
         <FindingBadge finding={outcome.answer.finding}/>
       } else {
-        <StageBadge stage={inquiry.stage}/>
+        <span class="status">{inquiry.stage.label}</span>
       }
       <small class="muted">"No. {inquiry.number} · {locale.moment_date(inquiry.asked_at)}"</small>
     </footer>

@@ -52,7 +52,7 @@ view Progress(inquiry: OwnInquiry) {
     <ol class="card steps">
       <li aria-current={if not @is_visiting { "step" }}>
         <h2>"An editor looks up the grave"</h2>
-        <p>"They write directions that leave out your name and year."</p>
+        <p>"They write directions that leave out the name and the year."</p>
       </li>
       <li aria-current={if @is_visiting { "step" }}>
         <h2>"Volunteers read the stone"</h2>

@@ -1,11 +1,14 @@
 // Small pieces that several screens show.
 import ../../share/finding { Finding }
 import ../../share/fit { Fit }
+import ../../share/pile { Status }
 import ../../share/request { Request }
-import ../../share/stage { Stage }
 
-pub view StageBadge(stage: Stage) {
-  <span class="badge" class.primary={stage is :visiting}>{stage.label}</span>
+pub view StatusLabel(status: Status, finding: Finding?) {
+  <span class="status" class.warning={status is :new} class.success={status is :read}>
+    {status.label}
+    if finding is some(sent) { ": {sent.label}" }
+  </span>
 }
 
 pub view FitBadge(fit: Fit) {

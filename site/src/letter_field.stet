@@ -2,8 +2,6 @@
 import browser
 import form_state
 
-pub const polish_letters = "ĄĆĘŁŃÓŚŹŻ"
-
 // `name` is also the field's id, and `form_id` is that of the form that it's in.
 pub view LetterField(label: Str, name: HtmlName, form_id: Str, keys: Str, ...input) {
   var field: HTMLInputElement? = none

@@ -9,7 +9,7 @@ import ../../share/stone { Stone }
 import ../../src/visits { Errand }
 import ./headstone { Headstone }
 import ./layout { Field }
-import ./letter_field { LetterField, polish_letters }
+import ./letter_field { LetterField }
 
 pub view ReadingForm(errand: Errand) {
   live decision = calls.deciding_on(errand)
@@ -34,7 +34,7 @@ pub view ReadingForm(errand: Errand) {
         label="Surname"
         name="surname"
         form_id="reading"
-        keys="?{polish_letters}"
+        keys="?ĄĆĘŁŃÓŚŹŻ"
         class="capitals"
         autocapitalize="characters"
         on.input={@surname = value}

@@ -25,13 +25,18 @@ pub view Verdict(stone: Stone, hope: Hope, reading_count: Int) {
           </div>
         }
       </dl>
+      if @overall is :possible | :ruled_out {
+        <small class="muted">
+          "A ? is a character that nobody could read. Where readers disagree, their letters are stacked."
+        </small>
+      }
     </div>
   </div>
 }
 
 table headline(fit: Fit) -> Str {
-  :matches   => "The stone has this name and year"
-  :possible  => "The stone could have this name and year"
-  :ruled_out => "The stone doesn't fit"
+  :matches   => "The reading matches in full"
+  :possible  => "The reading could be this name"
+  :ruled_out => "The reading doesn't fit"
   :unread    => "Nothing could be made out"
 }
