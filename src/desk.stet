@@ -8,6 +8,7 @@ import ../share/request { Hope, Note, Request }
 import ../share/stage { Stage }
 import ./access
 import ./account
+import ./answer_mail
 import ./answers { ShownAnswer }
 import ./giveaway
 import ./readings { ShownReading }
@@ -117,4 +118,5 @@ export mutation answer(
   sent = Answer { finding, message, editor_id: tx.user_id, at: tx.now }
   db.answers.insert(number, Private(db.family_id(number), sent))
   db.inquiries.put(number, Inquiry { ..inquiry, stage: :answered, changed_at: tx.now })
+  answer_mail.queue(edit tx, db.family_id(number), number)
 }

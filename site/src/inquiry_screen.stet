@@ -60,7 +60,7 @@ view Progress(inquiry: OwnInquiry) {
       </li>
       <li>
         <h2>"You get an answer"</h2>
-        <p>"It will be on this page, with all that could be read."</p>
+        <p>"We'll email you. It will be on this page, with all that could be read."</p>
       </li>
     </ol>
   }
