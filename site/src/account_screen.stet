@@ -1,13 +1,17 @@
 // A user's own account.
-import ../../src/account
+import editing { Draft }
+import widgets/toasts
+import ../../src/account { Me }
 import ./layout { Field, Shell }
 
 view AccountScreen() at "/account" in Shell {
+  live me = await Server.account.me()
   var is_changed = false
 
   <title>"Your account"</title>
   <main class="flow narrow">
     <h1>"Your account"</h1>
+    <NameForm me={@me}/>
     <form
       class="card"
       on.submit={
@@ -37,4 +41,26 @@ view AccountScreen() at "/account" in Shell {
       </p>
     </form>
   </main>
+}
+
+view NameForm(me: Me) {
+  var draft = Draft.of(me.name)
+
+  <form
+    class="card"
+    edits={edit @draft}
+    key={1}
+    on.submit={
+      await Server.account.rename(form)
+      toasts.show("Your name has been changed.", kind: :success)
+    }
+  >
+    <Field label="Your name" value={edit @draft} required autocomplete="name"/>
+    if me.role is :family {
+      <p class="muted">
+        "Would you like to read stones for others? An editor can make you a volunteer."
+      </p>
+    }
+    <button>"Change name"</button>
+  </form>
 }
