@@ -54,6 +54,8 @@ pub fn own_answer(db: State, user: User, number: Int) -> Answer? {
 
 // A family sees what was read once they've been answered, but not who read it.
 pub fn inscriptions_for_family(db: State, user: User, number: Int) -> List<Inscription> {
+  claim result.is_empty() or db.answers.row(number)?.owner == user.id
+
   if own_answer(db, user, number) is none { return [] }
   readings_through(db, number, Int.max_value()).map(it => it.reading.inscription)
 }

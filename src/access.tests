@@ -1,11 +1,17 @@
 import server/access_test { Customer }
+import server/request_search
 import server/scenarios { anonymous }
 import server/two_worlds
+import ../share/finding { Finding }
+import ../share/request { Request }
 import ./account { joined, signed_in }
-import ./desk { grave_to_visit }
+import ./answers { answer }
+import ./desk { grave_to_visit, request_visit }
+import ./inquiries { asking_for }
 import ./main { play }
 import ./people { invited }
-import ./visits { read_stone }
+import ./visits { carving, errand, read_stone, volunteer }
+import ./queue
 
 // This fails if a user can see or change what's another's, or use what's only for staff. It finds
 // each export by itself, so keep it when you replace the example. If the app is meant to share
@@ -18,10 +24,61 @@ test "each route keeps users apart" with scenarios {
   ])
 }
 
-// The test above lets a `:shared` route send anything. This one plays a scene twice, changing only
-// a secret, and fails if any route then sends an outsider something different. Copy it for each
-// thing that your app hides, such as a private title or a bid.
-test "only staff can tell what a member's email address is" with scenarios {
+// Each of the next tests plays a scene twice, changing only a secret, and fails if any route then
+// sends an outsider something different.
+
+test "a volunteer can't tell what name or year is hoped for, or what was answered" with scenarios {
+  set_time_limit(5m)
+  other_request = each(asking_for("Sowa", 1912), asking_for("Nowak", 1912, event: :born), Request {
+    ..asking_for("Nowak", 1913),
+    message: "My grandfather",
+  })
+
+  two_worlds.run(play, worlds => {
+    (ann, bo, cy, editor) = (joined("ann"), volunteer("bo"), volunteer("cy"), signed_in("admin"))
+    _ = worlds.secretly_either(
+      owner: ann,
+      outsiders: [copy bo, copy cy, joined("di"), anonymous()],
+      () => ann.post_call(Server.inquiries.ask(asking_for("Nowak", 1912))),
+      () => ann.post_call(Server.inquiries.ask(other_request)),
+    )
+
+    request_visit(editor, 1)
+    read_stone(bo, 1, "NOWAK", died: "1912")
+    _ = cy.send(Server.visits.one(1))
+    is_match = editor.send(Server.queue.list(:desk)).entries[0].fit is some(:matches)
+    answer(editor, 1, if is_match { :confirmed } else { :possible })
+  })
+}
+
+test "a volunteer can't tell what another has read until they've saved their own" with scenarios {
+  set_time_limit(5m)
+  is_second_visit = each(false, true)
+  two_worlds.run(
+    play,
+    worlds => {
+      (ann, bo, cy) = (joined("ann"), volunteer("bo"), volunteer("cy"))
+      number = grave_to_visit(ann)
+      if is_second_visit {
+        read_stone(cy, number, "N????")
+        request_visit(signed_in("admin"), number)
+      }
+
+      seen = errand(bo, number)
+      _ = worlds.secretly_either(
+        owner: bo,
+        outsiders: [cy, ann],
+        () => bo.post_call(
+          Server.visits.save_reading(seen, carving("NOWAK", died: "1912"), "Moss")
+        ),
+        () => bo.post_call(Server.visits.save_reading(seen, carving("S?WA"), "")),
+      )
+    },
+    except: ["POST /_calls/visits/save_reading"],  // Saving one is meant to reveal the others.
+  )
+}
+
+test "only editors can tell what a member's email address is" with scenarios {
   set_time_limit(5m)
   two_worlds.run(play, worlds => {
     (admin, (bo, _)) = (signed_in("admin"), invited("bo"))
@@ -34,6 +91,11 @@ test "only staff can tell what a member's email address is" with scenarios {
   })
 }
 
+test "no request breaks a rule" (seed: request_search.Seed) with scenarios {
+  set_time_limit(5m)
+  request_search.run(play, seed, set_up_users)
+}
+
 const not_for_volunteers = "/_calls/people/* /_calls/desk/* /_calls/queue/*"
 
 // This is called for each of two users, on one server. If the test can't make an export work, it
@@ -43,13 +105,20 @@ fn set_up_users(name: Str) -> Customer {
   expect signed_out.post("/_calls/sign_out", "").status() == 204
   ((clerk, _), (leaver, leaver_id)) =
     (invited("clerk-{name}", :editor), invited("left-{name}", :editor))
-  (volunteer, _) = invited("volunteer-{name}", :volunteer)
-  read_stone(volunteer, grave_to_visit(user), "NOW??")
+  reader = volunteer("volunteer-{name}")
+  read_stone(reader, grave_to_visit(user), "NOW??")
+  for finding in [Finding.possible, Finding.different] {
+    number = grave_to_visit(user)
+    read_stone(reader, number, "NOW??")
+    answer(admin, number, finding)
+  }
+
+  admin.send(Server.people.set_role(invited("moved-{name}", :editor).1, :volunteer))
   Customer {
     people: [user],
-    staff: [copy admin, clerk, copy volunteer],  // They may see every user's data.
+    staff: [copy admin, clerk, copy reader],  // They may see every user's data.
     staff_only: ["/_calls/people/*", "/_calls/desk/*", "/_calls/queue/*", "/_calls/visits/*"],
-    refused: [(signed_out, "/_calls/account/me"), (volunteer, not_for_volunteers)],
+    refused: [(signed_out, "/_calls/account/me"), (reader, not_for_volunteers)],
     leavers: [(leaver, admin.new_call(Server.people.set_disabled(leaver_id, true)))],
   }
 }

@@ -1,5 +1,6 @@
-// What a volunteer does: finds a grave that needs a visit, and saves what they read there. Nothing
-// here looks at what a family wrote.
+// What a volunteer does: finds a grave that needs a visit, and saves what they read there. Only
+// access.own and access.for_editor can open a request or an answer, so each export claims to use
+// neither.
 import calls { Seen }
 import server/backend { Tx, User }
 import server/private_rows { Private }
@@ -41,6 +42,9 @@ fn grave(db: State, user: User, number: Int) -> Grave {
 
 // The graves to read begin with the oldest inquiry, and those that were read with the newest.
 export query list(user: User, db: State) -> Graves {
+  claim never uses access.own
+  claim never uses access.for_editor
+
   wanted = access.numbers_to_read(db, user)
   done = access.numbers_read(db, user).filter(number => not wanted.has(number)).reversed()
   Graves {
@@ -50,6 +54,9 @@ export query list(user: User, db: State) -> Graves {
 }
 
 export query one(user: User, db: State, number: Int) -> GraveDetail {
+  claim never uses access.own
+  claim never uses access.for_editor
+
   GraveDetail {
     grave: grave(db, user, number),
     readings: readings.shown(db, access.readings_for_volunteer(db, user, number), user.id),
@@ -63,6 +70,9 @@ export mutation save_reading(
   inscription: Inscription,
   remarks: Note,
 ) {
+  claim never uses access.own
+  claim never uses access.for_editor
+
   number = seen.value.number
   inquiry = access.inquiry_to_read(db, tx.user_id, tx.role, number)
   visit = db.visits.get((number, inquiry.visit)) else panic("volunteers were sent")
