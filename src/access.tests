@@ -107,7 +107,7 @@ fn set_up_users(name: Str) -> Customer {
     (invited("clerk-{name}", :editor), invited("left-{name}", :editor))
   reader = volunteer("volunteer-{name}")
   read_stone(reader, grave_to_visit(user), "NOW??")
-  for finding in [Finding.possible, Finding.different] {
+  for finding in [Finding.possible, Finding.different, Finding.unreadable] {
     number = grave_to_visit(user)
     read_stone(reader, number, "NOW??")
     answer(admin, number, finding)

@@ -1,6 +1,13 @@
-// Scenes run the real main on a simulated network, disk and clock. inquiries.tests has examples.
-import server/scenarios
-import ./account { joined }  // so that stet eval has it
+// Scenes run the real main on a simulated network, disk and clock. Those in this file are about
+// what happens between people, and when something fails.
+import tasks
+import test_tabs { css, role }
+import server/scenarios { becomes_true, kill, start, wait }
+import ./account { joined, signed_in }
+import ./desk { as_seen, grave_to_visit, request_visit }
+import ./inquiries { asking_for }
+import ./people { invited }
+import ./visits { carving, errand, read_stone, surnames_shown, volunteer }
 
 // Starts the server and runs a scene. Put any settings that the server needs here, as in "LIMIT=5".
 pub fn play(scene: fn()) {
@@ -13,4 +20,162 @@ pub fn play(scene: fn()) {
   ]
 
   scenarios.run(main, settings: settings, scene)
+}
+
+// ## At the same time
+
+test "of readings that are saved at once, each volunteer's is kept once" with scenarios {
+  play(() => {
+    number = grave_to_visit(joined("ann"))
+    readers = ["bo", "cy", "di"].map(name => volunteer(name))
+    saving = Server.visits.save_reading(errand(readers[0], number), carving("NOW??"), "")
+    simulate(only: [], () => {
+      replies = tasks.map_index(6, i => readers[i % 3].post_call(saving))
+      expect replies.count(reply => reply.status() == 200) == 3
+      shown = signed_in("admin").send(Server.desk.one(number)).readings
+      expect shown.map(it => it.reader).sorted() == ["bo", "cy", "di"]
+    })
+  })
+}
+
+test "a confirmation races a reading that contradicts it, and only one is saved" with scenarios {
+  play(() => {
+    (number, editor, cy) = (grave_to_visit(joined("ann")), signed_in("admin"), volunteer("cy"))
+    read_stone(volunteer("bo"), number, "NOWAK", died: "1912")
+    confirming = Server.desk.answer(as_seen(editor, number), :confirmed, "")
+    saving = Server.visits.save_reading(errand(cy, number), carving("NOWIK"), "")
+    editor_goes = each(0, 1)
+    simulate(only: [], () => {
+      _ = tasks.map_index(2, i => if i == editor_goes {
+        editor.post_call(confirming)
+      } else {
+        cy.post_call(saving)
+      })
+
+      case = editor.send(Server.desk.one(number))
+      expect case.readings.size == if case.answer is none { 2 } else { 1 }
+    })
+  })
+}
+
+test "two editors answer as the family withdraws, and only one of them succeeds" with scenarios {
+  play(() => {
+    (ann, editors) = (joined("ann"), [signed_in("admin"), invited("ewa", :editor).0])
+    number = grave_to_visit(ann)
+    answering = Server.desk.answer(as_seen(editors[0], number), :unreadable, "")
+    simulate(only: [], () => {
+      replies = tasks.map_index(3, i => if i == 2 {
+        ann.post_call(Server.inquiries.withdraw(number))
+      } else {
+        editors[i].post_call(answering)
+      })
+
+      expect replies.count(reply => reply.status() == 200) == 1
+    })
+  })
+}
+
+// ## A screen that's out of date
+
+test "an editor is stopped once if a reading comes in as they write" with scenarios, test_tabs {
+  play(() => {
+    (ann, cy) = (joined("ann"), volunteer("cy"))
+    number = grave_to_visit(ann)
+    read_stone(volunteer("bo"), number, "NOW??")
+    tab = signed_in("admin").open_tab("/desk/{number}")
+    tab.click(role(:radio, "Possible"))
+    tab.type("Message to the family", "It may be him.")
+    read_stone(cy, number, "???I?")
+    expect becomes_true(15s, () => tab.is_visible("The reading doesn't fit"))
+
+    tab.click("Send answer")
+    tab.click("Send")
+    expect tab.has_text(css("body"), "has changed since")
+    expect ann.send(Server.inquiries.one(number)).outcome is none
+    expect tab.value("Message to the family") == "It may be him."
+    tab.click("Send answer")
+    tab.click("Send")
+    expect ann.send(Server.inquiries.one(number)).stage is :answered
+  })
+}
+
+test "an editor asks for another visit, and the volunteer's form comes back"
+    with scenarios, test_tabs {
+  play(() => {
+    (number, bo) = (grave_to_visit(joined("ann")), volunteer("bo"))
+    read_stone(bo, number, "NOW??")
+    (field, office) =
+      (bo.open_tab("/graves/{number}"), signed_in("admin").open_tab("/desk/{number}"))
+    expect field.texts(css(".reading")) == ["You N O W ? ?"]
+    office.click(role(:tab, "Ask for another visit"))
+    office.type("Directions", "Try a torch at dusk.")
+    office.click(role(:button, "Ask for another visit"))
+    expect office.texts(css("header .status")) == ["Awaiting a visit"]
+
+    expect becomes_true(15s, () => field.is_visible("Try a torch at dusk."))
+    expect field.count(css(".reading")) == 0
+    field.type("Surname", "???ak")
+    field.click("Save my reading")
+    field.click("Save")
+    expect field.texts(css(".reading")) == ["You N O W ? ?", "You, again ? ? ? A K"]
+  })
+}
+
+test "a volunteer is told if the inquiry closes while they're at the grave"
+    with scenarios, test_tabs {
+  play(() => {
+    ann = joined("ann")
+    tab = volunteer("bo").open_tab("/graves/{grave_to_visit(ann)}")
+    tab.type("Surname", "NOW??")
+    ann.send(Server.inquiries.withdraw(1))
+    expect becomes_true(15s, () => tab.is_visible("This grave isn't waiting for a visit."))
+  })
+}
+
+// ## When something fails
+
+test "a reading is saved once, whatever the network does" with scenarios, test_tabs {
+  play(() => {
+    (number, bo) = (grave_to_visit(joined("ann")), volunteer("bo"))
+    tab = bo.open_tab("/graves/{number}")
+    tab.type("Surname", "NOW??")
+    tab.click("Save my reading")
+    tab.set_network(each(:lost_request(1), :lost_reply(1), :repeat(5s)))
+    tab.click("Save")
+    wait(45s)
+    expect surnames_shown(bo, number) == ["NOW??"]
+    expect tab.has_text(css("main"), "Your reading is saved")
+    expect not tab.has_text(css("body"), "already saved")
+  })
+}
+
+test "with no signal at the cemetery, a reading stays in the form" with scenarios, test_tabs {
+  play(() => {
+    (number, bo) = (grave_to_visit(joined("ann")), volunteer("bo"))
+    tab = bo.open_tab("/graves/{number}")
+    tab.set_network(:offline)
+    tab.type("Surname", "NOW??")
+    tab.click("Save my reading")
+    tab.click("Save")
+    wait(1m)
+    expect tab.has_text(css("body"), "can't be reached") and tab.value("Surname") == "NOW??"
+    tab.set_network(:ok)
+    tab.click("Save my reading")
+    tab.click("Save")
+    expect surnames_shown(bo, number) == ["NOW??"]
+  })
+}
+
+test "a reading is saved once, even if the server crashes or its disk fails" with scenarios {
+  set_time_limit(2m)
+  play(() => {
+    (number, bo) = (grave_to_visit(joined("ann")), volunteer("bo"))
+    saving = Server.visits.save_reading(errand(bo, number), carving("ŻÓ??"), "")
+    same_call = bo.with_header("idempotency-key", "first-reading")
+    _ = simulate(() => same_call.post_call(saving))
+    same_call.send(saving)
+    kill()
+    start([])
+    expect surnames_shown(bo, number) == ["ŻÓ??"]
+  })
 }
