@@ -46,3 +46,30 @@ The brief is silent on these. Each line says what the app does until the owner d
 11. An inquiry that has been answered or withdrawn stays as it is, and an answer never changes.
 12. A family is told "Confirmed" only if every character of the surname and year is settled, and is
     the one that they hoped for.
+
+## Other rules that people will notice
+- A family gives either the year of birth or the year of death, which can't be in the future.
+  Volunteers read both, and aren't told which one matters.
+- An inquiry can't be edited. A family that has made a mistake withdraws it and asks again.
+- Volunteers don't see an inquiry until an editor has written directions for it.
+- The check on directions ignores case, accent marks and the usual Polish endings, so "Nowaków" is
+  refused for Nowak.
+- Directions can be corrected until that visit has a reading. After that, new ones start a new visit.
+- A visit stays open to every volunteer until the editor answers or asks for another. They can see
+  how many readings it has.
+- While a volunteer is wanted for another visit, the earlier readings are hidden from them.
+- A surname has up to 40 characters, in any alphabet, and a hyphen or a space counts as one. Case
+  doesn't matter. A year has four.
+- A volunteer may leave a line blank. If all three are blank, they have to say why in a remark.
+- The surname and each year are lined up separately.
+- If readers counted different lengths, a line matches, or is ruled out, only if that's so at every
+  length. A length at which nothing was legible doesn't count.
+- A disputed character could fit only if one of its readers saw the hoped-for letter.
+- A name that differs only by accent marks, or by -ski and -ska, doesn't fit, but the near miss is
+  pointed out.
+- A full match has to be answered "Confirmed", and one clear reading is enough for that. If nothing
+  of the surname or the year was legible, the only answer is "Couldn't be read". In between, the
+  editor chooses.
+- A family is mailed a link when they're answered, and only then sees the combined reading.
+- Volunteers are told that an inquiry has closed, but not how, since that would reveal the name.
+- An editor may answer their own inquiry.
