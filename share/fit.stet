@@ -91,12 +91,6 @@ proof fn worn_copies_leave_room(cells: [Cell], lines: [List<Char>], hoped: [Char
   require is_faithful(cells, lines)
   require every line in lines { is_blank(line) or is_worn_copy(line, hoped) }
   claim is_illegible(cells) or leaves_room(cells, hoped)
-
-  prove every i in 0..cells.size {
-    every letter: Char {
-      if was_read(letter, lines, cells.size, i) { cells.size == hoped.size and letter == hoped[i] }
-    }
-  }
 }
 
 // ## What the claims mean
