@@ -28,13 +28,13 @@ pub RequestIndexes is store.Indexes<Int, Private<Asked>> {
 // its latest visit, or 0 before the first.
 pub data Inquiry { stage: Stage, visit: Int = 0, changed_at: Moment }
 
-pub data Visit { brief: Brief, requested_at: Moment }
-
 pub data InquiryIndexes { stage: store.Index<Text> }
 
 pub InquiryIndexes is store.Indexes<Int, Inquiry> {
   fn add_keys(edit self, _number: Int, inquiry: Inquiry) { @stage.add(inquiry.stage.name) }
 }
+
+pub data Visit { brief: Brief, requested_at: Moment }
 
 // The inquiry's number, the visit's number and the volunteer's id.
 pub type ReadingKey = (Int, Int, Text)
@@ -74,8 +74,7 @@ pub const store_options: saved_state.Options = saved_state.Options {
   members: members.Options {
     token_transport: :cookie,
     names: :confirmed_emails,
-    // So that an admin who leaves can be removed by another. Any admin can then demote or disable
-    // the rest, so say that in your README.
+    // So that an admin who leaves can be removed by another.
     top_role: Role.admin.rank,
   },
 }
