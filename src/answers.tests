@@ -2,11 +2,12 @@ import test_tabs { css, role }
 import server/scenarios { TestClient }
 import ../share/lettering { NameLine, YearLine }
 import ./account { joined, signed_in }
-import ./desk { as_seen, grave_to_visit, request_visit }
+import ./desk { as_seen, brief_with, grave_to_visit, request_visit }
 import ./inquiries { asking_for }
 import ./main { play }
 import ./people { invited }
 import ./visits { read_stone, volunteer }
+import ./queue
 
 pub fn answer(editor: TestClient, number: Int, finding: Finding) {
   editor.send(Server.desk.answer(as_seen(editor, number), finding, ""))
@@ -87,5 +88,20 @@ test "an answer is final" with scenarios {
     expect ann.send(Server.inquiries.withdraw(number)) fails e
       and e.message == "This inquiry has already been answered."
     expect bo.send(Server.visits.list()).to_read.is_empty()
+  })
+}
+
+test "neither the family nor a volunteer can use the desk" with scenarios {
+  play(() => {
+    (ann, bo) = (joined("ann"), volunteer("bo"))
+    number = grave_to_visit(ann)
+    seen = as_seen(signed_in("admin"), number)
+    for other in [ann, bo] {
+      expect other.send(Server.queue.list(:out)) fails e and e.kind is :forbidden
+      expect other.send(Server.desk.one(number)) fails e and e.kind is :forbidden
+      expect other.send(Server.desk.answer(seen, :unreadable, "")) fails e and e.kind is :forbidden
+      expect other.send(Server.desk.send_volunteers(seen, brief_with(""))) fails e
+        and e.kind is :forbidden
+    }
   })
 }

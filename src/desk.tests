@@ -6,7 +6,7 @@ import ./account { joined, signed_in }
 import ./inquiries { asking_for }
 import ./main { play }
 import ./people { invited }
-import ./visits { read_stone, surnames_shown, volunteer }
+import ./visits { carving, errand, read_stone, surnames_shown, volunteer }
 
 pub fn brief_with(directions: Note) -> Brief {
   Brief { cemetery: "Stary Cmentarz, Tarnów", plot: "Section 4, row 2", directions }
@@ -110,6 +110,9 @@ test "an editor sees the readings lined up, and how they fit" with scenarios, te
     expect tab.texts(css(".surname .filled")) == ["Ł", "Ż"]
     expect tab.texts(css(".mark-contested")) == ["Ż"] and tab.texts(css(".mark-gap")) == ["T", "K"]
     expect tab.texts(css(".born tr")) == ["bo 1 8 5 0", "Combined 1 8 5 0"]
+    expect tab.texts(css(".comparison .alert")) == [
+      "Surname: readers counted 6 and 5 characters. Only readings of equal length are lined up.",
+    ]
     expect tab.is_visible("ŻÓŁTEK has 6 characters, and this has 5.")
   })
 }
@@ -152,5 +155,40 @@ test "closing an inquiry doesn't show a volunteer the visit that they missed" wi
     read_stone(volunteer("cy"), number, "???AK")
     ann.send(Server.inquiries.withdraw(number))
     expect surnames_shown(bo, number) == ["NOW??"]
+  })
+}
+
+test "the editor and the volunteers see the readings from every visit" with scenarios, test_tabs {
+  play(() => {
+    (ann, bo, editor) = (joined("ann"), volunteer("bo"), signed_in("admin"))
+    number = grave_to_visit(ann)
+    bo.send(Server.visits.save_reading(errand(bo, number), carving("NOW??"), "Moss"))
+    wait(1s)
+    read_stone(volunteer("al"), number, "N????")
+    wait(24h)
+    request_visit(editor, number, directions: "Take a torch")
+    read_stone(bo, number, "???AK")
+
+    (office, field) = (editor.open_tab("/desk/{number}"), bo.open_tab("/graves/{number}"))
+    expect office.texts(css("aside li")) == [
+      "bo Visit 1 · Mar 1, 2027 “Moss”",
+      "al Visit 1 · Mar 1, 2027",
+      "bo, again Visit 2 · Mar 2, 2027 Read after seeing the earlier readings",
+    ]
+    place = "Stary Cmentarz, Tarnów Section 4, row 2"
+    expect office.texts(css("aside dd")) == [
+      "Stary Cmentarz, Tarnów", "Section 4, row 2", "Mar 1, 2027",
+      "Mar 1, 2027", place,
+      "Mar 2, 2027", place, "Take a torch",
+    ]
+    for tab in [office, field] {
+      expect tab.texts(css(".carving")) == ["N O W A K"]
+      expect tab.texts(css("figcaption")) == ["From 3 readings"]
+    }
+
+    expect field.has_text(css(".alert"), "the editor can see it")
+    ann.send(Server.inquiries.withdraw(number))
+    field.reload()
+    expect field.has_text(css(".alert"), "the inquiry is closed")
   })
 }

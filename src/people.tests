@@ -1,4 +1,4 @@
-import test_tabs { role }
+import test_tabs { css, role }
 import server/scenarios { TestClient, anonymous, checkpoint }
 import ./account { mailed_code, signed_in }
 import ./main { play }
@@ -36,6 +36,8 @@ test "an admin invites an editor, demotes them, and disables them" with scenario
     expect ann.send(Server.people.list()) fails e and e.kind is :forbidden
     office.click("Change ann@example.com")
     office.click("Disable account")
+    expect office.texts(css("tbody tr"))
+      == ["Admin admin@example.com Admin", "ann Disabled ann@example.com Volunteer Change"]
     expect ann.send(Server.people.list()) fails e and e.kind is :signed_out
   })
 }

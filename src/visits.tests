@@ -135,15 +135,17 @@ test "a volunteer types a reading with the Polish keys, checks it and saves it"
     tab.click("Save my reading")
     expect tab.is_visible("Type four digits, with a ? for each one that you can't read.")
     tab.type("Year of death", "19??")
-    expect tab.texts(css(".carving")) == ["Ż Ó Ł ? ? ?", "1 9 ? ?"]
+    tab.type("Year of birth", "18?0")
+    expect tab.texts(css(".line")) == ["Ż Ó Ł ? ? ?", "born 1 8 ? 0", "died 1 9 ? ?"]
 
     tab.click("Save my reading")
-    expect tab.is_visible("Save “ŻÓŁ??? · 19??”?") and tab.has_text(css("dialog"), "6 characters")
+    expect tab.is_visible("Save “ŻÓŁ??? · 18?0 · 19??”?")
+      and tab.has_text(css("dialog"), "6 characters")
     tab.click("Look again")
     expect not tab.received_text().contains("???T??")
     tab.click("Save my reading")
     tab.click("Save")
-    expect tab.texts(css(".carving")) == ["Ż Ó Ł T ? ?", "1 9 1 2"]
+    expect tab.texts(css(".carving")) == ["Ż Ó Ł T ? ?", "1 8 ? 0", "1 9 1 2"]
     expect not tab.received_text().contains("Żółtek")
   })
 }
