@@ -5,11 +5,41 @@ import unicode
 import ../share/brief { Brief }
 import ../share/request { Hope }
 
-// The endings that a surname takes in Polish, without their accent marks, and English plurals.
+// The endings that a surname takes in Polish, and English plurals. Here and below, letters are
+// written without their accent marks.
 const endings = """
-  a e i o u y s as is ej em ie im om ow ym ach ami ego emu ich iej imi owa owi ych ymi
-  iego iemu owej owie owna owny
+  a e i o u y s as is ej em im om ow ym ach ami ego emu ich imi ych ymi ostwo ostwa ostwem ostwu
+  owa owe owi owy owej owie owym owego owemu owych owymi owna owne owny ownie ownom owien ownach ownami
   """
+
+// What the end of a name gives way to, before it takes an ending.
+const root_changes: List<(Text, Text)> = [
+  ("a", ""), ("e", ""), ("i", ""), ("o", ""), ("y", ""),
+  // Kowalski has Kowalscy.
+  ("ki", "c"), ("ka", "c"),
+  // Nowakowa is Nowak's wife, and Nowakówna is his daughter.
+  ("owa", ""), ("owna", ""),
+  // For Zaręba they're Zarębina and Zarębianka, and for Sroka, Sroczyna and Sroczanka.
+  ("a", "in"), ("a", "iank"), ("a", "yn"), ("a", "ank"),
+  ("ta", "cin"), ("ta", "ciank"), ("da", "dzin"), ("da", "dziank"), ("ra", "rzyn"), ("ra", "rzank"),
+  ("ka", "czyn"), ("ka", "czank"), ("ga", "zyn"), ("ga", "zank"), ("cha", "szyn"), ("cha", "szank"),
+]
+
+// How the last sounds of a root change in front of an ending.
+const sound_changes: List<(Text, Text)> = [
+  // A vowel drops out: Dudka, Wróbla, Niemca, Stycznia, Bobra, Lwa.
+  ("ek", "k"), ("el", "l"), ("ec", "c"), ("en", "n"), ("er", "r"), ("ew", "w"),
+  ("iek", "k"), ("iel", "l"), ("iec", "c"), ("ien", "n"), ("ier", "r"), ("iol", "l"),
+  // The consonant before it may harden: Orła, Marca, Kotła, Kwietnia, Grudnia.
+  ("rzel", "rl"), ("rzec", "rc"), ("ciol", "tl"), ("cien", "tn"), ("dzien", "dn"),
+  // Ą becomes Ę: Gołębia, Księdza.
+  ("ab", "eb"), ("ad", "ed"), ("adz", "edz"), ("ag", "eg"), ("az", "ez"),
+  // The last consonant softens: Kocie, Dudzie, Mazurze, Sroce, Nodze, Musze, Cisi.
+  ("t", "ci"), ("d", "dzi"), ("r", "rze"), ("r", "rzy"), ("k", "ce"), ("g", "dze"), ("g", "dzy"),
+  ("ch", "sze"), ("ch", "si"),
+  // The vowel may change with it: Kwiecie, Sąsiedzie, Gwieździe, Weseli, Bobrze.
+  ("iat", "ieci"), ("iad", "iedzi"), ("iazd", "iezdzi"), ("ol", "eli"), ("er", "rze"),
+]
 
 // Returns the name of a field that gives the hope away, and the word in it that does.
 pub fn find_in_brief(brief: Brief, hope: Hope) -> (Text, Text)? {
@@ -22,8 +52,10 @@ pub fn find_in_brief(brief: Brief, hope: Hope) -> (Text, Text)? {
 // Returns the first word or number in `text` that would tell a volunteer what's hoped for.
 fn find(text: Str, hope: Hope) -> Text? {
   stems = name_parts(hope.surname).flat_map(part => stems_of(part))
-  word = words_in(text).first_where(word => stems.any(stem => is_form_of(word, stem)))
-  if word is not none { return word }
+  for word in words_in(text) {
+    folded = text_search.fold(word)
+    if stems.any(stem => is_form_of(folded, stem)) { return word }
+  }
 
   year = "{hope.year}"
   if unicode.split_where(text, it => not it.is_digit()).has(year) { year } else { none }
@@ -40,26 +72,29 @@ fn name_parts(surname: Str) -> List<Text> {
   if long_parts.is_empty() { parts } else { long_parts }
 }
 
+// Some of these aren't Polish. That does no harm, since nobody writes them.
 fn stems_of(name: Str) -> List<Text> {
-  var stems: List<Text> = [name]
+  variants(name, root_changes).flat_map(root => variants(root, sound_changes))
+}
 
-  // Kowalski has Kowalska and Kowalscy, Marek has Marka, and Wróbel has Wróbla.
-  changes = [
-    ("a", ""), ("e", ""), ("i", ""), ("o", ""), ("y", ""),
-    ("ki", "c"), ("ka", "c"), ("ek", "k"), ("el", "l"), ("ec", "c"), ("iec", "c"),
-  ]
-
+// Returns `word`, and what each change that fits its end makes of it.
+fn variants(word: Str, changes: [(Text, Text)]) -> List<Text> {
+  var found: List<Text> = [word]
   for (ending, replacement) in changes {
-    if name.strip_suffix(ending) is some(root) and root.size > 1 {
-      stems.push("{root}{replacement}")
-    }
+    start = word.strip_suffix(ending) else continue
+    variant = "{start}{replacement}"
+    if variant.size > 1 { found.push(variant) }
   }
 
-  stems
+  found
 }
 
-fn is_form_of(word: Str, stem: Str) -> Bool {
-  folded = text_search.fold(word)
-  ending = folded.strip_prefix(stem) else return false
-  ending.is_empty() or unicode.words(endings).has(ending)
+// After a soft consonant, a K or a G, the ending begins with an I: Łosiów, Wójcikiem.
+fn is_form_of(folded_word: Str, stem: Str) -> Bool {
+  ending = folded_word.strip_prefix(stem) else return false
+  ending.is_empty()
+    or is_ending(ending)
+    or (ending.strip_prefix("i") is some(rest) and is_ending(rest))
 }
+
+fn is_ending(letters: Str) -> Bool { unicode.words(endings).has(letters) }

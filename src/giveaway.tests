@@ -18,6 +18,99 @@ test "a surname is found with another ending" {
   expect found("Wróbel", "grób Jana Wróbla") == "Wróbla"
 }
 
+// Each line is a surname and then its other forms, written out as a grammar gives them.
+const declensions = """
+  Nowak Nowaka Nowakowi Nowakiem Nowaku Nowakowie Nowaków Nowakom Nowakami Nowakach Nowakostwo
+  Nowak Nowakowa Nowakowej Nowakową Nowakówna Nowakówny Nowakównie Nowakównę Nowakówien Nowakowego
+  Wójcik Wójcika Wójcikiem Wójcików
+  Stępień Stępnia Stępniowi Stępniem Stępniu Stępniowie Stępniów Stępniom Stępniami Stępniach
+  Stępień Stępienia Stępieniem Stępieniów Stępniowa Stępniówna
+  Łoś Łosia Łosiowi Łosiem Łosiu Łosiowie Łosiów Łosiami
+  Kozioł Kozła Kozłowi Kozłem Koźle Kozłowie Kozłów Kozioła Koziołów
+  Gołąb Gołębia Gołębiowi Gołębiem Gołębiu Gołębiów Gołąba Gołąbów
+  Kwiecień Kwietnia Kwietniów Kwiecienia
+  Grudzień Grudnia Grudniów
+  Wrzesień Września Wrześniów
+  Styczeń Stycznia Styczniem
+  Niedźwiedź Niedźwiedzia Niedźwiedziów
+  Kmieć Kmiecia Kmieciem Kmieciów
+  Karp Karpia Karpiów
+  Dąb Dęba Dębem Dębie Dębów
+  Ksiądz Księdza Księdzem
+  Mróz Mroza Mrozie Mrozów
+  Sokół Sokoła Sokole Sokołów
+  Orzeł Orła Orle Orłów
+  Kocioł Kotła Kotle Kotłów
+  Marzec Marca Marcem Marców
+  Niemiec Niemca Niemcem Niemców
+  Dudek Dudka Dudkiem Dudków Dudkówna
+  Stasiek Staśka Staśkiem
+  Wróbel Wróbla Wróblem Wróblowie Wróbli
+  Lew Lwa Lwem Lwie
+  Bober Bobra Bobrze Bobrów
+  Mazur Mazura Mazurze Mazurów
+  Kot Kota Kocie Kotów
+  Drozd Drozda Droździe
+  Sąsiad Sąsiada Sąsiedzie
+  Kwiat Kwiatem Kwiecie
+  Kołodziej Kołodzieja Kołodziejem Kołodziejów
+  Sienkiewicz Sienkiewicza Sienkiewiczowie Sienkiewiczów
+  Sikora Sikory Sikorze Sikorę Sikorą Sikoro Sikorowie Sikorów Sikorzyna Sikorzanka
+  Duda Dudy Dudzie Dudów Dudzina Dudzianka
+  Kapusta Kapusty Kapuście Kapuścina
+  Sroka Sroki Sroce Sroków Sroczyna Sroczanka
+  Noga Nogi Nodze Nożyna Nożanka
+  Mucha Muchy Musze Muchów Muszyna Muszanka
+  Zaręba Zarębie Zarębina Zarębiny Zarębianka Zarębiance
+  Gwiazda Gwieździe
+  Kania Kani Kanię Kaniów
+  Kościuszko Kościuszki Kościuszce Kościuszkę Kościuszków
+  Linde Lindego Lindemu Lindem Lindowie
+  Kowalski Kowalskiego Kowalskiemu Kowalskim Kowalscy Kowalskich Kowalskimi Kowalska Kowalską
+  Zawadzka Zawadzkiej Zawadzki Zawadzkiego Zawadzcy Zawadzkich
+  Nowicki Nowiccy Nowicka
+  Konieczny Koniecznego Koniecznemu Koniecznym Konieczni Koniecznych Konieczna Koniecznej
+  Biały Białego Biali Białych
+  Wesoły Wesołego Weseli
+  Cichy Cichego Cisi
+  Mądry Mądrzy
+  Bogaty Bogaci
+  Chudy Chudzi
+  Długi Długiego Dłudzy Długa
+  Nowakowa Nowakowej Nowak Nowaków Nowakówna
+  Nowakówna Nowakównie Nowak Nowakiem Nowakowa
+  """
+
+test "a surname is found in each of its Polish forms, with or without accent marks" {
+  var missed = List<Text>()
+  for line in declensions.lines() {
+    forms = unicode.words(line)
+    for surname in [Text(forms[0]), text_search.fold(forms[0])] {
+      for form in forms {
+        for word in [Text(form), unicode.upper(form), text_search.fold(form)] {
+          if found(Surname(surname), "za grobem {word}, w lewo") is none { missed.push(word) }
+        }
+      }
+    }
+  }
+
+  expect missed == []
+}
+
+// There's no override, so a search that refused too much would stop an editor's work.
+test "ordinary directions are let through for all of those surnames" {
+  directions = """
+    Cmentarz Rakowicki, Kraków. Stary Cmentarz, Tarnów. Powązki, Warszawa, ulica Okopowa. Kwatera 4,
+    rząd 2, grób 17. Od bramy głównej prosto aleją do kaplicy, potem w prawo przy studni. Nowy
+    nagrobek z krzyżem stoi pod murem koło kościoła, na placu za starą lipą. Proszę wziąć latarkę.
+    From the main gate, walk past the chapel to the north wall. It's a low stone under a lime tree.
+    """
+
+  for line in declensions.lines() {
+    expect found(Surname(unicode.words(line)[0]), directions) is none
+  }
+}
+
 test "either half of a double name is found, but not a particle" {
   expect found("Skłodowska-Curie", "Curie's stone") == "Curie"
   expect found("de Rosset", "by the Rue de Lyon gate") is none
