@@ -53,7 +53,8 @@ The brief is silent on these. Each line says what the app does until the owner d
 - An inquiry can't be edited. A family that has made a mistake withdraws it and asks again.
 - Volunteers don't see an inquiry until an editor has written directions for it.
 - The check on directions ignores case, accent marks and the usual Polish endings, so "Nowaków" is
-  refused for Nowak.
+  refused for Nowak, "Kozłów" for Kozioł and "Nowak" for Nowakowa. An ordinary word that looks like
+  a form of the name is refused too, as "lewo" is for Lew.
 - Directions can be corrected until that visit has a reading. After that, new ones start a new visit.
 - A visit stays open to every volunteer until the editor answers or asks for another. They can see
   how many readings it has.

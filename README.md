@@ -24,7 +24,7 @@ About every change to the saved data:
 - Only an editor sends volunteers or answers. An answer never changes, and a closed inquiry stays closed.
 - A reading is its reader's own, is for the visit that's open, and is never changed or removed.
 - A reading never comes from the family, from an editor, or from someone who is on record as having been an editor since the inquiry came in. Keeping that record is only tested.
-- Directions are never saved if the search for the hoped-for name and year finds either. The search itself is only tested, and it can't catch a hint, a misspelling or another inquiry's name.
+- Directions are never saved if the search for the hoped-for name and year finds either. The search itself is only tested, and what it misses is listed below.
 
 About what people are sent:
 - The volunteers' three calls never open a request or an answer. The compiler checks this.
@@ -37,6 +37,15 @@ About what people are sent:
 - Turning typed text into characters, which is where case is evened out and Polish accent marks are kept, and comparing each line with the right part of what's hoped for.
 - That no call at all tells a volunteer what's hoped for or what others have read, and that families are kept apart. These tests play a scene twice with different secrets, and compare every reply.
 - Everything on the page, the editors' piles, mail, accounts and roles, and what happens in a race, on a bad network or in a crash.
+
+## What the check on directions misses
+The editor has to watch for these:
+- A hint, a translation, or another inquiry's name or year.
+- Another spelling or alphabet, as in "Nowack" for Nowak, "Mueller" for Müller or "Kowalski" for Ковальскій.
+- A name that's spaced out or run into another word, as in "N O W A K" or "JanNowak", and a longer name that's made from it, such as "Nowakowski".
+- An irregular Polish form, such as "Chrztu" for Chrzest, and the endings of other languages, apart from the English plural.
+- A part of a double name that has only one or two letters.
+- A year that's shortened, in words, in Roman numerals or inside a longer number, as in "'12" or "19120304".
 
 ## Where things are
 - share/ has what both sides use. Start with lettering, collation and fit.stet.

@@ -43,17 +43,29 @@ const sound_changes: List<(Text, Text)> = [
 
 // Returns the name of a field that gives the hope away, and the word in it that does.
 pub fn find_in_brief(brief: Brief, hope: Hope) -> (Text, Text)? {
-  if find(brief.cemetery, hope) is some(word) { return ("cemetery", word) }
-  if find(brief.plot, hope) is some(word) { return ("plot", word) }
-  if find(brief.directions, hope) is some(word) { return ("directions", word) }
+  Brief { cemetery, plot, directions } = brief  // A new field won't compile until it's listed here.
+  if find(cemetery, hope) is some(word) { return ("cemetery", word) }
+  if find(plot, hope) is some(word) { return ("plot", word) }
+  if find(directions, hope) is some(word) { return ("directions", word) }
   none
 }
 
-// Returns the first word or number in `text` that would tell a volunteer what's hoped for.
+// Returns a word or number in `text` that would tell a volunteer what's hoped for. A character that
+// can't be seen may stand between two words or inside one, so both are tried.
 fn find(text: Str, hope: Hope) -> Text? {
+  if find_as_written(text, hope) is some(word) { return word }
+  find_as_written(as_it_looks(text), hope)
+}
+
+// Text that's pasted from a web page may have soft hyphens, or letters and digits in other styles.
+fn as_it_looks(text: Str) -> Text {
+  unicode.split_where(unicode.nfkc(text), unicode.is_default_ignorable).join("")
+}
+
+fn find_as_written(text: Str, hope: Hope) -> Text? {
   stems = name_parts(hope.surname).flat_map(part => stems_of(part))
   for word in words_in(text) {
-    folded = text_search.fold(word)
+    folded = plain(word)
     if stems.any(stem => is_form_of(folded, stem)) { return word }
   }
 
@@ -65,11 +77,18 @@ fn words_in(text: Str) -> List<Text> {
   unicode.split_where(unicode.nfc(text), it => not unicode.is_letter(it)).map(word => Text(word))
 }
 
-// Either half of a double name gives it away, but a particle such as "de" doesn't.
+// text_search leaves some rare capitals as they are, so the case is evened out first.
+fn plain(word: Str) -> Text { text_search.fold(unicode.fold_full(word)) }
+
+// Either half of a double name gives it away, but a particle such as "de" doesn't. Nor does it
+// help to run the parts together, as in "OBrien".
 fn name_parts(surname: Str) -> List<Text> {
-  parts = words_in(surname).map(word => text_search.fold(word)).filter(part => not part.is_empty())
+  words = words_in(unicode.upper(surname))
+  parts = words.map(word => plain(word)).filter(part => not part.is_empty())
   long_parts = parts.filter(part => part.char_count() > 2)
-  if long_parts.is_empty() { parts } else { long_parts }
+  var telling = if long_parts.is_empty() { copy parts } else { long_parts }
+  if parts.size > 1 { telling.push(parts.join("")) }
+  telling
 }
 
 // Some of these aren't Polish. That does no harm, since nobody writes them.

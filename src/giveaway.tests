@@ -1,4 +1,4 @@
-import ../share/lettering { Surname }
+import ../share/lettering { Surname, Year }
 
 fn found(surname: Surname, text: Str) -> Text? {
   find(text, Hope { surname, event: :died, year: 1912 })
@@ -114,6 +114,7 @@ test "ordinary directions are let through for all of those surnames" {
 test "either half of a double name is found, but not a particle" {
   expect found("Skłodowska-Curie", "Curie's stone") == "Curie"
   expect found("de Rosset", "by the Rue de Lyon gate") is none
+  expect found("O'Brien", "the OBrien grave") == "OBrien"
 }
 
 test "the year is found, but not inside a longer number" {
@@ -125,4 +126,50 @@ test "a word that only begins like the name is let through" {
   expect found("Rak", "Cmentarz Rakowicki, Kraków") is none
   expect found("Tarnowski", "Stary Cmentarz, Tarnów") is none
   expect found("Nowak", "") is none
+}
+
+test "characters that can't be seen, or are in another style, hide nothing" {
+  expect found("Nowak", each("No\u{ad}wak", "grób\u{200b}Nowak", "No\u{200d}wak", "𝐍𝐨𝐰𝐚𝐤"))
+    == "Nowak"
+  expect found("Nowak", each("19\u{2060}12", "１９１２", "1912²")) == "1912"
+}
+
+type Letter = Int where 0 <= it < 32
+type Letters = List<Letter> where 1 <= it.size <= 40
+
+test "any surname and year are found, whatever is around them" (
+  letters: Letters,
+  year: Year,
+  before: Text,
+  after: Text,
+) {
+  alphabet = lettering.carved("aąbcćdeęfghijklłmnńoóprsśtuwyzźż")
+  written = lettering.spelled(letters.map(letter => alphabet[letter]))
+  hope = Hope { surname: Surname(unicode.lower(written)), event: :born, year }
+  expect find("{before} {written} {after}", hope) is not none
+  expect find("{before} {year} {after}", hope) is not none
+}
+
+test "a surname in any alphabet is found in capitals" {
+  var missed = List<Text>()
+  for code in 0..0x20000 {
+    letter = Char.of(code) else continue
+    if unicode.upper_char(letter) == letter { continue }
+    surname = Surname.of("{letter}".repeat(3)) else continue
+    if found(surname, unicode.upper(surname)) is none { missed.push(surname) }
+  }
+
+  expect missed == []
+}
+
+// README.md lists these. If the search learns to find one, take it out of both places.
+test "what the search is known to miss" {
+  for (surname, text) in [
+    ("Nowak", "Nowack"), ("Müller", "Mueller"), ("Ковальскій", "Kowalski"),
+    ("Nowak", "N O W A K"), ("Nowak", "JanNowak"), ("Nowak", "Nowakowski"),
+    ("Chrzest", "Chrztu"), ("Ковальскій", "Ковальского"), ("Oś-Nowak", "Oś"),
+    ("Nowak", "'12"), ("Nowak", "MCMXII"), ("Nowak", "19120304"),
+  ] {
+    expect found(Surname(surname), text) is none
+  }
 }
