@@ -37,37 +37,48 @@ fn sample_state() -> State {
   db
 }
 
-fn is_allowed(user_id: Str, role: Role, make_edit: fn(edit State)) -> Bool {
+// Returns the name of the first rule that a change breaks, or none if it's allowed. The tests ask
+// for that name, so that one rule can't cover for another that has stopped working.
+fn broken_by(user_id: Str, role: Role, make_edit: fn(edit State)) -> Text? {
   before = sample_state()
   var after = copy before, tx = saved_state.fake_tx(user_id, Moment.epoch(), role.rank)
   make_edit(edit after)
   saved_state.run_rules(before, after, edit tx)
-  tx.broken_rule is none
+  tx.broken_rule.map(error => Text(error.text()))
 }
 
 test "only an editor can set someone else's name" {
-  expect is_allowed("ann", :family, db => db.names.put("ann", "Ann"))
-  expect not is_allowed("bo", :volunteer, db => db.names.put("ann", "Ann"))
-  expect is_allowed("ewa", :editor, db => db.names.put("ann", "Ann"))
+  rule = "only an editor can set someone else's name"
+  expect broken_by("ann", :family, db => db.names.put("ann", "Ann")) is none
+  expect broken_by("bo", :volunteer, db => db.names.put("ann", "Ann")) == rule
+  expect broken_by("ewa", :editor, db => db.names.put("ann", "Ann")) is none
 }
 
 test "a request is in its family's name, and never changes" {
-  expect is_allowed("bo", :family, db => db.requests.put(9, request_by("bo")))
-  expect not is_allowed("bo", :admin, db => db.requests.put(9, request_by("ann")))
-  expect not is_allowed("ann", :admin, db => db.requests.put(1, request_by("ann", year: 1913)))
-  expect not is_allowed("ann", :admin, db => db.requests.remove(1))
+  rule = "a request is in its family's name, and never changes"
+  expect broken_by("bo", :family, db => db.requests.put(9, request_by("bo"))) is none
+  expect broken_by("bo", :admin, db => db.requests.put(9, request_by("ann"))) == rule
+  expect broken_by("ann", :admin, db => db.requests.put(1, request_by("ann", year: 1913))) == rule
+  expect broken_by("ann", :admin, db => db.requests.remove(1)) == rule
 }
 
 test "a closed inquiry stays as it is" {
-  expect not is_allowed("ewa", :editor, db => db.inquiries.put(2, at_stage(:visiting)))
+  rule = "a closed inquiry stays as it is"
+  expect broken_by("ewa", :editor, db => db.inquiries.put(2, at_stage(:visiting))) == rule
 }
 
 test "the family asks and withdraws, and an editor does the rest" {
-  expect is_allowed("ann", :family, db => db.inquiries.put(1, at_stage(:withdrawn)))
-  expect not is_allowed("ewa", :editor, db => db.inquiries.put(1, at_stage(:withdrawn)))
-  expect not is_allowed("ann", :volunteer, db => db.inquiries.put(1, at_stage(:answered)))
-  expect not is_allowed("ann", :family, db => db.inquiries.put(each(1, 9), at_stage(:received)))
-  expect not is_allowed("ann", :admin, db => db.inquiries.remove(1))
+  rule = "the family asks and withdraws, and an editor does the rest"
+  expect broken_by("ann", :family, db => db.inquiries.put(1, at_stage(:withdrawn))) is none
+  expect broken_by("ewa", :editor, db => db.inquiries.put(1, at_stage(:withdrawn))) == rule
+  expect broken_by("ewa", :editor, db => db.inquiries.put(1, at_stage(:answered))) == rule
+  expect broken_by("ann", :volunteer, db => db.inquiries.put(1, at_stage(:answered))) == rule
+  expect broken_by("ann", :volunteer, db => force_answer(edit db, 1, :possible)) == rule
+  expect broken_by("ann", :family, db => db.inquiries.put(each(1, 9), at_stage(:received))) == rule
+  expect broken_by("ann", :admin, db => db.inquiries.remove(1)) == rule
+
+  touched = Inquiry { ..at_stage(:visiting), changed_at: Moment.epoch() + 1s }
+  expect broken_by("ann", :volunteer, db => db.inquiries.put(1, touched)) == rule
 }
 
 fn visit_with(directions: Note) -> Visit {
@@ -75,40 +86,39 @@ fn visit_with(directions: Note) -> Visit {
 }
 
 test "an editor writes the directions, without the name or year" {
-  expect is_allowed("ewa", :editor, db => db.visits.put((1, 1), visit_with("By the gate")))
-  expect not is_allowed("ann", :volunteer, db => db.visits.put((1, 1), visit_with("By the gate")))
-  expect not is_allowed(
-    "ewa",
-    :editor,
-    db => db.visits.put((1, 1), visit_with(each("Nowak", "1912"))),
-  )
+  rule = "an editor writes the directions, without the name or year"
+  (clean, telling) = (visit_with("By the gate"), visit_with(each("Nowak", "1912")))
+  expect broken_by("ewa", :editor, db => db.visits.put((1, 1), clean)) is none
+  expect broken_by("ann", :volunteer, db => db.visits.put((1, 1), clean)) == rule
+  expect broken_by("ewa", :editor, db => db.visits.put((1, 1), telling)) == rule
 }
 
 test "a reading is its reader's own, for an open visit, and never changes" {
-  expect is_allowed("cy", :volunteer, db => db.readings.put((1, 1, "cy"), reading_by("cy")))
-  for key in [(1, 1, "di"), (1, 2, "cy"), (2, 1, "cy")] {
-    expect not is_allowed("cy", :volunteer, db => db.readings.put(key, reading_by("cy")))
+  rule = "a reading is its reader's own, for an open visit, and never changes"
+  expect broken_by("cy", :volunteer, db => db.readings.put((1, 1, "cy"), reading_by("cy"))) is none
+  for key in [(1, 1, "di"), (1, 0, "cy"), (1, 2, "cy"), (2, 1, "cy")] {
+    expect broken_by("cy", :volunteer, db => db.readings.put(key, reading_by("cy"))) == rule
   }
 
-  expect not is_allowed("cy", :volunteer, db => db.readings.put((1, 1, "cy"), reading_by("di")))
-  expect not is_allowed(
-    "bo",
-    :volunteer,
-    db => db.readings.put((1, 1, "bo"), reading_by("bo", surname: "?")),
-  )
-  expect not is_allowed("bo", :volunteer, db => db.readings.remove((1, 1, "bo")))
+  expect broken_by("cy", :volunteer, db => db.readings.put((1, 1, "cy"), reading_by("di"))) == rule
+  changed = reading_by("bo", surname: "?")
+  expect broken_by("bo", :volunteer, db => db.readings.put((1, 1, "bo"), changed)) == rule
+  expect broken_by("bo", :volunteer, db => db.readings.remove((1, 1, "bo"))) == rule
 }
 
 test "nobody who could have seen the name reads the stone" {
+  rule = "nobody who could have seen the name reads the stone"
   for (name, role) in [("ann", Role.volunteer), ("ida", Role.volunteer), ("ewa", Role.editor)] {
-    expect not is_allowed(name, role, db => db.readings.put((1, 1, name), reading_by(name)))
+    expect broken_by(name, role, db => db.readings.put((1, 1, name), reading_by(name))) == rule
   }
 }
 
 test "what a former editor has seen isn't forgotten" {
-  expect is_allowed("ewa", :admin, db => db.former_editors.put("ida", 2))
-  expect not is_allowed("ewa", :admin, db => db.former_editors.put("ida", 0))
-  expect not is_allowed("ewa", :admin, db => db.former_editors.remove("ida"))
+  rule = "what a former editor has seen isn't forgotten"
+  expect broken_by("ewa", :admin, db => db.former_editors.put("ida", 2)) is none
+  expect broken_by("ida", :volunteer, db => db.former_editors.put("ida", 2)) == rule
+  expect broken_by("ewa", :admin, db => db.former_editors.put("ida", 0)) == rule
+  expect broken_by("ewa", :admin, db => db.former_editors.remove("ida")) == rule
 }
 
 fn force_answer(edit db: State, number: Int, finding: Finding, family: Str = "ann") {
@@ -118,16 +128,16 @@ fn force_answer(edit db: State, number: Int, finding: Finding, family: Str = "an
 }
 
 test "an editor answers the family once" {
-  expect is_allowed("ewa", :editor, db => force_answer(edit db, 1, :possible))
-  expect not is_allowed("ann", :volunteer, db => force_answer(edit db, 1, :possible))
-  expect not is_allowed("ewa", :editor, db => force_answer(edit db, 1, :possible, family: "bo"))
-  expect not is_allowed("ewa", :editor, db => db.inquiries.put(1, at_stage(:answered)))
-  expect not is_allowed("ewa", :editor, db => {
+  rule = "an editor answers the family once"
+  expect broken_by("ewa", :editor, db => force_answer(edit db, 1, :possible)) is none
+  expect broken_by("ewa", :editor, db => force_answer(edit db, 1, :possible, family: "bo")) == rule
+  expect rule == broken_by("ewa", :editor, db => {
     force_answer(edit db, 1, :possible)
     db.inquiries.put(1, at_stage(:visiting))
   })
 }
 
 test "only a full match is confirmed" {
-  expect not is_allowed("ewa", :editor, db => force_answer(edit db, 1, :confirmed))
+  rule = "only a full match is confirmed"
+  expect broken_by("ewa", :editor, db => force_answer(edit db, 1, :confirmed)) == rule
 }
