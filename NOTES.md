@@ -27,7 +27,8 @@ The brief is silent on these. Each line says what the app does until the owner d
 1. A volunteer never sees the name or year that someone else hopes for, nor their message or answer.
 2. Directions for volunteers never contain the hoped-for surname or year.
 3. A volunteer sees the readings from a visit only after saving their own, on that visit or a later
-   one.
+   one. An inquiry's visits are numbered in order, and a visit's directions never change once it has
+   a reading.
 4. Nobody who could have seen the hoped-for name reads that stone: not the family, not an editor,
    and not someone who has been an editor since the inquiry came in.
 5. A reading is saved in its reader's own name, while its visit is open, and is never changed or

@@ -22,6 +22,7 @@ About readings, once they've been split into characters:
 About every change to the saved data:
 - A request is saved in its family's name, and never changes. Only they can withdraw it.
 - Only an editor sends volunteers or answers. An answer never changes, and a closed inquiry stays closed.
+- An inquiry's visit number only goes up, by one, and only when an editor saves that visit's directions. Directions can only be changed for the visit that's open, and only until it has a reading.
 - A reading is its reader's own, is for the visit that's open, and is never changed or removed.
 - A reading never comes from the family, from an editor, or from someone who is on record as having been an editor since the inquiry came in. Keeping that record is only tested.
 - Directions are never saved if the search for the hoped-for name and year finds either. The search itself is only tested, and what it misses is listed below.

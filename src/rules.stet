@@ -44,6 +44,27 @@ pub fn briefs_are_blind(before: State, after: State, tx: Tx) -> Bool {
   })
 }
 
+// Which readings a volunteer may see goes by these numbers.
+pub fn visits_count_up(before: State, after: State) -> Bool {
+  after.inquiries.all_changes(before.inquiries, (number, old_inquiry, new_inquiry) => {
+    inquiry = new_inquiry else return false
+    last = old_inquiry?.visit else 0
+    if inquiry.stage is not :visiting { return inquiry.visit == last }
+    (inquiry.visit == last or inquiry.visit == last + 1)
+      and after.visits.has((number, inquiry.visit))
+  })
+}
+
+// A reading stays with the directions that its reader was given.
+pub fn read_visits_are_fixed(before: State, after: State) -> Bool {
+  after.visits.all_changes(before.visits, ((number, visit), _, _) => {
+    inquiry = after.inquiries.get(number) else return false
+    is_new = visit > (before.inquiries.get(number)?.visit else 0)
+    is_open = inquiry.stage is :visiting and inquiry.visit == visit
+    is_open and (is_new or before.readings.count_under((number, visit)) == 0)
+  })
+}
+
 pub fn readings_are_fixed(before: State, after: State, tx: Tx) -> Bool {
   after.readings.all_changes(
     before.readings,

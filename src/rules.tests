@@ -15,7 +15,9 @@ fn request_by(family: Str, year: Int = 1912) -> Private<Asked> {
   Private(family, Asked { request: asking_for("Nowak", year), at: Moment.epoch() })
 }
 
-fn at_stage(stage: Stage) -> Inquiry { Inquiry { stage, visit: 1, changed_at: Moment.epoch() } }
+fn at_stage(stage: Stage, visit: Int = 1) -> Inquiry {
+  Inquiry { stage, visit, changed_at: Moment.epoch() }
+}
 
 fn reading_by(reader: Str, surname: NameLine = "NOWA?") -> Private<Reading> {
   Private(reader, Reading {
@@ -25,14 +27,17 @@ fn reading_by(reader: Str, surname: NameLine = "NOWA?") -> Private<Reading> {
   })
 }
 
-// Ann has asked twice about a Nowak who died in 1912. The first inquiry is with volunteers, and she
-// has withdrawn the second. Bo has read the first stone, and Ida was an editor when it came in.
+// Ann has asked three times about a Nowak who died in 1912. Bo has read the first stone, and Ida
+// was an editor when that inquiry came in. Ann has withdrawn the second. The third is on its second
+// visit, which has no reading yet.
 fn sample_state() -> State {
   var db = State {}
-  for number in 1..=2 { db.requests.insert(number, request_by("ann")) }
+  for number in 1..=3 { db.requests.insert(number, request_by("ann")) }
   db.inquiries.insert(1, at_stage(:visiting))
   db.inquiries.insert(2, at_stage(:withdrawn))
-  db.readings.insert((1, 1, "bo"), reading_by("bo"))
+  db.inquiries.insert(3, at_stage(:visiting, visit: 2))
+  for key in [(1, 1), (2, 1), (3, 1), (3, 2)] { db.visits.insert(key, visit_with("")) }
+  for number in [1, 3] { db.readings.insert((number, 1, "bo"), reading_by("bo")) }
   db.former_editors.insert("ida", 1)
   db
 }
@@ -88,15 +93,43 @@ fn visit_with(directions: Note) -> Visit {
 test "an editor writes the directions, without the name or year" {
   rule = "an editor writes the directions, without the name or year"
   (clean, telling) = (visit_with("By the gate"), visit_with(each("Nowak", "1912")))
-  expect broken_by("ewa", :editor, db => db.visits.put((1, 1), clean)) is none
-  expect broken_by("ann", :volunteer, db => db.visits.put((1, 1), clean)) == rule
-  expect broken_by("ewa", :editor, db => db.visits.put((1, 1), telling)) == rule
+  expect broken_by("ewa", :editor, db => db.visits.put((3, 2), clean)) is none
+  expect broken_by("ann", :volunteer, db => db.visits.put((3, 2), clean)) == rule
+  expect broken_by("ewa", :editor, db => db.visits.put((3, 2), telling)) == rule
+}
+
+fn force_visit(edit db: State, number: Int, visit: Int) {
+  db.visits.put((number, visit), visit_with("By the gate"))
+  db.inquiries.put(number, at_stage(:visiting, visit))
+}
+
+test "visits are numbered in order, and each has directions" {
+  rule = "visits are numbered in order, and each has directions"
+  expect broken_by("ewa", :editor, db => force_visit(edit db, 1, 2)) is none
+  expect broken_by("ewa", :editor, db => force_visit(edit db, 1, each(0, 3))) == rule
+  expect broken_by("ewa", :editor, db => db.inquiries.put(3, at_stage(:visiting, 1))) == rule
+  expect broken_by("ewa", :editor, db => db.inquiries.put(1, at_stage(:visiting, 2))) == rule
+  expect broken_by("ann", :family, db => db.inquiries.put(3, at_stage(:withdrawn, each(1, 3))))
+    == rule
+  expect rule == broken_by("ann", :family, db => {
+    db.requests.put(4, request_by("ann"))
+    db.inquiries.put(4, at_stage(:received, visit: 1))
+  })
+}
+
+test "directions only change for the open visit, until it has a reading" {
+  rule = "directions only change for the open visit, until it has a reading"
+  directions = visit_with("By the gate")
+  expect broken_by("ewa", :editor, db => db.visits.put((3, 2), directions)) is none
+  for key in [(1, 1), (1, 2), (2, 1), (3, 1)] {
+    expect broken_by("ewa", :editor, db => db.visits.put(key, directions)) == rule
+  }
 }
 
 test "a reading is its reader's own, for an open visit, and never changes" {
   rule = "a reading is its reader's own, for an open visit, and never changes"
   expect broken_by("cy", :volunteer, db => db.readings.put((1, 1, "cy"), reading_by("cy"))) is none
-  for key in [(1, 1, "di"), (1, 0, "cy"), (1, 2, "cy"), (2, 1, "cy")] {
+  for key in [(1, 1, "di"), (3, 1, "cy"), (1, 2, "cy"), (2, 1, "cy")] {
     expect broken_by("cy", :volunteer, db => db.readings.put(key, reading_by("cy"))) == rule
   }
 
@@ -115,8 +148,8 @@ test "nobody who could have seen the name reads the stone" {
 
 test "what a former editor has seen isn't forgotten" {
   rule = "what a former editor has seen isn't forgotten"
-  expect broken_by("ewa", :admin, db => db.former_editors.put("ida", 2)) is none
-  expect broken_by("ida", :volunteer, db => db.former_editors.put("ida", 2)) == rule
+  expect broken_by("ewa", :admin, db => db.former_editors.put("ida", 3)) is none
+  expect broken_by("ida", :volunteer, db => db.former_editors.put("ida", 3)) == rule
   expect broken_by("ewa", :admin, db => db.former_editors.put("ida", 0)) == rule
   expect broken_by("ewa", :admin, db => db.former_editors.remove("ida")) == rule
 }

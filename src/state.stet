@@ -124,6 +124,18 @@ pub State is saved_state.Stored {
     )
     proved require kept_briefs
 
+    kept_numbers = tx.keeps_rule(
+      "visits are numbered in order, and each has directions",
+      rules.visits_count_up(before, after),
+    )
+    proved require kept_numbers
+
+    kept_visits = tx.keeps_rule(
+      "directions only change for the open visit, until it has a reading",
+      rules.read_visits_are_fixed(before, after),
+    )
+    proved require kept_visits
+
     kept_readings = tx.keeps_rule(
       "a reading is its reader's own, for an open visit, and never changes",
       rules.readings_are_fixed(before, after, tx),
