@@ -52,6 +52,8 @@ The brief is silent on these. Each line says what the app does until the owner d
 - A family gives either the year of birth or the year of death, which can't be in the future.
   Volunteers read both, and aren't told which one matters.
 - An inquiry can't be edited. A family that has made a mistake withdraws it and asks again.
+- Someone who is invited as an editor counts as one from then on, even if they never sign in with
+  that role.
 - Volunteers don't see an inquiry until an editor has written directions for it.
 - The check on directions ignores case, accent marks and the usual Polish endings, so "Nowaków" is
   refused for Nowak, "Kozłów" for Kozioł and "Nowak" for Nowakowa. An ordinary word that looks like

@@ -20,11 +20,12 @@ About readings, once they've been split into characters:
 - A line matches only if someone read each hoped-for character, and no reading has anything legible that contradicts it. Gaps alone never rule a name out.
 
 About every change to the saved data:
-- A request is saved in its family's name, and never changes. Only they can withdraw it.
+- A request is saved in its family's name, under the next number, and never changes. Only they can withdraw it.
 - Only an editor sends volunteers or answers. An answer never changes, and a closed inquiry stays closed.
 - An inquiry's visit number only goes up, by one, and only when an editor saves that visit's directions. Directions can only be changed for the visit that's open, and only until it has a reading.
 - A reading is its reader's own, is for the visit that's open, and is never changed or removed.
-- A reading never comes from the family, from an editor, or from someone who is on record as having been an editor since the inquiry came in. Keeping that record is only tested.
+- A reading never comes from the family, from an editor, or from someone who is on record as having been an editor since the inquiry came in.
+- Whoever loses the editor's or the admin's role is put on that record, for every inquiry so far, and the record is never removed or lowered. Only an admin gives either role. All this goes by account, so it can't tell that one person has two.
 - Directions are never saved if the search for the hoped-for name and year finds either. The search itself is only tested, and what it misses is listed below.
 
 About what people are sent:

@@ -65,9 +65,9 @@ data Invitation { name: UserName, email: Text, role: Role }
 
 Invitation is backend.Change {
   fn save(self, staff: Staff, edit db: State, edit tx: Tx) {
-    access.check_may_appoint(staff, @role)
+    access.check_may_appoint(staff, @role)  // before anything is said about the address
     member = password_reset.invite(edit tx, @email, members.as_staff(staff), database)
-    members.set_role(edit tx, member.id, @role.rank, members.as_staff(staff), database)
+    give_role(staff, edit db, edit tx, member.id, @role)
     db.names.put(member.id, @name)
   }
 }
@@ -79,6 +79,21 @@ export mutation withdraw(staff: Staff, edit db: State, edit tx: Tx, id: Text) {
 }
 
 export mutation set_role(staff: Staff, edit db: State, edit tx: Tx, id: Text, role: Role) {
+  give_role(staff, edit db, edit tx, id, role)
+}
+
+// The rules can't see what role someone had before a change. So main.stet claims that a role is
+// only set here.
+pub fn give_role(staff: Staff, edit db: State, edit tx: Tx, id: Str, role: Role) {
+  // Whoever stops being an editor is on record as having seen every inquiry so far.
+  spec had_the_role = (old tx).members.get(id) is some(member) and member.role >= Role.editor.rank
+  claim if succeeds and had_the_role and role.rank < Role.editor.rank {
+    db.former_editors.row(id) == db.requests.size()
+  }
+
+  // Only an admin appoints an editor or an admin.
+  claim if succeeds and role.rank >= Role.editor.rank { staff.role >= Role.admin.rank }
+
   access.check_may_appoint(staff, role)
   was_editor = tx.members.get(id) is some(member) and roles.with_rank(member.role).is_editor()
   if was_editor and not role.is_editor() { db.former_editors.put(id, db.requests.size()) }

@@ -19,6 +19,13 @@ pub fn requests_are_fixed(before: State, after: State, tx: Tx) -> Bool {
   })
 }
 
+// A former editor's record is a count of inquiries, so a higher number would escape it.
+pub fn requests_count_up(before: State, after: State) -> Bool {
+  after.requests.all_changes(before.requests, (number, _, _) => {
+    before.requests.size() < number <= after.requests.size()
+  })
+}
+
 pub fn closed_stay_closed(before: State, after: State) -> Bool {
   after.inquiries.all_old_rows(before.inquiries, inquiry => inquiry.stage.is_open())
 }

@@ -61,10 +61,15 @@ test "only an editor can set someone else's name" {
 
 test "a request is in its family's name, and never changes" {
   rule = "a request is in its family's name, and never changes"
-  expect broken_by("bo", :family, db => db.requests.put(9, request_by("bo"))) is none
-  expect broken_by("bo", :admin, db => db.requests.put(9, request_by("ann"))) == rule
+  expect broken_by("bo", :family, db => db.requests.put(4, request_by("bo"))) is none
+  expect broken_by("bo", :admin, db => db.requests.put(4, request_by("ann"))) == rule
   expect broken_by("ann", :admin, db => db.requests.put(1, request_by("ann", year: 1913))) == rule
   expect broken_by("ann", :admin, db => db.requests.remove(1)) == rule
+}
+
+test "inquiries are numbered in order" {
+  rule = "inquiries are numbered in order"
+  expect broken_by("bo", :family, db => db.requests.put(each(0, 5), request_by("bo"))) == rule
 }
 
 test "a closed inquiry stays as it is" {

@@ -108,6 +108,10 @@ pub State is saved_state.Stored {
     )
     proved require kept_requests
 
+    kept_order =
+      tx.keeps_rule("inquiries are numbered in order", rules.requests_count_up(before, after))
+    proved require kept_order
+
     kept_closed =
       tx.keeps_rule("a closed inquiry stays as it is", rules.closed_stay_closed(before, after))
     proved require kept_closed
@@ -154,10 +158,11 @@ pub State is saved_state.Stored {
 
     tx.guard_rule("only a full match is confirmed", rules.confirmations_are_true(before, after))
 
-    tx.guard_rule(
+    kept_editors = tx.keeps_rule(
       "what a former editor has seen isn't forgotten",
       rules.editors_are_remembered(before, after, tx),
     )
+    proved require kept_editors
   }
 }
 

@@ -98,6 +98,30 @@ test "an editor who becomes a volunteer reads only for later inquiries" with sce
   })
 }
 
+test "each time that someone stops being an editor or an admin is remembered" with scenarios {
+  play(() => {
+    (ann, admin, (ewa, ewa_id)) = (joined("ann"), signed_in("admin"), invited("ewa", :volunteer))
+    for role in [Role.editor, Role.admin] {
+      admin.send(Server.people.set_role(ewa_id, role))
+      _ = grave_to_visit(ann)
+      admin.send(Server.people.set_role(ewa_id, :volunteer))
+      later = grave_to_visit(ann)
+      expect numbers_to_read(ewa) == [later]
+    }
+  })
+}
+
+test "an editor who is invited again as a volunteer is a former editor too" with scenarios {
+  play(() => {
+    ann = joined("ann")
+    signed_in("admin").send(Server.people.invite("ewa", "ewa@example.com", :editor))
+    _ = grave_to_visit(ann)
+    ewa = volunteer("ewa")
+    later = grave_to_visit(ann)
+    expect numbers_to_read(ewa) == [later]
+  })
+}
+
 test "an empty reading needs a remark" with scenarios {
   play(() => {
     (number, bo) = (grave_to_visit(joined("ann")), volunteer("bo"))
