@@ -15,7 +15,8 @@ Open http://127.0.0.1:8081 and sign in as that admin, who is also an editor. Inv
     stet release        # writes a release of the server, with the page in it, to out/
 
 ## What's proved
-About readings, once they've been split into characters:
+About readings:
+- Each letter of the Polish alphabet is compared as its own capital, in its own place, so Ł is never L, and Ż, Ź and Z are three letters. This starts from the text once its spaces have been evened out and each separate accent has been joined to its letter, which is only tested.
 - Every length that was read gets its own lineup. In it, a character is settled exactly when someone read it and nobody read another, and a disagreement lists all that was read.
 - A line matches only if someone read each hoped-for character, and no reading has anything legible that contradicts it. Gaps alone never rule a name out.
 
@@ -36,7 +37,8 @@ About what people are sent:
 "Confirmed" is only saved if the surname and the year both match in full. Only an editor can set someone else's name.
 
 ## What's only tested
-- Turning typed text into characters, which is where case is evened out and Polish accent marks are kept, and comparing each line with the right part of what's hoped for.
+- That a letter of any other alphabet keeps its accent marks too. The test tries every letter in Unicode.
+- Comparing each line with the right part of what's hoped for.
 - That no call at all tells a volunteer what's hoped for or what others have read, and that families are kept apart. These tests play a scene twice with different secrets, and compare every reply.
 - Everything on the page, the editors' piles, mail, accounts and roles, and what happens in a race, on a bad network or in a crash.
 

@@ -23,16 +23,27 @@ pub type YearLine = Text
 // Returns one character for each that a mason would cut. Case and spacing are evened out, but
 // accent marks are kept. A letter that was typed with a separate accent becomes one character.
 pub fn carved(typed: Str) -> List<Char> {
+  // Each letter of the Polish alphabet comes out in its own place, as its own capital. So Ł is
+  // never L, and Ż, Ź and Z stay three letters.
+  spec letters = composed(typed)
+  claim result.size == letters.size
+  claim every i in 0..letters.size {
+    if polish_capital(letters[i]) is some(expected) { result[i] == expected }
+  }
+
   var characters = List<Char>()
   for character in unicode.nfc(unicode.words(typed).join(" ")).chars {
     characters.push(capital(character))
   }
 
+  prove characters == letters.map(capital)
   characters
 }
 
 // Phones put in curly apostrophes and long dashes by themselves.
 fn capital(character: Char) -> Char {
+  claim if polish_capital(character) is some(expected) { result == expected }
+
   match character {
     '‘' | '’' => '\''
     '‐' | '‑' | '–' | '—' => '-'
@@ -57,3 +68,29 @@ fn is_year_line(typed: Str) -> Bool {
 
 // This is tested first, so that no work is done on a huge text.
 fn is_short(typed: Str) -> Bool { typed.size <= 10 * max_letters }
+
+// ## What the claims mean
+
+// What was typed, once Unicode's own rules have evened out its spaces and joined each accent to its
+// letter.
+pub fn composed(typed: Str) -> List<Char> {
+  unicode.nfc(unicode.words(typed).join(" ")).chars.list()
+}
+
+// This is none for a character that isn't in the Polish alphabet. Q, V and X count as in it.
+pub fn polish_capital(character: Char) -> Char? {
+  match character {
+    'ą' | 'Ą' => 'Ą'
+    'ć' | 'Ć' => 'Ć'
+    'ę' | 'Ę' => 'Ę'
+    'ł' | 'Ł' => 'Ł'
+    'ń' | 'Ń' => 'Ń'
+    'ó' | 'Ó' => 'Ó'
+    'ś' | 'Ś' => 'Ś'
+    'ź' | 'Ź' => 'Ź'
+    'ż' | 'Ż' => 'Ż'
+    'a'..='z' => Char.of(Int(character) - Int('a') + Int('A'))
+    'A'..='Z' => character
+    else => none
+  }
+}

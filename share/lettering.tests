@@ -13,6 +13,75 @@ test "an accent that's typed after its letter makes one character with it" {
   expect carved("z\u{307}o\u{301}łw").size == 4
 }
 
+// Each letter's capital, and the other ways to type it.
+const spellings = """
+  A a
+  Ą ą a\u{328} A\u{328}
+  C c
+  Ć ć c\u{301} C\u{301}
+  E e
+  Ę ę e\u{328} E\u{328}
+  L l
+  Ł ł
+  N n
+  Ń ń n\u{301} N\u{301}
+  O o
+  Ó ó o\u{301} O\u{301}
+  S s
+  Ś ś s\u{301} S\u{301}
+  Z z
+  Ź ź z\u{301} Z\u{301}
+  Ż ż z\u{307} Z\u{307}
+  ?
+  """
+
+data Keystroke { letter: u8, spelling: u8, starts_word: Bool }
+
+test "a line has the same letters, however each was typed" (keystrokes: List<Keystroke>) {
+  letters = spellings.lines()
+  var typed = " ", expected = ""
+  for keystroke in keystrokes {
+    ways = unicode.words(letters[Int(keystroke.letter) % letters.size])
+    if keystroke.starts_word {
+      typed.add("\t\u{a0}")
+      if not expected.is_empty() { expected.add(" ") }
+    }
+
+    typed.add(ways[Int(keystroke.spelling) % ways.size])
+    expected.add(ways[0])
+  }
+
+  expect spelled(carved(typed)) == expected
+}
+
+fn marks_on(text: Str) -> List<Char> {
+  unicode.nfd(text).chars.filter(it => unicode.mark_category(it) is not none)
+}
+
+test "no letter in Unicode loses an accent mark, or is taken for a Polish one" {
+  set_time_limit(2m)
+  var unmarked = List<Char>(), mistaken = List<Char>()
+  for code in 0..=0x10ffff {
+    letter = Char.of(code) else continue
+    if not unicode.is_letter(letter) { continue }
+    cut = carved("{letter}")
+    if marks_on(spelled(cut)) != marks_on("{letter}") { unmarked.push(letter) }
+    if polish_capital(letter) is none and polish_capital(cut[0]) is not none {
+      mistaken.push(letter)
+    }
+  }
+
+  expect unmarked == []
+
+  // The dotless I, the long S and the sign for kelvins have no marks, and share a plain capital.
+  expect mistaken == ['ı', 'ſ', '\u{212a}']
+}
+
+test "an accent that fits no letter is refused, and not dropped" {
+  expect NameLine.of(each("L\u{337}OS", "?\u{301}", "\u{307}ZAK", "Z \u{307}", "Z\u{307}\u{307}"))
+    is none
+}
+
 test "a surname has letters, and no gaps" {
   for name in ["Żak", "Skłodowska-Curie", "Ковальскій", "Strauß"] {
     expect Surname.of(name) is not none
