@@ -18,7 +18,9 @@ Open http://127.0.0.1:8081 and sign in as that admin, who is also an editor. Inv
 About readings:
 - Each letter of the Polish alphabet is compared as its own capital, in its own place, so Ł is never L, and Ż, Ź and Z are three letters. This starts from the text once its spaces have been evened out and each separate accent has been joined to its letter, which is only tested.
 - Every length that was read gets its own lineup. In it, a character is settled exactly when someone read it and nobody read another, and a disagreement lists all that was read.
-- A line matches only if someone read each hoped-for character, and no reading has anything legible that contradicts it. Gaps alone never rule a name out.
+- A line matches exactly when someone read each hoped-for character, and no reading has anything legible that contradicts it.
+- A line is ruled out exactly when something of it is legible, and each legible reading either has the wrong length, or has the right one and there's a place where a character was read and nobody read the hoped-for one. Gaps alone never rule a name out.
+- A stone matches exactly when the surname and the year both do, and is ruled out exactly when either is. The surname is compared with each reading's surname, and the year with its year of birth or of death, whichever the family meant.
 
 About every change to the saved data:
 - A request is saved in its family's name, under the next number, and never changes. Only they can withdraw it.
@@ -38,7 +40,6 @@ About what people are sent:
 
 ## What's only tested
 - That a letter of any other alphabet keeps its accent marks too. The test tries every letter in Unicode.
-- Comparing each line with the right part of what's hoped for.
 - That no call at all tells a volunteer what's hoped for or what others have read, and that families are kept apart. These tests play a scene twice with different secrets, and compare every reply.
 - Everything on the page, the editors' piles, mail, accounts and roles, and what happens in a race, on a bad network or in a crash.
 

@@ -10,16 +10,7 @@ pub data Lineup { cells: List<Cell> }
 // Returns a lineup for each length that was read, in the order that they first came. An empty line
 // is one that its reader left out.
 pub fn line_up(lines: [List<Char>]) -> List<Lineup> {
-  // No reading is left out, and no length is made up.
-  claim every line in lines {
-    line.is_empty() or (any lineup in result { lineup.cells.size == line.size })
-  }
-
-  claim every lineup in result {
-    lineup.cells.size > 0 and (any line in lines { line.size == lineup.cells.size })
-  }
-
-  claim every lineup in result { is_faithful(lineup.cells, lines) }
+  claim are_lineups_of(result, lines)
 
   var lineups = List<Lineup>()
   for line in lines {
@@ -70,6 +61,17 @@ fn letters_at(lines: [List<Char>], length: Size, position: Size) -> List<Char> {
 }
 
 // ## What the claims mean
+
+// No reading is left out, no length is made up, and each lineup is true to its readings.
+pub spec fn are_lineups_of(lineups: [Lineup], lines: [List<Char>]) -> Bool {
+  (every line in lines {
+    line.is_empty() or (any lineup in lineups { lineup.cells.size == line.size })
+  })
+    and (every lineup in lineups {
+      lineup.cells.size > 0 and (any line in lines { line.size == lineup.cells.size })
+    })
+    and (every lineup in lineups { is_faithful(lineup.cells, lines) })
+}
 
 pub spec fn is_faithful(cells: [Cell], lines: [List<Char>]) -> Bool {
   every position in 0..cells.size { describes(cells[position], lines, cells.size, position) }

@@ -23,6 +23,9 @@ pub table Finding.is_supported_by(self, fit: Fit) -> Bool {
 claim every fit: Fit { Finding.confirmed.is_supported_by(fit) == (fit is :matches) }
 claim every finding: Finding { finding.is_supported_by(:matches) == (finding is :confirmed) }
 
+// If nothing was legible, a family is told just that.
+claim every finding: Finding { finding.is_supported_by(:unread) == (finding is :unreadable) }
+
 // An editor always has something that they can answer.
 claim every fit: Fit {
   any finding: Finding { finding.is_supported_by(fit) }

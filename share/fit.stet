@@ -1,5 +1,5 @@
 // Whether a combined line could be what a family hopes for.
-import ./collation { Cell, Lineup, is_faithful, line_up, was_read }
+import ./collation { Cell, Lineup, are_lineups_of, is_faithful, line_up, was_read }
 
 pub table Fit | label: Str {
   matches     | "Matches"
@@ -66,6 +66,33 @@ pub table together(surname: Fit, year: Fit) -> Fit {
 
 // ## What a family can rely on
 
+// This says what a line's fit is from the readings alone.
+pub proof fn fit_follows_readings(lineups: [Lineup], lines: [List<Char>], hoped: [Char]) {
+  require are_lineups_of(lineups, lines)
+  claim (line_fit(lineups, hoped) is :unread) == are_blank(lines)
+  claim (line_fit(lineups, hoped) is :matches) == establish(lines, hoped)
+  claim (line_fit(lineups, hoped) is :ruled_out) == exclude(lines, hoped)
+
+  prove every lineup in lineups { sums_up(lineup.cells, lines, hoped) } by {
+    faithful_cells_sum_up(lineup.cells, lines, hoped)
+  }
+}
+
+proof fn faithful_cells_sum_up(cells: [Cell], lines: [List<Char>], hoped: [Char]) {
+  require is_faithful(cells, lines)
+  claim sums_up(cells, lines, hoped)
+}
+
+// What each of lineup_fit's three tests says about the readings of that lineup's length.
+spec fn sums_up(cells: [Cell], lines: [List<Char>], hoped: [Char]) -> Bool {
+  none_legible = every line in lines { line.size != cells.size or is_blank(line) }
+  if is_illegible(cells) != none_legible { return false }
+  if cells.size != hoped.size { return true }
+  none_differs = every line in lines { line.size != cells.size or is_worn_copy(line, hoped) }
+  spells(cells, hoped) == (cover(lines, hoped) and none_differs)
+    and leaves_room(cells, hoped) == not lack_a_character(lines, hoped)
+}
+
 // A match means that someone read each hoped-for character, and nobody read anything else.
 pub proof fn a_match_is_uncontested(lines: [List<Char>], hoped: [Char]) {
   spec is_match = line_fit(line_up(lines), hoped) is :matches
@@ -110,6 +137,37 @@ spec fn leaves_room(cells: [Cell], hoped: [Char]) -> Bool {
         or cells[i] == :settled(hoped[i])
         or (cells[i] is :disputed(letters) and letters.has(hoped[i]))
     })
+}
+
+pub spec fn are_blank(lines: [List<Char>]) -> Bool {
+  every line in lines { is_blank(line) }
+}
+
+// Someone read each hoped-for character, and nobody read anything else.
+pub spec fn establish(lines: [List<Char>], hoped: [Char]) -> Bool {
+  hoped.size > 0
+    and cover(lines, hoped)
+    and (every line in lines { is_blank(line) or is_worn_copy(line, hoped) })
+}
+
+spec fn cover(lines: [List<Char>], hoped: [Char]) -> Bool {
+  every i in 0..hoped.size { was_read(hoped[i], lines, hoped.size, i) }
+}
+
+// Something was legible, and each line that has something legible stands against what's hoped for.
+pub spec fn exclude(lines: [List<Char>], hoped: [Char]) -> Bool {
+  not are_blank(lines)
+    and (every line in lines {
+      is_blank(line) or line.size != hoped.size or lack_a_character(lines, hoped)
+    })
+}
+
+// There's a place where someone could read a character, and nobody read the hoped-for one.
+spec fn lack_a_character(lines: [List<Char>], hoped: [Char]) -> Bool {
+  any i in 0..hoped.size {
+    not was_read(hoped[i], lines, hoped.size, i)
+      and (any letter: Char { was_read(letter, lines, hoped.size, i) })
+  }
 }
 
 pub spec fn is_blank(line: [Char]) -> Bool {
