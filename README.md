@@ -25,18 +25,17 @@ About readings:
 About every change to the saved data:
 - A request is saved in its family's name, under the next number, and never changes. Only they can withdraw it.
 - Only an editor sends volunteers or answers. An answer never changes, and a closed inquiry stays closed.
+- "Confirmed" is only saved if all the readings of that stone, from every visit, match its family's surname and year in full. The rule works that out with code of its own, and shares only the turning of text into characters.
 - An inquiry's visit number only goes up, by one, and only when an editor saves that visit's directions. Directions can only be changed for the visit that's open, and only until it has a reading.
 - A reading is its reader's own, is for the visit that's open, and is never changed or removed.
 - A reading never comes from the family, from an editor, or from someone who is on record as having been an editor since the inquiry came in.
 - Whoever loses the editor's or the admin's role is put on that record, for every inquiry so far, and the record is never removed or lowered. Only an admin gives either role. All this goes by account, so it can't tell that one person has two.
 - Directions are never saved if the search for the hoped-for name and year finds either. The search itself is only tested, and what it misses is listed below.
+- Only an editor can set someone else's name.
 
 About what people are sent:
 - The volunteers' three calls never open a request or an answer. The compiler checks this.
 - The function that fetches readings for a volunteer gives only those from visits up to one on which they've saved their own. The one for a family gives none until they've been answered.
-
-## What's checked on every change
-"Confirmed" is only saved if the surname and the year both match in full. Only an editor can set someone else's name.
 
 ## What's only tested
 - That a letter of any other alphabet keeps its accent marks too. The test tries every letter in Unicode.

@@ -6,6 +6,7 @@ import server/private_rows { Private }
 import ../share/inscription { Inscription }
 import ../share/roles { Role }
 import ../share/stage { Stage }
+import ./rules
 import ./state { Answer, Asked, Inquiry, Reading, State }
 
 // A stranger gets the same words whether or not the inquiry exists.
@@ -16,15 +17,16 @@ pub data OpenReading { visit: Int, reader_id: Text, reading: Reading }
 
 // Only this module can call this, and each caller first decides who may see how many visits.
 fn readings_through(db: State, number: Int, last_visit: Int) -> List<OpenReading> {
-  var found = List<OpenReading>()
-  for row in db.readings.all().under(number) {
-    ((_, visit, reader_id), stored) = (row.key(), row.value())
-    if visit > last_visit { break }
-    reading = stored.read(private_rows.read_as(stored.owner)) else panic("its owner can read it")
-    found.push(OpenReading { visit, reader_id, reading })
+  // With no limit, these are just the readings that the rules judge an answer by.
+  claim if last_visit == Int.max_value() {
+    result.map(it => it.reading.inscription) == rules.inscriptions_on(db, number)
   }
 
-  found
+  rows = db.readings.all().under(number).to_list().filter(row => row.0.1 <= last_visit)
+  rows.map((((_, visit, reader_id), stored)) => {
+    reading = stored.read(private_rows.read_as(stored.owner)) else panic("its owner can read it")
+    OpenReading { visit, reader_id, reading }
+  })
 }
 
 // ## Families

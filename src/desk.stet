@@ -4,14 +4,17 @@ import server/backend { Staff, Tx }
 import server/private_rows { Private }
 import ../share/brief { Brief }
 import ../share/finding { Finding }
+import ../share/fit { Fit }
 import ../share/request { Hope, Note, Request }
 import ../share/stage { Stage }
+import ../share/stone
 import ./access
 import ./account
 import ./answer_mail
 import ./answers { ShownAnswer }
 import ./giveaway
 import ./readings { ShownReading }
+import ./rules
 import ./state { Answer, Inquiry, State, Visit }
 
 // All that an editor's decision rests on. The page sends it back, and the decision is refused if
@@ -109,9 +112,7 @@ export mutation answer(
 ) {
   number = seen.value.number
   inquiry = undecided(db, staff, seen)
-  hope = access.any_request(db, staff, number).request.hope
-  fit = readings.combined(access.readings_for_editor(db, staff, number)).fit(hope)
-  if not finding.is_supported_by(fit) {
+  if not finding.is_supported_by(fit_of(db, staff, number)) {
     fail calls.invalid("The readings don't support that answer.", field: "finding")
   }
 
@@ -119,4 +120,14 @@ export mutation answer(
   db.answers.insert(number, Private(db.family_id(number), sent))
   db.inquiries.put(number, Inquiry { ..inquiry, stage: :answered, changed_at: tx.now })
   answer_mail.queue(edit tx, db.family_id(number), number)
+}
+
+fn fit_of(db: State, staff: Staff, number: Int) -> Fit {
+  claim if succeeds { (result is :matches) == rules.is_full_match(db, number) }
+
+  hope = access.any_request(db, staff, number).request.hope
+  inscriptions = access.readings_for_editor(db, staff, number).map(it => it.reading.inscription)
+  combined = stone.combine(inscriptions)
+  proof stone.fit_follows_inscriptions(combined, inscriptions, hope)
+  combined.fit(hope)
 }

@@ -2,8 +2,9 @@
 // and says whether the change is allowed. rules.tests breaks each one on purpose.
 import server/private_rows { Private }
 import server/saved_state { Tx }
+import ../share/inscription { Inscription }
 import ../share/roles { Role }
-import ../share/stone
+import ./confirmation
 import ./giveaway
 import ./state { State }
 
@@ -112,15 +113,19 @@ pub fn confirmations_are_true(before: State, after: State) -> Bool {
   })
 }
 
-fn is_full_match(db: State, number: Int) -> Bool {
+pub fn is_full_match(db: State, number: Int) -> Bool {
   stored = db.requests.get(number) else return false
   asked = inside(stored) else return false
-  readings = db.readings.all().under(number).values()
-  inscriptions = readings.filter_map(reading => inside(reading)?.inscription)
-  stone.combine(inscriptions).fit(asked.request.hope) is :matches
+  confirmation.is_full_match(inscriptions_on(db, number), asked.request.hope)
 }
 
-// A rule has to see a row whoever owns it. All that leaves this module is yes or no.
+// Other modules only name this in claims, since main.stet keeps their code from calling it.
+pub fn inscriptions_on(db: State, number: Int) -> List<Inscription> {
+  rows = db.readings.all().under(number).to_list()
+  rows.map(row => (inside(row.1) else panic("its owner can read it")).inscription)
+}
+
+// A rule has to see a row whoever owns it. All that it tells anyone is yes or no.
 fn inside<T>(stored: Private<T>) -> read T? {
   from stored
 

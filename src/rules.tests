@@ -27,9 +27,9 @@ fn reading_by(reader: Str, surname: NameLine = "NOWA?") -> Private<Reading> {
   })
 }
 
-// Ann has asked three times about a Nowak who died in 1912. Bo has read the first stone, and Ida
-// was an editor when that inquiry came in. Ann has withdrawn the second. The third is on its second
-// visit, which has no reading yet.
+// Ann has asked three times about a Nowak who died in 1912. Bo has read most of the first stone,
+// and Ida was an editor when that inquiry came in. Ann has withdrawn the second. Bo has read all of
+// the third, and its second visit has no reading yet.
 fn sample_state() -> State {
   var db = State {}
   for number in 1..=3 { db.requests.insert(number, request_by("ann")) }
@@ -37,7 +37,8 @@ fn sample_state() -> State {
   db.inquiries.insert(2, at_stage(:withdrawn))
   db.inquiries.insert(3, at_stage(:visiting, visit: 2))
   for key in [(1, 1), (2, 1), (3, 1), (3, 2)] { db.visits.insert(key, visit_with("")) }
-  for number in [1, 3] { db.readings.insert((number, 1, "bo"), reading_by("bo")) }
+  db.readings.insert((1, 1, "bo"), reading_by("bo"))
+  db.readings.insert((3, 1, "bo"), reading_by("bo", surname: "NOWAK"))
   db.former_editors.insert("ida", 1)
   db
 }
@@ -162,7 +163,7 @@ test "what a former editor has seen isn't forgotten" {
 fn force_answer(edit db: State, number: Int, finding: Finding, family: Str = "ann") {
   answer = Answer { finding, message: "", editor_id: "ewa", at: Moment.epoch() }
   db.answers.put(number, Private(family, answer))
-  db.inquiries.put(number, at_stage(:answered))
+  _ = db.inquiries.update(number, inquiry => { inquiry.stage = :answered })
 }
 
 test "an editor answers the family once" {
@@ -178,4 +179,5 @@ test "an editor answers the family once" {
 test "only a full match is confirmed" {
   rule = "only a full match is confirmed"
   expect broken_by("ewa", :editor, db => force_answer(edit db, 1, :confirmed)) == rule
+  expect broken_by("ewa", :editor, db => force_answer(edit db, 3, :confirmed)) is none
 }

@@ -97,10 +97,11 @@ pub State is saved_state.Stored {
       former_editors: _,
     } = after
 
-    tx.guard_rule(
+    kept_names = tx.keeps_rule(
       "only an editor can set someone else's name",
       rules.names_are_own(before, after, tx),
     )
+    proved require kept_names
 
     kept_requests = tx.keeps_rule(
       "a request is in its family's name, and never changes",
@@ -156,7 +157,9 @@ pub State is saved_state.Stored {
       tx.keeps_rule("an editor answers the family once", rules.answers_are_fixed(before, after, tx))
     proved require kept_answers
 
-    tx.guard_rule("only a full match is confirmed", rules.confirmations_are_true(before, after))
+    kept_findings =
+      tx.keeps_rule("only a full match is confirmed", rules.confirmations_are_true(before, after))
+    proved require kept_findings
 
     kept_editors = tx.keeps_rule(
       "what a former editor has seen isn't forgotten",

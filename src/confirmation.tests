@@ -1,0 +1,28 @@
+import ../share/lettering { NameLine }
+import ./visits { carving }
+
+// The proofs show that this module and share/stone.stet agree with one description of a full match.
+// These cases were worked out by hand, in case that description is wrong.
+fn is_match(inscriptions: [Inscription]) -> Bool {
+  is_full_match(inscriptions, Hope { surname: "Żak", event: :born, year: 1850 })
+}
+
+test "a full match may be pieced together, and the other year doesn't matter" {
+  pieces = [carving("ż??", died: "1912", born: "18??"), carving("?AK", died: "1913", born: "??50")]
+  expect is_match(pieces)
+  expect is_match(pieces + [carving("?????"), carving("")])
+}
+
+test "a gap, an accent mark or the wrong year's line is no full match" {
+  expect not is_match([])
+  expect not is_match([carving(NameLine(each("ŻA?", "ZAK", "ŹAK", "ŻAKI", "")), born: "1850")])
+  expect not is_match([carving("ŻAK", born: "185?")])
+  expect not is_match([carving("ŻAK", died: "1850")])
+}
+
+test "one reader who saw something else stops a match, however many agree" {
+  clear = carving("ŻAK", born: "1850")
+  for other in [carving("Z??"), carving("ŻAK?"), carving("", born: "???6")] {
+    expect not is_match([copy clear, copy clear, other, copy clear])
+  }
+}
