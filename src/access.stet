@@ -59,7 +59,14 @@ pub fn inscriptions_for_family(db: State, user: User, number: Int) -> List<Inscr
   claim result.is_empty() or db.answers.row(number)?.owner == user.id
 
   if own_answer(db, user, number) is none { return [] }
-  readings_through(db, number, Int.max_value()).map(it => it.reading.inscription)
+
+  // The rows are in the order of their readers' ids, which would show in a disagreement's letters.
+  readings_through(db, number, Int.max_value())
+    .map(it => it.reading)
+    .sorted_by(
+      it => (it.at, it.inscription.surname[..], it.inscription.born[..], it.inscription.died[..])
+    )
+    .map(it => it.inscription)
 }
 
 // ## Volunteers

@@ -4,9 +4,10 @@ import server/scenarios { anonymous }
 import server/two_worlds
 import ../share/finding { Finding }
 import ../share/request { Request }
+import ../share/roles { Role }
 import ./account { joined, signed_in }
 import ./answers { answer }
-import ./desk { grave_to_visit, request_visit }
+import ./desk { as_seen, grave_to_visit, request_visit }
 import ./inquiries { asking_for }
 import ./main { play }
 import ./people { invited }
@@ -76,6 +77,72 @@ test "a volunteer can't tell what another has read until they've saved their own
     },
     except: ["POST /_calls/visits/save_reading"],  // Saving one is meant to reveal the others.
   )
+}
+
+test "a family can't tell who read their stone, even if they volunteer themselves" with scenarios {
+  set_time_limit(5m)
+  two_worlds.run(play, worlds => {
+    (ann, editor) = (volunteer("ann"), signed_in("admin"))
+    (bo, cy, di) = (volunteer("bo"), volunteer("cy"), volunteer("di"))
+    number = grave_to_visit(ann)
+    saving = Server.visits.save_reading(errand(bo, number), carving("NOWAK", died: "1912"), "Bo")
+
+    // Cy joined between the other two, and disagrees, so the order of the letters could tell.
+    _ = worlds.secretly_either(
+      owner: editor,
+      outsiders: [copy ann],
+      () => bo.post_call(saving),
+      () => di.post_call(saving),
+    )
+
+    read_stone(cy, number, "NOWIK")
+    _ = ann.send(Server.inquiries.one(number))
+    answer(editor, number, :possible)
+  })
+}
+
+test "a former editor can't tell what's hoped for, read or answered" with scenarios {
+  set_time_limit(5m)
+  (role, was_asked_first) = (each(Role.volunteer, Role.family), each(true, false))
+  two_worlds.run(play, worlds => {
+    (ann, bo, admin) = (joined("ann"), volunteer("bo"), signed_in("admin"))
+    (ewa, ewa_id) = invited("ewa", :editor)
+    _ = ewa.send(Server.queue.list(:desk))
+    if not was_asked_first { admin.send(Server.people.set_role(ewa_id, role)) }
+    _ = worlds.secretly_either(
+      owner: ann,
+      outsiders: [copy ewa],
+      () => ann.post_call(Server.inquiries.ask(asking_for("Nowak", 1912))),
+      () => ann.post_call(Server.inquiries.ask(asking_for("Sowa", 1913))),
+    )
+
+    if was_asked_first { admin.send(Server.people.set_role(ewa_id, role)) }
+    request_visit(admin, 1)
+    is_first = ann.send(Server.inquiries.one(1)).request.hope.year == 1912
+    read_stone(bo, 1, if is_first { "NOWAK" } else { "S?WA" }, died: "1912")
+    _ = ewa.post_call(Server.visits.one(1))
+    _ = ewa.post_call(Server.desk.one(1))
+    answer(admin, 1, if is_first { :confirmed } else { :different })
+  })
+}
+
+test "a volunteer can't tell whether an inquiry was answered or withdrawn" with scenarios {
+  set_time_limit(5m)
+  two_worlds.run(play, worlds => {
+    (ann, bo, cy, editor) = (joined("ann"), volunteer("bo"), volunteer("cy"), signed_in("admin"))
+    number = grave_to_visit(ann)
+    read_stone(bo, number, "NOWAK", died: "1912")
+    confirming = Server.desk.answer(as_seen(editor, number), :confirmed, "")
+    saving = Server.visits.save_reading(errand(cy, number), carving("NOWAK"), "")
+    _ = worlds.secretly_either(
+      owner: ann,
+      outsiders: [bo, copy cy],
+      () => editor.post_call(confirming),
+      () => ann.post_call(Server.inquiries.withdraw(number)),
+    )
+
+    _ = cy.post_call(saving)
+  })
 }
 
 test "only editors can tell what a member's email address is" with scenarios {
