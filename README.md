@@ -34,12 +34,13 @@ About every change to the saved data:
 - Only an editor can set someone else's name.
 
 About what people are sent:
-- The volunteers' three calls never open a request or an answer. The compiler checks this.
-- The function that fetches readings for a volunteer gives only those from visits up to one on which they've saved their own. The one for a family gives none until they've been answered.
+- The volunteers' three calls never open a request or an answer, and only the one that opens a grave opens readings. The compiler checks this.
+- Opening a grave gives the same reply or refusal whatever any family wrote or was told, and so does opening an inquiry, for anyone but its own family. This says nothing of the editors' calls, or of how long a reply takes.
+- A grave only shows readings from visits up to one on which that volunteer has saved their own. The function that fetches readings for a family gives none until they've been answered.
 
 ## What's only tested
 - That a letter of any other alphabet keeps its accent marks too. The test tries every letter in Unicode.
-- That no call at all tells a volunteer what's hoped for or what others have read, and that families are kept apart. These tests play a scene twice with different secrets, and compare every reply.
+- That no call at all tells a volunteer or a former editor what's hoped for, what others have read or how an inquiry closed, that none tells a family who read their stone, and that families are kept apart. These tests play a scene twice with different secrets, and compare every reply.
 - Everything on the page, the editors' piles, mail, accounts and roles, and what happens in a race, on a bad network or in a crash.
 
 ## What the check on directions misses

@@ -1,6 +1,6 @@
 // What a volunteer does: finds a grave that needs a visit, and saves what they read there. Only
 // access.own and access.for_editor can open a request or an answer, so each export claims to use
-// neither.
+// neither. Only `one` opens readings.
 import calls { Seen }
 import server/backend { Tx, User }
 import server/private_rows { Private }
@@ -44,6 +44,7 @@ fn grave(db: State, user: User, number: Int) -> Grave {
 export query list(user: User, db: State) -> Graves {
   claim never uses access.own
   claim never uses access.for_editor
+  claim never uses access.readings_through
 
   wanted = access.numbers_to_read(db, user)
   done = access.numbers_read(db, user).filter(number => not wanted.has(number)).reversed()
@@ -56,6 +57,15 @@ export query list(user: User, db: State) -> Graves {
 export query one(user: User, db: State, number: Int) -> GraveDetail {
   claim never uses access.own
   claim never uses access.for_editor
+
+  // Whatever a volunteer is sent, they have saved a reading on that visit or a later one.
+  claim if succeeds {
+    every shown in result.readings {
+      any visit: Int {
+        visit >= shown.visit and db.readings.row((number, visit, user.id)) is not none
+      }
+    }
+  }
 
   GraveDetail {
     grave: grave(db, user, number),
@@ -72,6 +82,7 @@ export mutation save_reading(
 ) {
   claim never uses access.own
   claim never uses access.for_editor
+  claim never uses access.readings_through
 
   number = seen.value.number
   inquiry = access.inquiry_to_read(db, tx.user_id, tx.role, number)
