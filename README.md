@@ -41,6 +41,7 @@ About what people are sent:
 ## What's only tested
 - That a letter of any other alphabet keeps its accent marks too. The test tries every letter in Unicode.
 - That no call at all tells a volunteer or a former editor what's hoped for, what others have read or how an inquiry closed, that none tells a family who read their stone, and that families are kept apart. These tests play a scene twice with different secrets, and compare every reply.
+- That what the rules allow is accepted. Generated runs of asking, sending, reading, confirming, withdrawing and changing roles are compared with a plain model.
 - Everything on the page, the editors' piles, mail, accounts and roles, and what happens in a race, on a bad network or in a crash.
 
 ## What the check on directions misses
