@@ -75,6 +75,26 @@ test "two editors answer as the family withdraws, and only one of them succeeds"
   })
 }
 
+test "an editor who sees an inquiry as they're being demoted can't read its stone" with scenarios {
+  play(() => {
+    (ann, admin, (ewa, ewa_id)) = (joined("ann"), signed_in("admin"), invited("ewa", :editor))
+    head_start = Duration.from_ms(each(0, 2, 5, 10, 50))
+    simulate(only: [], () => {
+      replies = tasks.map_index(2, i => if i == 0 {
+        _ = ann.send(Server.inquiries.ask(asking_for("Nowak", 1912)))
+        ewa.post_call(Server.desk.one(1))
+      } else {
+        wait(head_start)
+        admin.post_call(Server.people.set_role(ewa_id, :volunteer))
+      })
+
+      expect replies[1].status() == 200
+      request_visit(admin, 1)
+      if replies[0].status() == 200 { expect ewa.send(Server.visits.list()).to_read.is_empty() }
+    })
+  })
+}
+
 // ## A screen that's out of date
 
 test "an editor is stopped once if a reading comes in as they write" with scenarios, test_tabs {

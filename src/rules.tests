@@ -27,15 +27,21 @@ fn reading_by(reader: Str, surname: NameLine = "NOWA?") -> Private<Reading> {
   })
 }
 
-// Ann has asked three times about a Nowak who died in 1912. Bo has read most of the first stone,
-// and Ida was an editor when that inquiry came in. Ann has withdrawn the second. Bo has read all of
-// the third, and its second visit has no reading yet.
+fn answer_to(family: Str, finding: Finding) -> Private<Answer> {
+  Private(family, Answer { finding, message: "", editor_id: "ewa", at: Moment.epoch() })
+}
+
+// Ann has asked four times about a Nowak who died in 1912. Bo has read most of the first stone, and
+// Ida was an editor when that inquiry came in. Ann has withdrawn the second. Bo has read all of the
+// third, and its second visit has no reading yet. The fourth was answered without a visit.
 fn sample_state() -> State {
   var db = State {}
-  for number in 1..=3 { db.requests.insert(number, request_by("ann")) }
+  for number in 1..=4 { db.requests.insert(number, request_by("ann")) }
   db.inquiries.insert(1, at_stage(:visiting))
   db.inquiries.insert(2, at_stage(:withdrawn))
   db.inquiries.insert(3, at_stage(:visiting, visit: 2))
+  db.inquiries.insert(4, at_stage(:answered, visit: 0))
+  db.answers.insert(4, answer_to("ann", :unreadable))
   for key in [(1, 1), (2, 1), (3, 1), (3, 2)] { db.visits.insert(key, visit_with("")) }
   db.readings.insert((1, 1, "bo"), reading_by("bo"))
   db.readings.insert((3, 1, "bo"), reading_by("bo", surname: "NOWAK"))
@@ -62,20 +68,20 @@ test "only an editor can set someone else's name" {
 
 test "a request is in its family's name, and never changes" {
   rule = "a request is in its family's name, and never changes"
-  expect broken_by("bo", :family, db => db.requests.put(4, request_by("bo"))) is none
-  expect broken_by("bo", :admin, db => db.requests.put(4, request_by("ann"))) == rule
+  expect broken_by("bo", :family, db => db.requests.put(5, request_by("bo"))) is none
+  expect broken_by("bo", :admin, db => db.requests.put(5, request_by("ann"))) == rule
   expect broken_by("ann", :admin, db => db.requests.put(1, request_by("ann", year: 1913))) == rule
   expect broken_by("ann", :admin, db => db.requests.remove(1)) == rule
 }
 
 test "inquiries are numbered in order" {
   rule = "inquiries are numbered in order"
-  expect broken_by("bo", :family, db => db.requests.put(each(0, 5), request_by("bo"))) == rule
+  expect broken_by("bo", :family, db => db.requests.put(each(0, 6), request_by("bo"))) == rule
 }
 
 test "a closed inquiry stays as it is" {
   rule = "a closed inquiry stays as it is"
-  expect broken_by("ewa", :editor, db => db.inquiries.put(2, at_stage(:visiting))) == rule
+  expect broken_by("ewa", :editor, db => db.inquiries.put(each(2, 4), at_stage(:visiting))) == rule
 }
 
 test "the family asks and withdraws, and an editor does the rest" {
@@ -102,6 +108,8 @@ test "an editor writes the directions, without the name or year" {
   expect broken_by("ewa", :editor, db => db.visits.put((3, 2), clean)) is none
   expect broken_by("ann", :volunteer, db => db.visits.put((3, 2), clean)) == rule
   expect broken_by("ewa", :editor, db => db.visits.put((3, 2), telling)) == rule
+  expect broken_by("ewa", :editor, db => db.visits.put((9, 1), clean)) == rule
+  expect broken_by("ewa", :editor, db => db.visits.remove((3, 2))) == rule
 }
 
 fn force_visit(edit db: State, number: Int, visit: Int) {
@@ -118,8 +126,8 @@ test "visits are numbered in order, and each has directions" {
   expect broken_by("ann", :family, db => db.inquiries.put(3, at_stage(:withdrawn, each(1, 3))))
     == rule
   expect rule == broken_by("ann", :family, db => {
-    db.requests.put(4, request_by("ann"))
-    db.inquiries.put(4, at_stage(:received, visit: 1))
+    db.requests.put(5, request_by("ann"))
+    db.inquiries.put(5, at_stage(:received, visit: 1))
   })
 }
 
@@ -135,7 +143,7 @@ test "directions only change for the open visit, until it has a reading" {
 test "a reading is its reader's own, for an open visit, and never changes" {
   rule = "a reading is its reader's own, for an open visit, and never changes"
   expect broken_by("cy", :volunteer, db => db.readings.put((1, 1, "cy"), reading_by("cy"))) is none
-  for key in [(1, 1, "di"), (3, 1, "cy"), (1, 2, "cy"), (2, 1, "cy")] {
+  for key in [(1, 1, "di"), (3, 1, "cy"), (1, 2, "cy"), (2, 1, "cy"), (9, 1, "cy")] {
     expect broken_by("cy", :volunteer, db => db.readings.put(key, reading_by("cy"))) == rule
   }
 
@@ -154,15 +162,14 @@ test "nobody who could have seen the name reads the stone" {
 
 test "what a former editor has seen isn't forgotten" {
   rule = "what a former editor has seen isn't forgotten"
-  expect broken_by("ewa", :admin, db => db.former_editors.put("ida", 3)) is none
-  expect broken_by("ida", :volunteer, db => db.former_editors.put("ida", 3)) == rule
+  expect broken_by("ewa", :admin, db => db.former_editors.put("ida", 4)) is none
+  expect broken_by("ida", :volunteer, db => db.former_editors.put("ida", 4)) == rule
   expect broken_by("ewa", :admin, db => db.former_editors.put("ida", 0)) == rule
   expect broken_by("ewa", :admin, db => db.former_editors.remove("ida")) == rule
 }
 
 fn force_answer(edit db: State, number: Int, finding: Finding, family: Str = "ann") {
-  answer = Answer { finding, message: "", editor_id: "ewa", at: Moment.epoch() }
-  db.answers.put(number, Private(family, answer))
+  db.answers.put(number, answer_to(family, finding))
   _ = db.inquiries.update(number, inquiry => { inquiry.stage = :answered })
 }
 
@@ -170,6 +177,12 @@ test "an editor answers the family once" {
   rule = "an editor answers the family once"
   expect broken_by("ewa", :editor, db => force_answer(edit db, 1, :possible)) is none
   expect broken_by("ewa", :editor, db => force_answer(edit db, 1, :possible, family: "bo")) == rule
+  for number in [2, 4] {
+    expect broken_by("ewa", :editor, db => db.answers.put(number, answer_to("ann", :possible)))
+      == rule
+  }
+
+  expect broken_by("ewa", :admin, db => db.answers.remove(4)) == rule
   expect rule == broken_by("ewa", :editor, db => {
     force_answer(edit db, 1, :possible)
     db.inquiries.put(1, at_stage(:visiting))
