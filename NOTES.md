@@ -63,7 +63,8 @@ The brief is silent on these. Each line says what the app does until the owner d
   how many readings it has.
 - While a volunteer is wanted for another visit, the earlier readings are hidden from them.
 - A surname has up to 40 characters, in any alphabet, and a hyphen or a space counts as one. Case
-  doesn't matter. A year has four.
+  doesn't matter. A mark that doesn't join its letter to make one character is refused. A year has
+  four digits.
 - A volunteer may leave a line blank. If all three are blank, they have to say why in a remark.
 - The surname and each year are lined up separately.
 - If readers counted different lengths, a line matches, or is ruled out, only if that's so at every

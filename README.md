@@ -22,14 +22,15 @@ About readings:
 - A line is ruled out exactly when something of it is legible, and each legible reading either has the wrong length, or has the right one and there's a place where a character was read and nobody read the hoped-for one. Gaps alone never rule a name out.
 - A stone matches exactly when the surname and the year both do, and is ruled out exactly when either is. The surname is compared with each reading's surname, and the year with its year of birth or of death, whichever the family meant.
 
-About every change to the saved data:
+About every change to the saved data, whichever call makes it. These are also checked as each change is saved, apart from who gives a role and that losing one is recorded. They say nothing of rows that an earlier release saved, and they take Stet's store on trust.
 - A request is saved in its family's name, under the next number, and never changes. Only they can withdraw it.
 - Only an editor sends volunteers or answers. An answer never changes, and a closed inquiry stays closed.
 - "Confirmed" is only saved if all the readings of that stone, from every visit, match its family's surname and year in full. The rule works that out with code of its own, and shares only the turning of text into characters.
 - An inquiry's visit number only goes up, by one, and only when an editor saves that visit's directions. Directions can only be changed for the visit that's open, and only until it has a reading.
 - A reading is its reader's own, is for the visit that's open, and is never changed or removed.
 - A reading never comes from the family, from an editor, or from someone who is on record as having been an editor since the inquiry came in.
-- Whoever loses the editor's or the admin's role is put on that record, for every inquiry so far, and the record is never removed or lowered. Only an admin gives either role. All this goes by account, so it can't tell that one person has two.
+- Whoever loses the editor's or the admin's role is put on that record, for every inquiry so far, and the record is never removed or lowered. All this goes by account, so it can't tell that one person has two.
+- Only an admin gives either role, apart from the admin that ADMIN_EMAIL adds.
 - Directions are never saved if the search for the hoped-for name and year finds either. The search itself is only tested, and what it misses is listed below.
 - Only an editor can set someone else's name.
 
@@ -42,7 +43,7 @@ About what people are sent:
 - That a letter of any other alphabet keeps its accent marks too. The test tries every letter in Unicode.
 - That no call at all tells a volunteer or a former editor what's hoped for, what others have read or how an inquiry closed, that none tells a family who read their stone, and that families are kept apart. These tests play a scene twice with different secrets, and compare every reply.
 - That what the rules allow is accepted. Generated runs of asking, sending, reading, confirming, withdrawing and changing roles are compared with a plain model.
-- Everything on the page, the editors' piles, mail, accounts and roles, and what happens in a race, on a bad network or in a crash.
+- Everything on the page, the editors' piles, mail, the rest of accounts and roles, and what happens in a race, on a bad network or in a crash.
 
 ## What the check on directions misses
 The editor has to watch for these:
@@ -55,7 +56,7 @@ The editor has to watch for these:
 
 ## Where things are
 - share/ has what both sides use. Start with lettering, collation and fit.stet.
-- src/ is the server. state.stet and rules.stet have the data and its rules, and access.stet says who may see what. Families call inquiries.stet, volunteers visits.stet, and editors queue.stet and desk.stet.
+- src/ is the server. state.stet and rules.stet have the data and its rules, access.stet says who may see what, and privacy.stet has the proofs about secrets. Families call inquiries.stet, volunteers visits.stet, and editors queue.stet and desk.stet.
 - site/ is the page, which starts in site/src/app.stet.
 
 The page uses Stet's look, data table, tabs, dialogs, menus and toasts. The lined-up readings are a plain table and not extra/data_table, since their columns are positions in a word, which mustn't be sorted, hidden or folded into cards. They don't use extra/diff_view either, which compares two texts by words and shifts them to fit.

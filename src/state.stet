@@ -174,6 +174,9 @@ pub fn State.family_id(self, number: Int) -> Text {
 }
 
 pub fn State.is_family(self, user_id: Str, number: Int) -> Bool {
+  // The rules and the code both call this, so only this claim would notice a mistake in it.
+  claim result == (@requests.row(number)?.owner == user_id)
+
   @requests.get(number) is some(request) and request.owner == user_id
 }
 
