@@ -1,5 +1,5 @@
 import test_tabs { css }
-import server/scenarios { anonymous, kill, start }
+import server/scenarios { anonymous, kill, start, wait }
 import ../share/lettering { Surname, Year }
 import ../share/request { Hope, LifeEvent }
 import ./account { joined }
@@ -83,5 +83,26 @@ test "a stranger can't open or withdraw an inquiry, or tell that it exists" with
       expect bo.send(Server.inquiries.one(number)) fails e and e.kind is :not_found
       expect bo.send(Server.inquiries.withdraw(number)) fails e and e.kind is :not_found
     }
+  })
+}
+
+test "one account can ask 50 times in 24 hours, and withdrawing doesn't make room" with scenarios {
+  play(() => {
+    (ann, bo, asking) =
+      (joined("ann"), joined("bo"), Server.inquiries.ask(asking_for("Nowak", 1912)))
+    _ = ann.send(asking)
+    wait(20h)
+    for _ in 2..=50 { ann.send(Server.inquiries.withdraw(ann.send(asking))) }
+    expect ann.send(asking) fails e and e.message.starts_with("You can send up to 50 inquiries")
+    expect bo.send(asking) == 51
+    wait(3h + 59m)
+    expect ann.send(asking) fails e and e.kind is :invalid
+
+    // Only the first has left the 24 hours.
+    wait(1m)
+    expect ann.send(asking) == 52
+    expect ann.send(asking) fails e and e.kind is :invalid
+    wait(24h)
+    for _ in 1..=50 { _ = ann.send(asking) }
   })
 }
