@@ -27,6 +27,23 @@ pub fn requests_count_up(before: State, after: State) -> Bool {
   })
 }
 
+// A change adds one request at most, with the true time, so the earlier ones can be counted.
+pub fn requests_are_limited(before: State, after: State, tx: Tx) -> Bool {
+  after.requests.all_changes(before.requests, (number, _, new_request) => {
+    stored = new_request else return true
+    number == before.requests.size() + 1
+      and inside(stored)?.at == tx.now
+      and asked_after(before, stored.owner, tx.now - 24h) < state.max_requests_a_day
+  })
+}
+
+// Other modules only name this in claims.
+pub fn asked_after(db: State, family_id: Str, start: Moment) -> Int {
+  db.numbers_asked(family_id).count(number => {
+    db.requests.get(number) is some(stored) and inside(stored) is some(asked) and asked.at > start
+  })
+}
+
 pub fn closed_stay_closed(before: State, after: State) -> Bool {
   after.inquiries.all_old_rows(before.inquiries, inquiry => inquiry.stage.is_open())
 }

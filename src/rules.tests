@@ -52,7 +52,10 @@ fn sample_state() -> State {
 // Returns the name of the first rule that a change breaks, or none if it's allowed. The tests ask
 // for that name, so that one rule can't cover for another that has stopped working.
 fn broken_by(user_id: Str, role: Role, make_edit: fn(edit State)) -> Text? {
-  before = sample_state()
+  broken_from(sample_state(), user_id, role, make_edit)
+}
+
+fn broken_from(before: State, user_id: Str, role: Role, make_edit: fn(edit State)) -> Text? {
   var after = copy before, tx = saved_state.fake_tx(user_id, Moment.epoch(), role.rank)
   make_edit(edit after)
   saved_state.run_rules(before, after, edit tx)
@@ -77,6 +80,22 @@ test "a request is in its family's name, and never changes" {
 test "inquiries are numbered in order" {
   rule = "inquiries are numbered in order"
   expect broken_by("bo", :family, db => db.requests.put(each(0, 6), request_by("bo"))) == rule
+}
+
+test "an account can only ask so often in a day" {
+  rule = "an account can only ask so often in a day"
+  var busy = sample_state()
+  for number in 5..=49 { busy.requests.insert(number, request_by("ann")) }
+  expect broken_from(busy, "ann", :family, db => db.requests.put(50, request_by("ann"))) is none
+  expect rule == broken_from(busy, "ann", :family, db => {
+    for number in [50, 51] { db.requests.put(number, request_by("ann")) }
+  })
+
+  backdated = Private("ann", Asked { request: asking_for("Nowak", 1912), at: Moment.epoch() - 24h })
+  expect broken_from(busy, "ann", :family, db => db.requests.put(50, backdated)) == rule
+  busy.requests.insert(50, request_by("ann"))
+  expect broken_from(busy, "ann", :admin, db => db.requests.put(51, request_by("ann"))) == rule
+  expect broken_from(busy, "bo", :family, db => db.requests.put(51, request_by("bo"))) is none
 }
 
 test "a closed inquiry stays as it is" {

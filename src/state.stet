@@ -16,6 +16,9 @@ import ./rules
 pub type UserName = Text
   where not it.is_blank() and it.char_count() <= 100, "Enter a name of up to 100 characters."
 
+// Anyone can join and a request is never removed, so one account could otherwise fill the server.
+pub const max_requests_a_day = 50
+
 pub data Asked { request: Request, at: Moment }
 
 pub data RequestIndexes { family: store.Index<Text> }
@@ -113,6 +116,12 @@ pub State is saved_state.Stored {
       tx.keeps_rule("inquiries are numbered in order", rules.requests_count_up(before, after))
     proved require kept_order
 
+    kept_limit = tx.keeps_rule(
+      "an account can only ask so often in a day",
+      rules.requests_are_limited(before, after, tx),
+    )
+    proved require kept_limit
+
     kept_closed =
       tx.keeps_rule("a closed inquiry stays as it is", rules.closed_stay_closed(before, after))
     proved require kept_closed
@@ -178,6 +187,11 @@ pub fn State.is_family(self, user_id: Str, number: Int) -> Bool {
   claim result == (@requests.row(number)?.owner == user_id)
 
   @requests.get(number) is some(request) and request.owner == user_id
+}
+
+// The newest come first.
+pub fn State.numbers_asked(self, family_id: Str) -> List<Int> {
+  @requests.all_with_key(it => it.family, family_id).keys().reversed()
 }
 
 pub fn State.reading_count(self, number: Int, visit: Int) -> Int {
