@@ -51,6 +51,7 @@ The brief is silent on these. Each line says what the app does until the owner d
 ## Other rules that people will notice
 - A family gives either the year of birth or the year of death, which can't be in the future.
   Volunteers read both, and aren't told which one matters.
+- An account can send 50 inquiries in any 24 hours, counting those that it has withdrawn.
 - An inquiry can't be edited. A family that has made a mistake withdraws it and asks again.
 - Someone who is invited as an editor counts as one from then on, even if they never sign in with
   that role.

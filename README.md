@@ -24,6 +24,7 @@ About readings:
 
 About every change to the saved data, whichever call makes it. These are also checked as each change is saved, apart from who gives a role and that losing one is recorded. They say nothing of rows that an earlier release saved, and they take Stet's store on trust.
 - A request is saved in its family's name, under the next number, and never changes. Only they can withdraw it.
+- A request is refused if its account's last 50 were all saved within 24 hours. Finding those 50 is only tested.
 - Only an editor sends volunteers or answers. An answer never changes, and a closed inquiry stays closed.
 - "Confirmed" is only saved if all the readings of that stone, from every visit, match its family's surname and year in full. The rule works that out with code of its own, and shares only the turning of text into characters.
 - An inquiry's visit number only goes up, by one, and only when an editor saves that visit's directions. Directions can only be changed for the visit that's open, and only until it has a reading.

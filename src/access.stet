@@ -54,6 +54,19 @@ pub fn own_answer(db: State, user: User, number: Int) -> Answer? {
   copy (try own(user, stored))
 }
 
+// An inquiry that was withdrawn still counts, since it's still stored. `family_id` is the user's id
+// as the rules know it.
+pub fn check_may_ask(db: State, user: User, family_id: Str, now: Moment) {
+  claim if succeeds { rules.asked_after(db, family_id, now - 24h) < state.max_requests_a_day }
+
+  recent = db.latest_numbers_asked(family_id).count(number => own_request(db, user, number).at > now - 24h)
+  if recent >= state.max_requests_a_day {
+    fail calls.invalid(
+      "You can send up to {state.max_requests_a_day} inquiries in 24 hours. Please send this one tomorrow."
+    )
+  }
+}
+
 // A family sees what was read once they've been answered, but not who read it.
 pub fn inscriptions_for_family(db: State, user: User, number: Int) -> List<Inscription> {
   claim result.is_empty() or db.answers.row(number)?.owner == user.id

@@ -51,7 +51,8 @@ export query mine(user: User, db: State) -> List<OwnInquiry> {
 export query one(user: User, db: State, number: Int) -> OwnInquiry { shown(db, user, number) }
 
 // Returns the new inquiry's number.
-export mutation ask(edit db: State, edit tx: Tx, request: Request) -> Int {
+export mutation ask(user: User, edit db: State, edit tx: Tx, request: Request) -> Int {
+  access.check_may_ask(db, user, tx.user_id, tx.now)
   if request.hope.year > time.date(tx.now).year {
     fail calls.invalid("That year hasn't come yet.", field: "hope.year")
   }

@@ -39,7 +39,7 @@ pub fn requests_are_limited(before: State, after: State, tx: Tx) -> Bool {
 
 // Other modules only name this in claims.
 pub fn asked_after(db: State, family_id: Str, start: Moment) -> Int {
-  db.numbers_asked(family_id).count(number => {
+  db.latest_numbers_asked(family_id).count(number => {
     db.requests.get(number) is some(stored) and inside(stored) is some(asked) and asked.at > start
   })
 }

@@ -189,9 +189,9 @@ pub fn State.is_family(self, user_id: Str, number: Int) -> Bool {
   @requests.get(number) is some(request) and request.owner == user_id
 }
 
-// The newest come first.
-pub fn State.numbers_asked(self, family_id: Str) -> List<Int> {
-  @requests.all_with_key(it => it.family, family_id).keys().reversed()
+// Earlier ones can't matter to the limit, so checking it costs the same however many there are.
+pub fn State.latest_numbers_asked(self, family_id: Str) -> List<Int> {
+  @requests.all_with_key(it => it.family, family_id).reversed().limit(max_requests_a_day).keys()
 }
 
 pub fn State.reading_count(self, number: Int, visit: Int) -> Int {
