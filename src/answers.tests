@@ -1,5 +1,6 @@
 import test_tabs { css, role }
 import server/scenarios { TestClient }
+import ../share/brief { Brief }
 import ../share/lettering { NameLine, YearLine }
 import ./account { joined, signed_in }
 import ./desk { as_seen, brief_with, grave_to_visit, request_visit }
@@ -63,6 +64,23 @@ test "a stone is confirmed only once every character is settled" with scenarios 
     expect answer(editor, number, :different) fails _
     answer(editor, number, :confirmed)
     expect ann.send(Server.inquiries.one(number)).outcome?.answer.finding is some(:confirmed)
+  })
+}
+
+test "an editor needn't confirm a match that was pieced together from two graves"
+    with scenarios, test_tabs {
+  play(() => {
+    (ann, editor) = (joined("ann"), signed_in("admin"))
+    number = grave_to_visit(ann)
+    read_stone(volunteer("bo"), number, "NOWAK", died: "????")
+    elsewhere = Brief { ..brief_with("The first was the wrong grave."), plot: "Section 9" }
+    editor.send(Server.desk.send_volunteers(as_seen(editor, number), elsewhere))
+    read_stone(volunteer("cy"), number, "?????", died: "1912")
+
+    tab = editor.open_tab("/desk/{number}")
+    expect tab.texts(css("fieldset b")) == ["Confirmed", "Possible"]
+    answer(editor, number, :possible)
+    expect ann.send(Server.inquiries.one(number)).outcome?.answer.finding is some(:possible)
   })
 }
 
