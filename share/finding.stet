@@ -26,7 +26,7 @@ claim every finding: Finding { finding.is_supported_by(:matches) == (finding is 
 // If nothing was legible, a family is told just that.
 claim every finding: Finding { finding.is_supported_by(:unread) == (finding is :unreadable) }
 
-// An editor always has something that they can answer.
+// An editor can always answer, and is never made to tell a family that it is, or isn't, their stone.
 claim every fit: Fit {
-  any finding: Finding { finding.is_supported_by(fit) }
+  Finding.possible.is_supported_by(fit) or Finding.unreadable.is_supported_by(fit)
 }
