@@ -73,9 +73,10 @@ The brief is silent on these. Each line says what the app does until the owner d
 - A disputed character could fit only if one of its readers saw the hoped-for letter.
 - A name that differs only by accent marks, or by -ski and -ska, doesn't fit, but the near miss is
   pointed out.
-- A full match has to be answered "Confirmed", and one clear reading is enough for that. If nothing
-  of the surname or the year was legible, the only answer is "Couldn't be read". In between, the
-  editor chooses.
+- A full match is answered "Confirmed", or "Possible" if the editor doubts it. One clear reading is
+  enough for a match. If nothing of the surname or the year was legible, the only answer is
+  "Couldn't be read". In between, the editor chooses.
+- The editor is warned if the readings come from visits whose cemetery or plot differs.
 - A family is mailed a link when they're answered, and only then sees the combined reading.
 - Volunteers are told that an inquiry has closed, but not how, since that would reveal the name.
 - An editor may answer their own inquiry.

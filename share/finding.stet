@@ -9,19 +9,21 @@ pub table Finding | label: Str         | meaning: Str {
 }
 
 // Between a full match and nothing at all, the editor's judgment decides. Masons misspell names, so
-// even a stone that doesn't fit may be the right one.
+// even a stone that doesn't fit may be the right one. And a full match may be in doubt, since the
+// readings needn't all be of one stone.
 pub table Finding.is_supported_by(self, fit: Fit) -> Bool {
   :confirmed  | :matches => true
   :confirmed  | _        => false
+  :possible   | :matches => true
   _           | :matches => false
   :unreadable | _        => true
   _           | :unread  => false
   _           | _        => true
 }
 
-// A full match is always confirmed, and nothing else is.
+// Only a full match can be confirmed, and it's never denied or called unreadable.
 claim every fit: Fit { Finding.confirmed.is_supported_by(fit) == (fit is :matches) }
-claim every finding: Finding { finding.is_supported_by(:matches) == (finding is :confirmed) }
+claim every finding: Finding { finding.is_supported_by(:matches) == (finding is :confirmed | :possible) }
 
 // If nothing was legible, a family is told just that.
 claim every finding: Finding { finding.is_supported_by(:unread) == (finding is :unreadable) }

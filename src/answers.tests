@@ -75,9 +75,12 @@ test "an editor needn't confirm a match that was pieced together from two graves
     read_stone(volunteer("bo"), number, "NOWAK", died: "????")
     elsewhere = Brief { ..brief_with("The first was the wrong grave."), plot: "Section 9" }
     editor.send(Server.desk.send_volunteers(as_seen(editor, number), elsewhere))
+    tab = editor.open_tab("/desk/{number}")
+    expect tab.count(css("#places")) == 0
     read_stone(volunteer("cy"), number, "?????", died: "1912")
 
-    tab = editor.open_tab("/desk/{number}")
+    tab.reload()
+    expect tab.has_text(css("#places"), "The place was changed between visits.")
     expect tab.texts(css("fieldset b")) == ["Confirmed", "Possible"]
     answer(editor, number, :possible)
     expect ann.send(Server.inquiries.one(number)).outcome?.answer.finding is some(:possible)

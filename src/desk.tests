@@ -181,6 +181,7 @@ test "the editor and the volunteers see the readings from every visit" with scen
       "Mar 1, 2027", place,
       "Mar 2, 2027", place, "Take a torch",
     ]
+    expect office.count(css("#places")) == 0
     for tab in [office, field] {
       expect tab.texts(css(".carving")) == ["N O W A K"]
       expect tab.texts(css("figcaption")) == ["From 3 readings"]

@@ -2,7 +2,7 @@
 import locale
 import ../../share/pile { Status }
 import ../../share/stone
-import ../../src/desk { CaseVisit }
+import ../../src/desk { Case, CaseVisit }
 import ./answer { AnswerCard }
 import ./comparison { Comparison, ReadingLog }
 import ./decision { Decision }
@@ -27,6 +27,11 @@ view CaseScreen(number: Int) at "/desk/{number}" in Shell {
     <div class="with-aside">
       <div class="stack">
         if @case.answer is some(answer) { <AnswerCard answer={answer}/> }
+        if places_read(@case).size > 1 {
+          <p class="alert warning" id="places">
+            "The place was changed between visits. Check that these readings are all of one stone."
+          </p>
+        }
         if not @case.readings.is_empty() {
           <Verdict stone={@combined} hope={@case.request.hope} reading_count={@case.readings.size}/>
           <Comparison readings={@case.readings} hope={@case.request.hope}/>
@@ -53,6 +58,11 @@ view CaseScreen(number: Int) at "/desk/{number}" in Shell {
       </aside>
     </div>
   </main>
+}
+
+fn places_read(case: Case) -> Set<(Text, Text)> {
+  visited = case.visits.filter(visit => case.readings.any(it => it.visit == visit.number))
+  Set.of(visited.map(visit => (Text(visit.brief.cemetery), Text(visit.brief.plot))))
 }
 
 view VisitFacts(visit: CaseVisit) {
