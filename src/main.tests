@@ -141,6 +141,21 @@ test "an editor asks for another visit, and the volunteer's form comes back"
   })
 }
 
+test "what was typed at one grave isn't put back in the form for another"
+    with scenarios, test_tabs {
+  play(() => {
+    (number, editor) = (grave_to_visit(joined("ann")), signed_in("admin"))
+    tab = volunteer("bo").open_tab("/graves/{number}")
+    tab.type("Surname", "NOW??")
+    tab.reload()
+    expect tab.value("Surname") == "NOW??"
+
+    request_visit(editor, number, directions: "Not that one, but the next")
+    tab.reload()
+    expect tab.value("Surname") == "" and tab.has_text(css("body"), "You had typed: “NOW??”")
+  })
+}
+
 test "a volunteer is told if the inquiry closes while they're at the grave"
     with scenarios, test_tabs {
   play(() => {
