@@ -3,8 +3,9 @@
 import tasks
 import test_tabs { css, role }
 import server/scenarios { becomes_true, kill, start, wait }
+import ../share/brief { Brief }
 import ./account { joined, signed_in }
-import ./desk { as_seen, grave_to_visit, request_visit }
+import ./desk { as_seen, brief_with, grave_to_visit, request_visit }
 import ./inquiries { asking_for }
 import ./people { invited }
 import ./visits { carving, errand, read_stone, surnames_shown, volunteer }
@@ -153,6 +154,43 @@ test "what was typed at one grave isn't put back in the form for another"
     request_visit(editor, number, directions: "Not that one, but the next")
     tab.reload()
     expect tab.value("Surname") == "" and tab.has_text(css("body"), "You had typed: “NOW??”")
+  })
+}
+
+type Comeback = stays | reloads | opens_again | goes_back
+
+test "however a volunteer comes back to changed directions, one press doesn't save what they'd typed"
+    with scenarios, test_tabs {
+  set_time_limit(2m)
+  (comeback, has_heard) = (each(Comeback.all), each(false, true))
+  first = brief_with("")
+  second = each(
+    Brief { ..first, cemetery: "Powązki" },
+    Brief { ..first, plot: "Section 9" },
+    brief_with("The next one"),
+  )
+
+  play(() => {
+    (number, bo, editor) = (grave_to_visit(joined("ann")), volunteer("bo"), signed_in("admin"))
+    var tab = bo.open_tab("/graves/{number}")
+    tab.type("Surname", "NOW??")
+    if comeback is :goes_back { tab.click("Graves") }
+    if not has_heard { tab.set_network(:offline) }
+    editor.send(Server.desk.send_volunteers(as_seen(editor, number), second))
+    wait(20s)
+    if comeback is :opens_again { tab.close() } else { tab.set_network(:ok) }
+    match comeback {
+      :stays => {}
+      :reloads => tab.reload()
+      :opens_again => tab = bo.open_tab("/graves/{number}")
+      :goes_back => tab.back()
+    }
+
+    wait(20s)
+    expect tab.value("Surname") == "NOW??" or tab.has_text(css("body"), "“NOW??”")
+    tab.click("Save my reading")
+    if tab.is_visible("Save") { tab.click("Save") }
+    expect surnames_shown(bo, number).is_empty()
   })
 }
 
