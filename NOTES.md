@@ -60,6 +60,8 @@ The brief is silent on these. Each line says what the app does until the owner d
   refused for Nowak, "Kozłów" for Kozioł and "Nowak" for Nowakowa. An ordinary word that looks like
   a form of the name is refused too, as "lewo" is for Lew.
 - Directions can be corrected until that visit has a reading. After that, new ones start a new visit.
+- If the directions change while a volunteer is typing, their first save is stopped. If they come
+  back to the page after the change, what they'd typed is quoted, and isn't put back in the form.
 - A visit stays open to every volunteer until the editor answers or asks for another. They can see
   how many readings it has.
 - While a volunteer is wanted for another visit, the earlier readings are hidden from them.

@@ -178,18 +178,21 @@ test "however a volunteer comes back to changed directions, one press doesn't sa
     if not has_heard { tab.set_network(:offline) }
     editor.send(Server.desk.send_volunteers(as_seen(editor, number), second))
     wait(20s)
-    if comeback is :opens_again { tab.close() } else { tab.set_network(:ok) }
+    tab.set_network(:ok)
     match comeback {
       :stays => {}
       :reloads => tab.reload()
-      :opens_again => tab = bo.open_tab("/graves/{number}")
+      :opens_again => {
+        tab.close()
+        tab = bo.open_tab("/graves/{number}")
+      }
       :goes_back => tab.back()
     }
 
     wait(20s)
     expect tab.value("Surname") == "NOW??" or tab.has_text(css("body"), "“NOW??”")
     tab.click("Save my reading")
-    if tab.is_visible("Save") { tab.click("Save") }
+    if tab.is_visible(role(:button, "Save")) { tab.click("Save") }
     expect surnames_shown(bo, number).is_empty()
   })
 }

@@ -13,6 +13,10 @@ import ./letter_field { LetterField }
 
 pub view ReadingForm(errand: Errand) {
   live decision = calls.deciding_on(errand)
+
+  // The page only puts typing back in a form with the same key, so it can't come back under other
+  // directions. If they change while the form is open, `decision` stops the save.
+  var first_errand = errand
   var surname = ""
   var born = ""
   var died = ""
@@ -25,7 +29,7 @@ pub view ReadingForm(errand: Errand) {
   }
 
   <div class="beside-stone">
-    <form id="reading" class="card" key={errand.number} on.submit={await save(form)}>
+    <form id="reading" class="card" key={@first_errand} on.submit={await save(form)}>
       <h2>"What can you read?"</h2>
       <p class="muted">
         "Type a ? for each character that you can't make out, or whose accent mark you're unsure of. Don't guess. Leave a line blank if it isn't there, or you can't count its characters."
