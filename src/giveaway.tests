@@ -18,6 +18,12 @@ test "a surname is found with another ending" {
   expect found("Wróbel", "grób Jana Wróbla") == "Wróbla"
 }
 
+test "the plain surname is found when the family gives it as a family's or a wife's stone has it" {
+  expect found("Nowaków", "grób Jana Nowaka") == "Nowaka"
+  expect found("Kowalskich", "the Kowalski grave") == "Kowalski"
+  expect found("Dudkowa", "obok Jan Dudek") == "Dudek"
+}
+
 // Each line is a surname and then its other forms, written out as a grammar gives them.
 const declensions = """
   Nowak Nowaka Nowakowi Nowakiem Nowaku Nowakowie Nowaków Nowakom Nowakami Nowakach Nowakostwo
