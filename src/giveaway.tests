@@ -87,14 +87,17 @@ const declensions = """
   Nowakówna Nowakównie Nowak Nowakiem Nowakowa
   """
 
-test "a surname is found in each of its Polish forms, with or without accent marks" {
+test "whichever form of a surname is hoped for, each is found, with or without accent marks" {
+  set_time_limit(2m)
   var missed = List<Text>()
   for line in declensions.lines() {
     forms = unicode.words(line)
-    for surname in [Text(forms[0]), text_search.fold(forms[0])] {
+    for surname in forms.flat_map(form => [Text(form), text_search.fold(form)]) {
       for form in forms {
         for word in [Text(form), unicode.upper(form), text_search.fold(form)] {
-          if found(Surname(surname), "za grobem {word}, w lewo") is none { missed.push(word) }
+          if found(Surname(surname), "za grobem {word}, w lewo") is none {
+            missed.push("{word} for {surname}")
+          }
         }
       }
     }
@@ -112,9 +115,7 @@ test "ordinary directions are let through for all of those surnames" {
     From the main gate, walk past the chapel to the north wall. It's a low stone under a lime tree.
     """
 
-  for line in declensions.lines() {
-    expect found(Surname(unicode.words(line)[0]), directions) is none
-  }
+  for form in unicode.words(declensions) { expect found(Surname(form), directions) is none }
 }
 
 test "either half of a double name is found, but not a particle" {
