@@ -57,8 +57,8 @@ The brief is silent on these. Each line says what the app does until the owner d
   that role.
 - Volunteers don't see an inquiry until an editor has written directions for it.
 - The check on directions ignores case, accent marks and the usual Polish endings, so "Nowaków" is
-  refused for Nowak, "Kozłów" for Kozioł and "Nowak" for Nowakowa. An ordinary word that looks like
-  a form of the name is refused too, as "lewo" is for Lew.
+  refused for Nowak, "Kozłów" for Kozioł and "Kowalski" for Kowalskich. An ordinary word that looks
+  like a form of the name is refused too, as "lewo" is for Lew.
 - Directions can be corrected until that visit has a reading. After that, new ones start a new visit.
 - If the directions change while a volunteer is typing, their first save is stopped. If they come
   back to the page after the change, what they'd typed is quoted, and isn't put back in the form.

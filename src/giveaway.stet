@@ -5,12 +5,14 @@ import unicode
 import ../share/brief { Brief }
 import ../share/request { Hope }
 
-// The endings that a surname takes in Polish, and English plurals. Here and below, letters are
-// written without their accent marks.
+// The endings that a surname takes in Polish. Here and below, letters are written without their
+// accent marks.
 const endings = """
-  a e i o u y s as is ej em im om ow ym ach ami ego emu ich imi ych ymi ostwo ostwa ostwem ostwu
+  a e i o u y ej em im om ow ym ach ami ego emu ich imi ych ymi ostwo ostwa ostwem ostwu
   owa owe owi owy owej owie owym owego owemu owych owymi owna owne owny ownie ownom owien ownach ownami
   """
+
+const english_plurals = "s as is"
 
 // What the end of a name gives way to, before it takes an ending.
 const root_changes: List<(Text, Text)> = [
@@ -63,7 +65,7 @@ fn as_it_looks(text: Str) -> Text {
 }
 
 fn find_as_written(text: Str, hope: Hope) -> Text? {
-  stems = name_parts(hope.surname).flat_map(part => stems_of(part))
+  stems = name_parts(hope.surname).flat_map(part => bases_of(part)).flat_map(base => stems_of(base))
   for word in words_in(text) {
     folded = plain(word)
     if stems.any(stem => is_form_of(folded, stem)) { return word }
@@ -91,6 +93,25 @@ fn name_parts(surname: Str) -> List<Text> {
   telling
 }
 
+// A family gives the name as it's carved, which may be a form itself: Nowaków, Kowalskich, Dudkowa.
+// This returns the name, and each one that it could be a form of.
+fn bases_of(name: Str) -> List<Text> {
+  // Some of the sound changes include their ending.
+  var roots = variants(name, undone(sound_changes)).filter(root => root != name), stem = ""
+  for letter in name.chars {
+    if is_ending(name[stem.size..]) { roots.append(variants(stem, undone(sound_changes))) }
+    stem.push_char(letter)
+  }
+
+  // Too many ordinary words would be forms of a shorter root.
+  roots.retain(root => root.char_count() > 2)
+  [Text(name)] + roots.flat_map(root => variants(root, undone(root_changes)))
+}
+
+fn undone(changes: [(Text, Text)]) -> List<(Text, Text)> {
+  changes.map(((before, after)) => (after, before))
+}
+
 // Some of these aren't Polish. That does no harm, since nobody writes them.
 fn stems_of(name: Str) -> List<Text> {
   variants(name, root_changes).flat_map(root => variants(root, sound_changes))
@@ -108,12 +129,13 @@ fn variants(word: Str, changes: [(Text, Text)]) -> List<Text> {
   found
 }
 
-// After a soft consonant, a K or a G, the ending begins with an I: Łosiów, Wójcikiem.
 fn is_form_of(folded_word: Str, stem: Str) -> Bool {
   ending = folded_word.strip_prefix(stem) else return false
-  ending.is_empty()
-    or is_ending(ending)
-    or (ending.strip_prefix("i") is some(rest) and is_ending(rest))
+  ending.is_empty() or is_ending(ending) or unicode.words(english_plurals).has(ending)
 }
 
-fn is_ending(letters: Str) -> Bool { unicode.words(endings).has(letters) }
+// After a soft consonant, a K or a G, the ending begins with an I: Łosiów, Wójcikiem.
+fn is_ending(letters: Str) -> Bool {
+  known = unicode.words(endings)
+  known.has(letters) or (letters.strip_prefix("i") is some(rest) and known.has(rest))
+}

@@ -132,6 +132,7 @@ test "the year is found, but not inside a longer number" {
 test "a word that only begins like the name is let through" {
   expect found("Rak", "Cmentarz Rakowicki, Kraków") is none
   expect found("Tarnowski", "Stary Cmentarz, Tarnów") is none
+  expect found("Lewin", "w lewo") is none and found("Stach", "St Anne's chapel") is none
   expect found("Nowak", "") is none
 }
 
