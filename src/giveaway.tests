@@ -142,6 +142,13 @@ test "characters that can't be seen, or are in another style, hide nothing" {
   expect found("Nowak", each("19\u{2060}12", "１９１２", "1912²")) == "1912"
 }
 
+test "a name or year that's in plain sight is found, however it's set out" {
+  text = each("N O W A K", "zdjęcie JanNowak.jpg", "zm. 19120304", "Is it NOW?K?", "Check 19?2")
+  expect found("Nowak", text) is not none
+  expect found("Ковальский", "Кова\u{301}льский") is not none
+  expect found("O'Brien", "Oʼbrien") is not none and found("OʼBrien", "O'Brien") is not none
+}
+
 type Letter = Int where 0 <= it < 32
 type Letters = List<Letter> where 1 <= it.size <= 40
 
@@ -174,9 +181,9 @@ test "a surname in any alphabet is found in capitals" {
 test "what the search is known to miss" {
   for (surname, text) in [
     ("Nowak", "Nowack"), ("Müller", "Mueller"), ("Ковальскій", "Kowalski"),
-    ("Nowak", "N O W A K"), ("Nowak", "JanNowak"), ("Nowak", "Nowakowski"),
+    ("Nowak", "No wak"), ("Nowak", "jannowak"), ("Nowak", "Nowakowski"),
     ("Chrzest", "Chrztu"), ("Ковальскій", "Ковальского"), ("Oś-Nowak", "Oś"),
-    ("Nowak", "'12"), ("Nowak", "MCMXII"), ("Nowak", "19120304"),
+    ("Nowak", "'12"), ("Nowak", "MCMXII"), ("Nowak", "191203"),
   ] {
     expect found(Surname(surname), text) is none
   }
