@@ -165,6 +165,37 @@ test "any surname and year are found, whatever is around them" (
   expect find("{before} {year} {after}", hope) is not none
 }
 
+type Position = Int where 0 <= it < 40
+
+test "any surname and year are found when spaced out, run in, underlined or given a gap" (
+  letters: Letters,
+  year: Year,
+  gap_at: Position,
+) {
+  alphabet = lettering.carved("aąbcćdeęfghijklłmnńoóprsśtuwyzźż")
+  name = ["N", "O"] + letters[..min(letters.size, 38)].map(letter => "{alphabet[letter]}")
+  hope = Hope { surname: Surname(name.join("")), event: :born, year }
+  for between in [" ", ".", "-", ". ", "\u{332}"] {
+    expect find("grób i {name.join(between)} w rzędzie", hope) is not none
+  }
+
+  titled = name[0] + unicode.lower(name[1..].join(""))
+  for text in ["Jan{titled}", "{titled}Jan", "śp{name.join("")}", "{year}0304", "0403{year}"] {
+    expect find(text, hope) is not none
+  }
+
+  for whole in [name, "{year}".chars.map(digit => "{digit}")] {
+    var worn = copy whole
+    worn[gap_at % worn.size] = "?"
+    expect find("Is it {worn.join("")}?", hope) is not none
+  }
+}
+
+test "a question, a link, initials and a phone number are let through" {
+  text = each("Row 19? No?", "19??", "https://maps.example/?q=Tarnow", "A, B i C", "tel. 191234567")
+  expect found("Nowak", text) is none
+}
+
 test "a surname in any alphabet is found in capitals" {
   var missed = List<Text>()
   for code in 0..0x20000 {
