@@ -48,12 +48,12 @@ About what people are sent:
 
 ## What the check on directions misses
 The editor has to watch for these:
-- A hint, a translation, or another inquiry's name or year.
+- A hint, a translation, another inquiry's name or year, or a quoted reading that shows no more than half of the name or year.
 - Another spelling or alphabet, as in "Nowack" for Nowak, "Mueller" for Müller or "Kowalski" for Ковальскій.
-- A name that's spaced out or run into another word, as in "N O W A K" or "JanNowak", and a longer name that's made from it, such as "Nowakowski".
+- A name that's broken up or run into another word with no capital, as in "No wak" or "jannowak", and a longer name that's made from it, such as "Nowakowski".
 - An irregular Polish form, such as "Chrztu" for Chrzest, and the endings of other languages, apart from the English plural.
 - A part of a double name that has only one or two letters.
-- A year that's shortened, in words, in Roman numerals or inside a longer number, as in "'12" or "19120304".
+- A year that's shortened, in words, in Roman numerals or inside a number that doesn't have eight digits, as in "'12" or "191203".
 
 ## Where things are
 - share/ has what both sides use. Start with lettering, collation and fit.stet.

@@ -55,29 +55,103 @@ pub fn find_in_brief(brief: Brief, hope: Hope) -> (Text, Text)? {
 // Returns a word or number in `text` that would tell a volunteer what's hoped for. A character that
 // can't be seen may stand between two words or inside one, so both are tried.
 fn find(text: Str, hope: Hope) -> Text? {
-  if find_as_written(text, hope) is some(word) { return word }
-  find_as_written(as_it_looks(text), hope)
+  cleaned = as_it_looks(text)
+  for written in [Text(text), copy cleaned, split_at_capitals(cleaned)] {
+    if find_name(written, hope.surname) is some(word) { return word }
+    if find_year(written, "{hope.year}") is some(number) { return number }
+  }
+
+  find_with_gaps(cleaned, name_parts(hope.surname) + ["{hope.year}"])
 }
 
-// Text that's pasted from a web page may have soft hyphens, or letters and digits in other styles.
+// Text that's pasted from a web page may have soft hyphens, stress marks, or letters and digits in
+// other styles.
 fn as_it_looks(text: Str) -> Text {
-  unicode.split_where(unicode.nfkc(text), unicode.is_default_ignorable).join("")
+  unicode
+    .split_where(
+      unicode.nfkc(text),
+      it => unicode.is_default_ignorable(it) or unicode.mark_category(it) is not none,
+    )
+    .join("")
 }
 
-fn find_as_written(text: Str, hope: Hope) -> Text? {
-  stems = name_parts(hope.surname).flat_map(part => bases_of(part)).flat_map(base => stems_of(base))
-  for word in words_in(text) {
+// A file's name or a link may have "JanNowak".
+fn split_at_capitals(text: Str) -> Text {
+  var spaced = "", follows_small_letter = false
+  for character in text.chars {
+    if follows_small_letter and unicode.is_upper(character) { spaced.push(' ') }
+    spaced.push_char(character)
+    follows_small_letter = unicode.is_lower(character)
+  }
+
+  spaced
+}
+
+fn find_name(text: Str, surname: Str) -> Text? {
+  stems = name_parts(surname).flat_map(part => bases_of(part)).flat_map(base => stems_of(base))
+  words = words_in(text)
+  for word in words {
     folded = plain(word)
     if stems.any(stem => is_form_of(folded, stem)) { return word }
   }
 
-  year = "{hope.year}"
-  if unicode.split_where(text, it => not it.is_digit()).has(year) { year } else { none }
+  // A word such as "i" or "w" may have joined the run at either end.
+  for run in spaced_out(words) {
+    folded = plain(run.join(""))
+    if stems.any(stem => folded.contains(stem)) { return run.join(" ") }
+  }
+
+  none
+}
+
+// The runs of single letters. Polish records often stress a surname as "N O W A K".
+fn spaced_out(words: [Text]) -> List<List<Text>> {
+  var runs: List<List<Text>> = [[]]
+  for word in words {
+    if word.char_count() == 1 { runs[runs.size - 1].push(word) } else { runs.push([]) }
+  }
+
+  runs.filter(run => run.size > 1)
+}
+
+// Eight digits may be a date, with the year at either end.
+fn find_year(text: Str, year: Str) -> Text? {
+  numbers = unicode.split_where(text, it => not it.is_digit())
+  Text(
+    try numbers.first_where(it => it.size is 4 | 8 and (it.starts_with(year) or it.ends_with(year)))
+  )
+}
+
+// An editor who asks for another visit may quote a reading, as in "NOW?K".
+fn find_with_gaps(text: Str, secrets: [Text]) -> Text? {
+  for word in unicode.split_where(text, it => not (is_in_word(it) or it.is_digit() or it == '?')) {
+    if word.has('?') and secrets.any(secret => shows_most_of(plain(word), secret)) { return word }
+  }
+
+  none
+}
+
+fn shows_most_of(word: Str, secret: Str) -> Bool {
+  hidden = secret.chars.list()
+  var shown = 0
+  for i, character in word.chars.list() {
+    if character == '?' { continue }
+    if hidden.get(i) != character { return false }
+    shown += 1
+  }
+
+  2 * shown > hidden.size
 }
 
 fn words_in(text: Str) -> List<Text> {
-  unicode.split_where(unicode.nfc(text), it => not unicode.is_letter(it)).map(word => Text(word))
+  unicode
+    .split_where(unicode.nfc(text), it => not is_in_word(it))
+    .filter(word => not word.is_empty())
+    .map(word => Text(word))
 }
+
+// Unicode counts the apostrophe on a Ukrainian keyboard as a letter.
+fn is_in_word(character: Char) -> Bool { unicode.is_letter(character) and character != 'ʼ' }
 
 // text_search leaves some rare capitals as they are, so the case is evened out first.
 fn plain(word: Str) -> Text { text_search.fold(unicode.fold_full(word)) }

@@ -21,7 +21,7 @@ pub view BriefForm(case: Case, on.send: Brief) {
     }
   >
     <p class="muted">
-      "Volunteers see only these three fields. Leave out anything that hints at the name or the year."
+      "Volunteers see only these three fields. Leave out anything that hints at the name or the year, or at what others have read."
     </p>
     <div class="fields">
       <Field label="Cemetery and town" name="cemetery" value={@suggested.cemetery} required/>
