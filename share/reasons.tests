@@ -16,8 +16,13 @@ test "a near miss is pointed out, but only if nothing else differs" {
   expect why("Górska", ["GARSKI"]) == "4 of 6 characters agree, 2 different."
 }
 
+test "a near miss is pointed out when readers disagree on the accent, or both kinds are there" {
+  expect why("Żak", ["ZAK", "ŹAK"]).ends_with("Only accent marks differ.")
+  expect why("Górska", ["GORSKI"]).contains("accent marks and the ending")
+}
+
 test "lengths that don't agree are explained" {
-  expect why("Nowak", ["NOWACKI", "?????"]) == "No reading has 5 characters."
+  expect why("Nowak", ["NOWACKI", "?????"]) == "No legible reading has 5 characters."
   expect why("Nowak", ["NOWACKI", "NOWAK"])
     == "5 of 5 characters agree. Some readers counted another length."
   expect why("Nowak", ["???"]) == "Nobody has made out any of it."
