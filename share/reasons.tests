@@ -21,6 +21,17 @@ test "a near miss is pointed out when readers disagree on the accent, or both ki
   expect why("Górska", ["GORSKI"]).contains("accent marks and the ending")
 }
 
+test "any two readings that differ from the name just by accents or its ending are a near miss" {
+  starts: [Str] = ["ŻÓ", "ŻO", "ZÓ", "ŹO", "?O", "??"]
+  ends: [Str] = ["A", "Ą", "I", "?"]
+  readings = ["{each(starts)}RSK{each(ends)}", "{each(starts)}RSK{each(ends)}"]
+  is_ruled_out = fit.line_fit(lined_up([readings[0], readings[1]]), carved("Żórska")) is :ruled_out
+  expect why("Żórska", [readings[0], readings[1]]).contains("Only") == is_ruled_out
+
+  // One letter that's really another is enough to make it no near miss.
+  expect not why("Żórcka", [readings[0], readings[1]]).contains("Only")
+}
+
 test "lengths that don't agree are explained" {
   expect why("Nowak", ["NOWACKI", "?????"]) == "No legible reading has 5 characters."
   expect why("Nowak", ["NOWACKI", "NOWAK"])
