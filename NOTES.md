@@ -73,8 +73,8 @@ The brief is silent on these. Each line says what the app does until the owner d
 - If readers counted different lengths, a line matches, or is ruled out, only if that's so at every
   length. A length at which nothing was legible doesn't count.
 - A disputed character could fit only if one of its readers saw the hoped-for letter.
-- A name that differs only by accent marks, or by -ski and -ska, doesn't fit, but the near miss is
-  pointed out.
+- A name that differs only by accent marks, by -ski and -ska, or by both, doesn't fit, but the near
+  miss is pointed out.
 - A full match is answered "Confirmed", or "Possible" if the editor doubts it. One clear reading is
   enough for a match. If nothing of the surname or the year was legible, the only answer is
   "Couldn't be read". In between, the editor chooses.

@@ -9,7 +9,7 @@ pub fn explain(lineups: [Lineup], hoped: [Char]) -> Text {
   legible = lineups.filter(lineup => fit.lineup_fit(lineup.cells, hoped) is not :unread)
   if legible.is_empty() { return "Nobody has made out any of it." }
   lineup = legible.first_where(it => it.cells.size == hoped.size)
-    else return "No reading has {hoped.size} characters."
+    else return "No legible reading has {hoped.size} characters."
 
   caveat = if legible.size > 1 { " Some readers counted another length." } else { "" }
   "{tally(lineup.cells, hoped)}{near_miss(lineup.cells, hoped)}{caveat}"
@@ -33,23 +33,29 @@ fn tally(cells: [Cell], hoped: [Char]) -> Text {
   "{text}."
 }
 
+type Difference = accent | ending | other
+
 fn near_miss(cells: [Cell], hoped: [Char]) -> Str {
-  differing = positions_with(:differs, cells, hoped)
-  if differing.is_empty() { return "" }
-  if differing.all(i => has_same_base(cells[i], hoped[i])) { return " Only accent marks differ." }
-  if differing == [hoped.size - 1] and has_other_ending(cells[hoped.size - 1], hoped) {
-    return " Only the ending differs, as between a man's name and a woman's."
+  differences = positions_with(:differs, cells, hoped)
+    .flat_map(i => letters_read(cells[i]).map(letter => difference(letter, hoped, i)))
+  if differences.is_empty() or differences.has(:other) { return "" }
+  if not differences.has(:ending) { return " Only accent marks differ." }
+  if differences.has(:accent) { return " Only accent marks and the ending differ." }
+  " Only the ending differs, as between a man's name and a woman's."
+}
+
+fn letters_read(cell: Cell) -> List<Char> {
+  match cell {
+    :unread => []
+    :settled(letter) => [letter]
+    :disputed(letters) => letters
   }
-
-  ""
 }
 
-fn has_same_base(cell: Cell, hoped: Char) -> Bool {
-  cell is :settled(letter) and text_search.fold("{letter}") == text_search.fold("{hoped}")
-}
-
-fn has_other_ending(last: Cell, hoped: [Char]) -> Bool {
+fn difference(letter: Char, hoped: [Char], position: Int) -> Difference {
+  if text_search.fold("{letter}") == text_search.fold("{hoped[position]}") { return :accent }
   name = spelled(hoped)
-  (name.ends_with("KI") and last == :settled('A'))
-    or (name.ends_with("KA") and last == :settled('I'))
+  is_other_ending =
+    (name.ends_with("KI") and letter == 'A') or (name.ends_with("KA") and letter == 'I')
+  if position == hoped.size - 1 and is_other_ending { :ending } else { :other }
 }
