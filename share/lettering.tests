@@ -77,6 +77,8 @@ test "no letter in Unicode loses an accent mark, or is taken for a Polish one" {
   expect mistaken == ['ı', 'ſ', '\u{212a}']
 }
 
+test "Strauß is the same name in capitals" { expect carved("Strauß") == carved("STRAUẞ") }
+
 test "an accent that fits no letter is refused, and not dropped" {
   expect NameLine.of(each("L\u{337}OS", "?\u{301}", "\u{307}ZAK", "Z \u{307}", "Z\u{307}\u{307}"))
     is none
