@@ -77,6 +77,19 @@ test "no letter in Unicode loses an accent mark, or is taken for a Polish one" {
   expect mistaken == ['ı', 'ſ', '\u{212a}']
 }
 
+test "every letter in Unicode is the same as its small form" {
+  set_time_limit(2m)
+  var parted = List<Char>()
+  for code in 0..=0x10ffff {
+    letter = Char.of(code) else continue
+    if not unicode.is_letter(letter) { continue }
+    if carved("{letter}") != carved(unicode.lower("{letter}")) { parted.push(letter) }
+  }
+
+  // Its small form is two characters, the second of which is a loose dot.
+  expect parted == ['İ']
+}
+
 test "Strauß is the same name in capitals" { expect carved("Strauß") == carved("STRAUẞ") }
 
 test "an accent that fits no letter is refused, and not dropped" {
