@@ -47,6 +47,9 @@ fn capital(character: Char) -> Char {
   match character {
     '‘' | '’' => '\''
     '‐' | '‑' | '–' | '—' => '-'
+    // Unicode doesn't turn ß or θ into these capitals.
+    'ẞ' => 'ß'
+    'ϴ' => 'Θ'
     else => unicode.upper_char(character)
   }
 }
