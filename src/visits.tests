@@ -195,3 +195,20 @@ test "a volunteer's lists have the graves that wait, and those that they've read
     expect tab.is_visible("No grave is waiting there.")
   })
 }
+
+// A scene has no layout, so this checks that the browser is left to work out each direction.
+test "a name in Hebrew runs from right to left" with scenarios, test_tabs {
+  play(() => {
+    tab = volunteer("bo").open_tab("/graves/{grave_to_visit(joined("ann"), surname: "שפירא")}")
+    tab.type("Surname", "שפי??")
+    expect tab.attribute("Surname", "dir") == "auto"
+    expect tab.attribute(css(".carving"), "dir") == "auto"
+    tab.click("Save my reading")
+    expect tab.has_text(css("dialog"), "“\u{2068}שפי??\u{2069}”")
+    tab.click("Save")
+    expect tab.attribute(css(".grid"), "dir") == "auto"
+
+    // The labels mustn't decide it.
+    expect tab.count(css(".grid [dir=ltr]")) == tab.count(css(".grid caption, .grid th"))
+  })
+}
