@@ -163,7 +163,8 @@ test "a volunteer types a reading with the Polish keys, checks it and saves it"
     expect tab.texts(css(".line")) == ["Ż Ó Ł ? ? ?", "born 1 8 ? 0", "died 1 9 ? ?"]
 
     tab.click("Save my reading")
-    expect tab.is_visible("Save “ŻÓŁ??? · 18?0 · 19??”?")
+    lines = ["ŻÓŁ???", "18?0", "19??"].map(line => "\u{2068}{line}\u{2069}")
+    expect tab.is_visible("Save “{lines.join(" · ")}”?")
       and tab.has_text(css("dialog"), "6 characters")
     tab.click("Look again")
     expect not tab.received_text().contains("???T??")

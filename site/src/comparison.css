@@ -8,6 +8,7 @@
 .grid caption { padding: 0 2px 0.25rem; caption-side: top; color: inherit; font-family: var(--font-heading); font-size: 1.1rem; font-weight: 600; text-align: start }
 .grid tr { border: 0; background: none }
 .grid th { width: 8.5rem; min-width: 5rem; padding: 0 0.5rem 0 0; border: 0; color: var(--muted-foreground); font-weight: 400; white-space: normal; line-height: 1.15 }
+.grid:dir(rtl) th { padding: 0 0 0 0.5rem }
 .grid td { width: 2.1rem; min-width: 1.3rem; height: 2.1rem; padding: 0; border: 0; border-radius: 4px; font-family: var(--font-heading); font-size: 1.2rem; text-align: center; vertical-align: middle }
 
 .reading td { background: var(--muted) }

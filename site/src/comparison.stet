@@ -45,12 +45,13 @@ view Grid(line: Line, cells: [Cell], readings: [ShownReading], hoped: [Char]) {
   live aligned = readings.filter(it => it.inscription.characters(line).size == cells.size)
 
   <div class="scroller" tabindex="0" role="group" aria-label={line.label}>
-    <table class="grid {line.name}">
-      <caption>{line.label}</caption>
+    // A name in Hebrew runs from right to left. The labels have their own `dir`, so they don't count.
+    <table class="grid {line.name}" dir="auto">
+      <caption dir="ltr">{line.label}</caption>
       <tbody>
         for i, reading in @aligned key i {
           <tr class="reading">
-            <th scope="row">{reader_label(reading)}</th>
+            <th scope="row" dir="ltr">{reader_label(reading)}</th>
             for position, character in reading.inscription.characters(line) key position {
               <td
                 class.gap={character == illegible}
@@ -62,7 +63,7 @@ view Grid(line: Line, cells: [Cell], readings: [ShownReading], hoped: [Char]) {
           </tr>
         }
         <tr class="combined">
-          <th scope="row">"Combined"</th>
+          <th scope="row" dir="ltr">"Combined"</th>
           for position, cell in cells key position {
             <td class.filled={was_read_once(@aligned, line, position)}>
               <Character cell={cell}/>
@@ -82,7 +83,7 @@ view Grid(line: Line, cells: [Cell], readings: [ShownReading], hoped: [Char]) {
 
 view HopedRow(cells: [Cell], hoped: [Char]) {
   <tr class="hoped">
-    <th scope="row">"Hoped for"</th>
+    <th scope="row" dir="ltr">"Hoped for"</th>
     for position, character in hoped key position {
       mark = fit.mark(cells[position], character)
       <td class="mark-{mark.name}" title={meaning(mark)}>"{visible(character)}"</td>

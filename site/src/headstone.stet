@@ -26,7 +26,7 @@ view CarvedLine(line: Line, lineups: [Lineup]) {
       if line is not :surname { <small lang="en">{line.name}</small> }
       for i, lineup in lineups key i {
         if i > 0 { <small lang="en">"or"</small> }
-        <p class="carving">
+        <p class="carving" dir="auto">
           for position, cell in lineup.cells key position { <Character cell={cell}/> }
         </p>
       }

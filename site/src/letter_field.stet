@@ -23,6 +23,7 @@ pub view LetterField(label: Str, name: HtmlName, form_id: Str, keys: Str, ...inp
         id={name}
         name={name}
         lang="pl"
+        dir="auto"
         spellcheck="false"
         autocomplete="off"
         on.mount={@field = element}

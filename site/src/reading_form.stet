@@ -82,5 +82,8 @@ fn is_sure(inscription: Inscription) -> Bool {
 
 fn summary(inscription: Inscription) -> Text {
   lines = Line.all.map(line => spelled(inscription.characters(line)))
-  "“{lines.filter(line => not line.is_empty()).join(" · ")}”"
+  "“{lines.filter(line => not line.is_empty()).map(line => isolated(line)).join(" · ")}”"
 }
+
+// These two marks let a line take its own direction, so a Hebrew name's gaps stay in place.
+fn isolated(line: Str) -> Text { "\u{2068}{line}\u{2069}" }
