@@ -38,7 +38,7 @@ About every change to the saved data, whichever call makes it. These are also ch
 About what people are sent:
 - The volunteers' three calls never open a request or an answer, and only the one that opens a grave opens readings. The compiler checks this.
 - Opening a grave gives the same reply or refusal whatever any family wrote or was told, and so does opening an inquiry, for anyone but its own family. This says nothing of the editors' calls, or of how long a reply takes.
-- A grave only shows readings from visits up to one on which that volunteer has saved their own. The function that fetches readings for a family gives none until they've been answered.
+- A grave only shows its own readings, and only from visits up to one on which that volunteer has saved their own. The function that fetches readings for a family gives none until they've been answered.
 
 ## What's only tested
 - That a letter of any other alphabet keeps its accent marks too. The test tries every letter in Unicode.

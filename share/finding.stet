@@ -23,12 +23,16 @@ pub table Finding.is_supported_by(self, fit: Fit) -> Bool {
 
 // Only a full match can be confirmed, and it's never denied or called unreadable.
 claim every fit: Fit { Finding.confirmed.is_supported_by(fit) == (fit is :matches) }
-claim every finding: Finding { finding.is_supported_by(:matches) == (finding is :confirmed | :possible) }
+
+claim every finding: Finding {
+  finding.is_supported_by(:matches) == (finding is :confirmed | :possible)
+}
 
 // If nothing was legible, a family is told just that.
 claim every finding: Finding { finding.is_supported_by(:unread) == (finding is :unreadable) }
 
-// An editor can always answer, and is never made to tell a family that it is, or isn't, their stone.
+// An editor can always answer, and is never made to tell a family that it is, or isn't, their
+// stone.
 claim every fit: Fit {
   Finding.possible.is_supported_by(fit) or Finding.unreadable.is_supported_by(fit)
 }

@@ -22,6 +22,10 @@ fn readings_through(db: State, number: Int, last_visit: Int) -> List<OpenReading
     result.map(it => it.reading.inscription) == rules.inscriptions_on(db, number)
   }
 
+  claim every shown in result {
+    db.readings.row((number, shown.visit, shown.reader_id)) is not none
+  }
+
   rows = db.readings.all().under(number).to_list().filter(row => row.0.1 <= last_visit)
   rows.map((((_, visit, reader_id), stored)) => {
     reading = stored.read(private_rows.read_as(stored.owner)) else panic("its owner can read it")
@@ -57,9 +61,12 @@ pub fn own_answer(db: State, user: User, number: Int) -> Answer? {
 // An inquiry that was withdrawn still counts, since it's still stored. `family_id` is the user's id
 // as the rules know it.
 pub fn check_may_ask(db: State, user: User, family_id: Str, now: Moment) {
-  claim if succeeds { rules.asked_after(db, family_id, now - 24h) < state.max_requests_a_day }
+  claim if succeeds {
+    rules.asked_after(db, family_id, now - 24h) < state.max_requests_a_day
+  }
 
-  recent = db.latest_numbers_asked(family_id).count(number => own_request(db, user, number).at > now - 24h)
+  recent =
+    db.latest_numbers_asked(family_id).count(number => own_request(db, user, number).at > now - 24h)
   if recent >= state.max_requests_a_day {
     fail calls.invalid(
       "You can send up to {state.max_requests_a_day} inquiries in 24 hours. Please send this one tomorrow."
@@ -160,6 +167,11 @@ pub fn readings_for_volunteer(db: State, user: User, number: Int) -> List<OpenRe
     any visit: Int {
       visit >= shown.visit and db.readings.row((number, visit, user.id)) is not none
     }
+  }
+
+  // Each is a reading of this grave, from the visit that it says.
+  claim every shown in result {
+    db.readings.row((number, shown.visit, shown.reader_id)) is not none
   }
 
   if reading_refusal(db, user.id, user.role, number) is none { return [] }

@@ -45,7 +45,8 @@ view Grid(line: Line, cells: [Cell], readings: [ShownReading], hoped: [Char]) {
   live aligned = readings.filter(it => it.inscription.characters(line).size == cells.size)
 
   <div class="scroller" tabindex="0" role="group" aria-label={line.label}>
-    // A name in Hebrew runs from right to left. The labels have their own `dir`, so they don't count.
+    // A name in Hebrew runs from right to left. The labels have their own `dir`, so they don't
+    // count.
     <table class="grid {line.name}" dir="auto">
       <caption dir="ltr">{line.label}</caption>
       <tbody>
