@@ -148,13 +148,17 @@ test "a volunteer can't tell whether an inquiry was answered or withdrawn" with 
 test "only editors can tell what a member's email address is" with scenarios {
   set_time_limit(5m)
   two_worlds.run(play, worlds => {
-    (admin, (bo, _)) = (signed_in("admin"), invited("bo"))
+    (admin, (bo, _), cy) = (signed_in("admin"), invited("bo"), volunteer("cy"))
+    number = grave_to_visit(bo)
     _ = worlds.secretly_either(
-      owner: admin,
-      outsiders: [bo, anonymous()],
+      owner: copy admin,
+      outsiders: [bo, copy cy, anonymous()],
       () => admin.post_call(Server.people.invite("Ann", "ann@example.com", :family)),
       () => admin.post_call(Server.people.invite("Ann", "amy@example.com", :family)),
     )
+
+    read_stone(cy, number, "NOW??")
+    answer(admin, number, :possible)
   })
 }
 

@@ -96,7 +96,33 @@ test "an editor who sees an inquiry as they're being demoted can't read its ston
   })
 }
 
+test "of inquiries that are sent at once, only as many as the limit allows are saved"
+    with scenarios {
+  play(() => {
+    (ann, asking) = (joined("ann"), Server.inquiries.ask(asking_for("Nowak", 1912)))
+    for _ in 1..=48 { _ = ann.send(asking) }
+    simulate(only: [], () => {
+      replies = tasks.map_index(4, _ => ann.post_call(asking))
+      expect replies.map(reply => reply.status()).sorted() == [200, 200, 400, 400]
+    })
+  })
+}
+
 // ## A screen that's out of date
+
+test "a desk that's left open isn't sent new inquiries once its editor is demoted"
+    with scenarios, test_tabs {
+  play(() => {
+    (ann, (ewa, ewa_id)) = (joined("ann"), invited("ewa", :editor))
+    tab = ewa.open_tab("/desk")
+    _ = ann.send(Server.inquiries.ask(asking_for("Nowak", 1912)))
+    expect becomes_true(15s, () => tab.received_text().contains("Nowak"))
+    signed_in("admin").send(Server.people.set_role(ewa_id, :volunteer))
+    _ = ann.send(Server.inquiries.ask(asking_for("Kowalski", 1912)))
+    wait(1m)
+    expect not tab.received_text().contains("Kowalski")
+  })
+}
 
 test "an editor is stopped once if a reading comes in as they write" with scenarios, test_tabs {
   play(() => {

@@ -72,3 +72,16 @@ test "an editor makes someone a volunteer, which nobody can do for themselves" w
     expect ann.send(Server.account.me()).role is :volunteer
   })
 }
+
+test "withdrawing an invitation ends its link, but can't remove someone who has accepted"
+    with scenarios {
+  play(() => {
+    ((_, ann_id), admin, since) = (invited("ann"), signed_in("admin"), checkpoint())
+    admin.send(Server.people.invite("bo", "bo@example.com", :volunteer))
+    code = mailed_code("bo", since)
+    admin.send(Server.people.withdraw(id_of(admin, "bo")))
+    expect anonymous().send(Server.reset.set_password(code, "a-password")) fails _
+    expect admin.send(Server.people.withdraw(ann_id)) fails e and e.code == "in_use"
+    expect admin.send(Server.people.list()).map(it => it.name) == ["Admin", "ann"]
+  })
+}
