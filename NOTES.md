@@ -3,14 +3,34 @@
 ## Open questions
 The brief is silent on these. Each line says what the app does until the owner decides otherwise.
 
+- **What if volunteers were sent to the wrong grave?** Its readings count for good. They can block
+  "Confirmed" for the right stone, or add up with it to a false match. The editor is warned if the
+  cemetery or plot was changed, and can answer "Possible". Letting an editor set a visit aside would
+  mend that, but would also let them overrule a disagreement.
+- **May an editor say "Not a match" when the reading could fit?** Yes. For NOWA?, the family is then
+  told that the stone doesn't have the name Nowak, above "The reading could be this name". The app
+  could allow that answer only when the reading doesn't fit.
+- **What stops one person having two accounts?** Nothing. An editor can invite a second address as a
+  volunteer, and a volunteer can ask from one, and either then reads a stone knowing the name. Many
+  accounts can also get round the limit on inquiries. Taking only invited people would stop the
+  last two.
+- **Are 50 inquiries a day enough for one account?** More are refused, so that one account can't
+  fill the server.
+- **Is "Nowak - Kowalska" the same as "Nowak-Kowalska"?** No. Each space counts as a character, so
+  one doesn't fit the other. Nor does a Ukrainian ʼ match a plain apostrophe.
+- **Should a name with vowel marks be accepted,** as in pointed Hebrew, Yiddish or Devanagari? It's
+  refused, since each character has to be one letter. Hebrew without its points is accepted.
 - **May a volunteer look for their own family?** Yes. On that inquiry they are the family: they see
   what they typed, and they can't read its stone.
 - **Does a second look replace the first?** No. By then the volunteer has seen what the others read,
   so both readings count, and a slip stays marked as a disagreement for the editor to explain.
 - **What if the cemetery has the family's name,** as Lublin in Lublin? The editor has to describe
-  the place in other words. There is no way to override the check.
+  the place in other words. There is no way to override the check, even for a grave whose number is
+  the hoped-for year. So it lets through a word that only contains the name, such as "Podgórski".
 - **What if two families ask about one grave?** Those are two inquiries, each with its own readings.
-  The app doesn't know that they are the same grave.
+  The app doesn't know that they are the same grave, and nor does it when a family withdraws and
+  asks again. So a volunteer who has seen one inquiry's readings, or asked it, can read for the
+  other, and isn't marked as having looked before.
 
 ## Rules that always hold
 
@@ -25,7 +45,7 @@ The brief is silent on these. Each line says what the app does until the owner d
 
 ### Reading blind
 1. A volunteer never sees the name or year that someone else hopes for, nor their message or answer.
-2. Directions for volunteers never contain the hoped-for surname or year.
+2. Directions for volunteers never have the hoped-for surname as a word, or the year as a number.
 3. A volunteer sees the readings from a visit only after saving their own, on that visit or a later
    one. An inquiry's visits are numbered in order, and a visit's directions never change once it has
    a reading.
