@@ -24,7 +24,7 @@ About readings:
 
 About every change to the saved data, whichever call makes it. These are also checked as each change is saved, apart from who gives a role and that losing one is recorded. They say nothing of rows that an earlier release saved, and they take Stet's store on trust.
 - A request is saved in its family's name, under the next number, and never changes. Only they can withdraw it.
-- A request is refused if its account's last 50 were all saved within 24 hours. Finding those 50 is only tested.
+- A request is refused if its account's last 50 were all saved in the past 24 hours. The figure of 50, and finding those requests, are only tested.
 - Only an editor sends volunteers or answers. An answer never changes, and a closed inquiry stays closed.
 - "Confirmed" is only saved if all the readings of that stone, from every visit, match its family's surname and year in full. The rule works that out with code of its own, and shares only the turning of text into characters.
 - An inquiry's visit number only goes up, by one, and only when an editor saves that visit's directions. Directions can only be changed for the visit that's open, and only until it has a reading.
@@ -38,17 +38,18 @@ About every change to the saved data, whichever call makes it. These are also ch
 About what people are sent:
 - The volunteers' three calls never open a request or an answer, and only the one that opens a grave opens readings. The compiler checks this.
 - Opening a grave gives the same reply or refusal whatever any family wrote or was told, and so does opening an inquiry, for anyone but its own family. This says nothing of the editors' calls, or of how long a reply takes.
-- A grave only shows its own readings, and only from visits up to one on which that volunteer has saved their own. The function that fetches readings for a family gives none until they've been answered.
+- A grave only shows readings from visits up to one on which that volunteer has saved their own, and the function that fetches them gives only that grave's. The one that fetches readings for a family gives none until they've been answered.
 
 ## What's only tested
 - That a letter of any other alphabet keeps its accent marks too. The test tries every letter in Unicode.
 - That no call at all tells a volunteer or a former editor what's hoped for, what others have read or how an inquiry closed, that none tells a family who read their stone, and that families are kept apart. These tests play a scene twice with different secrets, and compare every reply.
+- That the desk only takes an answer that the fit allows, apart from "Confirmed". The table of what each fit allows is proved never to force a yes or a no. Nothing checks that the readings are all of one stone.
 - That what the rules allow is accepted. Generated runs of asking, sending, reading, confirming, withdrawing and changing roles are compared with a plain model.
 - Everything on the page, the editors' piles, mail, the rest of accounts and roles, and what happens in a race, on a bad network or in a crash.
 
 ## What the check on directions misses
 The editor has to watch for these:
-- A hint, a translation, another inquiry's name or year, or a quoted reading that shows no more than half of the name or year.
+- A hint, a translation, another inquiry's name or year, or a quoted reading that differs from the name or year, or shows no more than half of it.
 - Another spelling or alphabet, as in "Nowack" for Nowak, "Mueller" for Müller or "Kowalski" for Ковальскій.
 - A name that's broken up or run into another word with no capital, as in "No wak" or "jannowak", and a longer name that's made from it, such as "Nowakowski".
 - An irregular Polish form, such as "Chrztu" for Chrzest, and the endings of other languages, apart from the English plural.
