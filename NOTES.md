@@ -10,27 +10,8 @@ The brief is silent on these. Each line says what the app does until the owner d
 - **May an editor say "Not a match" when the reading could fit?** Yes. For NOWA?, the family is then
   told that the stone doesn't have the name Nowak, above "The reading could be this name". The app
   could allow that answer only when the reading doesn't fit.
-- **What stops one person having two accounts?** Nothing. An editor can invite a second address as a
-  volunteer, and a volunteer can ask from one, and either then reads a stone knowing the name. Many
-  accounts can also get round the limit on inquiries. Taking only invited people would stop the
-  last two.
-- **Are 50 inquiries a day enough for one account?** More are refused, so that one account can't
-  fill the server.
 - **Is "Nowak - Kowalska" the same as "Nowak-Kowalska"?** No. Each space counts as a character, so
   one doesn't fit the other. Nor does a Ukrainian ʼ match a plain apostrophe.
-- **Should a name with vowel marks be accepted,** as in pointed Hebrew, Yiddish or Devanagari? It's
-  refused, since each character has to be one letter. Hebrew without its points is accepted.
-- **May a volunteer look for their own family?** Yes. On that inquiry they are the family: they see
-  what they typed, and they can't read its stone.
-- **Does a second look replace the first?** No. By then the volunteer has seen what the others read,
-  so both readings count, and a slip stays marked as a disagreement for the editor to explain.
-- **What if the cemetery has the family's name,** as Lublin in Lublin? The editor has to describe
-  the place in other words. There is no way to override the check, even for a grave whose number is
-  the hoped-for year. So it lets through a word that only contains the name, such as "Podgórski".
-- **What if two families ask about one grave?** Those are two inquiries, each with its own readings.
-  The app doesn't know that they are the same grave, and nor does it when a family withdraws and
-  asks again. So a volunteer who has seen one inquiry's readings, or asked it, can read for the
-  other, and isn't marked as having looked before.
 
 ## Rules that always hold
 
@@ -72,6 +53,12 @@ The brief is silent on these. Each line says what the app does until the owner d
 - A family gives either the year of birth or the year of death, which can't be in the future.
   Volunteers read both, and aren't told which one matters.
 - An account can send 50 inquiries in any 24 hours, counting those that it has withdrawn.
+- The desk goes by account. Someone with two can get round that limit, or read a stone from one
+  after seeing the name from the other.
+- A volunteer may ask about their own family. On that inquiry they are the family: they see what
+  they typed, and they can't read its stone.
+- Two inquiries about one grave stay separate, each with its own readings. A volunteer who has seen
+  one's readings, or asked it, can read for the other, and that isn't marked as a second look.
 - An inquiry can't be edited. A family that has made a mistake withdraws it and asks again.
 - Someone who is invited as an editor counts as one from then on, even if they never sign in with
   that role.
@@ -79,15 +66,18 @@ The brief is silent on these. Each line says what the app does until the owner d
 - The check on directions ignores case, accent marks and the usual Polish endings, so "Nowaków" is
   refused for Nowak, "Kozłów" for Kozioł and "Kowalski" for Kowalskich. An ordinary word that looks
   like a form of the name is refused too, as "lewo" is for Lew.
+- That check has no override. If the cemetery has the family's name, or the grave's number is the
+  hoped-for year, the editor describes the place in other words.
 - Directions can be corrected until that visit has a reading. After that, new ones start a new visit.
 - If the directions change while a volunteer is typing, their first save is stopped. If they come
   back to the page after the change, what they'd typed is quoted, and isn't put back in the form.
 - A visit stays open to every volunteer until the editor answers or asks for another. They can see
   how many readings it has.
 - While a volunteer is wanted for another visit, the earlier readings are hidden from them.
+- A second look doesn't replace the first. Both count, so a slip stays marked as a disagreement.
 - A surname has up to 40 characters, in any alphabet, and a hyphen or a space counts as one. Case
-  doesn't matter. A mark that doesn't join its letter to make one character is refused. A year has
-  four digits.
+  doesn't matter. A mark that doesn't join its letter to make one character is refused, as in pointed
+  Hebrew, Yiddish or Devanagari. A year has four digits.
 - A volunteer may leave a line blank. If all three are blank, they have to say why in a remark.
 - The surname and each year are lined up separately.
 - If readers counted different lengths, a line matches, or is ruled out, only if that's so at every
