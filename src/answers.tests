@@ -25,7 +25,7 @@ test "an editor answers, and the family sees that with the stone" with scenarios
     expect family.count(css(".carving")) == 0
 
     office = invited("ewa", :editor).0.open_tab("/desk/{number}")
-    expect office.texts(css("fieldset b")) == ["Possible", "Not a match", "Couldn't be read"]
+    expect office.texts(css("[name=finding] b")) == ["Possible", "Not a match", "Couldn't be read"]
     office.click(role(:radio, "Possible"))
     office.type("Message to the family", "The last letter has flaked off.")
     office.click("Send answer")
@@ -74,14 +74,14 @@ test "an editor needn't confirm a match that was pieced together from two graves
     number = grave_to_visit(ann)
     read_stone(volunteer("bo"), number, "NOWAK", died: "????")
     elsewhere = Brief { ..brief_with("The first was the wrong grave."), plot: "Section 9" }
-    editor.send(Server.desk.send_volunteers(as_seen(editor, number), elsewhere))
+    editor.send(Server.desk.send_volunteers(as_seen(editor, number), elsewhere, :same_stone))
     tab = editor.open_tab("/desk/{number}")
     expect tab.count(css("#places")) == 0
     read_stone(volunteer("cy"), number, "?????", died: "1912")
 
     tab.reload()
     expect tab.has_text(css("#places"), "The place was changed between visits.")
-    expect tab.texts(css("fieldset b")) == ["Confirmed", "Possible"]
+    expect tab.texts(css("[name=finding] b")) == ["Confirmed", "Possible"]
     answer(editor, number, :possible)
     expect ann.send(Server.inquiries.one(number)).outcome?.answer.finding is some(:possible)
   })
@@ -121,7 +121,7 @@ test "neither the family nor a volunteer can use the desk" with scenarios {
       expect other.send(Server.queue.list(:out)) fails e and e.kind is :forbidden
       expect other.send(Server.desk.one(number)) fails e and e.kind is :forbidden
       expect other.send(Server.desk.answer(seen, :unreadable, "")) fails e and e.kind is :forbidden
-      expect other.send(Server.desk.send_volunteers(seen, brief_with(""))) fails e
+      expect other.send(Server.desk.send_volunteers(seen, brief_with(""), :same_stone)) fails e
         and e.kind is :forbidden
     }
   })

@@ -3,6 +3,7 @@ import calls { Seen }
 import server/backend { Staff, Tx }
 import server/private_rows { Private }
 import ../share/brief { Brief }
+import ../share/destination { Destination }
 import ../share/finding { Finding }
 import ../share/fit { Fit }
 import ../share/request { Hope, Note, Request }
@@ -18,11 +19,18 @@ import ./rules
 import ./state { Answer, Inquiry, State, Visit }
 
 // All that an editor's decision rests on. The page sends it back, and the decision is refused if
-// any of it has changed since. `brief` and `reading_count` are the latest visit's. Readings never
-// change, so their count is enough.
-pub data Standing { number: Int, stage: Stage, visit: Int, brief: Brief?, reading_count: Int }
+// any of it has changed since. `brief`, `destination` and `reading_count` are the latest visit's.
+// Readings never change, so their count is enough.
+pub data Standing {
+  number: Int,
+  stage: Stage,
+  visit: Int,
+  brief: Brief?,
+  destination: Destination?,
+  reading_count: Int,
+}
 
-pub data CaseVisit { key number: Int, brief: Brief, requested_at: Moment }
+pub data CaseVisit { key number: Int, brief: Brief, destination: Destination, requested_at: Moment }
 
 pub data Case {
   standing: Standing,
@@ -35,11 +43,13 @@ pub data Case {
 }
 
 fn standing(db: State, number: Int, inquiry: Inquiry) -> Standing {
+  latest = db.visits.get((number, inquiry.visit))
   Standing {
     number,
     stage: inquiry.stage,
     visit: inquiry.visit,
-    brief: db.visits.get((number, inquiry.visit))?.brief,
+    brief: latest?.brief,
+    destination: latest?.destination,
     reading_count: db.reading_count(number, inquiry.visit),
   }
 }
@@ -55,6 +65,7 @@ export query one(staff: Staff, db: State, number: Int) -> Case {
     visits: db.visits.all().under(number).map(row => CaseVisit {
       number: row.key().1,
       brief: row.value().brief,
+      destination: row.value().destination,
       requested_at: row.value().requested_at,
     }),
     readings: readings.shown(db, access.readings_for_editor(db, staff, number), staff.id),
@@ -82,13 +93,14 @@ export mutation send_volunteers(
   edit tx: Tx,
   seen: Seen<Standing>,
   brief: Brief,
+  destination: Destination,
 ) {
   number = seen.value.number
   inquiry = undecided(db, staff, seen)
   check_gives_nothing_away(brief, access.any_request(db, staff, number).request.hope)
   is_correction = inquiry.visit > 0 and db.reading_count(number, inquiry.visit) == 0
   visit = if is_correction { inquiry.visit } else { inquiry.visit + 1 }
-  db.visits.put((number, visit), Visit { brief, requested_at: tx.now })
+  db.visits.put((number, visit), Visit { brief, requested_at: tx.now, destination })
   db.inquiries.put(number, Inquiry { stage: :visiting, visit, changed_at: tx.now })
 }
 

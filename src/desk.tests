@@ -1,4 +1,4 @@
-import test_tabs { css, role }
+import test_tabs { BrowserTab, css, role }
 import server/scenarios { TestClient, wait }
 import ../share/lettering { Surname, Year }
 import ../share/request { Note, Request }
@@ -16,8 +16,15 @@ pub fn as_seen(editor: TestClient, number: Int) -> Seen<Standing> {
   Seen.of(editor.send(Server.desk.one(number)).standing)
 }
 
-pub fn request_visit(editor: TestClient, number: Int, directions: Note = "") {
-  editor.send(Server.desk.send_volunteers(as_seen(editor, number), brief_with(directions)))
+pub fn request_visit(
+  editor: TestClient,
+  number: Int,
+  directions: Note = "",
+  destination: Destination = :same_stone,
+) {
+  editor.send(
+    Server.desk.send_volunteers(as_seen(editor, number), brief_with(directions), destination)
+  )
 }
 
 // Has a family ask about a grave and the admin send volunteers. Returns the inquiry's number.
@@ -59,8 +66,9 @@ test "the name and the year are refused in every field of a brief" with scenario
         Brief { ..clean, plot: "{hint}." },
         brief_with("{hint}."),
       ] {
-        expect editor.send(Server.desk.send_volunteers(as_seen(editor, number), brief)) fails e
-          and e.message.starts_with("“{hint}” would tell")
+        expect editor.send(
+          Server.desk.send_volunteers(as_seen(editor, number), brief, :same_stone)
+        ) fails e and e.message.starts_with("“{hint}” would tell")
       }
     }
   })
@@ -71,8 +79,9 @@ test "an editor can't overwrite directions that they haven't seen" with scenario
     (number, editor) = (grave_to_visit(joined("ann")), signed_in("admin"))
     stale = as_seen(editor, number)
     request_visit(invited("ewa", :editor).0, number, directions: "By the gate")
-    expect editor.send(Server.desk.send_volunteers(stale, brief_with("By the wall"))) fails e
-      and e.code == "changed_elsewhere"
+    expect editor.send(
+      Server.desk.send_volunteers(stale, brief_with("By the wall"), :same_stone)
+    ) fails e and e.code == "changed_elsewhere"
     expect editor.send(Server.desk.one(number)).visits.map(it => it.brief.directions)
       == ["By the gate"]
   })
@@ -179,7 +188,7 @@ test "the editor and the volunteers see the readings from every visit" with scen
     expect office.texts(css("aside dd")) == [
       "Stary Cmentarz, Tarnów", "Section 4, row 2", "Mar 1, 2027",
       "Mar 1, 2027", place,
-      "Mar 2, 2027", place, "Take a torch",
+      "Mar 2, 2027", "The same stone", place, "Take a torch",
     ]
     expect office.count(css("#places")) == 0
     for tab in [office, field] {
@@ -191,5 +200,113 @@ test "the editor and the volunteers see the readings from every visit" with scen
     ann.send(Server.inquiries.withdraw(number))
     field.reload()
     expect field.has_text(css(".alert"), "the inquiry is closed")
+  })
+}
+
+// ## The same stone, or a different grave
+
+fn chosen(tab: BrowserTab) -> List<Destination> {
+  Destination.all.filter(it => tab.is_checked(role(:radio, it.label)))
+}
+
+fn destinations(editor: TestClient, number: Int) -> List<Destination> {
+  editor.send(Server.desk.one(number)).visits.map(it => it.destination)
+}
+
+test "another visit starts at the same stone, and a changed place makes the editor choose"
+    with scenarios, test_tabs {
+  (field, choice) = (each("Cemetery and town", "Section, row and grave"), each(Destination.all))
+  play(() => {
+    (number, editor) = (grave_to_visit(joined("ann")), signed_in("admin"))
+    tab = editor.open_tab("/desk/{number}")
+    expect not tab.is_visible("A different grave")
+    read_stone(volunteer("bo"), number, "NOW??")
+    tab.reload()
+    tab.click(role(:tab, "Ask for another visit"))
+    tab.type("Directions", "Take a torch")
+    expect chosen(tab) == [:same_stone]
+
+    original = tab.value(field)
+    tab.type(field, "Elsewhere")
+    expect chosen(tab).is_empty()
+    tab.type(field, original)
+    expect chosen(tab) == [:same_stone]
+
+    tab.type(field, "Elsewhere")
+    tab.click(role(:button, "Ask for another visit"))
+    expect tab.count(css(".field-error")) == 1 and destinations(editor, number).size == 1
+    tab.click(role(:radio, choice.label))
+    tab.click(role(:button, "Ask for another visit"))
+    expect destinations(editor, number) == [:same_stone, choice] and chosen(tab) == [choice]
+  })
+}
+
+test "a correction starts at the saved choice, and the next visit at the same stone"
+    with scenarios, test_tabs {
+  play(() => {
+    (number, editor, bo) = (grave_to_visit(joined("ann")), signed_in("admin"), volunteer("bo"))
+    read_stone(bo, number, "ZIELIŃSKI")
+    request_visit(editor, number, destination: :different_grave)
+    tab = editor.open_tab("/desk/{number}")
+    tab.type("Directions", "Take a torch")
+    tab.click(role(:button, "Correct the directions"))
+    expect destinations(editor, number) == [:same_stone, :different_grave]
+
+    tab.type("Section, row and grave", "Section 9")
+    expect chosen(tab).is_empty()
+    tab.click(role(:radio, "A different grave"))
+    tab.click(role(:button, "Correct the directions"))
+    read_stone(bo, number, "NOW??")
+    wait(15s)
+    expect chosen(tab) == [:same_stone]
+    tab.click(role(:button, "Ask for another visit"))
+    expect tab.has_text(css("body"), "has changed since")
+    tab.click(role(:button, "Ask for another visit"))
+    expect destinations(editor, number) == [:same_stone, :different_grave, :same_stone]
+  })
+}
+
+test "a choice that was made for one visit isn't carried over to the next"
+    with scenarios, test_tabs {
+  reloads = each(false, true)
+  play(() => {
+    (number, editor, bo) = (grave_to_visit(joined("ann")), signed_in("admin"), volunteer("bo"))
+    read_stone(bo, number, "ZIELIŃSKI")
+    request_visit(editor, number)
+    tab = editor.open_tab("/desk/{number}")
+    tab.click(role(:radio, "A different grave"))
+    if reloads { tab.set_network(:offline) }
+    read_stone(bo, number, "NOW??")
+    wait(15s)
+    tab.set_network(:ok)
+    if reloads { tab.reload() }
+    tab.click(role(:tab, "Ask for another visit"))
+    expect chosen(tab) == [:same_stone]
+  })
+}
+
+test "a changed place still makes the editor choose after a reload" with scenarios, test_tabs {
+  play(() => {
+    (number, editor) = (grave_to_visit(joined("ann")), signed_in("admin"))
+    read_stone(volunteer("bo"), number, "ZIELIŃSKI")
+    request_visit(editor, number)
+    tab = editor.open_tab("/desk/{number}")
+    tab.type("Section, row and grave", "Section 9")
+    tab.reload()
+    expect tab.value("Section, row and grave") == "Section 9" and chosen(tab).is_empty()
+  })
+}
+
+test "an editor can't decide without having seen a corrected choice" with scenarios {
+  play(() => {
+    (number, editor) = (grave_to_visit(joined("ann")), signed_in("admin"))
+    read_stone(volunteer("bo"), number, "NOW??")
+    request_visit(editor, number)
+    stale = as_seen(editor, number)
+    request_visit(invited("ewa", :editor).0, number, destination: :different_grave)
+    expect editor.send(Server.desk.answer(stale, :unreadable, "")) fails e
+      and e.code == "changed_elsewhere"
+    expect editor.send(Server.desk.send_volunteers(stale, brief_with(""), :same_stone)) fails e
+      and e.code == "changed_elsewhere"
   })
 }

@@ -14,7 +14,7 @@ test "a surname at one grave and a year at another don't make a match" with scen
     tab = editor.open_tab("/desk/{number}")
     tab.click(role(:tab, "Ask for another visit"))
     tab.type("Section, row and grave", "Section 9")
-    if tab.is_visible("A different grave") { tab.click(role(:radio, "A different grave")) }
+    tab.click(role(:radio, "A different grave"))
     tab.click(role(:button, "Ask for another visit"))
     read_stone(volunteer("cy"), number, "?????", died: "1912")
 

@@ -116,7 +116,7 @@ fn Cast.take_step(self, step: Step, model: Model) -> Int {
     :ask(family) => @clients[Int(family)].post_call(Server.inquiries.ask(asking_for("Żak", 1912)))
     :send(which) => {
       seen = as_seen(@admin, model.number(which))
-      @admin.post_call(Server.desk.send_volunteers(seen, brief_with("")))
+      @admin.post_call(Server.desk.send_volunteers(seen, brief_with(""), :same_stone))
     }
     :read(reader, which, sight) => {
       number = model.number(which)

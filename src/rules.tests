@@ -152,7 +152,8 @@ test "visits are numbered in order, and each has directions" {
 
 test "directions only change for the open visit, until it has a reading" {
   rule = "directions only change for the open visit, until it has a reading"
-  directions = visit_with("By the gate")
+  directions =
+    each(visit_with("By the gate"), Visit { ..visit_with(""), destination: :different_grave })
   expect broken_by("ewa", :editor, db => db.visits.put((3, 2), directions)) is none
   for key in [(1, 1), (1, 2), (2, 1), (3, 1)] {
     expect broken_by("ewa", :editor, db => db.visits.put(key, directions)) == rule

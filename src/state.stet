@@ -5,6 +5,7 @@ import server/private_rows { Private }
 import server/saved_state
 import server/store
 import ../share/brief { Brief }
+import ../share/destination { Destination }
 import ../share/finding { Finding }
 import ../share/inscription { Inscription }
 import ../share/request { Note, Request }
@@ -37,7 +38,8 @@ pub InquiryIndexes is store.Indexes<Int, Inquiry> {
   fn add_keys(edit self, _number: Int, inquiry: Inquiry) { @stage.add(inquiry.stage.name) }
 }
 
-pub data Visit { brief: Brief, requested_at: Moment }
+// The default is for visits that an earlier release saved.
+pub data Visit { brief: Brief, requested_at: Moment, destination: Destination = :same_stone }
 
 // The inquiry's number, the visit's number and the volunteer's id.
 pub type ReadingKey = (Int, Int, Text)

@@ -69,6 +69,9 @@ view VisitFacts(visit: CaseVisit) {
   <h2>"Visit {visit.number}"</h2>
   <dl class="facts">
     <Fact name="Requested" text={locale.moment_date(visit.requested_at)}/>
+    if visit.number > 1 {
+      <Fact name="Compared with visit {visit.number - 1}" text={visit.destination.label}/>
+    }
     <Fact name="Volunteers were sent to" text="{visit.brief.cemetery}\n{visit.brief.plot}"/>
     <Fact name="Directions" text={visit.brief.directions}/>
   </dl>

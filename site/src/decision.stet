@@ -3,11 +3,10 @@ import calls
 import widgets/dialog
 import widgets/tabs
 import widgets/toasts
-import ../../share/brief { Brief }
 import ../../share/fit { Fit }
 import ../../src/desk { Case }
 import ./answer { AnswerForm, Reply }
-import ./brief_form { BriefForm }
+import ./brief_form { BriefForm, VisitPlan }
 
 type Choice = answer | visit
 
@@ -15,8 +14,8 @@ pub view Decision(case: Case, fit: Fit) {
   live decision = calls.deciding_on(case.standing)
   var choice = if case.standing.reading_count > 0 { Choice.answer } else { Choice.visit }
 
-  fn send_volunteers(brief: Brief) {
-    await Server.desk.send_volunteers(@decision.seen, brief)
+  fn send_volunteers(plan: VisitPlan) {
+    await Server.desk.send_volunteers(@decision.seen, plan.brief, plan.destination)
     toasts.show("The grave is on the volunteers' list.", kind: :success)
   }
 
