@@ -26,6 +26,16 @@ fn readings_through(db: State, number: Int, last_visit: Int) -> List<OpenReading
     db.readings.row((number, shown.visit, shown.reader_id)) is not none
   }
 
+  // Every reading since the latest change of grave counts, and none from before it does.
+  claim every shown in result { db.counts(number, shown.visit) }
+  claim every visit: Int {
+    every reader_id: Text {
+      if db.readings.row((number, visit, reader_id)) is not none and visit <= last_visit and db.counts(number, visit) {
+        any shown in result { shown.visit == visit and shown.reader_id == reader_id }
+      }
+    }
+  }
+
   rows = db.readings.all().under(number).to_list().filter(row => row.0.1 <= last_visit)
   rows.map((((_, visit, reader_id), stored)) => {
     reading = stored.read(private_rows.read_as(stored.owner)) else panic("its owner can read it")

@@ -2,6 +2,7 @@
 // saved, and this also checks that all that the rules allow is accepted and shown.
 import calls { Seen }
 import server/scenarios { TestClient }
+import ../share/destination { Destination }
 import ../share/finding { Finding }
 import ../share/lettering { NameLine }
 import ../share/roles { Role }
@@ -25,7 +26,7 @@ table Sight | surname: Str {
 
 type Step =
   | ask(Person)
-  | send(Which)
+  | send(Which, Destination)
   | read(Person, Which, Sight)
   | confirm(Which)
   | withdraw(Person, Which)
@@ -35,14 +36,18 @@ type Steps = List<Step> where it.size <= 24
 
 data Read { visit: Int, reader: Person, sight: Sight }
 
-// `insiders` are all who could have seen the hoped-for name.
+// `insiders` are all who could have seen the hoped-for name. `moves` are the visits to a different
+// grave.
 data Case {
   family: Person,
   insiders: List<Person>,
   stage: Stage = :received,
   visit: Int = 0,
   reads: List<Read> = [],
+  moves: List<Int> = [],
 }
+
+fn Case.counted(self) -> List<Read> { @reads.filter(it => not @moves.any(move => move > it.visit)) }
 
 data Model { roles: List<Role>, cases: List<Case> = [] }
 
@@ -64,7 +69,7 @@ fn Model.shown(self, person: Person, case: Case) -> List<Text>? {
   if @may_read(person, case) { return some([]) }
   if @roles[Int(person)] is not :volunteer { return none }
   own = try case.reads.last_where(it => it.reader == person)
-  case.reads.filter(it => it.visit <= own.visit).map(it => Text(it.sight.surname)).sorted()
+  case.counted().filter(it => it.visit <= own.visit).map(it => Text(it.sight.surname)).sorted()
 }
 
 // Returns false if the step is refused.
@@ -74,10 +79,13 @@ fn Model.take_step(edit self, step: Step) -> Bool {
       insiders = Person.all.filter(it => it == family or @is_editor(it))
       @cases.push(Case { family, insiders })
     }
-    :send(which) => {
+    :send(which, destination) => {
       edit case = @cases[@number(which) - 1]
       if case.stage is :answered | :withdrawn { return false }
       if case.visit == 0 or case.reads.any(it => it.visit == case.visit) { case.visit += 1 }
+      visit = case.visit
+      case.moves.retain(move => move != visit)
+      if destination is :different_grave { case.moves.push(visit) }
       case.stage = :visiting
     }
     :read(reader, which, sight) => {
@@ -87,7 +95,7 @@ fn Model.take_step(edit self, step: Step) -> Bool {
     }
     :confirm(which) => {
       edit case = @cases[@number(which) - 1]
-      sights = case.reads.map(it => it.sight)
+      sights = case.counted().map(it => it.sight)
       is_complete = sights.has(:whole) or (sights.has(:start) and sights.has(:end))
       if case.stage is not :visiting or not is_complete or sights.has(:plain) { return false }
       case.stage = :answered
@@ -114,9 +122,9 @@ data Cast { admin: TestClient, clients: List<TestClient>, ids: List<Text> }
 fn Cast.take_step(self, step: Step, model: Model) -> Int {
   reply = match step {
     :ask(family) => @clients[Int(family)].post_call(Server.inquiries.ask(asking_for("Żak", 1912)))
-    :send(which) => {
+    :send(which, destination) => {
       seen = as_seen(@admin, model.number(which))
-      @admin.post_call(Server.desk.send_volunteers(seen, brief_with(""), :same_stone))
+      @admin.post_call(Server.desk.send_volunteers(seen, brief_with(""), destination))
     }
     :read(reader, which, sight) => {
       number = model.number(which)
@@ -140,8 +148,9 @@ fn Cast.take_step(self, step: Step, model: Model) -> Int {
 
 fn Cast.expect_to_see(self, model: Model) {
   for index, case in model.cases {
-    standing = as_seen(@admin, index + 1).value
-    expect (standing.stage, standing.visit) == (case.stage, case.visit)
+    at_desk = @admin.send(Server.desk.one(index + 1))
+    expect (at_desk.standing.stage, at_desk.standing.visit) == (case.stage, case.visit)
+    expect at_desk.readings.map(it => it.visit) == case.counted().map(it => it.visit)
     for person in Person.all {
       expect surnames_or_refusal(@clients[Int(person)], index + 1) == model.shown(person, case)
     }
@@ -168,7 +177,7 @@ test "the server agrees with a plain model of its rules" (steps: Steps) with sce
     }
 
     var model = Model { roles: List.filled(3, Role.volunteer) }
-    opening: List<Step> = [:ask(:ann), :send(:oldest), :read(:bo, :oldest, :start)]
+    opening: List<Step> = [:ask(:ann), :send(:oldest, :same_stone), :read(:bo, :oldest, :start)]
     for step in opening + steps {
       status = cast.take_step(step, model)
       expect if model.take_step(step) { status == 200 } else { 400 <= status < 500 }

@@ -136,9 +136,11 @@ pub fn is_full_match(db: State, number: Int) -> Bool {
   confirmation.is_full_match(inscriptions_on(db, number), asked.request.hope)
 }
 
-// Other modules only name this in claims, since main.stet keeps their code from calling it.
+// The readings that count. Other modules only name this in claims, since main.stet keeps their code
+// from calling it.
 pub fn inscriptions_on(db: State, number: Int) -> List<Inscription> {
-  rows = db.readings.all().under(number).to_list()
+  first_visit = db.first_counted_visit(number)
+  rows = db.readings.all().under(number).to_list().filter(row => row.0.1 >= first_visit)
   rows.map(row => (inside(row.1) else panic("its owner can read it")).inscription)
 }
 

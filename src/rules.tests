@@ -214,3 +214,13 @@ test "only a full match is confirmed" {
   expect broken_by("ewa", :editor, db => force_answer(edit db, 1, :confirmed)) == rule
   expect broken_by("ewa", :editor, db => force_answer(edit db, 3, :confirmed)) is none
 }
+
+test "only the readings since the latest change of grave can confirm a stone" {
+  rule = "only a full match is confirmed"
+  var moved = sample_state()
+  moved.visits.put((3, 2), Visit { ..visit_with(""), destination: :different_grave })
+  expect broken_from(moved, "ewa", :editor, db => force_answer(edit db, 3, :confirmed)) == rule
+  moved.readings.put((3, 1, "cy"), reading_by("cy", surname: "ZIELIŃSKI"))
+  moved.readings.put((3, 2, "cy"), reading_by("cy", surname: "NOWAK"))
+  expect broken_from(moved, "ewa", :editor, db => force_answer(edit db, 3, :confirmed)) is none
+}

@@ -199,3 +199,28 @@ pub fn State.latest_numbers_asked(self, family_id: Str) -> List<Int> {
 pub fn State.reading_count(self, number: Int, visit: Int) -> Int {
   @readings.count_under((number, visit))
 }
+
+// The numbers of the visits that were to a different grave.
+pub fn State.changes_of_grave(self, number: Int) -> List<Int> {
+  // The rules and the code both call this, so only this claim would notice a mistake in it.
+  claim every visit: Int {
+    result.has(visit) == (@visits.row((number, visit))?.destination == :different_grave)
+  }
+
+  rows = @visits.all().under(number).to_list()
+  rows.filter(row => row.1.destination is :different_grave).map(row => row.0.1)
+}
+
+// The readings from any earlier visit are set aside.
+pub fn State.first_counted_visit(self, number: Int) -> Int {
+  claim every visit: Int { (visit >= result) == @counts(number, visit) }
+
+  @changes_of_grave(number).max() else Int.min_value()
+}
+
+// A visit's readings count unless a later visit was to a different grave.
+pub spec fn State.counts(self, number: Int, visit: Int) -> Bool {
+  every later: Int {
+    later <= visit or @visits.row((number, later))?.destination != :different_grave
+  }
+}
