@@ -3,10 +3,6 @@
 ## Open questions
 The brief is silent on these. Each line says what the app does until the owner decides otherwise.
 
-- **What if volunteers were sent to the wrong grave?** Its readings count for good. They can block
-  "Confirmed" for the right stone, or add up with it to a false match. The editor is warned if the
-  cemetery or plot was changed, and can answer "Possible". Letting an editor set a visit aside would
-  mend that, but would also let them overrule a disagreement.
 - **May an editor say "Not a match" when the reading could fit?** Yes. For NOWA?, the family is then
   told that the stone doesn't have the name Nowak, above "The reading could be this name". The app
   could allow that answer only when the reading doesn't fit.
@@ -28,8 +24,8 @@ The brief is silent on these. Each line says what the app does until the owner d
 1. A volunteer never sees the name or year that someone else hopes for, nor their message or answer.
 2. Directions for volunteers never have the hoped-for surname as a word, or the year as a number.
 3. A volunteer sees the readings from a visit only after saving their own, on that visit or a later
-   one. An inquiry's visits are numbered in order, and a visit's directions never change once it has
-   a reading.
+   one. An inquiry's visits are numbered in order, and once a visit has a reading, its directions
+   never change, nor whether it was to the same stone or a different grave.
 4. Nobody who could have seen the hoped-for name reads that stone: not the family, not an editor,
    and not someone who has been an editor since the inquiry came in.
 5. A reading is saved in its reader's own name, while its visit is open, and is never changed or
@@ -41,13 +37,16 @@ The brief is silent on these. Each line says what the app does until the owner d
    A majority settles nothing.
 8. A letter with an accent mark is never taken for the plain one: Ł isn't L, and Ż, Ź and Z are
    three letters.
+9. Every reading since the latest change of grave counts, and none from before it does, toward the
+   combined reading, its count, the fit or the answers allowed, on any screen. An editor can't pick
+   out one reading or one past visit.
 
 ### Answering
-9. What a family asked is saved in their own name, and never changes.
-10. Only an editor sends volunteers or answers, and only the family withdraws.
-11. An inquiry that has been answered or withdrawn stays as it is, and an answer never changes.
-12. A family is told "Confirmed" only if every character of the surname and year is settled, and is
-    the one that they hoped for.
+10. What a family asked is saved in their own name, and never changes.
+11. Only an editor sends volunteers or answers, and only the family withdraws.
+12. An inquiry that has been answered or withdrawn stays as it is, and an answer never changes.
+13. A family is told "Confirmed" only if every character of the surname and year is settled by the
+    readings that count, and is the one that they hoped for.
 
 ## Other rules that people will notice
 - A family gives either the year of birth or the year of death, which can't be in the future.
@@ -69,6 +68,16 @@ The brief is silent on these. Each line says what the app does until the owner d
 - That check has no override. If the cemetery has the family's name, or the grave's number is the
   hoped-for year, the editor describes the place in other words.
 - Directions can be corrected until that visit has a reading. After that, new ones start a new visit.
+- For each visit after the first, the editor says whether it's to the same stone or a different
+  grave, and can correct that like the directions. The form starts at the same stone, or for a
+  correction at what was saved. A changed cemetery or plot clears that, so the editor has to choose.
+  Visits that an earlier release saved are to the same stone.
+- A different grave sets aside all the earlier readings. Going back to an earlier grave is another
+  change of grave, and doesn't bring its readings back.
+- Only editors see readings that were set aside, each by itself. With its answer, the family is told
+  how many there are. A volunteer who has none that count when the inquiry closes is told why.
+- Volunteers aren't shown the choice, so correcting only that doesn't stop their save. Their first
+  reading of a different grave isn't a second look.
 - If the directions change while a volunteer is typing, their first save is stopped. If they come
   back to the page after the change, what they'd typed is quoted, and isn't put back in the form.
 - A visit stays open to every volunteer until the editor answers or asks for another. They can see
@@ -88,7 +97,7 @@ The brief is silent on these. Each line says what the app does until the owner d
 - A full match is answered "Confirmed", or "Possible" if the editor doubts it. One clear reading is
   enough for a match. If nothing of the surname or the year was legible, the only answer is
   "Couldn't be read". In between, the editor chooses.
-- The editor is warned if the readings come from visits whose cemetery or plot differs.
+- The editor is warned if the readings that count come from visits whose cemetery or plot differs.
 - A family is mailed a link when they're answered, and only then sees the combined reading.
 - Volunteers are told that an inquiry has closed, but not how, since that would reveal the name.
 - An editor may answer their own inquiry.

@@ -9,8 +9,8 @@ pub table Finding | label: Str         | meaning: Str {
 }
 
 // Between a full match and nothing at all, the editor's judgment decides. Masons misspell names, so
-// even a stone that doesn't fit may be the right one. And a full match may be in doubt, since the
-// readings needn't all be of one stone.
+// even a stone that doesn't fit may be the right one. And a full match may be in doubt, since
+// volunteers may have gone to the wrong grave unnoticed.
 pub table Finding.is_supported_by(self, fit: Fit) -> Bool {
   :confirmed  | :matches => true
   :confirmed  | _        => false

@@ -7,7 +7,7 @@ import ../share/inscription { Inscription }
 import ../share/roles { Role }
 import ../share/stage { Stage }
 import ./rules
-import ./state { Answer, Asked, Inquiry, Reading, State }
+import ./state { Answer, Asked, Inquiry, Reading, ReadingKey, State }
 
 // A stranger gets the same words whether or not the inquiry exists.
 fn no_such_inquiry() -> calls.CallError { calls.not_found("That inquiry can't be found.") }
@@ -15,7 +15,8 @@ fn no_such_inquiry() -> calls.CallError { calls.not_found("That inquiry can't be
 // A reading that its viewer may see.
 pub data OpenReading { visit: Int, reader_id: Text, reading: Reading }
 
-// Only this module can call this, and each caller first decides who may see how many visits.
+// The readings that count, up to `last_visit`. Only this module can call this, and each caller
+// first decides who may see how many visits.
 fn readings_through(db: State, number: Int, last_visit: Int) -> List<OpenReading> {
   // With no limit, these are just the readings that the rules judge an answer by.
   claim if last_visit == Int.max_value() {
@@ -30,17 +31,26 @@ fn readings_through(db: State, number: Int, last_visit: Int) -> List<OpenReading
   claim every shown in result { db.counts(number, shown.visit) }
   claim every visit: Int {
     every reader_id: Text {
-      if db.readings.row((number, visit, reader_id)) is not none and visit <= last_visit and db.counts(number, visit) {
+      if db.readings.row((number, visit, reader_id)) is not none
+          and visit <= last_visit
+          and db.counts(number, visit) {
         any shown in result { shown.visit == visit and shown.reader_id == reader_id }
       }
     }
   }
 
-  rows = db.readings.all().under(number).to_list().filter(row => row.0.1 <= last_visit)
+  first_visit = db.first_counted_visit(number)
+  rows =
+    db.readings.all().under(number).to_list().filter(row => first_visit <= row.0.1 <= last_visit)
   rows.map((((_, visit, reader_id), stored)) => {
     reading = stored.read(private_rows.read_as(stored.owner)) else panic("its owner can read it")
     OpenReading { visit, reader_id, reading }
   })
+}
+
+fn set_aside_rows(db: State, number: Int) -> List<(ReadingKey, Private<Reading>)> {
+  first_visit = db.first_counted_visit(number)
+  db.readings.all().under(number).to_list().filter(row => row.0.1 < first_visit)
 }
 
 // ## Families
@@ -97,6 +107,14 @@ pub fn inscriptions_for_family(db: State, user: User, number: Int) -> List<Inscr
       it => (it.at, it.inscription.surname[..], it.inscription.born[..], it.inscription.died[..])
     )
     .map(it => it.inscription)
+}
+
+// They're told how many readings were set aside, but not what those said.
+pub fn set_aside_count_for_family(db: State, user: User, number: Int) -> Int {
+  claim result == 0 or db.answers.row(number)?.owner == user.id
+
+  if own_answer(db, user, number) is none { return 0 }
+  set_aside_rows(db, number).size
 }
 
 // ## Volunteers
@@ -227,6 +245,12 @@ pub fn any_answer(db: State, staff: Staff, number: Int) -> Answer? {
 
 pub fn readings_for_editor(db: State, _staff: Staff, number: Int) -> List<OpenReading> {
   readings_through(db, number, Int.max_value())
+}
+
+pub fn set_aside_for_editor(db: State, staff: Staff, number: Int) -> List<OpenReading> {
+  set_aside_rows(db, number).map((((_, visit, reader_id), stored)) => {
+    OpenReading { visit, reader_id, reading: for_editor(staff, stored) }
+  })
 }
 
 pub fn check_may_appoint(staff: Staff, role: Role) {

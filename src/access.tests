@@ -101,6 +101,28 @@ test "a family can't tell who read their stone, even if they volunteer themselve
   })
 }
 
+test "neither the family nor the next grave's reader can tell what was set aside" with scenarios {
+  set_time_limit(5m)
+  two_worlds.run(play, worlds => {
+    (ann, bo, cy, editor) = (joined("ann"), volunteer("bo"), volunteer("cy"), signed_in("admin"))
+    number = grave_to_visit(ann)
+    seen = errand(bo, number)
+    _ = worlds.secretly_either(
+      owner: copy editor,
+      outsiders: [copy ann, copy cy],
+      () => bo.post_call(
+        Server.visits.save_reading(seen, carving("ZIELIŃSKI", died: "1955"), "Moss")
+      ),
+      () => bo.post_call(Server.visits.save_reading(seen, carving("S?WA"), "")),
+    )
+
+    request_visit(editor, number, destination: :different_grave)
+    read_stone(cy, number, "NOWAK", died: "1912")
+    answer(editor, number, :confirmed)
+    _ = ann.send(Server.inquiries.one(number))
+  })
+}
+
 test "a former editor can't tell what's hoped for, read or answered" with scenarios {
   set_time_limit(5m)
   (role, was_asked_first) = (each(Role.volunteer, Role.family), each(true, false))

@@ -14,6 +14,11 @@ pub fn answer(editor: TestClient, number: Int, finding: Finding) {
   editor.send(Server.desk.answer(as_seen(editor, number), finding, ""))
 }
 
+pub fn expect_unsupported(editor: TestClient, number: Int, finding: Finding) {
+  expect editor.send(Server.desk.answer(as_seen(editor, number), finding, "")) fails e
+    and e.message == "The readings don't support that answer."
+}
+
 test "an editor answers, and the family sees that with the stone" with scenarios, test_tabs {
   play(() => {
     ann = joined("ann")
@@ -67,13 +72,13 @@ test "a stone is confirmed only once every character is settled" with scenarios 
   })
 }
 
-test "an editor needn't confirm a match that was pieced together from two graves"
+test "an editor needn't confirm a match from two places that were said to be one stone"
     with scenarios, test_tabs {
   play(() => {
     (ann, editor) = (joined("ann"), signed_in("admin"))
     number = grave_to_visit(ann)
     read_stone(volunteer("bo"), number, "NOWAK", died: "????")
-    elsewhere = Brief { ..brief_with("The first was the wrong grave."), plot: "Section 9" }
+    elsewhere = Brief { ..brief_with("The plots were renumbered."), plot: "Section 9" }
     editor.send(Server.desk.send_volunteers(as_seen(editor, number), elsewhere, :same_stone))
     tab = editor.open_tab("/desk/{number}")
     expect tab.count(css("#places")) == 0

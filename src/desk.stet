@@ -32,6 +32,7 @@ pub data Standing {
 
 pub data CaseVisit { key number: Int, brief: Brief, destination: Destination, requested_at: Moment }
 
+// `readings` are those that count. `set_aside` may be of several graves, so it's never combined.
 pub data Case {
   standing: Standing,
   request: Request,
@@ -39,6 +40,7 @@ pub data Case {
   asked_at: Moment,
   visits: List<CaseVisit>,
   readings: List<ShownReading>,
+  set_aside: List<ShownReading>,
   answer: ShownAnswer?,
 }
 
@@ -68,7 +70,8 @@ export query one(staff: Staff, db: State, number: Int) -> Case {
       destination: row.value().destination,
       requested_at: row.value().requested_at,
     }),
-    readings: readings.shown(db, access.readings_for_editor(db, staff, number), staff.id),
+    readings: readings.shown(db, number, access.readings_for_editor(db, staff, number), staff.id),
+    set_aside: readings.shown(db, number, access.set_aside_for_editor(db, staff, number), staff.id),
     answer: access.any_answer(db, staff, number).map(it => answers.shown(db, it)),
   }
 }

@@ -10,7 +10,7 @@ import ./access
 import ./answers { ShownAnswer }
 import ./state { Asked, Inquiry, State }
 
-pub data Outcome { answer: ShownAnswer, stone: Stone, reading_count: Int }
+pub data Outcome { answer: ShownAnswer, stone: Stone, reading_count: Int, set_aside_count: Int }
 
 pub data OwnInquiry {
   key number: Int,
@@ -27,6 +27,7 @@ fn outcome(db: State, user: User, number: Int) -> Outcome? {
     answer: answers.shown(db, answer),
     stone: stone.combine(inscriptions),
     reading_count: inscriptions.size,
+    set_aside_count: access.set_aside_count_for_family(db, user, number),
   }
 }
 

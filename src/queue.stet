@@ -9,7 +9,7 @@ import ./account
 import ./readings
 import ./state { Inquiry, State }
 
-// `fit` is none until someone has read the stone.
+// `reading_count` and `fit` go by the readings that count. `fit` is none while there are none.
 pub data Entry {
   number: Int,
   hope: Text,

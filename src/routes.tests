@@ -151,6 +151,7 @@ fn Cast.expect_to_see(self, model: Model) {
     at_desk = @admin.send(Server.desk.one(index + 1))
     expect (at_desk.standing.stage, at_desk.standing.visit) == (case.stage, case.visit)
     expect at_desk.readings.map(it => it.visit) == case.counted().map(it => it.visit)
+    expect at_desk.set_aside.size == case.reads.size - case.counted().size
     for person in Person.all {
       expect surnames_or_refusal(@clients[Int(person)], index + 1) == model.shown(person, case)
     }

@@ -200,7 +200,7 @@ pub fn State.reading_count(self, number: Int, visit: Int) -> Int {
   @readings.count_under((number, visit))
 }
 
-// The numbers of the visits that were to a different grave.
+// The numbers of the visits that were to a different grave, in order.
 pub fn State.changes_of_grave(self, number: Int) -> List<Int> {
   // The rules and the code both call this, so only this claim would notice a mistake in it.
   claim every visit: Int {
@@ -208,6 +208,8 @@ pub fn State.changes_of_grave(self, number: Int) -> List<Int> {
   }
 
   rows = @visits.all().under(number).to_list()
+  prove every row in rows { row.0 == (number, row.0.1) }
+  prove every row in rows { @visits.row((number, row.0.1))?.destination == row.1.destination }
   rows.filter(row => row.1.destination is :different_grave).map(row => row.0.1)
 }
 

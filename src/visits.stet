@@ -68,11 +68,13 @@ export query one(user: User, db: State, number: Int) -> GraveDetail {
   }
 
   // None of it was set aside, so the page has no two graves to combine.
-  claim if succeeds { every shown in result.readings { db.counts(number, shown.visit) } }
+  claim if succeeds {
+    every shown in result.readings { db.counts(number, shown.visit) }
+  }
 
   GraveDetail {
     grave: grave(db, user, number),
-    readings: readings.shown(db, access.readings_for_volunteer(db, user, number), user.id),
+    readings: readings.shown(db, number, access.readings_for_volunteer(db, user, number), user.id),
   }
 }
 

@@ -35,6 +35,8 @@ view CaseScreen(number: Int) at "/desk/{number}" in Shell {
         if not @case.readings.is_empty() {
           <Verdict stone={@combined} hope={@case.request.hope} reading_count={@case.readings.size}/>
           <Comparison readings={@case.readings} hope={@case.request.hope}/>
+        } else if not @case.set_aside.is_empty() {
+          <p class="empty">"No reading has been saved since the change of grave."</p>
         } else if @case.standing.stage is :visiting {
           <p class="empty">"No volunteer has saved a reading yet."</p>
         } else if @case.standing.stage is :withdrawn {
@@ -53,6 +55,11 @@ view CaseScreen(number: Int) at "/desk/{number}" in Shell {
         if not @case.readings.is_empty() {
           <h2>"Readings"</h2>
           <ReadingLog readings={@case.readings}/>
+        }
+        if not @case.set_aside.is_empty() {
+          <h2>"Set aside"</h2>
+          <p class="muted">"These readings are of another grave, so they don't count."</p>
+          <ReadingLog readings={@case.set_aside} is_set_aside={true}/>
         }
         for visit in @case.visits { <VisitFacts visit={visit}/> }
       </aside>

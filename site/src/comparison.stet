@@ -2,7 +2,7 @@
 import locale
 import ../../share/collation { Cell, Lineup }
 import ../../share/fit { Mark }
-import ../../share/inscription { Line }
+import ../../share/inscription { Inscription, Line }
 import ../../share/lettering { illegible, spelled }
 import ../../share/request { Hope }
 import ../../share/stone
@@ -108,18 +108,27 @@ fn reader_label(reading: ShownReading) -> Text {
   if reading.is_second_look { "{name}, again" } else { name }
 }
 
-// Who read the stone and when, with whatever they noticed.
-pub view ReadingLog(readings: [ShownReading]) {
-  <ul class="list" aria-label="Readings">
+// Who read the stone and when, with whatever they noticed. Readings that were set aside aren't lined
+// up anywhere, so they're spelled out here.
+pub view ReadingLog(readings: [ShownReading], is_set_aside: Bool = false) {
+  <ul class="list" aria-label={if is_set_aside { "Set aside" } else { "Readings" }}>
     for i, reading in readings key i {
       <li>
         <div>
           {reader_label(reading)}
           <small>"Visit {reading.visit} · {locale.moment_date(reading.at)}"</small>
           if reading.is_second_look { <small>"Read after seeing the earlier readings"</small> }
+          if is_set_aside { <SpelledOut inscription={reading.inscription}/> }
           if not reading.remarks.is_blank() { <p class="prose">"“{reading.remarks}”"</p> }
         </div>
       </li>
     }
   </ul>
+}
+
+view SpelledOut(inscription: Inscription) {
+  for line in Line.all {
+    text = spelled(inscription.characters(line))
+    if not text.is_empty() { <div class="prose">"{line.label}: " <bdi>{text}</bdi></div> }
+  }
 }

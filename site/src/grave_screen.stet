@@ -30,16 +30,20 @@ view GraveScreen(number: Int) at "/graves/{number}" in Shell {
           ", and the inquiry is closed."
         }
       </p>
-      <div class="with-aside">
-        <Comparison readings={@detail.readings}/>
-        <aside class="stack">
-          <Headstone
-            stone={stone.combine(@detail.readings.map(it => it.inscription))}
-            caption="From {@detail.readings.size.with_noun("reading", "readings")}"
-          />
-          <ReadingLog readings={@detail.readings}/>
-        </aside>
-      </div>
+      if @detail.readings.is_empty() {
+        <p class="empty">"What you read was set aside, as being of another grave."</p>
+      } else {
+        <div class="with-aside">
+          <Comparison readings={@detail.readings}/>
+          <aside class="stack">
+            <Headstone
+              stone={stone.combine(@detail.readings.map(it => it.inscription))}
+              caption="From {@detail.readings.size.with_noun("reading", "readings")}"
+            />
+            <ReadingLog readings={@detail.readings}/>
+          </aside>
+        </div>
+      }
     }
   </main>
 }

@@ -27,6 +27,11 @@ view InquiryScreen(number: Int) at "/inquiries/{number}" in Shell {
               reading_count={outcome.reading_count}
             />
           }
+          if outcome.set_aside_count > 0 {
+            <p class="muted" id="set-aside">
+              "{outcome.set_aside_count.with_noun("reading was", "readings were")} set aside as being of another grave."
+            </p>
+          }
         </div>
       } else {
         <Progress inquiry={@inquiry}/>
