@@ -92,6 +92,24 @@ test "an editor needn't confirm a match from two places that were said to be one
   })
 }
 
+test "a family is only told that it isn't a match if the reading doesn't fit"
+    with scenarios, test_tabs {
+  play(() => {
+    (ann, bo, editor) = (joined("ann"), volunteer("bo"), signed_in("admin"))
+    (worn, other) = (grave_to_visit(ann), grave_to_visit(ann))
+    read_stone(bo, worn, "NOWA?", died: "1912")
+    read_stone(bo, other, "NOWA?", died: "1913")
+    expect_unsupported(editor, worn, :different)
+    tab = editor.open_tab("/desk/{worn}")
+    expect tab.texts(css("[name=finding] b")) == ["Possible", "Couldn't be read"]
+
+    tab.visit("/desk/{other}")
+    expect tab.texts(css("[name=finding] b")) == ["Possible", "Not a match", "Couldn't be read"]
+    answer(editor, other, :different)
+    expect ann.send(Server.inquiries.one(other)).outcome?.answer.finding is some(:different)
+  })
+}
+
 test "with no readings, an editor can only say that it couldn't be read" with scenarios {
   play(() => {
     editor = signed_in("admin")
