@@ -28,6 +28,9 @@ claim every finding: Finding {
   finding.is_supported_by(:matches) == (finding is :confirmed | :possible)
 }
 
+// A family is never turned away from a stone that could be theirs.
+claim every fit: Fit { Finding.different.is_supported_by(fit) == (fit is :ruled_out) }
+
 // If nothing was legible, a family is told just that.
 claim every finding: Finding { finding.is_supported_by(:unread) == (finding is :unreadable) }
 

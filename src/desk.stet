@@ -139,6 +139,7 @@ export mutation answer(
 
 fn fit_of(db: State, staff: Staff, number: Int) -> Fit {
   claim if succeeds { (result is :matches) == rules.is_full_match(db, number) }
+  claim if succeeds { (result is :ruled_out) == rules.is_ruled_out(db, number) }
 
   hope = access.any_request(db, staff, number).request.hope
   inscriptions = access.readings_for_editor(db, staff, number).map(it => it.reading.inscription)

@@ -29,6 +29,7 @@ type Step =
   | send(Which, Destination)
   | read(Person, Which, Sight)
   | confirm(Which)
+  | deny(Which)
   | withdraw(Person, Which)
   | appoint(Person, Role)
 
@@ -100,6 +101,13 @@ fn Model.take_step(edit self, step: Step) -> Bool {
       if case.stage is not :visiting or not is_complete or sights.has(:plain) { return false }
       case.stage = :answered
     }
+    :deny(which) => {
+      edit case = @cases[@number(which) - 1]
+      sights = case.counted().map(it => it.sight)
+      saw_the_dot = sights.has(:whole) or sights.has(:start)
+      if case.stage is not :visiting or saw_the_dot or not sights.has(:plain) { return false }
+      case.stage = :answered
+    }
     :withdraw(person, which) => {
       edit case = @cases[@number(which) - 1]
       if case.family != person or case.stage is :answered { return false }
@@ -136,6 +144,10 @@ fn Cast.take_step(self, step: Step, model: Model) -> Int {
     :confirm(which) => {
       seen = as_seen(@admin, model.number(which))
       @admin.post_call(Server.desk.answer(seen, Finding.confirmed, ""))
+    }
+    :deny(which) => {
+      seen = as_seen(@admin, model.number(which))
+      @admin.post_call(Server.desk.answer(seen, Finding.different, ""))
     }
     :withdraw(person, which) => {
       @clients[Int(person)].post_call(Server.inquiries.withdraw(model.number(which)))

@@ -4,6 +4,7 @@ import server/private_rows { Private }
 import server/saved_state { Tx }
 import ../share/inscription { Inscription }
 import ../share/roles { Role }
+import ../share/stone
 import ./confirmation
 import ./giveaway
 import ./state { State }
@@ -134,6 +135,19 @@ pub fn is_full_match(db: State, number: Int) -> Bool {
   stored = db.requests.get(number) else return false
   asked = inside(stored) else return false
   confirmation.is_full_match(inscriptions_on(db, number), asked.request.hope)
+}
+
+pub fn denials_are_true(before: State, after: State) -> Bool {
+  after.answers.all_changes(before.answers, (number, _, new_answer) => {
+    stored = new_answer else return true
+    inside(stored)?.finding != :different or is_ruled_out(after, number)
+  })
+}
+
+pub fn is_ruled_out(db: State, number: Int) -> Bool {
+  stored = db.requests.get(number) else return false
+  asked = inside(stored) else return false
+  stone.combine(inscriptions_on(db, number)).fit(asked.request.hope) is :ruled_out
 }
 
 // The readings that count. Other modules only name this in claims, since main.stet keeps their code

@@ -224,3 +224,13 @@ test "only the readings since the latest change of grave can confirm a stone" {
   moved.readings.put((3, 2, "cy"), reading_by("cy", surname: "NOWAK"))
   expect broken_from(moved, "ewa", :editor, db => force_answer(edit db, 3, :confirmed)) is none
 }
+
+test "only a stone that doesn't fit is denied, going by the readings that count" {
+  rule = "only a stone that doesn't fit is denied"
+  expect broken_by("ewa", :editor, db => force_answer(edit db, each(1, 3), :different)) == rule
+  var other = sample_state()
+  other.readings.put((3, 1, "bo"), reading_by("bo", surname: "ZIELIŃSKI"))
+  expect broken_from(other, "ewa", :editor, db => force_answer(edit db, 3, :different)) is none
+  other.visits.put((3, 2), Visit { ..visit_with(""), destination: :different_grave })
+  expect broken_from(other, "ewa", :editor, db => force_answer(edit db, 3, :different)) == rule
+}

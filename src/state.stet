@@ -172,6 +172,12 @@ pub State is saved_state.Stored {
       tx.keeps_rule("only a full match is confirmed", rules.confirmations_are_true(before, after))
     proved require kept_findings
 
+    kept_denials = tx.keeps_rule(
+      "only a stone that doesn't fit is denied",
+      rules.denials_are_true(before, after),
+    )
+    proved require kept_denials
+
     kept_editors = tx.keeps_rule(
       "what a former editor has seen isn't forgotten",
       rules.editors_are_remembered(before, after, tx),
