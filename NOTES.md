@@ -3,9 +3,6 @@
 ## Open questions
 The brief is silent on these. Each line says what the app does until the owner decides otherwise.
 
-- **May an editor say "Not a match" when the reading could fit?** Yes. For NOWA?, the family is then
-  told that the stone doesn't have the name Nowak, above "The reading could be this name". The app
-  could allow that answer only when the reading doesn't fit.
 - **Is "Nowak - Kowalska" the same as "Nowak-Kowalska"?** No. Each space counts as a character, so
   one doesn't fit the other. Nor does a Ukrainian ʼ match a plain apostrophe.
 
@@ -47,6 +44,8 @@ The brief is silent on these. Each line says what the app does until the owner d
 12. An inquiry that has been answered or withdrawn stays as it is, and an answer never changes.
 13. A family is told "Confirmed" only if every character of the surname and year is settled by the
     readings that count, and is the one that they hoped for.
+14. A family is told "Not a match" only if the readings that count don't fit. An answer that an
+    earlier release sent stays as it is, though the fit that's shown under it follows today's rules.
 
 ## Other rules that people will notice
 - A family gives either the year of birth or the year of death, which can't be in the future.
@@ -96,7 +95,8 @@ The brief is silent on these. Each line says what the app does until the owner d
   miss is pointed out.
 - A full match is answered "Confirmed", or "Possible" if the editor doubts it. One clear reading is
   enough for a match. If nothing of the surname or the year was legible, the only answer is
-  "Couldn't be read". In between, the editor chooses.
+  "Couldn't be read". Otherwise it's "Possible" or "Couldn't be read", or "Not a match" if the
+  reading doesn't fit.
 - The editor is warned if the readings that count come from visits whose cemetery or plot differs.
 - A family is mailed a link when they're answered, and only then sees the combined reading.
 - Volunteers are told that an inquiry has closed, but not how, since that would reveal the name.

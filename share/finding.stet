@@ -8,17 +8,17 @@ pub table Finding | label: Str         | meaning: Str {
   unreadable      | "Couldn't be read" | "The stone couldn't be found, or too little of it could be read."
 }
 
-// Between a full match and nothing at all, the editor's judgment decides. Masons misspell names, so
-// even a stone that doesn't fit may be the right one. And a full match may be in doubt, since
-// volunteers may have gone to the wrong grave unnoticed.
+// A yes or a no has to follow from the readings, but the editor may always leave it open. Masons
+// misspell names, so even a stone that doesn't fit may be the right one. And a full match may be in
+// doubt, since volunteers may have gone to the wrong grave unnoticed.
 pub table Finding.is_supported_by(self, fit: Fit) -> Bool {
-  :confirmed  | :matches => true
-  :confirmed  | _        => false
-  :possible   | :matches => true
-  _           | :matches => false
-  :unreadable | _        => true
-  _           | :unread  => false
-  _           | _        => true
+  :confirmed  | :matches   => true
+  :confirmed  | _          => false
+  :different  | :ruled_out => true
+  :different  | _          => false
+  :possible   | :unread    => false
+  :unreadable | :matches   => false
+  _           | _          => true
 }
 
 // Only a full match can be confirmed, and it's never denied or called unreadable.
@@ -29,7 +29,9 @@ claim every finding: Finding {
 }
 
 // A family is never turned away from a stone that could be theirs.
-claim every fit: Fit { Finding.different.is_supported_by(fit) == (fit is :ruled_out) }
+claim every fit: Fit {
+  Finding.different.is_supported_by(fit) == (fit is :ruled_out)
+}
 
 // If nothing was legible, a family is told just that.
 claim every finding: Finding { finding.is_supported_by(:unread) == (finding is :unreadable) }

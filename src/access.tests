@@ -202,7 +202,7 @@ fn set_up_users(name: Str) -> Customer {
   read_stone(reader, grave_to_visit(user), "NOW??")
   for finding in [Finding.possible, Finding.different, Finding.unreadable] {
     number = grave_to_visit(user)
-    read_stone(reader, number, "NOW??")
+    read_stone(reader, number, "SOW??")
     answer(admin, number, finding)
   }
 

@@ -30,7 +30,7 @@ test "an editor answers, and the family sees that with the stone" with scenarios
     expect family.count(css(".carving")) == 0
 
     office = invited("ewa", :editor).0.open_tab("/desk/{number}")
-    expect office.texts(css("[name=finding] b")) == ["Possible", "Not a match", "Couldn't be read"]
+    expect office.texts(css("[name=finding] b")) == ["Possible", "Couldn't be read"]
     office.click(role(:radio, "Possible"))
     office.type("Message to the family", "The last letter has flaked off.")
     office.click("Send answer")

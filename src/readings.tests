@@ -132,7 +132,10 @@ test "a visit to the same stone keeps a disagreement, and what was set aside sta
 
     expect listed(editor, number) == (some(:possible), 3)
     expect editor.open_tab("/desk/{number}").texts(css(".carving")) == ["N O W A K / X", "1 9 1 2"]
-    for finding in [Finding.confirmed] { expect_unsupported(editor, number, finding) }
+    for finding in [Finding.confirmed, Finding.different] {
+      expect_unsupported(editor, number, finding)
+    }
+
     answer(editor, number, :possible)
   })
 }

@@ -215,7 +215,10 @@ pub fn State.changes_of_grave(self, number: Int) -> List<Int> {
 
   rows = @visits.all().under(number).to_list()
   prove every row in rows { row.0 == (number, row.0.1) }
-  prove every row in rows { @visits.row((number, row.0.1))?.destination == row.1.destination }
+  prove every row in rows {
+    @visits.row((number, row.0.1))?.destination == row.1.destination
+  }
+
   rows.filter(row => row.1.destination is :different_grave).map(row => row.0.1)
 }
 

@@ -28,6 +28,7 @@ pub view AnswerForm(fit: Fit, on.send: Reply) {
     if fit is not :matches {
       <p class="muted">
         "You can only confirm a stone if every character is settled, and matches."
+        if fit is not :ruled_out { " You can only rule one out if the reading doesn't fit." }
       </p>
     }
     <div><label>"Message to the family" <textarea name="message" rows="4"></textarea></label></div>
