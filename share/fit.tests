@@ -37,3 +37,16 @@ test "the surname and the year both have to match, and either can rule a stone o
   expect together(:matches, :ruled_out) is :ruled_out
   expect together(:ruled_out, :unread) is :ruled_out
 }
+
+test "spaces next to a hyphen don't count, but a space alone isn't a hyphen" {
+  hoped = each("Nowak-Kowalska", "Nowak - Kowalska")
+  typed: [Str] = ["NOWAK - KOWALSKA", "NOWAK-KOWALSK?"]
+  expect lined_up(typed).map(it => it.cells.size) == [14]
+  expect fit_of(hoped, typed) is :matches and fit_of(hoped, typed[..1]) is :matches
+  expect fit_of(hoped, ["NOWAK KOWALSKA"]) is :ruled_out
+}
+
+test "the Ukrainian apostrophe is a plain one" {
+  expect fit_of("Лук'яненко", ["ЛУК\u{2bc}ЯНЕНКО"]) is :matches
+  expect fit_of("Лук\u{2bc}яненко", ["ЛУК'ЯНЕНКО"]) is :matches
+}
