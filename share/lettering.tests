@@ -54,6 +54,33 @@ test "a line has the same letters, however each was typed" (keystrokes: List<Key
   expect spelled(carved(typed)) == expected
 }
 
+type Joint = letter | space | hyphen | apostrophe
+data Link { joint: Joint, spelling: u8, space_before: u8, space_after: u8 }
+
+test "a name has the same characters, however its hyphens and apostrophes were typed" (
+  links: List<Link>,
+) {
+  hyphens = ["-", "\u{2010}", "\u{2011}", "\u{2013}", "\u{2014}"]
+  apostrophes = ["'", "\u{2018}", "\u{2019}", "\u{2bc}"]
+  spaces = ["", " ", "  ", "\u{a0}", "\t"]
+  var typed = "a", expected = "A"
+  for link in links {
+    before = spaces[Int(link.space_before) % spaces.size]
+    after = spaces[Int(link.space_after) % spaces.size]
+    (keys, cut) = match link.joint {
+      :letter => ("z\u{307}", "Ż")
+      :space => ("{before} {after}", " ")
+      :hyphen => ("{before}{hyphens[Int(link.spelling) % hyphens.size]}{after}", "-")
+      :apostrophe => ("{apostrophes[Int(link.spelling) % apostrophes.size]}", "'")
+    }
+
+    typed.add("{keys}?")
+    expected.add("{cut}?")
+  }
+
+  expect spelled(carved(typed)) == expected
+}
+
 fn marks_on(text: Str) -> List<Char> {
   unicode.nfd(text).chars.filter(it => unicode.mark_category(it) is not none)
 }
