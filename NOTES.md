@@ -3,8 +3,10 @@
 ## Open questions
 The brief is silent on these. Each line says what the app does until the owner decides otherwise.
 
-- **Is "Nowak - Kowalska" the same as "Nowak-Kowalska"?** No. Each space counts as a character, so
-  one doesn't fit the other. Nor does a Ukrainian ʼ match a plain apostrophe.
+- **What if a worn hyphen is typed with spaces, as in NOWAK ? KOWALSKA?** The ? isn't known to be a
+  hyphen, so its spaces count, and that reading alone doesn't fit Nowak-Kowalska.
+- **Are other marks that look like an apostrophe the same as one,** such as ʻ (U+02BB) and ʹ
+  (U+02B9)? No. Some alphabets use them as letters, so they're compared as letters.
 
 ## Rules that always hold
 
@@ -86,6 +88,8 @@ The brief is silent on these. Each line says what the app does until the owner d
 - A surname has up to 40 characters, in any alphabet, and a hyphen or a space counts as one. Case
   doesn't matter. A mark that doesn't join its letter to make one character is refused, as in pointed
   Hebrew, Yiddish or Devanagari. A year has four digits.
+- Spaces next to a hyphen aren't characters, in a reading or a hoped-for name. A space alone isn't a
+  hyphen. A dash is a hyphen, and a curly or a Ukrainian apostrophe (U+02BC) is a plain one.
 - A volunteer may leave a line blank. If all three are blank, they have to say why in a remark.
 - The surname and each year are lined up separately.
 - If readers counted different lengths, a line matches, or is ruled out, only if that's so at every

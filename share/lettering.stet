@@ -7,8 +7,11 @@ pub const illegible: Char = '?'
 const max_letters = 40
 
 // A form shows the message that follows each `where`.
+//
+// Earlier releases took ʼ for a letter. A request whose surname has no other still has to open, or
+// the server wouldn't start, so it's `inquiries.ask` that refuses a new one.
 pub type Surname = Text
-  where is_name_line(it) and carved(it).any(unicode.is_letter) and not it.has('?'),
+  where is_name_line(it) and (has_a_letter(it) or it.contains("ʼ")) and not it.has('?'),
     "Enter a surname of up to 40 letters. It may have hyphens, spaces and apostrophes."
 
 pub type Year = Int where 1000 <= it <= 9999, "Enter a year of four digits."
@@ -32,20 +35,32 @@ pub fn carved(typed: Str) -> List<Char> {
   }
 
   var characters = List<Char>()
-  for character in unicode.nfc(unicode.words(typed).join(" ")).chars {
-    characters.push(capital(character))
-  }
+  for character in unicode.nfc(evenly_spaced(typed)).chars { characters.push(capital(character)) }
 
   prove characters == letters.map(capital)
   characters
 }
 
-// Phones put in curly apostrophes and long dashes by themselves.
+// Leaves one space between words, and none next to a hyphen.
+fn evenly_spaced(typed: Str) -> Text {
+  var text = "", takes_a_space = false
+  for word in unicode.words(typed) {
+    characters = word.chars.list()
+    if takes_a_space and characters.first().map(capital) != '-' { text.push(' ') }
+    text.add(word)
+    takes_a_space = characters.last().map(capital) != '-'
+  }
+
+  text
+}
+
+// Phones put in curly apostrophes and long dashes by themselves, and a Ukrainian keyboard has an
+// apostrophe of its own.
 fn capital(character: Char) -> Char {
   claim if polish_capital(character) is some(expected) { result == expected }
 
   match character {
-    '‘' | '’' => '\''
+    '‘' | '’' | 'ʼ' => '\''
     '‐' | '‑' | '–' | '—' => '-'
     // Unicode doesn't turn ß or θ into these capitals.
     'ẞ' => 'ß'
@@ -55,6 +70,8 @@ fn capital(character: Char) -> Char {
 }
 
 pub fn spelled(characters: [Char]) -> Text { characters.map(character => "{character}").join("") }
+
+pub fn has_a_letter(typed: Str) -> Bool { carved(typed).any(unicode.is_letter) }
 
 fn is_name_line(typed: Str) -> Bool {
   if not is_short(typed) { return false }
@@ -76,9 +93,7 @@ fn is_short(typed: Str) -> Bool { typed.size <= 10 * max_letters }
 
 // What was typed, once Unicode's own rules have evened out its spaces and joined each accent to its
 // letter.
-pub fn composed(typed: Str) -> List<Char> {
-  unicode.nfc(unicode.words(typed).join(" ")).chars.list()
-}
+pub fn composed(typed: Str) -> List<Char> { unicode.nfc(evenly_spaced(typed)).chars.list() }
 
 // This is none for a character that isn't in the Polish alphabet. Q, V and X count as in it.
 pub fn polish_capital(character: Char) -> Char? {

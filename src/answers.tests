@@ -1,7 +1,7 @@
 import test_tabs { css, role }
 import server/scenarios { TestClient }
 import ../share/brief { Brief }
-import ../share/lettering { NameLine, YearLine }
+import ../share/lettering { NameLine, Surname, YearLine }
 import ./account { joined, signed_in }
 import ./desk { as_seen, brief_with, grave_to_visit, request_visit }
 import ./inquiries { asking_for }
@@ -107,6 +107,25 @@ test "a family is only told that it isn't a match if the reading doesn't fit"
     expect tab.texts(css("[name=finding] b")) == ["Possible", "Not a match", "Couldn't be read"]
     answer(editor, other, :different)
     expect ann.send(Server.inquiries.one(other)).outcome?.answer.finding is some(:different)
+  })
+}
+
+test "a stone is confirmed, however its hyphen or apostrophe was typed" with scenarios {
+  (hoped, first, second) = each(
+    ("Nowak-Kowalska", "NOWAK - KOWALSKA", "NOWAK-KOWALSK?"),
+    ("Nowak - Kowalska", "NOWAK - KOWALSKA", "NOWAK-KOWALSK?"),
+    ("Лук'яненко", "ЛУК\u{2bc}ЯНЕНКО", ""),
+  )
+
+  play(() => {
+    (number, editor) = (grave_to_visit(joined("ann"), surname: Surname(hoped)), signed_in("admin"))
+    read_stone(volunteer("bo"), number, NameLine(first), died: "1912")
+    if not second.is_empty() {
+      read_stone(volunteer("cy"), number, NameLine(second), died: "1912")
+    }
+
+    expect_unsupported(editor, number, :different)
+    answer(editor, number, :confirmed)
   })
 }
 

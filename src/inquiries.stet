@@ -3,6 +3,7 @@ import calls
 import time
 import server/backend { Tx, User }
 import server/private_rows { Private }
+import ../share/lettering
 import ../share/request { Request }
 import ../share/stage { Stage }
 import ../share/stone { Stone }
@@ -54,6 +55,10 @@ export query one(user: User, db: State, number: Int) -> OwnInquiry { shown(db, u
 // Returns the new inquiry's number.
 export mutation ask(user: User, edit db: State, edit tx: Tx, request: Request) -> Int {
   access.check_may_ask(db, user, tx.user_id, tx.now)
+  if not lettering.has_a_letter(request.hope.surname) {
+    fail calls.invalid("A surname needs at least one letter.", field: "hope.surname")
+  }
+
   if request.hope.year > time.date(tx.now).year {
     fail calls.invalid("That year hasn't come yet.", field: "hope.year")
   }

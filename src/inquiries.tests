@@ -36,6 +36,13 @@ test "a family asks about a grave, and is told of a mistake first" with scenario
   })
 }
 
+test "an apostrophe alone isn't a surname, even the Ukrainian one" with scenarios {
+  play(() => {
+    expect joined("ann").send(Server.inquiries.ask(asking_for("\u{2bc}", 1912))) fails e
+      and e.message == "A surname needs at least one letter."
+  })
+}
+
 test "a family's list has only their own inquiries, newest first" with scenarios {
   play(() => {
     (ann, bo) = (joined("ann"), joined("bo"))

@@ -108,8 +108,8 @@ fn reader_label(reading: ShownReading) -> Text {
   if reading.is_second_look { "{name}, again" } else { name }
 }
 
-// Who read the stone and when, with whatever they noticed. Readings that were set aside aren't lined
-// up anywhere, so they're spelled out here.
+// Who read the stone and when, with whatever they noticed. Readings that were set aside aren't
+// lined up anywhere, so they're spelled out here.
 pub view ReadingLog(readings: [ShownReading], is_set_aside: Bool = false) {
   <ul class="list" aria-label={if is_set_aside { "Set aside" } else { "Readings" }}>
     for i, reading in readings key i {
@@ -129,6 +129,8 @@ pub view ReadingLog(readings: [ShownReading], is_set_aside: Bool = false) {
 view SpelledOut(inscription: Inscription) {
   for line in Line.all {
     text = spelled(inscription.characters(line))
-    if not text.is_empty() { <div class="prose">"{line.label}: " <bdi>{text}</bdi></div> }
+    if not text.is_empty() {
+      <div class="prose">"{line.label}: " <bdi>{text}</bdi></div>
+    }
   }
 }
