@@ -1,0 +1,97 @@
+// Starts today's server on what an earlier release saved.
+import test_tabs { css }
+import server/scenarios { run_command, start }
+import ../share/lettering { Surname }
+import ./account { signed_in }
+import ./desk { brief_with }
+import ./inquiries { asking_for }
+import ./main
+import ./visits { carving }
+
+// That release's visits had no destination, and it had no rule about "Not a match".
+data EarlierVisit { brief: Brief, requested_at: Moment }
+
+type EarlierState {
+  names: store.Table<Text, UserName> = store.Table(),
+  requests: store.Table<Int, Private<Asked>> = store.Table(),
+  inquiries: store.Table<Int, Inquiry> = store.Table(),
+  visits: store.Table<(Int, Int), EarlierVisit> = store.Table(),
+  readings: store.Table<ReadingKey, Private<Reading>> = store.Table(),
+  answers: store.Table<Int, Private<Answer>> = store.Table(),
+}
+
+EarlierState is store.Tables
+
+EarlierState is saved_state.Stored {
+  keeps_members = true
+  keeps_jobs = true
+
+  fn rules(_before: EarlierState, _after: EarlierState, edit _tx: saved_state.Tx) {}
+}
+
+const earlier_database = saved_state.Database<EarlierState>.new()
+
+fn add_earlier_rows(edit db: EarlierState, admin_id: Str) {
+  at = Moment.epoch()
+  db.names.insert(admin_id, "Admin")
+  for (number, surname) in [(1, "Nowak"), (2, "Nowak"), (3, "\u{2bc}")] {
+    request = asking_for(Surname(surname), 1912)
+    db.requests.insert(number, Private(admin_id, Asked { request, at }))
+  }
+
+  for (number, visit, inscription) in [
+    (1, 1, carving("NOWAK", died: "????")),
+    (1, 2, carving("?????", died: "1912")),
+    (2, 1, carving("NOWA?", died: "1912")),
+  ] {
+    brief = Brief { ..brief_with(""), plot: "Section {visit}" }
+    db.visits.insert((number, visit), EarlierVisit { brief, requested_at: at })
+    db.readings.insert((number, visit, "bo"), Private("bo", Reading {
+      inscription,
+      remarks: "",
+      at,
+    }))
+  }
+
+  db.inquiries.insert(1, Inquiry { stage: :visiting, visit: 2, changed_at: at })
+  db.inquiries.insert(2, Inquiry { stage: :answered, visit: 1, changed_at: at })
+  db.inquiries.insert(3, Inquiry { stage: :received, changed_at: at })
+  denial = Answer { finding: :different, message: "", editor_id: admin_id, at }
+  db.answers.insert(2, Private(admin_id, denial))
+}
+
+fn earlier_main() {
+  with saved_state.Store = earlier_database.open(store_options) {
+    members.add_admin_from_env_with(
+      "ADMIN_EMAIL",
+      "ADMIN_PASSWORD",
+      earlier_database,
+      Role.admin.rank,
+      (draft, admin) => add_earlier_rows(edit draft.state, admin.id),
+    )
+  }
+}
+
+fn either_build() -> u8 {
+  if Env.get("BUILD") == "new" { return main.main() }
+  earlier_main() catch _ { return 1 }
+  0
+}
+
+test "visits that were already saved are to the same stone, and answers stay as they were"
+    with scenarios, test_tabs {
+  settings: [Str] = ["ADMIN_EMAIL=admin@example.com", "ADMIN_PASSWORD=a-password", "DATA=data"]
+  scenarios.run(either_build, autostart: false, settings: settings, () => {
+    _ = run_command("")
+    start(["BUILD=new"])
+    tab = signed_in("admin").open_tab("/desk/1")
+    expect tab.texts(css("#verdict h2")) == ["The reading matches in full"]
+    expect tab.texts(css("figcaption")) == ["From 2 readings"]
+    expect tab.has_text(css("#places"), "The place was changed between visits.")
+
+    tab.visit("/inquiries/2")
+    expect tab.texts(css("#answer .badge")) == ["Not a match"]
+    tab.visit("/inquiries/3")
+    expect tab.texts(css("h1")) == ["\u{2bc}, died 1912"]
+  })
+}
