@@ -42,6 +42,15 @@ fn readings_through(db: State, number: Int, last_visit: Int) -> List<OpenReading
   first_visit = db.first_counted_visit(number)
   rows =
     db.readings.all().under(number).to_list().filter(row => first_visit <= row.0.1 <= last_visit)
+  prove every visit: Int {
+    every reader_id: Text {
+      if db.readings.row((number, visit, reader_id)) is not none
+          and first_visit <= visit <= last_visit {
+        any row in rows { row.0 == (number, visit, reader_id) }
+      }
+    }
+  }
+
   rows.map((((_, visit, reader_id), stored)) => {
     reading = stored.read(private_rows.read_as(stored.owner)) else panic("its owner can read it")
     OpenReading { visit, reader_id, reading }
