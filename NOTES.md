@@ -3,10 +3,10 @@
 ## Open questions
 The brief is silent on these. Each line says what the app does until the owner decides otherwise.
 
-- **What if a worn hyphen is typed with spaces, as in NOWAK ? KOWALSKA?** The ? isn't known to be a
-  hyphen, so its spaces count, and that reading alone doesn't fit Nowak-Kowalska.
-- **Are other marks that look like an apostrophe the same as one,** such as ʻ (U+02BB) and ʹ
-  (U+02B9)? No. Some alphabets use them as letters, so they're compared as letters.
+- **May a range reach into the future,** as 2026 give or take 5 does? Yes. Only the year itself
+  can't be in the future, and every year in the range is compared.
+- **Is a left-out form pointed out when the first spelling doesn't fit, but another one could?** No.
+  It's only pointed out when none of the spellings fits.
 
 ## Rules that always hold
 
@@ -20,8 +20,10 @@ The brief is silent on these. Each line says what the app does until the owner d
 | An admin | Do what an editor does, and appoint editors and admins | The same |
 
 ### Reading blind
-1. A volunteer never sees the name or year that someone else hopes for, nor their message or answer.
-2. Directions for volunteers never have the hoped-for surname as a word, or the year as a number.
+1. A volunteer never sees the spellings or years that someone else gave, nor how many there are, nor
+   their message or answer.
+2. Directions for volunteers never have any of the spellings as a word, or any year in the range as
+   a number.
 3. A volunteer sees the readings from a visit only after saving their own, on that visit or a later
    one. An inquiry's visits are numbered in order, and once a visit has a reading, its directions
    never change, nor whether it was to the same stone or a different grave.
@@ -41,17 +43,33 @@ The brief is silent on these. Each line says what the app does until the owner d
    out one reading or one past visit.
 
 ### Answering
-10. What a family asked is saved in their own name, and never changes.
+10. What a family asked is saved in their own name, and never changes. Nobody can add a spelling or
+    widen the range afterward.
 11. Only an editor sends volunteers or answers, and only the family withdraws.
 12. An inquiry that has been answered or withdrawn stays as it is, and an answer never changes.
-13. A family is told "Confirmed" only if every character of the surname and year is settled by the
-    readings that count, and is the one that they hoped for.
-14. A family is told "Not a match" only if the readings that count don't fit. An answer that an
-    earlier release sent stays as it is, though the fit that's shown under it follows today's rules.
+13. A family is told "Confirmed" only if the readings that count settle one whole spelling and one
+    whole year that they gave, and it names just those. Characters are never pieced together from
+    two spellings or two years.
+14. A family is told "Not a match" only if the readings that count rule out every spelling, or every
+    year. An answer that an earlier release sent stays as it is, though the fit that's shown under
+    it follows today's rules.
+15. Giving another spelling or a wider range never makes a fit worse.
 
 ## Other rules that people will notice
 - A family gives either the year of birth or the year of death, which can't be in the future.
   Volunteers read both, and aren't told which one matters.
+- The year is exact, or give or take 1 to 5 years, with both ends included. The form starts at
+  exact. A range stops at the year 1000, since a year has four digits.
+- A family may give up to nine other spellings, each under the rules for a surname. Blanks, and
+  repeats that come to the same characters, are dropped before counting. The first of each is kept.
+- The form suggests Polish forms of the surname, and not of its other spellings. None starts ticked,
+  a ticked one counts among the nine, and one that's no longer suggested isn't sent.
+- A name in -ski, -cki or -dzki, or -ska, -cka or -dzka, gets the other sex's form and the family's
+  two, in -cy and -kich. One that ends in a plain consonant from B to Z, other than Y, gets -owa,
+  -ówna, -owie and -ów, and a final -ek first loses its E. Other names get none, and a form of over
+  40 characters is left out.
+- An inquiry that an earlier release saved has one spelling and an exact year, and its "Confirmed"
+  names those.
 - An account can send 50 inquiries in any 24 hours, counting those that it has withdrawn.
 - The desk goes by account. Someone with two can get round that limit, or read a stone from one
   after seeing the name from the other.
@@ -89,18 +107,28 @@ The brief is silent on these. Each line says what the app does until the owner d
   doesn't matter. A mark that doesn't join its letter to make one character is refused, as in pointed
   Hebrew, Yiddish or Devanagari. A year has four digits.
 - Spaces next to a hyphen aren't characters, in a reading or a hoped-for name. A space alone isn't a
-  hyphen. A dash is a hyphen, and a curly or a Ukrainian apostrophe (U+02BC) is a plain one.
+  hyphen. A dash is a hyphen, and a curly or a Ukrainian apostrophe (U+02BC) is a plain one. U+02BB
+  and U+02B9 are letters.
+- Spaces next to a ? are characters, so the reading form says to type a worn hyphen without them.
 - A volunteer may leave a line blank. If all three are blank, they have to say why in a remark.
 - The surname and each year are lined up separately.
 - If readers counted different lengths, a line matches, or is ruled out, only if that's so at every
   length. A length at which nothing was legible doesn't count.
+- Each spelling, and each year in the range, is compared by itself. A line matches if one of them
+  matches, doesn't fit if none of them fits, and otherwise could fit.
+- The editor, and the family once answered, see each spelling's own fit and near miss, and which
+  years match or could fit. Both see all the spellings and the range under what was asked.
 - A disputed character could fit only if one of its readers saw the hoped-for letter.
 - A name that differs only by accent marks, by -ski and -ska, or by both, doesn't fit, but the near
   miss is pointed out.
+- If no spelling fits, each suggested form that would match or could fit is pointed out as a near
+  miss. The fit stays as it is.
 - A full match is answered "Confirmed", or "Possible" if the editor doubts it. One clear reading is
   enough for a match. If nothing of the surname or the year was legible, the only answer is
   "Couldn't be read". Otherwise it's "Possible" or "Couldn't be read", or "Not a match" if the
   reading doesn't fit.
+- The editor sees which spelling and year "Confirmed" names before sending it.
+- Searching a pile of the editors' list finds an inquiry by any of its spellings.
 - The editor is warned if the readings that count come from visits whose cemetery or plot differs.
 - A family is mailed a link when they're answered, and only then sees the combined reading.
 - Volunteers are told that an inquiry has closed, but not how, since that would reveal the name.
