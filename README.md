@@ -51,6 +51,9 @@ About what people are sent:
 - That what the rules allow is accepted. Generated runs of asking, sending to either grave, reading, confirming, denying, withdrawing and changing roles are compared with a plain model.
 - Everything on the page, the editors' piles, mail, the rest of accounts and roles, and what happens in a race, on a bad network or in a crash.
 
+## Limits
+- A worn hyphen has to be typed as a ? with no spaces, as the reading form says. NOWAK ? KOWALSKA keeps its spaces, so that reading alone doesn't fit Nowak-Kowalska.
+
 ## What the check on directions misses
 The editor has to watch for these:
 - A hint, a translation, another inquiry's name or year, or a quoted reading that differs from the name or year, or shows no more than half of it.

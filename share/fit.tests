@@ -50,3 +50,12 @@ test "the Ukrainian apostrophe is a plain one" {
   expect fit_of("Лук'яненко", ["ЛУК\u{2bc}ЯНЕНКО"]) is :matches
   expect fit_of("Лук\u{2bc}яненко", ["ЛУК'ЯНЕНКО"]) is :matches
 }
+
+test "a worn hyphen only fits if it's typed with no spaces" {
+  expect fit_of("Nowak-Kowalska", ["NOWAK?KOWALSKA"]) is :possible
+  expect fit_of("Nowak-Kowalska", ["NOWAK ? KOWALSKA"]) is :ruled_out
+}
+
+test "other marks that look like an apostrophe are letters" {
+  expect fit_of("O'Brien", [each("O\u{2bb}BRIEN", "O\u{2b9}BRIEN")]) is :ruled_out
+}

@@ -153,6 +153,7 @@ test "a volunteer types a reading with the Polish keys, checks it and saves it"
     read_stone(volunteer("cy"), number, "???T??", died: "??12")
     tab = volunteer("bo").open_tab("/")
     tab.click("Stary Cmentarz, Tarnów")
+    expect tab.has_text(css("#reading"), "Type a worn hyphen as a ? with no spaces")
     tab.type("Surname", "ż")
     for key in ["Ó", "Ł", "?", "?", "?"] { tab.click(key) }
     tab.type("Year of death", "19")

@@ -32,7 +32,7 @@ pub view ReadingForm(errand: Errand) {
     <form id="reading" class="card" key={@first_errand} on.submit={await save(form)}>
       <h2>"What can you read?"</h2>
       <p class="muted">
-        "Type a ? for each character that you can't make out, or whose accent mark you're unsure of. Don't guess. Leave a line blank if it isn't there, or you can't count its characters."
+        "Type a ? for each character that you can't make out, or whose accent mark you're unsure of. Type a worn hyphen as a ? with no spaces around it. Don't guess. Leave a line blank if it isn't there, or you can't count its characters."
       </p>
       <LetterField
         label="Surname"
