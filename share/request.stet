@@ -15,8 +15,34 @@ pub table LifeEvent | year_label: Str {
   born              | "Year of birth"
 }
 
-// What the family hopes that the stone says.
-pub data Hope { surname: Surname, event: LifeEvent, year: Year }
+pub const max_other_spellings = 9
+pub const max_leeway = 5
+
+pub type OtherSpellings = List<Surname> where it.size <= max_other_spellings
+
+// How many years the stone may be off by, in either direction.
+pub type Leeway = Int where 0 <= it <= max_leeway, "Choose an exact year, or give or take 1 to 5."
+
+// What the family hopes that the stone says. The defaults are for what an earlier release saved.
+pub data Hope {
+  surname: Surname,
+  event: LifeEvent,
+  year: Year,
+  other_spellings: OtherSpellings = [],
+  give_or_take: Leeway = 0,
+}
+
+pub fn Hope.spellings(self) -> List<Surname> { [@surname] + @other_spellings }
+
+// The years in the range, in order. It stops where they'd no longer have four digits.
+pub fn Hope.years(self) -> List<Year> {
+  var years = List<Year>()
+  for year in (@year - @give_or_take)..=(@year + @give_or_take) {
+    if Year.of(year) is some(valid) { years.push(valid) }
+  }
+
+  years
+}
 
 pub fn Hope.words(self) -> Text { "{@surname}, {@event.name} {@year}" }
 

@@ -3,8 +3,8 @@ import server/request_search
 import server/scenarios { anonymous }
 import server/two_worlds
 import ../share/finding { Finding }
-import ../share/request { Request }
 import ../share/roles { Role }
+import ../share/typed_request { TypedRequest }
 import ./account { joined, signed_in }
 import ./answers { answer }
 import ./desk { as_seen, grave_to_visit, request_visit }
@@ -30,10 +30,11 @@ test "each route keeps users apart" with scenarios {
 
 test "a volunteer can't tell what name or year is hoped for, or what was answered" with scenarios {
   set_time_limit(5m)
-  other_request = each(asking_for("Sowa", 1912), asking_for("Nowak", 1912, event: :born), Request {
-    ..asking_for("Nowak", 1913),
-    message: "My grandfather",
-  })
+  other_request = each(
+    asking_for("Sowa", 1912),
+    asking_for("Nowak", 1912, event: :born),
+    TypedRequest { ..asking_for("Nowak", 1913), message: "My grandfather" },
+  )
 
   two_worlds.run(play, worlds => {
     (ann, bo, cy, editor) = (joined("ann"), volunteer("bo"), volunteer("cy"), signed_in("admin"))

@@ -1,7 +1,8 @@
 import test_tabs { BrowserTab, css, role }
 import server/scenarios { TestClient, wait }
 import ../share/lettering { Surname, Year }
-import ../share/request { Note, Request }
+import ../share/request { Note }
+import ../share/typed_request { TypedRequest }
 import ./account { joined, signed_in }
 import ./inquiries { asking_for }
 import ./main { play }
@@ -38,7 +39,7 @@ test "an editor sends volunteers, once the name is out of the directions"
     with scenarios, test_tabs {
   play(() => {
     ann = joined("ann")
-    _ = ann.send(Server.inquiries.ask(Request {
+    _ = ann.send(Server.inquiries.ask(TypedRequest {
       ..asking_for("Nowak", 1912),
       plot: "Grób Nowaków",
     }))

@@ -1,12 +1,14 @@
 // What a family does: asks about a grave, and follows their own inquiries.
 import calls
 import time
+import unicode
 import server/backend { Tx, User }
 import server/private_rows { Private }
-import ../share/lettering
-import ../share/request { Request }
+import ../share/lettering { Surname, carved }
+import ../share/request { Hope, OtherSpellings, Request, max_other_spellings }
 import ../share/stage { Stage }
 import ../share/stone { Stone }
+import ../share/typed_request { TypedHope, TypedRequest }
 import ./access
 import ./answers { ShownAnswer }
 import ./state { Asked, Inquiry, State }
@@ -53,7 +55,7 @@ export query mine(user: User, db: State) -> List<OwnInquiry> {
 export query one(user: User, db: State, number: Int) -> OwnInquiry { shown(db, user, number) }
 
 // Returns the new inquiry's number.
-export mutation ask(user: User, edit db: State, edit tx: Tx, request: Request) -> Int {
+export mutation ask(user: User, edit db: State, edit tx: Tx, request: TypedRequest) -> Int {
   access.check_may_ask(db, user, tx.user_id, tx.now)
   if not lettering.has_a_letter(request.hope.surname) {
     fail calls.invalid("A surname needs at least one letter.", field: "hope.surname")
@@ -64,9 +66,48 @@ export mutation ask(user: User, edit db: State, edit tx: Tx, request: Request) -
   }
 
   number = db.requests.size() + 1
-  db.requests.insert(number, Private(tx.user_id, Asked { request, at: tx.now }))
+  db.requests.insert(number, Private(tx.user_id, Asked { request: tidied(request), at: tx.now }))
   db.inquiries.insert(number, Inquiry { stage: :received, changed_at: tx.now })
   number
+}
+
+fn tidied(typed: TypedRequest) -> Request {
+  TypedRequest { hope, cemetery, plot, message } = typed
+  Request {
+    hope: Hope {
+      surname: hope.surname,
+      event: hope.event,
+      year: hope.year,
+      other_spellings: other_spellings(hope),
+      give_or_take: hope.give_or_take,
+    },
+    cemetery,
+    plot,
+    message,
+  }
+}
+
+// Drops the blanks and the repeats, and only then counts what's left.
+fn other_spellings(hope: TypedHope) -> OtherSpellings {
+  var kept = List<Surname>(), seen = Set.of([carved(hope.surname)])
+  for typed in hope.other_spellings {
+    if unicode.trim(typed).is_empty() { continue }
+    spelling = checked_spelling(typed)
+    if seen.add(carved(spelling)) { kept.push(spelling) }
+  }
+
+  OtherSpellings.of(kept) else fail calls.invalid(
+    "Give up to {max_other_spellings} other spellings, counting any that you ticked. You have {kept.size}.",
+    field: "hope.other_spellings",
+  )
+}
+
+fn checked_spelling(typed: Str) -> Surname {
+  if Surname.of(typed) is some(spelling) and lettering.has_a_letter(spelling) { return spelling }
+  fail calls.invalid(
+    "“{typed}” isn't a surname. A spelling has up to 40 letters, and may have hyphens, spaces and apostrophes.",
+    field: "hope.other_spellings",
+  )
 }
 
 // The family doesn't mind how far the inquiry has got, so this needs no Seen.

@@ -1,18 +1,27 @@
 import test_tabs { css }
-import server/scenarios { anonymous, kill, start, wait }
+import server/scenarios { TestClient, anonymous, kill, start, wait }
 import ../share/lettering { Surname, Year }
-import ../share/request { Hope, LifeEvent }
+import ../share/request { Leeway, LifeEvent }
 import ./account { joined }
 import ./main { play }
 
-pub fn asking_for(surname: Surname, year: Year, event: LifeEvent = :died) -> Request {
-  Request {
-    hope: Hope { surname, event, year },
+pub fn asking_for(
+  surname: Surname,
+  year: Year,
+  event: LifeEvent = :died,
+  other_spellings: List<Text> = [],
+  give_or_take: Leeway = 0,
+) -> TypedRequest {
+  TypedRequest {
+    hope: TypedHope { surname, event, year, other_spellings, give_or_take },
     cemetery: "Stary Cmentarz, Tarnów",
     plot: "Section 4, row 2",
     message: "",
   }
 }
+
+// What's saved for a family that asks for this.
+pub fn saved_request(typed: TypedRequest) -> Request { tidied(typed) }
 
 test "a family asks about a grave, and is told of a mistake first" with scenarios, test_tabs {
   play(() => {
@@ -112,4 +121,68 @@ test "one account can ask 50 times in 24 hours, and withdrawing doesn't make roo
     wait(24h)
     for _ in 1..=50 { _ = ann.send(asking) }
   })
+}
+
+// ## Other spellings, and a range of years
+
+const nine_spellings: List<Text> = [
+  "Nowack", "Novak", "Nowák", "Novack", "Noak", "Nowakowa", "Nowakówna", "Nowakowie", "Nowaków",
+]
+
+fn saved_spellings(family: TestClient, other_spellings: List<Text>) -> List<Text> {
+  asking = Server.inquiries.ask(asking_for("Nowak", 1912, other_spellings: other_spellings))
+  family.send(Server.inquiries.one(family.send(asking))).request.hope
+    .spellings()
+    .map(it => Text(it))
+}
+
+test "blanks and repeats are dropped before the other spellings are counted" with scenarios {
+  play(() => {
+    ann = joined("ann")
+    expect saved_spellings(ann, ["NOWAK", "", "Nowack"]) == ["Nowak", "Nowack"]
+    expect saved_spellings(ann, ["Żak-Łoś", "z\u{307}ak – łoś", "Zak-Łoś"])
+      == ["Nowak", "Żak-Łoś", "Zak-Łoś"]
+    expect saved_spellings(ann, nine_spellings + [" \u{a0}", " nowak ", "NOVAK"])[1..]
+      == nine_spellings
+  })
+}
+
+test "a tenth other spelling is refused, and so is one that isn't a surname" with scenarios {
+  play(() => {
+    ann = joined("ann")
+    expect saved_spellings(ann, nine_spellings + ["Nowag"]) fails e
+      and e.message == "Give up to 9 other spellings, counting any that you ticked. You have 10."
+    for wrong in [Text("Now?k"), "Nowak2", "-", "\u{2bc}", "ż".repeat(41)] {
+      expect saved_spellings(ann, ["Nowack", copy wrong]) fails e
+        and e.message.starts_with("“{wrong}” isn't a surname.")
+    }
+
+    expect ann.send(Server.inquiries.mine()).is_empty()
+  })
+}
+
+test "a year is give or take 5 at most" with scenarios {
+  play(() => {
+    ann = joined("ann")
+    widest = ann.new_call(Server.inquiries.ask(asking_for("Nowak", 1912, give_or_take: 5)))
+    for wrong in [6, -1] {
+      body = widest.body.utf8_lossy().replace("\"give_or_take\":5", "\"give_or_take\":{wrong}")
+      reply = ann.post("/_calls/inquiries/ask", body)
+      expect reply.status() == 400 and reply.contains("give or take 1 to 5")
+    }
+
+    expect ann.send(Server.inquiries.mine()).is_empty()
+  })
+}
+
+fn range_of(year: Year, give_or_take: Leeway) -> List<Int> {
+  saved_request(asking_for("Nowak", year, give_or_take: give_or_take)).hope
+    .years()
+    .map(it => Int(it))
+}
+
+test "a range has both of its ends, and only years of four digits" {
+  expect range_of(1912, 0) == [1912]
+  expect range_of(1910, 2) == [1908, 1909, 1910, 1911, 1912]
+  expect range_of(1001, 2) == [1000, 1001, 1002, 1003]
 }

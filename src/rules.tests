@@ -7,12 +7,12 @@ import ../share/lettering { NameLine }
 import ../share/stage { Stage }
 import ../share/request { Note }
 import ./desk { brief_with }
-import ./inquiries { asking_for }
+import ./inquiries { asking_for, saved_request }
 import ./state { Answer, Asked, Inquiry, Reading, Visit }
 import ./visits { carving }
 
 fn request_by(family: Str, year: Int = 1912) -> Private<Asked> {
-  Private(family, Asked { request: asking_for("Nowak", year), at: Moment.epoch() })
+  Private(family, Asked { request: saved_request(asking_for("Nowak", year)), at: Moment.epoch() })
 }
 
 fn at_stage(stage: Stage, visit: Int = 1) -> Inquiry {
@@ -91,7 +91,11 @@ test "an account can only ask so often in a day" {
     for number in [50, 51] { db.requests.put(number, request_by("ann")) }
   })
 
-  backdated = Private("ann", Asked { request: asking_for("Nowak", 1912), at: Moment.epoch() - 24h })
+  backdated = Private("ann", Asked {
+    request: saved_request(asking_for("Nowak", 1912)),
+    at: Moment.epoch() - 24h,
+  })
+
   expect broken_from(busy, "ann", :family, db => db.requests.put(50, backdated)) == rule
   busy.requests.insert(50, request_by("ann"))
   expect broken_from(busy, "ann", :admin, db => db.requests.put(51, request_by("ann"))) == rule

@@ -1,19 +1,24 @@
 // Starts today's server on what an earlier release saved.
 import test_tabs { css }
 import server/scenarios { run_command, start }
-import ../share/lettering { Surname }
+import ../share/lettering { Surname, Year }
+import ../share/request { Cemetery, LifeEvent, Plot }
 import ./account { signed_in }
 import ./desk { brief_with }
-import ./inquiries { asking_for }
 import ./main
 import ./visits { carving }
 
 // That release's visits had no destination, and it had no rule about "Not a match".
 data EarlierVisit { brief: Brief, requested_at: Moment }
 
+// Its requests had one spelling and an exact year.
+data EarlierHope { surname: Surname, event: LifeEvent, year: Year }
+data EarlierRequest { hope: EarlierHope, cemetery: Cemetery, plot: Plot, message: Note }
+data EarlierAsked { request: EarlierRequest, at: Moment }
+
 type EarlierState {
   names: store.Table<Text, UserName> = store.Table(),
-  requests: store.Table<Int, Private<Asked>> = store.Table(),
+  requests: store.Table<Int, Private<EarlierAsked>> = store.Table(),
   inquiries: store.Table<Int, Inquiry> = store.Table(),
   visits: store.Table<(Int, Int), EarlierVisit> = store.Table(),
   readings: store.Table<ReadingKey, Private<Reading>> = store.Table(),
@@ -35,8 +40,9 @@ fn add_earlier_rows(edit db: EarlierState, admin_id: Str) {
   at = Moment.epoch()
   db.names.insert(admin_id, "Admin")
   for (number, surname) in [(1, "Nowak"), (2, "Nowak"), (3, "\u{2bc}")] {
-    request = asking_for(Surname(surname), 1912)
-    db.requests.insert(number, Private(admin_id, Asked { request, at }))
+    hope = EarlierHope { surname: Surname(surname), event: :died, year: 1912 }
+    request = EarlierRequest { hope, cemetery: "Tarnów", plot: "", message: "" }
+    db.requests.insert(number, Private(admin_id, EarlierAsked { request, at }))
   }
 
   for (number, visit, inscription) in [
