@@ -53,6 +53,26 @@ test "a volunteer can't tell what name or year is hoped for, or what was answere
   })
 }
 
+test "a volunteer can't tell how many spellings or years were given" with scenarios {
+  set_time_limit(5m)
+  loose = asking_for("Schmidt", 1912, other_spellings: ["Kowalski"], give_or_take: 2)
+  two_worlds.run(play, worlds => {
+    (ann, bo, cy, editor) = (joined("ann"), volunteer("bo"), volunteer("cy"), signed_in("admin"))
+    _ = worlds.secretly_either(
+      owner: ann,
+      outsiders: [copy bo, copy cy],
+      () => ann.post_call(Server.inquiries.ask(loose)),
+      () => ann.post_call(Server.inquiries.ask(asking_for("Nowak", 1850))),
+    )
+
+    request_visit(editor, 1, directions: "Grave 1909")
+    read_stone(bo, 1, "KOWALSKI", died: "1914")
+    _ = cy.send(Server.visits.one(1))
+    is_match = editor.send(Server.queue.list(:desk)).entries[0].fit is some(:matches)
+    answer(editor, 1, if is_match { :confirmed } else { :different })
+  })
+}
+
 test "a volunteer can't tell what another has read until they've saved their own" with scenarios {
   set_time_limit(5m)
   is_second_visit = each(false, true)

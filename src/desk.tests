@@ -75,6 +75,20 @@ test "the name and the year are refused in every field of a brief" with scenario
   })
 }
 
+test "directions are refused for any spelling, and any year in the range" with scenarios {
+  play(() => {
+    asking = asking_for("Schmidt", 1912, other_spellings: ["Kowalski"], give_or_take: 2)
+    (number, editor) = (joined("ann").send(Server.inquiries.ask(asking)), signed_in("admin"))
+    for telling in ["grób Kowalskich", "KOWAL??I", "grave 1910", "grave 1914"] {
+      expect request_visit(editor, number, directions: Note(telling)) fails e
+        and "{e}".contains("would tell volunteers")
+    }
+
+    request_visit(editor, number, directions: "Grave 1909")
+    request_visit(editor, number, directions: "grave 1915")
+  })
+}
+
 test "an editor can't overwrite directions that they haven't seen" with scenarios {
   play(() => {
     (number, editor) = (grave_to_visit(joined("ann")), signed_in("admin"))

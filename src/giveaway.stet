@@ -1,5 +1,5 @@
-// Finds the hoped-for name or year in text that's meant for volunteers. Unlike the comparison of
-// readings, this ignores accent marks and endings, since "Wisniewscy" gives away "Wiśniewska".
+// Finds any hoped-for spelling or year in text that's meant for volunteers. Unlike the comparison
+// of readings, this ignores accent marks and endings, since "Wisniewscy" gives away "Wiśniewska".
 import text_search
 import unicode
 import ../share/brief { Brief }
@@ -55,13 +55,15 @@ pub fn find_in_brief(brief: Brief, hope: Hope) -> (Text, Text)? {
 // Returns a word or number in `text` that would tell a volunteer what's hoped for. A character that
 // can't be seen may stand between two words or inside one, so both are tried.
 fn find(text: Str, hope: Hope) -> Text? {
+  parts = hope.spellings().flat_map(spelling => name_parts(spelling))
+  years = hope.years().map(year => "{year}")
   cleaned = as_it_looks(text)
   for written in [Text(text), copy cleaned, split_at_capitals(cleaned)] {
-    if find_name(written, hope.surname) is some(word) { return word }
-    if find_year(written, "{hope.year}") is some(number) { return number }
+    if find_name(written, parts) is some(word) { return word }
+    if find_year(written, years) is some(number) { return number }
   }
 
-  find_with_gaps(cleaned, name_parts(hope.surname) + ["{hope.year}"])
+  find_with_gaps(cleaned, parts + years)
 }
 
 // Text that's pasted from a web page may have soft hyphens, stress marks, or letters and digits in
@@ -87,8 +89,8 @@ fn split_at_capitals(text: Str) -> Text {
   spaced
 }
 
-fn find_name(text: Str, surname: Str) -> Text? {
-  stems = name_parts(surname).flat_map(part => bases_of(part)).flat_map(base => stems_of(base))
+fn find_name(text: Str, parts: [Text]) -> Text? {
+  stems = parts.flat_map(part => bases_of(part)).flat_map(base => stems_of(base))
   words = words_in(text)
   for word in words {
     folded = plain(word)
@@ -115,11 +117,13 @@ fn spaced_out(words: [Text]) -> List<List<Text>> {
 }
 
 // Eight digits may be a date, with the year at either end.
-fn find_year(text: Str, year: Str) -> Text? {
-  numbers = unicode.split_where(text, it => not it.is_digit())
-  Text(
-    try numbers.first_where(it => it.size is 4 | 8 and (it.starts_with(year) or it.ends_with(year)))
-  )
+fn find_year(text: Str, years: [Text]) -> Text? {
+  for number in unicode.split_where(text, it => not it.is_digit()) {
+    if number.size is not 4 | 8 { continue }
+    if years.any(year => number.starts_with(year) or number.ends_with(year)) { return Text(number) }
+  }
+
+  none
 }
 
 // An editor who asks for another visit may quote a reading, as in "NOW?K".

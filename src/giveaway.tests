@@ -191,6 +191,32 @@ test "any surname and year are found when spaced out, run in, underlined or give
   }
 }
 
+test "every spelling and every year in the range is found, as it would be by itself" {
+  others: List<Surname> = ["Kowalski", "Skłodowska-Curie", "Dudek"]
+  hope = Hope {
+    surname: "Schmidt",
+    event: :died,
+    year: 1912,
+    other_spellings: others,
+    give_or_take: 2,
+  }
+
+  for text in ["Schmidta", "grób Kowalskich", "KOWAL??I", "Curie", "JanDudek", "D U D E K"] {
+    expect find(text, hope) is not none
+  }
+
+  for year in 1905..=1919 {
+    for text in ["grave {year}", "{year}0304", "0403{year}", "1?{year % 100}"] {
+      expect (find(text, hope) is not none) == (1910 <= year <= 1914)
+    }
+  }
+}
+
+test "a range that stops at 1000 refuses no other year" {
+  expect find("1995, 9950", Hope { surname: "Nowak", event: :born, year: 1000, give_or_take: 5 })
+    is none
+}
+
 test "a question, a link, initials and a phone number are let through" {
   text = each("Row 19? No?", "19??", "https://maps.example/?q=Tarnow", "A, B i C", "tel. 191234567")
   expect found("Nowak", text) is none
