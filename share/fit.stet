@@ -56,6 +56,14 @@ pub fn line_fit(lineups: [Lineup], hoped: [Char]) -> Fit {
   :possible
 }
 
+// Each candidate is compared by itself, so no match is pieced together from two of them.
+pub fn best_fit(lineups: [Lineup], candidates: [List<Char>]) -> Fit {
+  if candidates.any(hoped => line_fit(lineups, hoped) is :matches) { return :matches }
+  if candidates.all(hoped => line_fit(lineups, hoped) is :unread) { return :unread }
+  if candidates.all(hoped => line_fit(lineups, hoped) is :ruled_out) { return :ruled_out }
+  :possible
+}
+
 pub table together(surname: Fit, year: Fit) -> Fit {
   :ruled_out | _          => :ruled_out
   _          | :ruled_out => :ruled_out

@@ -32,10 +32,16 @@ pub data Hope {
   give_or_take: Leeway = 0,
 }
 
-pub fn Hope.spellings(self) -> List<Surname> { [@surname] + @other_spellings }
+pub fn Hope.spellings(self) -> List<Surname> {
+  claim every spelling: Surname { result.has(spelling) == @has_spelling(spelling) }
+
+  [@surname] + @other_spellings
+}
 
 // The years in the range, in order. It stops where they'd no longer have four digits.
 pub fn Hope.years(self) -> List<Year> {
+  claim every year: Year { result.has(year) == @has_year(year) }
+
   var years = List<Year>()
   for year in (@year - @give_or_take)..=(@year + @give_or_take) {
     if Year.of(year) is some(valid) { years.push(valid) }
@@ -50,6 +56,12 @@ pub fn Hope.year_line(self) -> Line {
   if @event is :born { :born } else { :died }
 }
 
+// Each text that the family would accept on a line. There's none for the year that they don't know.
+pub fn Hope.candidates(self, line: Line) -> List<List<Char>> {
+  if line is :surname { return @spellings().map(spelling => carved(spelling)) }
+  if line == @year_line() { @years().map(year => carved("{year}")) } else { [] }
+}
+
 // This is empty for the year that the family doesn't know.
 pub fn Hope.characters(self, line: Line) -> List<Char> {
   if line is :surname { return carved(@surname) }
@@ -58,3 +70,13 @@ pub fn Hope.characters(self, line: Line) -> List<Char> {
 
 // All of this is kept from volunteers, since a family may write the name anywhere in it.
 pub data Request { hope: Hope, cemetery: Cemetery, plot: Plot, message: Note }
+
+// ## What the claims mean
+
+pub spec fn Hope.has_spelling(self, spelling: Surname) -> Bool {
+  spelling == @surname or @other_spellings.has(spelling)
+}
+
+pub spec fn Hope.has_year(self, year: Year) -> Bool {
+  @year - @give_or_take <= year <= @year + @give_or_take
+}

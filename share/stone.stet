@@ -1,8 +1,8 @@
 // What all the readings of one stone add up to.
 import ./collation { Lineup, are_lineups_of, line_up }
-import ./fit { Fit, are_blank, establish, exclude, line_fit, together }
+import ./fit { Fit, are_blank, best_fit, establish, exclude, together }
 import ./inscription { Inscription, Line }
-import ./lettering { carved }
+import ./lettering { Surname, Year, carved }
 import ./request { Hope, LifeEvent }
 
 pub data Stone { surname: List<Lineup>, born: List<Lineup>, died: List<Lineup> }
@@ -30,7 +30,7 @@ pub fn Stone.lineups(self, line: Line) -> [Lineup] {
 }
 
 pub fn Stone.fit_of(self, line: Line, hope: Hope) -> Fit {
-  line_fit(@lineups(line), hope.characters(line))
+  best_fit(@lineups(line), hope.candidates(line))
 }
 
 pub fn Stone.fit(self, hope: Hope) -> Fit {
@@ -47,13 +47,9 @@ pub proof fn fit_follows_inscriptions(stone: Stone, inscriptions: [Inscription],
   require is_stone_of(stone, inscriptions)
 
   spec (name_lines, year_lines) = (surnames(inscriptions), years(inscriptions, hope.event))
-  spec (name, year) = (carved(hope.surname), carved("{hope.year}"))
   claim (stone.fit(hope) is :matches) == confirm(inscriptions, hope)
-  claim (stone.fit(hope) is :ruled_out) == (exclude(name_lines, name) or exclude(year_lines, year))
+  claim (stone.fit(hope) is :ruled_out) == deny(inscriptions, hope)
   claim (stone.fit(hope) is :unread) == (are_blank(name_lines) and are_blank(year_lines))
-
-  fit.fit_follows_readings(stone.surname, name_lines, name)
-  fit.fit_follows_readings(stone.lineups(hope.year_line()), year_lines, year)
 }
 
 // ## What the claims mean
@@ -65,9 +61,24 @@ pub spec fn is_stone_of(stone: Stone, inscriptions: [Inscription]) -> Bool {
     and are_lineups_of(stone.died, years(inscriptions, :died))
 }
 
+// One whole spelling is settled, and so is one whole year.
 pub spec fn confirm(inscriptions: [Inscription], hope: Hope) -> Bool {
-  establish(surnames(inscriptions), carved(hope.surname))
-    and establish(years(inscriptions, hope.event), carved("{hope.year}"))
+  (any spelling: Surname {
+    hope.has_spelling(spelling) and establish(surnames(inscriptions), carved(spelling))
+  })
+    and (any year: Year {
+      hope.has_year(year) and establish(years(inscriptions, hope.event), carved("{year}"))
+    })
+}
+
+// Every spelling is ruled out, or every year is.
+pub spec fn deny(inscriptions: [Inscription], hope: Hope) -> Bool {
+  (every spelling: Surname {
+    not hope.has_spelling(spelling) or exclude(surnames(inscriptions), carved(spelling))
+  })
+    or (every year: Year {
+      not hope.has_year(year) or exclude(years(inscriptions, hope.event), carved("{year}"))
+    })
 }
 
 spec fn surnames(inscriptions: [Inscription]) -> List<List<Char>> {

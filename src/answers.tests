@@ -1,12 +1,14 @@
 import test_tabs { css, role }
-import server/scenarios { TestClient }
+import server/scenarios { TestClient, kill, start }
 import ../share/brief { Brief }
 import ../share/lettering { NameLine, Surname, YearLine }
+import ../share/typed_request { TypedRequest }
 import ./account { joined, signed_in }
 import ./desk { as_seen, brief_with, grave_to_visit, request_visit }
 import ./inquiries { asking_for }
 import ./main { play }
 import ./people { invited }
+import ./readings { listed }
 import ./visits { read_stone, volunteer }
 import ./queue
 
@@ -165,6 +167,58 @@ test "neither the family nor a volunteer can use the desk" with scenarios {
       expect other.send(Server.desk.answer(seen, :unreadable, "")) fails e and e.kind is :forbidden
       expect other.send(Server.desk.send_volunteers(seen, brief_with(""), :same_stone)) fails e
         and e.kind is :forbidden
+    }
+  })
+}
+
+// ## Other spellings, and a range of years
+
+// Has a family ask, and a volunteer save each surname and year of death. Returns the inquiry's
+// number.
+pub fn stone_read_as(family: TestClient, asking: TypedRequest, readings: [(Str, Str)]) -> Int {
+  number = family.send(Server.inquiries.ask(asking))
+  request_visit(signed_in("admin"), number)
+  for i, (surname, died) in readings {
+    read_stone(volunteer("reader-{number}-{i}"), number, NameLine(surname), died: YearLine(died))
+  }
+
+  number
+}
+
+test "another spelling and a nearby year are confirmed, but not a year outside the range"
+    with scenarios {
+  play(() => {
+    ann = joined("ann")
+    asking = asking_for("Nowak", 1912, other_spellings: ["Nowakowa"], give_or_take: 2)
+    inside = stone_read_as(ann, asking, [("NOW???WA", "19?4"), ("???AKO??", "1?14")])
+    outside = stone_read_as(ann, asking, [("NOW???WA", "1915"), ("???AKO??", "1915")])
+    kill()
+    start([])
+
+    editor = signed_in("admin")
+    expect listed(editor, inside).0 == :matches and listed(editor, outside).0 == :ruled_out
+    expect_unsupported(editor, inside, :different)
+    answer(editor, inside, :confirmed)
+    expect_unsupported(editor, outside, :confirmed)
+    answer(editor, outside, :different)
+  })
+}
+
+test "a stone that could be either of two spellings or years gets neither a yes nor a no"
+    with scenarios {
+  play(() => {
+    (ann, editor) = (joined("ann"), signed_in("admin"))
+    majer = asking_for("Majer", 1910, other_spellings: ["Meyer"], give_or_take: 2)
+    nowak = asking_for("Nowak", 1915, other_spellings: ["Nowakowa"], give_or_take: 5)
+    for number in [
+      stone_read_as(ann, majer, [("MAJER", "1910"), ("MEYER", "1910")]),
+      stone_read_as(ann, majer, [("MAJER", "1909"), ("MAJER", "1910")]),
+      stone_read_as(ann, nowak, [("NOWAK", "1915"), ("NOWAKOWA", "1915")]),
+      stone_read_as(ann, nowak, [("NOWAK", "191?")]),
+    ] {
+      expect listed(editor, number).0 == :possible
+      expect_unsupported(editor, number, :confirmed)
+      expect_unsupported(editor, number, :different)
     }
   })
 }

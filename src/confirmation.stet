@@ -14,8 +14,9 @@ pub fn is_full_match(inscriptions: [Inscription], hope: Hope) -> Bool {
     :died => inscriptions.map(it => carved(it.died))
   }
 
-  spell_out(inscriptions.map(it => carved(it.surname)), carved(hope.surname))
-    and spell_out(years, carved("{hope.year}"))
+  surnames = inscriptions.map(it => carved(it.surname))
+  hope.spellings().any(spelling => spell_out(surnames, carved(spelling)))
+    and hope.years().any(year => spell_out(years, carved("{year}")))
 }
 
 fn spell_out(lines: [List<Char>], hoped: [Char]) -> Bool {

@@ -4,7 +4,7 @@ import calls { Seen }
 import server/scenarios { TestClient }
 import ../share/destination { Destination }
 import ../share/finding { Finding }
-import ../share/lettering { NameLine }
+import ../share/lettering { NameLine, YearLine }
 import ../share/roles { Role }
 import ../share/stage { Stage }
 import ./account { signed_in }
@@ -17,15 +17,19 @@ import ./visits { Errand, carving }
 type Person = ann | bo | cy
 type Which = oldest | newest
 
-table Sight | surname: Str {
-  start     | "ŻA?"
-  end       | "??K"
-  whole     | "żak"
-  plain     | "ZAK"
+table Sight | surname: Str | died: Str {
+  start     | "ŻA?"        | "1912"
+  end       | "??K"        | "1912"
+  whole     | "żak"        | "1912"
+  plain     | "ZAK"        | "1912"
+  later     | "żak"        | "1913"
 }
 
+// A family asks for Żak and 1912. They may also allow Zak, and a year either way.
+data Wish { allows_plain: Bool, allows_later: Bool }
+
 type Step =
-  | ask(Person)
+  | ask(Person, Wish)
   | send(Which, Destination)
   | read(Person, Which, Sight)
   | confirm(Which)
@@ -41,6 +45,7 @@ data Read { visit: Int, reader: Person, sight: Sight }
 // grave.
 data Case {
   family: Person,
+  wish: Wish,
   insiders: List<Person>,
   stage: Stage = :received,
   visit: Int = 0,
@@ -49,6 +54,23 @@ data Case {
 }
 
 fn Case.counted(self) -> List<Read> { @reads.filter(it => not @moves.any(move => move > it.visit)) }
+
+fn Case.saw(self, wanted: [Sight]) -> Bool { @counted().any(it => wanted.has(it.sight)) }
+
+fn Case.can_be_confirmed(self) -> Bool {
+  is_dotted = (@saw([:whole, :later]) or (@saw([:start]) and @saw([:end]))) and not @saw([:plain])
+  is_plain = @saw([:plain]) and not @saw([:start, :whole, :later])
+  (saw_1912, saw_1913) = (@saw([:start, :end, :whole, :plain]), @saw([:later]))
+  (is_dotted or (is_plain and @wish.allows_plain))
+    and saw_1912 != saw_1913
+    and (saw_1912 or @wish.allows_later)
+}
+
+fn Case.can_be_denied(self) -> Bool {
+  is_plain = @saw([:plain]) and not @saw([:start, :whole, :later])
+  is_later = @saw([:later]) and not @saw([:start, :end, :whole, :plain])
+  (is_plain and not @wish.allows_plain) or (is_later and not @wish.allows_later)
+}
 
 data Model { roles: List<Role>, cases: List<Case> = [] }
 
@@ -76,9 +98,9 @@ fn Model.shown(self, person: Person, case: Case) -> List<Text>? {
 // Returns false if the step is refused.
 fn Model.take_step(edit self, step: Step) -> Bool {
   match step {
-    :ask(family) => {
+    :ask(family, wish) => {
       insiders = Person.all.filter(it => it == family or @is_editor(it))
-      @cases.push(Case { family, insiders })
+      @cases.push(Case { family, wish, insiders })
     }
     :send(which, destination) => {
       edit case = @cases[@number(which) - 1]
@@ -96,16 +118,12 @@ fn Model.take_step(edit self, step: Step) -> Bool {
     }
     :confirm(which) => {
       edit case = @cases[@number(which) - 1]
-      sights = case.counted().map(it => it.sight)
-      is_complete = sights.has(:whole) or (sights.has(:start) and sights.has(:end))
-      if case.stage is not :visiting or not is_complete or sights.has(:plain) { return false }
+      if case.stage is not :visiting or not case.can_be_confirmed() { return false }
       case.stage = :answered
     }
     :deny(which) => {
       edit case = @cases[@number(which) - 1]
-      sights = case.counted().map(it => it.sight)
-      saw_the_dot = sights.has(:whole) or sights.has(:start)
-      if case.stage is not :visiting or saw_the_dot or not sights.has(:plain) { return false }
+      if case.stage is not :visiting or not case.can_be_denied() { return false }
       case.stage = :answered
     }
     :withdraw(person, which) => {
@@ -129,7 +147,12 @@ data Cast { admin: TestClient, clients: List<TestClient>, ids: List<Text> }
 // Returns the reply's status. `model` only supplies the inquiries' numbers.
 fn Cast.take_step(self, step: Step, model: Model) -> Int {
   reply = match step {
-    :ask(family) => @clients[Int(family)].post_call(Server.inquiries.ask(asking_for("Żak", 1912)))
+    :ask(family, wish) => {
+      other_spellings: List<Text> = if wish.allows_plain { ["Zak"] } else { [] }
+      give_or_take = if wish.allows_later { 1 } else { 0 }
+      asking = asking_for("Żak", 1912, other_spellings: other_spellings, give_or_take: give_or_take)
+      @clients[Int(family)].post_call(Server.inquiries.ask(asking))
+    }
     :send(which, destination) => {
       seen = as_seen(@admin, model.number(which))
       @admin.post_call(Server.desk.send_volunteers(seen, brief_with(""), destination))
@@ -138,7 +161,7 @@ fn Cast.take_step(self, step: Step, model: Model) -> Int {
       number = model.number(which)
       visit = as_seen(@admin, number).value.visit
       seen = Seen.of(Errand { number, visit, brief: brief_with("") })
-      inscription = carving(NameLine(sight.surname), died: "1912")
+      inscription = carving(NameLine(sight.surname), died: YearLine(sight.died))
       @clients[Int(reader)].post_call(Server.visits.save_reading(seen, inscription, ""))
     }
     :confirm(which) => {
@@ -179,8 +202,7 @@ fn surnames_or_refusal(reader: TestClient, number: Int) -> List<Text>? {
   detail.readings.map(it => Text(it.inscription.surname)).sorted()
 }
 
-test "the server agrees with a plain model of its rules" (steps: Steps) with scenarios {
-  set_time_limit(5m)
+fn expect_agreement(steps: [Step]) {
   play(() => {
     invitees = Person.all.map(person => invited(person.name, :volunteer))
     cast = Cast {
@@ -190,11 +212,31 @@ test "the server agrees with a plain model of its rules" (steps: Steps) with sce
     }
 
     var model = Model { roles: List.filled(3, Role.volunteer) }
-    opening: List<Step> = [:ask(:ann), :send(:oldest, :same_stone), :read(:bo, :oldest, :start)]
-    for step in opening + steps {
+    for step in steps {
       status = cast.take_step(step, model)
       expect if model.take_step(step) { status == 200 } else { 400 <= status < 500 }
       cast.expect_to_see(model)
     }
   })
+}
+
+test "the server agrees with a plain model of its rules" (wish: Wish, steps: Steps) with scenarios {
+  set_time_limit(5m)
+  opening: List<Step> = [:ask(:ann, wish), :send(:oldest, :same_stone), :read(:bo, :oldest, :start)]
+  expect_agreement(opening + steps)
+}
+
+// Generated steps seldom end in an answer that's allowed, so this tries every pair of readings.
+test "the server allows the same answers as the model, for every wish" with scenarios {
+  set_time_limit(5m)
+  wish = Wish { allows_plain: each(false, true), allows_later: each(false, true) }
+  first = each(Sight.all)
+  var steps = List<Step>()
+  for second in Sight.all {
+    steps.extend([:ask(:ann, wish), :send(:newest, :same_stone)])
+    steps.extend([:read(:bo, :newest, first), :read(:cy, :newest, second)])
+    steps.extend([:confirm(:newest), :deny(:newest)])
+  }
+
+  expect_agreement(steps)
 }
