@@ -1,6 +1,6 @@
 // What a family asks.
 import ./inscription { Line }
-import ./lettering { Surname, Year, carved }
+import ./lettering { Surname, Year, carved, spelled }
 
 pub type Cemetery = Text
   where not it.is_blank() and it.char_count() <= 150,
@@ -67,6 +67,11 @@ pub fn Hope.characters(self, line: Line) -> List<Char> {
   if line is :surname { return carved(@surname) }
   if line == @year_line() { carved("{@year}") } else { [] }
 }
+
+// The one spelling and the one year, of those that a family gave, that a stone has.
+pub data Match { surname: Surname, year: Year }
+
+pub fn Match.words(self) -> Text { "The stone has {spelled(carved(@surname))} and {@year}." }
 
 // All of this is kept from volunteers, since a family may write the name anywhere in it.
 pub data Request { hope: Hope, cemetery: Cemetery, plot: Plot, message: Note }

@@ -1,9 +1,9 @@
 // What all the readings of one stone add up to.
 import ./collation { Lineup, are_lineups_of, line_up }
-import ./fit { Fit, are_blank, best_fit, establish, exclude, together }
+import ./fit { Fit, are_blank, best_fit, establish, exclude, line_fit, together }
 import ./inscription { Inscription, Line }
 import ./lettering { Surname, Year, carved }
-import ./request { Hope, LifeEvent }
+import ./request { Hope, LifeEvent, Match }
 
 pub data Stone { surname: List<Lineup>, born: List<Lineup>, died: List<Lineup> }
 
@@ -40,6 +40,16 @@ pub fn Stone.fit(self, hope: Hope) -> Fit {
   together(@fit_of(:surname, hope), @fit_of(hope.year_line(), hope))
 }
 
+// What "Confirmed" names. It's none unless the stone matches in full.
+pub fn Stone.full_match(self, hope: Hope) -> Match? {
+  claim (result is not none) == (@fit(hope) is :matches)
+
+  surname = try hope.spellings().first_where(it => line_fit(@surname, carved(it)) is :matches)
+  year_lineups = @lineups(hope.year_line())
+  year = try hope.years().first_where(it => line_fit(year_lineups, carved("{it}")) is :matches)
+  Match { surname, year }
+}
+
 // ## What a family can rely on
 
 // The surname is judged by each reading's surname, and the year by the year that the family meant.
@@ -47,7 +57,8 @@ pub proof fn fit_follows_inscriptions(stone: Stone, inscriptions: [Inscription],
   require is_stone_of(stone, inscriptions)
 
   spec (name_lines, year_lines) = (surnames(inscriptions), years(inscriptions, hope.event))
-  claim (stone.fit(hope) is :matches) == confirm(inscriptions, hope)
+  claim (stone.fit(hope) is :matches) == (any named: Match { confirm(inscriptions, hope, named) })
+  claim if stone.full_match(hope) is some(named) { confirm(inscriptions, hope, named) }
   claim (stone.fit(hope) is :ruled_out) == deny(inscriptions, hope)
   claim (stone.fit(hope) is :unread) == (are_blank(name_lines) and are_blank(year_lines))
 }
@@ -61,14 +72,12 @@ pub spec fn is_stone_of(stone: Stone, inscriptions: [Inscription]) -> Bool {
     and are_lineups_of(stone.died, years(inscriptions, :died))
 }
 
-// One whole spelling is settled, and so is one whole year.
-pub spec fn confirm(inscriptions: [Inscription], hope: Hope) -> Bool {
-  (any spelling: Surname {
-    hope.has_spelling(spelling) and establish(surnames(inscriptions), carved(spelling))
-  })
-    and (any year: Year {
-      hope.has_year(year) and establish(years(inscriptions, hope.event), carved("{year}"))
-    })
+// The family gave this spelling and this year, and the readings settle the whole of each.
+pub spec fn confirm(inscriptions: [Inscription], hope: Hope, named: Match) -> Bool {
+  hope.has_spelling(named.surname)
+    and hope.has_year(named.year)
+    and establish(surnames(inscriptions), carved(named.surname))
+    and establish(years(inscriptions, hope.event), carved("{named.year}"))
 }
 
 // Every spelling is ruled out, or every year is.

@@ -90,7 +90,8 @@ test "an editor needn't confirm a match from two places that were said to be one
     expect tab.has_text(css("#places"), "The place was changed between visits.")
     expect tab.texts(css("[name=finding] b")) == ["Confirmed", "Possible"]
     answer(editor, number, :possible)
-    expect ann.send(Server.inquiries.one(number)).outcome?.answer.finding is some(:possible)
+    sent = ann.send(Server.inquiries.one(number)).outcome?.answer
+    expect sent?.finding is some(:possible) and sent?.named is none
   })
 }
 
@@ -201,6 +202,29 @@ test "another spelling and a nearby year are confirmed, but not a year outside t
     answer(editor, inside, :confirmed)
     expect_unsupported(editor, outside, :confirmed)
     answer(editor, outside, :different)
+  })
+}
+
+test "the editor sees which spelling and year the stone has, and the family is told them"
+    with scenarios, test_tabs {
+  (asking, surname, died) = each(
+    (asking_for("Nowak", 1912, other_spellings: ["Nowakowa"], give_or_take: 2), "NOWAKOWA", "1914"),
+    (asking_for("Schak", 1912, other_spellings: ["Żak", "Zak"]), "ZAK", "1912"),
+  )
+
+  told = "The stone has {surname} and {died}."
+  play(() => {
+    ann = joined("ann")
+    number = stone_read_as(ann, asking, [(surname, died)])
+    office = signed_in("admin").open_tab("/desk/{number}")
+    expect office.texts(css("[name=finding] label"))[0] == "Confirmed {told}"
+    office.click(role(:radio, "Confirmed"))
+    office.click("Send answer")
+    expect office.has_text(css("dialog"), told)
+    office.click("Send")
+    for tab in [office, ann.open_tab("/inquiries/{number}")] {
+      expect tab.texts(css("#answer h2")) == [told]
+    }
   })
 }
 

@@ -3,20 +3,21 @@
 import ../share/fit
 import ../share/inscription { Inscription }
 import ../share/lettering { carved }
-import ../share/request { Hope }
+import ../share/request { Hope, Match }
 import ../share/stone
 
-pub fn is_full_match(inscriptions: [Inscription], hope: Hope) -> Bool {
-  claim result == stone.confirm(inscriptions, hope)
+pub fn is_full_match(inscriptions: [Inscription], hope: Hope, named: Match) -> Bool {
+  claim result == stone.confirm(inscriptions, hope, named)
 
   years = match hope.event {
     :born => inscriptions.map(it => carved(it.born))
     :died => inscriptions.map(it => carved(it.died))
   }
 
-  surnames = inscriptions.map(it => carved(it.surname))
-  hope.spellings().any(spelling => spell_out(surnames, carved(spelling)))
-    and hope.years().any(year => spell_out(years, carved("{year}")))
+  hope.spellings().has(named.surname)
+    and hope.years().has(named.year)
+    and spell_out(inscriptions.map(it => carved(it.surname)), carved(named.surname))
+    and spell_out(years, carved("{named.year}"))
 }
 
 fn spell_out(lines: [List<Char>], hoped: [Char]) -> Bool {

@@ -1,10 +1,11 @@
-import ../share/lettering { NameLine }
+import ../share/lettering { NameLine, Surname, YearLine }
 import ./visits { carving }
 
 // The proofs show that this module and share/stone.stet agree with one description of a full match.
 // These cases were worked out by hand, in case that description is wrong.
 fn is_match(inscriptions: [Inscription]) -> Bool {
-  is_full_match(inscriptions, Hope { surname: "Żak", event: :born, year: 1850 })
+  hope = Hope { surname: "Żak", event: :born, year: 1850 }
+  is_full_match(inscriptions, hope, Match { surname: "Żak", year: 1850 })
 }
 
 test "a full match may be pieced together, and the other year doesn't matter" {
@@ -25,4 +26,20 @@ test "one reader who saw something else stops a match, however many agree" {
   for other in [carving("Z??"), carving("ŻAK?"), carving("", born: "???6")] {
     expect not is_match([copy clear, copy clear, other, copy clear])
   }
+}
+
+test "what's named has to be both given and read" {
+  hope = Hope {
+    surname: "Żak",
+    event: :born,
+    year: 1850,
+    other_spellings: ["Zak"],
+    give_or_take: 1,
+  }
+
+  read = (Surname(each("Żak", "Zak", "Źak")), each(1849, 1850, 1852))
+  named = Match { surname: Surname(each("Żak", "Zak", "Źak")), year: each(1849, 1850, 1852) }
+  inscription = carving(NameLine(read.0), born: YearLine("{read.1}"))
+  expect is_full_match([inscription], hope, named)
+    == (read == (named.surname, named.year) and named.surname != "Źak" and named.year != 1852)
 }

@@ -6,7 +6,7 @@ import ../share/brief { Brief }
 import ../share/destination { Destination }
 import ../share/finding { Finding }
 import ../share/fit { Fit }
-import ../share/request { Hope, Note, Request }
+import ../share/request { Hope, Match, Note, Request }
 import ../share/stage { Stage }
 import ../share/stone
 import ./access
@@ -72,7 +72,7 @@ export query one(staff: Staff, db: State, number: Int) -> Case {
     }),
     readings: readings.shown(db, number, access.readings_for_editor(db, staff, number), staff.id),
     set_aside: readings.shown(db, number, access.set_aside_for_editor(db, staff, number), staff.id),
-    answer: access.any_answer(db, staff, number).map(it => answers.shown(db, it)),
+    answer: access.any_answer(db, staff, number).map(it => answers.shown(db, it, asked.request.hope)),
   }
 }
 
@@ -127,23 +127,26 @@ export mutation answer(
 ) {
   number = seen.value.number
   inquiry = undecided(db, staff, seen)
-  if not finding.is_supported_by(fit_of(db, staff, number)) {
+  (fit, full_match) = judged(db, staff, number)
+  if not finding.is_supported_by(fit) {
     fail calls.invalid("The readings don't support that answer.", field: "finding")
   }
 
-  sent = Answer { finding, message, editor_id: tx.user_id, at: tx.now }
+  named = if finding is :confirmed { full_match } else { none }
+  sent = Answer { finding, message, editor_id: tx.user_id, at: tx.now, named }
   db.answers.insert(number, Private(db.family_id(number), sent))
   db.inquiries.put(number, Inquiry { ..inquiry, stage: :answered, changed_at: tx.now })
   answer_mail.queue(edit tx, db.family_id(number), number)
 }
 
-fn fit_of(db: State, staff: Staff, number: Int) -> Fit {
-  claim if succeeds { (result is :matches) == rules.is_full_match(db, number) }
-  claim if succeeds { (result is :ruled_out) == rules.is_ruled_out(db, number) }
+fn judged(db: State, staff: Staff, number: Int) -> (Fit, Match?) {
+  claim if succeeds { (result.0 is :matches) == (result.1 is not none) }
+  claim if succeeds and result.1 is some(named) { rules.is_full_match(db, number, named) }
+  claim if succeeds { (result.0 is :ruled_out) == rules.is_ruled_out(db, number) }
 
   hope = access.any_request(db, staff, number).request.hope
   inscriptions = access.readings_for_editor(db, staff, number).map(it => it.reading.inscription)
   combined = stone.combine(inscriptions)
   proof stone.fit_follows_inscriptions(combined, inscriptions, hope)
-  combined.fit(hope)
+  (combined.fit(hope), combined.full_match(hope))
 }

@@ -23,11 +23,11 @@ pub data OwnInquiry {
   outcome: Outcome?,
 }
 
-fn outcome(db: State, user: User, number: Int) -> Outcome? {
+fn outcome(db: State, user: User, number: Int, hope: Hope) -> Outcome? {
   answer = try access.own_answer(db, user, number)
   inscriptions = access.inscriptions_for_family(db, user, number)
   Outcome {
-    answer: answers.shown(db, answer),
+    answer: answers.shown(db, answer, hope),
     stone: stone.combine(inscriptions),
     reading_count: inscriptions.size,
     set_aside_count: access.set_aside_count_for_family(db, user, number),
@@ -42,7 +42,7 @@ fn shown(db: State, user: User, number: Int) -> OwnInquiry {
     request: asked.request,
     asked_at: asked.at,
     stage,
-    outcome: outcome(db, user, number),
+    outcome: outcome(db, user, number, asked.request.hope),
   }
 }
 

@@ -3,6 +3,7 @@
 import server/private_rows { Private }
 import server/saved_state { Tx }
 import ../share/inscription { Inscription }
+import ../share/request { Match }
 import ../share/roles { Role }
 import ../share/stone
 import ./confirmation
@@ -127,14 +128,16 @@ pub fn answers_are_fixed(before: State, after: State, tx: Tx) -> Bool {
 pub fn confirmations_are_true(before: State, after: State) -> Bool {
   after.answers.all_changes(before.answers, (number, _, new_answer) => {
     stored = new_answer else return true
-    inside(stored)?.finding != :confirmed or is_full_match(after, number)
+    answer = inside(stored) else return false
+    named = answer.named else return answer.finding is not :confirmed
+    answer.finding is :confirmed and is_full_match(after, number, named)
   })
 }
 
-pub fn is_full_match(db: State, number: Int) -> Bool {
+pub fn is_full_match(db: State, number: Int, named: Match) -> Bool {
   stored = db.requests.get(number) else return false
   asked = inside(stored) else return false
-  confirmation.is_full_match(inscriptions_on(db, number), asked.request.hope)
+  confirmation.is_full_match(inscriptions_on(db, number), asked.request.hope, named)
 }
 
 pub fn denials_are_true(before: State, after: State) -> Bool {

@@ -27,8 +27,8 @@ fn reading_by(reader: Str, surname: NameLine = "NOWA?") -> Private<Reading> {
   })
 }
 
-fn answer_to(family: Str, finding: Finding) -> Private<Answer> {
-  Private(family, Answer { finding, message: "", editor_id: "ewa", at: Moment.epoch() })
+fn answer_to(family: Str, finding: Finding, named: Match? = none) -> Private<Answer> {
+  Private(family, Answer { finding, message: "", editor_id: "ewa", at: Moment.epoch(), named })
 }
 
 // Ann has asked four times about a Nowak who died in 1912. Bo has read most of the first stone, and
@@ -193,7 +193,8 @@ test "what a former editor has seen isn't forgotten" {
 }
 
 fn force_answer(edit db: State, number: Int, finding: Finding, family: Str = "ann") {
-  db.answers.put(number, answer_to(family, finding))
+  named = if finding is :confirmed { some(Match { surname: "Nowak", year: 1912 }) } else { none }
+  db.answers.put(number, answer_to(family, finding, named))
   _ = db.inquiries.update(number, inquiry => { inquiry.stage = :answered })
 }
 
@@ -217,6 +218,26 @@ test "only a full match is confirmed" {
   rule = "only a full match is confirmed"
   expect broken_by("ewa", :editor, db => force_answer(edit db, 1, :confirmed)) == rule
   expect broken_by("ewa", :editor, db => force_answer(edit db, 3, :confirmed)) is none
+}
+
+test "a confirmation names what the stone has, and no other answer names anything" {
+  rule = "only a full match is confirmed"
+  var loose = sample_state()
+  request = saved_request(asking_for("Nowack", 1911, other_spellings: ["Nowak"], give_or_take: 1))
+  loose.requests.put(3, Private("ann", Asked { request, at: Moment.epoch() }))
+  right = Match { surname: "Nowak", year: 1912 }
+  (finding, named, expected) = each<(Finding, Match?, Text?)>(
+    (Finding.confirmed, some(right), none),
+    (Finding.confirmed, none, some(rule)),
+    (Finding.confirmed, some(Match { ..right, surname: "Nowack" }), some(rule)),
+    (Finding.confirmed, some(Match { ..right, year: 1911 }), some(rule)),
+    (Finding.possible, some(right), some(rule)),
+  )
+
+  expect expected == broken_from(loose, "ewa", :editor, db => {
+    force_answer(edit db, 3, finding)
+    db.answers.put(3, answer_to("ann", finding, named))
+  })
 }
 
 test "only the readings since the latest change of grave can confirm a stone" {

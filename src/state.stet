@@ -8,7 +8,7 @@ import ../share/brief { Brief }
 import ../share/destination { Destination }
 import ../share/finding { Finding }
 import ../share/inscription { Inscription }
-import ../share/request { Note, Request }
+import ../share/request { Match, Note, Request }
 import ../share/roles { Role }
 import ../share/stage { Stage }
 import ./rules
@@ -50,7 +50,14 @@ pub ReadingIndexes is store.Indexes<ReadingKey, Private<Reading>> {
   fn add_keys(edit self, _key: ReadingKey, reading: Private<Reading>) { @reader.add(reading.owner) }
 }
 
-pub data Answer { finding: Finding, message: Note, editor_id: Text, at: Moment }
+// `named` is what a "Confirmed" says that the stone has. An earlier release didn't save that.
+pub data Answer {
+  finding: Finding,
+  message: Note,
+  editor_id: Text,
+  at: Moment,
+  named: Match? = none,
+}
 
 // Only access.stet and the rules can look inside a row that's Private.
 pub type State {

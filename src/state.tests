@@ -15,6 +15,7 @@ data EarlierVisit { brief: Brief, requested_at: Moment }
 data EarlierHope { surname: Surname, event: LifeEvent, year: Year }
 data EarlierRequest { hope: EarlierHope, cemetery: Cemetery, plot: Plot, message: Note }
 data EarlierAsked { request: EarlierRequest, at: Moment }
+data EarlierAnswer { finding: Finding, message: Note, editor_id: Text, at: Moment }
 
 type EarlierState {
   names: store.Table<Text, UserName> = store.Table(),
@@ -22,7 +23,7 @@ type EarlierState {
   inquiries: store.Table<Int, Inquiry> = store.Table(),
   visits: store.Table<(Int, Int), EarlierVisit> = store.Table(),
   readings: store.Table<ReadingKey, Private<Reading>> = store.Table(),
-  answers: store.Table<Int, Private<Answer>> = store.Table(),
+  answers: store.Table<Int, Private<EarlierAnswer>> = store.Table(),
 }
 
 EarlierState is store.Tables
@@ -39,7 +40,7 @@ const earlier_database = saved_state.Database<EarlierState>.new()
 fn add_earlier_rows(edit db: EarlierState, admin_id: Str) {
   at = Moment.epoch()
   db.names.insert(admin_id, "Admin")
-  for (number, surname) in [(1, "Nowak"), (2, "Nowak"), (3, "\u{2bc}")] {
+  for (number, surname) in [(1, "Nowak"), (2, "Nowak"), (3, "\u{2bc}"), (4, "Nowak")] {
     hope = EarlierHope { surname: Surname(surname), event: :died, year: 1912 }
     request = EarlierRequest { hope, cemetery: "Tarnów", plot: "", message: "" }
     db.requests.insert(number, Private(admin_id, EarlierAsked { request, at }))
@@ -49,6 +50,7 @@ fn add_earlier_rows(edit db: EarlierState, admin_id: Str) {
     (1, 1, carving("NOWAK", died: "????")),
     (1, 2, carving("?????", died: "1912")),
     (2, 1, carving("NOWA?", died: "1912")),
+    (4, 1, carving("NOWAK", died: "1912")),
   ] {
     brief = Brief { ..brief_with(""), plot: "Section {visit}" }
     db.visits.insert((number, visit), EarlierVisit { brief, requested_at: at })
@@ -60,10 +62,12 @@ fn add_earlier_rows(edit db: EarlierState, admin_id: Str) {
   }
 
   db.inquiries.insert(1, Inquiry { stage: :visiting, visit: 2, changed_at: at })
-  db.inquiries.insert(2, Inquiry { stage: :answered, visit: 1, changed_at: at })
   db.inquiries.insert(3, Inquiry { stage: :received, changed_at: at })
-  denial = Answer { finding: :different, message: "", editor_id: admin_id, at }
-  db.answers.insert(2, Private(admin_id, denial))
+  for (number, finding) in [(2, Finding.different), (4, Finding.confirmed)] {
+    db.inquiries.insert(number, Inquiry { stage: :answered, visit: 1, changed_at: at })
+    answer = EarlierAnswer { finding, message: "", editor_id: admin_id, at }
+    db.answers.insert(number, Private(admin_id, answer))
+  }
 }
 
 fn earlier_main() {
@@ -99,5 +103,8 @@ test "visits that were already saved are to the same stone, and answers stay as 
     expect tab.texts(css("#answer .badge")) == ["Not a match"]
     tab.visit("/inquiries/3")
     expect tab.texts(css("h1")) == ["\u{2bc}, died 1912"]
+    tab.visit("/inquiries/4")
+    expect tab.texts(css("#answer .badge")) == ["Confirmed"]
+    expect tab.texts(css("#answer h2")) == ["The stone has NOWAK and 1912."]
   })
 }

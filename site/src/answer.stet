@@ -2,13 +2,18 @@
 import locale
 import ../../share/finding { Finding }
 import ../../share/fit { Fit }
-import ../../share/request { Note }
+import ../../share/request { Match, Note }
 import ../../src/answers { ShownAnswer }
 import ./labels { FindingBadge }
 
 pub data Reply { finding: Finding, message: Note }
 
-pub view AnswerForm(fit: Fit, on.send: Reply) {
+// What the family is told. "Confirmed" says which spelling and which year the stone has.
+fn wording(finding: Finding, named: Match?) -> Text {
+  if finding is :confirmed and named is some(found) { found.words() } else { finding.meaning }
+}
+
+pub view AnswerForm(fit: Fit, full_match: Match?, on.send: Reply) {
   <form on.submit={await on.send(form)}>
     <fieldset name="finding">
       <legend>"What should the family be told?"</legend>
@@ -21,7 +26,7 @@ pub view AnswerForm(fit: Fit, on.send: Reply) {
             aria-label={finding.label}
             required
           />
-          <span><b>{finding.label}</b> " " <span class="muted">{finding.meaning}</span></span>
+          <span><b>{finding.label}</b> " " <span class="muted">{wording(finding, full_match)}</span></span>
         </label>
       }
     </fieldset>
@@ -39,7 +44,7 @@ pub view AnswerForm(fit: Fit, on.send: Reply) {
 pub view AnswerCard(answer: ShownAnswer) {
   <article class="card stack" id="answer">
     <div><FindingBadge finding={answer.finding}/></div>
-    <h2>{answer.finding.meaning}</h2>
+    <h2>{wording(answer.finding, answer.named)}</h2>
     if not answer.message.is_blank() { <p class="prose">{answer.message}</p> }
     <small class="muted">"{answer.editor}, {locale.moment_date(answer.at)}"</small>
   </article>

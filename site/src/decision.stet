@@ -4,13 +4,14 @@ import widgets/dialog
 import widgets/tabs
 import widgets/toasts
 import ../../share/fit { Fit }
+import ../../share/request { Match }
 import ../../src/desk { Case }
 import ./answer { AnswerForm, Reply }
 import ./brief_form { BriefForm, VisitPlan }
 
 type Choice = answer | visit
 
-pub view Decision(case: Case, fit: Fit) {
+pub view Decision(case: Case, fit: Fit, full_match: Match?) {
   live decision = calls.deciding_on(case.standing)
   var choice = if case.standing.reading_count > 0 { Choice.answer } else { Choice.visit }
 
@@ -21,7 +22,11 @@ pub view Decision(case: Case, fit: Fit) {
 
   fn send_answer(reply: Reply) {
     question = "Tell {case.family} “{reply.finding.label}”?"
-    detail = "This closes the inquiry, and an answer can't be changed."
+    var detail = "This closes the inquiry, and an answer can't be changed."
+    if reply.finding is :confirmed and full_match is some(found) {
+      detail = "{found.words()} {detail}"
+    }
+
     if await dialog.confirm(question, detail: detail, accept: "Send") {
       await Server.desk.answer(@decision.seen, reply.finding, reply.message)
       toasts.show("The answer has been sent.", kind: :success)
@@ -43,7 +48,7 @@ pub view Decision(case: Case, fit: Fit) {
     // Both forms stay drawn, so that a look at one doesn't lose what's typed in the other.
     <tabs.Panel id="decision">
       <div hidden={@choice is not :answer}>
-        <AnswerForm fit={fit} on.send={await send_answer(value)}/>
+        <AnswerForm fit={fit} full_match={full_match} on.send={await send_answer(value)}/>
       </div>
       <div hidden={@choice is not :visit}>
         <BriefForm case={case} on.send={await send_volunteers(value)}/>
