@@ -3,7 +3,10 @@
 import text_search
 import ./collation { Cell, Lineup }
 import ./fit { Mark }
-import ./lettering { spelled }
+import ./lettering { Year, carved, spelled }
+import ./name_forms { NameForm }
+import ./request { Hope }
+import ./stone { Stone }
 
 pub fn explain(lineups: [Lineup], hoped: [Char]) -> Text {
   legible = lineups.filter(lineup => fit.lineup_fit(lineup.cells, hoped) is not :unread)
@@ -13,6 +16,22 @@ pub fn explain(lineups: [Lineup], hoped: [Char]) -> Text {
 
   caveat = if legible.size > 1 { " Some readers counted another length." } else { "" }
   "{tally(lineup.cells, hoped)}{near_miss(lineup.cells, hoped)}{caveat}"
+}
+
+// The years in the range that match or could fit. If one matches, no other is left.
+pub fn fitting_years(stone: Stone, hope: Hope) -> List<Year> {
+  lineups = stone.lineups(hope.year_line())
+  hope.years().filter(year => fits(lineups, "{year}"))
+}
+
+// If no spelling fits, these are the suggested forms that would have. So the family left each out.
+pub fn missed_forms(stone: Stone, hope: Hope) -> List<NameForm> {
+  if stone.fit_of(:surname, hope) is not :ruled_out { return [] }
+  name_forms.suggested(hope.surname).filter(form => fits(stone.surname, form.spelling))
+}
+
+fn fits(lineups: [Lineup], hoped: Str) -> Bool {
+  fit.line_fit(lineups, carved(hoped)) is :matches | :possible
 }
 
 fn positions_with(wanted: Mark, cells: [Cell], hoped: [Char]) -> List<Int> {

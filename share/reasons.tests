@@ -1,5 +1,6 @@
 import ./collation { lined_up }
 import ./lettering { carved }
+import ./stone { hoping_for, with_surnames, with_years }
 
 fn why(hoped: Str, typed: [Str]) -> Text { explain(lined_up(typed), carved(hoped)) }
 
@@ -37,4 +38,29 @@ test "lengths that don't agree are explained" {
   expect why("Nowak", ["NOWACKI", "NOWAK"])
     == "5 of 5 characters agree. Some readers counted another length."
   expect why("Nowak", ["???"]) == "Nobody has made out any of it."
+}
+
+fn years_for(year: Year, give_or_take: Int, typed: [Str]) -> List<Int> {
+  hope = hoping_for(["Nowak"], year: year, give_or_take: give_or_take)
+  fitting_years(with_years(typed), hope).map(it => Int(it))
+}
+
+test "just the years that match or could fit are listed" {
+  expect years_for(1910, 2, ["1908"]) == [1908] and years_for(1910, 2, ["19?9"]) == [1909]
+  expect years_for(1910, 2, ["1909", "1910"]) == [1909, 1910]
+  expect years_for(1910, 2, [each("1913", "19?5", "????")]) == []
+  expect years_for(1915, 5, ["191?"]) == List.filled_by(10, i => 1910 + i)
+}
+
+fn missed(spellings: [Str], typed: Str) -> List<Text> {
+  missed_forms(with_surnames([typed]), hoping_for(spellings)).map(it => Text(it.spelling))
+}
+
+test "a form that was left out is a near miss, if it fits and no spelling does" {
+  expect missed(["Nowak"], "NOWAKOWA") == ["Nowakowa"]
+  expect missed(["Nowak"], "NOWAK????") == ["Nowakówna", "Nowakowie"]
+  expect missed(["Kowalski", "Kowalska"], "KOWALSCY") == ["Kowalscy"]
+  expect missed(["Kowalski"], each("KOWALS??", "????????", "KOWALSKO")) == []
+  expect missed(["Nowak", "Nowakowie"], "NOWAK????") == []
+  expect missed(["Sikora", "Nowak"], "NOWAKOWA") == []
 }

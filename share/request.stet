@@ -50,7 +50,15 @@ pub fn Hope.years(self) -> List<Year> {
   years
 }
 
-pub fn Hope.words(self) -> Text { "{@surname}, {@event.name} {@year}" }
+pub fn Hope.words(self) -> Text {
+  leeway = if @give_or_take == 0 { "" } else { " ± {@give_or_take}" }
+  "{@surname}, {@event.name} {@year}{leeway}"
+}
+
+pub fn Hope.range_words(self) -> Text {
+  years = @years()
+  "{years[0]} to {years[years.size - 1]}"
+}
 
 pub fn Hope.year_line(self) -> Line {
   if @event is :born { :born } else { :died }
@@ -60,12 +68,6 @@ pub fn Hope.year_line(self) -> Line {
 pub fn Hope.candidates(self, line: Line) -> List<List<Char>> {
   if line is :surname { return @spellings().map(spelling => carved(spelling)) }
   if line == @year_line() { @years().map(year => carved("{year}")) } else { [] }
-}
-
-// This is empty for the year that the family doesn't know.
-pub fn Hope.characters(self, line: Line) -> List<Char> {
-  if line is :surname { return carved(@surname) }
-  if line == @year_line() { carved("{@year}") } else { [] }
 }
 
 // The one spelling and the one year, of those that a family gave, that a stone has.

@@ -72,7 +72,8 @@ export query one(staff: Staff, db: State, number: Int) -> Case {
     }),
     readings: readings.shown(db, number, access.readings_for_editor(db, staff, number), staff.id),
     set_aside: readings.shown(db, number, access.set_aside_for_editor(db, staff, number), staff.id),
-    answer: access.any_answer(db, staff, number).map(it => answers.shown(db, it, asked.request.hope)),
+    answer: access.any_answer(db, staff, number)
+      .map(it => answers.shown(db, it, asked.request.hope)),
   }
 }
 

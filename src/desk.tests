@@ -4,6 +4,7 @@ import ../share/lettering { Surname, Year }
 import ../share/request { Note }
 import ../share/typed_request { TypedRequest }
 import ./account { joined, signed_in }
+import ./answers { answer, stone_read_as }
 import ./inquiries { asking_for }
 import ./main { play }
 import ./people { invited }
@@ -215,6 +216,71 @@ test "the editor and the volunteers see the readings from every visit" with scen
     ann.send(Server.inquiries.withdraw(number))
     field.reload()
     expect field.has_text(css(".alert"), "the inquiry is closed")
+  })
+}
+
+// ## Other spellings, and a range of years
+
+test "the editor, and the family once answered, see how each spelling and year fits"
+    with scenarios, test_tabs {
+  play(() => {
+    (ann, editor) = (joined("ann"), signed_in("admin"))
+    asking =
+      asking_for("Meyer", 1910, other_spellings: ["Major", "Majer", "Mayerr"], give_or_take: 2)
+    number = stone_read_as(ann, asking, [("MA?ER", "19?9")])
+    (office, family) = (editor.open_tab("/desk/{number}"), ann.open_tab("/inquiries/{number}"))
+    expect office.texts(css(".hoped")) == [
+      "Hoped for M E Y E R",
+      "Hoped for M A J O R",
+      "Hoped for M A J E R",
+      "Hoped for 1908 to 1912",
+    ]
+    expect family.count(css("#verdict")) == 0
+
+    answer(editor, number, :possible)
+    family.reload()
+    for tab in [office, family] {
+      expect tab.texts(css("#verdict dd > .badge")) == ["Could fit", "Could fit"]
+      expect tab.texts(css(".spelling-fits li")) == [
+        "Majer Could fit 4 of 5 characters agree, 1 illegible.",
+        "Meyer Doesn't fit 3 of 5 characters agree, 1 different, 1 illegible.",
+        "Major Doesn't fit 3 of 5 characters agree, 1 different, 1 illegible.",
+        "Mayerr Doesn't fit No legible reading has 6 characters.",
+      ]
+      expect tab.texts(css("#verdict dd"))[1] == "Could fit From 1908 to 1912, 1909 could fit."
+    }
+  })
+}
+
+test "a near miss on accent marks is shown for its own spelling" with scenarios, test_tabs {
+  play(() => {
+    asking = asking_for("Schak", 1910, other_spellings: ["Żak"], give_or_take: 2)
+    number = stone_read_as(joined("ann"), asking, [("ZAK", "1912")])
+    tab = signed_in("admin").open_tab("/desk/{number}")
+    expect tab.texts(css("#verdict h2")) == ["The reading doesn't fit"]
+    expect tab.texts(css(".spelling-fits li")) == [
+      "Schak Doesn't fit No legible reading has 5 characters.",
+      "Żak Doesn't fit 2 of 3 characters agree, 1 different. Only accent marks differ.",
+    ]
+    expect tab.texts(css("#verdict dd"))[1] == "Matches From 1908 to 1912, 1912 matches."
+  })
+}
+
+test "a form that the family left out is pointed out, and the fit stays as it is"
+    with scenarios, test_tabs {
+  play(() => {
+    (ann, editor) = (joined("ann"), signed_in("admin"))
+    asking = asking_for("Nowak", 1910, other_spellings: ["Nowack"], give_or_take: 2)
+    number = stone_read_as(ann, asking, [("NOWAKO?A", "1913")])
+    answer(editor, number, :different)
+    (office, family) = (editor.open_tab("/desk/{number}"), ann.open_tab("/inquiries/{number}"))
+    expect office.is_visible("None of the spellings has 8 characters.")
+    for tab in [office, family] {
+      expect tab.texts(css("#verdict dd > .badge")) == ["Doesn't fit", "Doesn't fit"]
+      expect tab.texts(css(".near-miss"))
+        == ["A near miss: Nowakowa (a wife or widow) could fit, but wasn't asked for."]
+      expect tab.texts(css("#verdict dd"))[1] == "Doesn't fit No year from 1908 to 1912 fits."
+    }
   })
 }
 

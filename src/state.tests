@@ -4,6 +4,7 @@ import server/scenarios { run_command, start }
 import ../share/lettering { Surname, Year }
 import ../share/request { Cemetery, LifeEvent, Plot }
 import ./account { signed_in }
+import ./answers { expect_unsupported }
 import ./desk { brief_with }
 import ./main
 import ./visits { carving }
@@ -40,8 +41,14 @@ const earlier_database = saved_state.Database<EarlierState>.new()
 fn add_earlier_rows(edit db: EarlierState, admin_id: Str) {
   at = Moment.epoch()
   db.names.insert(admin_id, "Admin")
-  for (number, surname) in [(1, "Nowak"), (2, "Nowak"), (3, "\u{2bc}"), (4, "Nowak")] {
-    hope = EarlierHope { surname: Surname(surname), event: :died, year: 1912 }
+  for (number, surname, year) in [
+    (1, "Nowak", 1912),
+    (2, "Nowak", 1912),
+    (3, "\u{2bc}", 1912),
+    (4, "Nowak", 1912),
+    (5, "Łukasiewicz", 1887),
+  ] {
+    hope = EarlierHope { surname: Surname(surname), event: :died, year }
     request = EarlierRequest { hope, cemetery: "Tarnów", plot: "", message: "" }
     db.requests.insert(number, Private(admin_id, EarlierAsked { request, at }))
   }
@@ -51,6 +58,7 @@ fn add_earlier_rows(edit db: EarlierState, admin_id: Str) {
     (1, 2, carving("?????", died: "1912")),
     (2, 1, carving("NOWA?", died: "1912")),
     (4, 1, carving("NOWAK", died: "1912")),
+    (5, 1, carving("ŁUKASIEWICZOWA", died: "1887")),
   ] {
     brief = Brief { ..brief_with(""), plot: "Section {visit}" }
     db.visits.insert((number, visit), EarlierVisit { brief, requested_at: at })
@@ -63,6 +71,7 @@ fn add_earlier_rows(edit db: EarlierState, admin_id: Str) {
 
   db.inquiries.insert(1, Inquiry { stage: :visiting, visit: 2, changed_at: at })
   db.inquiries.insert(3, Inquiry { stage: :received, changed_at: at })
+  db.inquiries.insert(5, Inquiry { stage: :visiting, visit: 1, changed_at: at })
   for (number, finding) in [(2, Finding.different), (4, Finding.confirmed)] {
     db.inquiries.insert(number, Inquiry { stage: :answered, visit: 1, changed_at: at })
     answer = EarlierAnswer { finding, message: "", editor_id: admin_id, at }
@@ -88,12 +97,18 @@ fn either_build() -> u8 {
   0
 }
 
-test "visits that were already saved are to the same stone, and answers stay as they were"
-    with scenarios, test_tabs {
+fn after_an_upgrade(scene: fn()) {
   settings: [Str] = ["ADMIN_EMAIL=admin@example.com", "ADMIN_PASSWORD=a-password", "DATA=data"]
   scenarios.run(either_build, autostart: false, settings: settings, () => {
     _ = run_command("")
     start(["BUILD=new"])
+    scene()
+  })
+}
+
+test "visits that were already saved are to the same stone, and answers stay as they were"
+    with scenarios, test_tabs {
+  after_an_upgrade(() => {
     tab = signed_in("admin").open_tab("/desk/1")
     expect tab.texts(css("#verdict h2")) == ["The reading matches in full"]
     expect tab.texts(css("figcaption")) == ["From 2 readings"]
@@ -106,5 +121,19 @@ test "visits that were already saved are to the same stone, and answers stay as 
     tab.visit("/inquiries/4")
     expect tab.texts(css("#answer .badge")) == ["Confirmed"]
     expect tab.texts(css("#answer h2")) == ["The stone has NOWAK and 1912."]
+  })
+}
+
+test "an inquiry that was already saved has one spelling and an exact year, and keeps its fit"
+    with scenarios, test_tabs {
+  after_an_upgrade(() => {
+    editor = signed_in("admin")
+    hope = editor.send(Server.desk.one(5)).request.hope
+    expect hope.spellings() == ["Łukasiewicz"] and hope.years() == [1887]
+    tab = editor.open_tab("/desk/5")
+    expect tab.texts(css("#verdict h2")) == ["The reading doesn't fit"]
+    expect tab.texts(css(".near-miss"))
+      == ["A near miss: Łukasiewiczowa (a wife or widow) would match, but wasn't asked for."]
+    expect_unsupported(editor, 5, :confirmed)
   })
 }

@@ -27,7 +27,7 @@ pub view Comparison(readings: [ShownReading], hope: Hope? = none) {
           line={line}
           cells={lineup.cells}
           readings={readings}
-          hoped={hope?.characters(line) else []}
+          hope={hope}
         />
       }
     }
@@ -41,8 +41,10 @@ pub view Comparison(readings: [ShownReading], hope: Hope? = none) {
 
 fn lengths(lineups: [Lineup]) -> Text { locale.list(lineups.map(lineup => "{lineup.cells.size}")) }
 
-view Grid(line: Line, cells: [Cell], readings: [ShownReading], hoped: [Char]) {
+view Grid(line: Line, cells: [Cell], readings: [ShownReading], hope: Hope?) {
   live aligned = readings.filter(it => it.inscription.characters(line).size == cells.size)
+  live candidates = hope?.candidates(line) else []
+  live lined_up = @candidates.filter(hoped => hoped.size == cells.size)
 
   <div class="scroller" tabindex="0" role="group" aria-label={line.label}>
     // A name in Hebrew runs from right to left. The labels have their own `dir`, so they don't
@@ -71,15 +73,26 @@ view Grid(line: Line, cells: [Cell], readings: [ShownReading], hoped: [Char]) {
             </td>
           }
         </tr>
-        if hoped.size == cells.size { <HopedRow cells={cells} hoped={hoped}/> }
+        // A row for each of eleven years would bury the readings, and the verdict says which fit.
+        if line is not :surname and @candidates.size > 1 and hope is some(asked) {
+          <tr class="hoped">
+            <th scope="row" dir="ltr">"Hoped for"</th>
+            <td colspan="4">{asked.range_words()}</td>
+          </tr>
+        } else {
+          for i, hoped in @lined_up key i { <HopedRow cells={cells} hoped={hoped}/> }
+        }
       </tbody>
     </table>
   </div>
-  if not hoped.is_empty() and hoped.size != cells.size {
-    <p class="muted length">
-      "{spelled(hoped)} has {hoped.size} characters, and this has {cells.size}."
-    </p>
+  if not @candidates.is_empty() and @lined_up.is_empty() {
+    <p class="muted length">{other_length(@candidates, cells.size)}</p>
   }
+}
+
+fn other_length(candidates: [List<Char>], length: Int) -> Text {
+  [hoped] = candidates else return "None of the spellings has {length} characters."
+  "{spelled(hoped)} has {hoped.size} characters, and this has {length}."
 }
 
 view HopedRow(cells: [Cell], hoped: [Char]) {
