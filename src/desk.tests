@@ -221,6 +221,27 @@ test "the editor and the volunteers see the readings from every visit" with scen
 
 // ## Other spellings, and a range of years
 
+test "the editor and the family see all the spellings and the range" with scenarios, test_tabs {
+  play(() => {
+    ann = joined("ann")
+    asking = asking_for(
+      "Nowak",
+      1850,
+      event: :born,
+      other_spellings: ["Nowakowa", "Novak"],
+      give_or_take: 3,
+    )
+    number = ann.send(Server.inquiries.ask(asking))
+    for tab in [
+      signed_in("admin").open_tab("/desk/{number}"),
+      ann.open_tab("/inquiries/{number}"),
+    ] {
+      expect tab.texts(css("aside dl > div"))[..2]
+        == ["Spellings Nowak, Nowakowa, Novak", "Year of birth 1850, give or take 3: 1847 to 1853"]
+    }
+  })
+}
+
 test "the editor, and the family once answered, see how each spelling and year fits"
     with scenarios, test_tabs {
   play(() => {

@@ -13,6 +13,7 @@ import ./state { Inquiry, State }
 pub data Entry {
   number: Int,
   hope: Text,
+  other_spellings: Text,
   family: Text,
   cemetery: Text,
   status: Status,
@@ -52,6 +53,7 @@ fn entry(db: State, staff: Staff, number: Int, status: Status) -> Entry {
   Entry {
     number,
     hope: request.hope.words(),
+    other_spellings: request.hope.other_spellings.join(", "),
     family: account.name_of(db, db.family_id(number)),
     cemetery: request.cemetery,
     status,

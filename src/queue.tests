@@ -1,6 +1,7 @@
 import test_tabs { css, role }
 import server/scenarios { wait }
 import ./account { joined, signed_in }
+import ./answers { stone_read_as }
 import ./desk { grave_to_visit, request_visit }
 import ./inquiries { asking_for }
 import ./main { play }
@@ -34,6 +35,26 @@ test "the desk sorts inquiries by whose turn it is" with scenarios, test_tabs {
     tab.click("Closed 1")
     tab.click("Nowak, died 1905")
     expect tab.address() == "/desk/5"
+  })
+}
+
+test "a search finds an inquiry by any of its spellings" with scenarios, test_tabs {
+  play(() => {
+    ann = joined("ann")
+    _ = ann.send(Server.inquiries.ask(asking_for("Nowak", 1901)))
+    asking = asking_for("Nowak", 1912, other_spellings: ["Nowakowa", "Novák"], give_or_take: 2)
+    _ = stone_read_as(ann, asking, [("NOW???WA", "19?4"), ("???AKO??", "1?14")])
+    tab = signed_in("admin").open_tab("/desk")
+    for spelling in ["Nowakowa", "Novák"] {
+      tab.type(css("input[type=search]"), "Nowak")
+      wait(1s)
+      expect tab.count(css("tbody tr")) == 2
+      tab.type(css("input[type=search]"), spelling)
+      wait(1s)
+      expect tab.texts(css("tbody tr")) == [
+        "Nowak, died 1912 ± 2 Or Nowakowa, Novák 2 Stary Cmentarz, Tarnów ann Readings in 2 Matches now",
+      ]
+    }
   })
 }
 

@@ -38,7 +38,7 @@ view DeskScreen(edit pile: Pile = :desk) at "/desk" in Shell {
 // Open inquiries begin with the oldest, and closed ones with the latest.
 view Entries(entries: List<Entry>, pile: Pile) {
   live columns = [
-    data_table.column("hope", "Hoped for", cell_class: "wrap"),
+    data_table.column("hope", "Hoped for", cell_class: "wrap", also_shows: ["other_spellings"]),
     data_table.column("number", "No."),
     data_table.column("cemetery", "Cemetery", cell_class: "wrap"),
     data_table.column("family", "From", cell_class: "wrap wide-only"),
@@ -57,7 +57,12 @@ view Entries(entries: List<Entry>, pile: Pile) {
   <DataTable table={@table} label="Inquiries">
     view cell(entry, field) {
       match field {
-        "hope" => <a class="row-link" href="/desk/{entry.number}">{entry.hope}</a>
+        "hope" => {
+          <a class="row-link" href="/desk/{entry.number}">{entry.hope}</a>
+          if not entry.other_spellings.is_empty() {
+            <div><small class="muted">"Or {entry.other_spellings}"</small></div>
+          }
+        }
         "status" => <StatusLabel status={entry.status} finding={entry.finding}/>
         "fit" => if entry.fit is some(fit) { <FitBadge fit={fit}/> }
         "changed_at" => <RelativeTime at={entry.changed_at} is_past={true}/>

@@ -38,7 +38,19 @@ pub view Fact(name: Str, text: Str) {
   if not text.is_blank() { <div><dt>{name}</dt><dd>{text}</dd></div> }
 }
 
+// The screen's heading has the surname and the year, which is all there is to a plain request.
 pub view RequestFacts(request: Request) {
+  live hope = request.hope
+
+  if not @hope.other_spellings.is_empty() {
+    <Fact name="Spellings" text={@hope.spellings().join(", ")}/>
+  }
+  if @hope.give_or_take > 0 {
+    <Fact
+      name={@hope.event.year_label}
+      text="{@hope.year}, give or take {@hope.give_or_take}: {@hope.range_words()}"
+    />
+  }
   <Fact name="Cemetery" text={request.cemetery}/>
   <Fact name="Grave" text={request.plot}/>
   <Fact name="Message" text={request.message}/>
