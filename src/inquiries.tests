@@ -1,4 +1,4 @@
-import test_tabs { css }
+import test_tabs { BrowserTab, css, role }
 import server/scenarios { TestClient, anonymous, kill, start, wait }
 import ../share/lettering { Surname, Year }
 import ../share/request { Leeway, LifeEvent }
@@ -185,4 +185,88 @@ test "a range has both of its ends, and only years of four digits" {
   expect range_of(1912, 0) == [1912]
   expect range_of(1910, 2) == [1908, 1909, 1910, 1911, 1912]
   expect range_of(1001, 2) == [1000, 1001, 1002, 1003]
+}
+
+fn form_for(family: TestClient, surname: Str) -> BrowserTab {
+  tab = family.open_tab("/inquiries/new")
+  tab.type("Surname", surname)
+  tab.type("Year", "1912")
+  tab.type("Cemetery and town", "Tarnów")
+  tab
+}
+
+fn first_hope(family: TestClient) -> Hope { family.send(Server.inquiries.one(1)).request.hope }
+
+test "a family ticks a form, types more spellings and gives a range" with scenarios, test_tabs {
+  play(() => {
+    ann = joined("ann")
+    tab = form_for(ann, "Nowak")
+    expect tab.texts(css("label:has([type=checkbox])")) == [
+      "Nowakowa a wife or widow",
+      "Nowakówna an unmarried daughter",
+      "Nowakowie the family, or a married couple",
+      "Nowaków “of the family”, as on a shared grave",
+    ]
+    tab.click(role(:checkbox, "Nowakowa"))
+    tab.type("Other spellings", "NOWAK\n\nNowack, Novak\nNow")
+    for key in ["ą", "ć"] { tab.click("{key} in Other spellings") }
+    tab.type("How sure is it?", "Give or take 2")
+    tab.click("Send inquiry")
+    expect tab.texts(css("h1")) == ["Nowak, died 1912 ± 2"]
+    expect first_hope(ann).spellings() == ["Nowak", "Nowakowa", "Nowack", "Novak", "Nowąć"]
+  })
+}
+
+// The page can't put back a tick in a box that isn't there yet, and then it puts back nothing.
+test "after a reload, typed spellings are back, or are quoted if a form was ticked"
+    with scenarios, test_tabs {
+  play(() => {
+    tab = form_for(joined("ann"), "Nowak")
+    tab.type("Other spellings", "Nowack")
+    tab.reload()
+    expect tab.value("Surname") == "Nowak" and tab.value("Other spellings") == "Nowack"
+    tab.click(role(:checkbox, "Nowakowa"))
+    tab.reload()
+    for text in ["You had typed", "Nowak", "Nowack", "1912", "Tarnów"] {
+      expect tab.has_text(css("#notices"), text)
+    }
+  })
+}
+
+test "a tick isn't sent once the surname has changed, and the year starts exact"
+    with scenarios, test_tabs {
+  last = each("Kowalski", "Nowak")
+  play(() => {
+    ann = joined("ann")
+    tab = form_for(ann, "Nowak")
+    tab.click(role(:checkbox, "Nowakowa"))
+    tab.type("Surname", "Kowalski")
+    expect tab.texts(css("fieldset b")) == ["Kowalska", "Kowalscy", "Kowalskich"]
+    tab.type("Surname", last)
+    tab.click("Send inquiry")
+    expect first_hope(ann) == Hope { surname: Surname(last), event: :died, year: 1912 }
+  })
+}
+
+test "a refusal says what's wrong, and leaves the form as it was" with scenarios, test_tabs {
+  (typed, reason) = each(
+    (nine_spellings.join("\n").replace("Nowakowa", "Nowag"), "Give up to 9 other spellings"),
+    (Text("Nowack\nNow?k"), "“Now?k” isn't a surname."),
+  )
+
+  play(() => {
+    ann = joined("ann")
+    tab = form_for(ann, "Nowak")
+    tab.click(role(:checkbox, "Nowakowa"))
+    tab.type("Other spellings", typed)
+    tab.type("How sure is it?", "Give or take 5")
+    tab.click("Send inquiry")
+    expect tab.has_text(css(".field-error"), reason)
+      and ann.send(Server.inquiries.mine()).is_empty()
+    expect tab.value("Other spellings") == typed and tab.is_checked(role(:checkbox, "Nowakowa"))
+
+    tab.type("Other spellings", nine_spellings.join("\n"))
+    tab.click("Send inquiry")
+    expect first_hope(ann).spellings().size == 10 and first_hope(ann).give_or_take == 5
+  })
 }
