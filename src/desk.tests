@@ -268,7 +268,7 @@ test "the editor, and the family once answered, see how each spelling and year f
         "Major Doesn't fit 3 of 5 characters agree, 1 different, 1 illegible.",
         "Mayerr Doesn't fit No legible reading has 6 characters.",
       ]
-      expect tab.texts(css("#verdict dd"))[1] == "Could fit From 1908 to 1912, 1909 could fit."
+      expect tab.texts(css("#verdict dd"))[1] == "Could fit 1909 could fit, out of 1908 to 1912."
     }
   })
 }
@@ -283,7 +283,7 @@ test "a near miss on accent marks is shown for its own spelling" with scenarios,
       "Schak Doesn't fit No legible reading has 5 characters.",
       "Żak Doesn't fit 2 of 3 characters agree, 1 different. Only accent marks differ.",
     ]
-    expect tab.texts(css("#verdict dd"))[1] == "Matches From 1908 to 1912, 1912 matches."
+    expect tab.texts(css("#verdict dd"))[1] == "Matches 1912 matches, out of 1908 to 1912."
   })
 }
 

@@ -81,7 +81,7 @@ fn year_reason(stone: Stone, hope: Hope) -> Text {
 
   if fit is :ruled_out { return "No year from {hope.range_words()} fits." }
   years = locale.list(reasons.fitting_years(stone, hope).map(year => "{year}"))
-  "From {hope.range_words()}, {years} {if fit is :matches { "matches" } else { "could fit" }}."
+  "{years} {if fit is :matches { "matches" } else { "could fit" }}, out of {hope.range_words()}."
 }
 
 table headline(fit: Fit) -> Str {
