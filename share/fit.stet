@@ -86,6 +86,37 @@ pub proof fn fit_follows_readings(lineups: [Lineup], lines: [List<Char>], hoped:
   }
 }
 
+// The same, for a line that has several candidates.
+pub proof fn best_fit_follows_readings(
+  lineups: [Lineup],
+  lines: [List<Char>],
+  candidates: [List<Char>],
+) {
+  require are_lineups_of(lineups, lines) and candidates.size > 0
+
+  spec best = best_fit(lineups, candidates)
+  claim (best is :unread) == are_blank(lines)
+  claim (best is :matches) == (any hoped in candidates { establish(lines, hoped) })
+  claim (best is :ruled_out) == (every hoped in candidates { exclude(lines, hoped) })
+
+  prove every hoped in candidates {
+    (line_fit(lineups, hoped) is :unread) == are_blank(lines)
+      and (line_fit(lineups, hoped) is :matches) == establish(lines, hoped)
+      and (line_fit(lineups, hoped) is :ruled_out) == exclude(lines, hoped)
+  } by {
+    fit_follows_readings(lineups, lines, hoped)
+  }
+}
+
+pub proof fn more_candidates_never_hurt(
+  lineups: [Lineup],
+  fewer: [List<Char>],
+  more: [List<Char>],
+) {
+  require fewer.size > 0 and (every hoped in fewer { more.has(hoped) })
+  claim is_no_worse(best_fit(lineups, more), best_fit(lineups, fewer))
+}
+
 proof fn faithful_cells_sum_up(cells: [Cell], lines: [List<Char>], hoped: [Char]) {
   require is_faithful(cells, lines)
   claim sums_up(cells, lines, hoped)
@@ -129,6 +160,12 @@ proof fn worn_copies_leave_room(cells: [Cell], lines: [List<Char>], hoped: [Char
 }
 
 // ## What the claims mean
+
+pub spec fn is_no_worse(fit: Fit, than: Fit) -> Bool {
+  fit == than
+    or (than is :ruled_out and fit is :possible)
+    or (than is not :unread and fit is :matches)
+}
 
 spec fn is_illegible(cells: [Cell]) -> Bool {
   every cell in cells { cell is :unread }

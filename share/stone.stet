@@ -57,10 +57,105 @@ pub proof fn fit_follows_inscriptions(stone: Stone, inscriptions: [Inscription],
   require is_stone_of(stone, inscriptions)
 
   spec (name_lines, year_lines) = (surnames(inscriptions), years(inscriptions, hope.event))
-  claim (stone.fit(hope) is :matches) == (any named: Match { confirm(inscriptions, hope, named) })
-  claim if stone.full_match(hope) is some(named) { confirm(inscriptions, hope, named) }
+  claim (stone.fit(hope) is :matches)
+    == (stone.full_match(hope) is some(named) and confirm(inscriptions, hope, named))
+  claim every named: Match {
+    if confirm(inscriptions, hope, named) { stone.fit(hope) is :matches }
+  }
+
   claim (stone.fit(hope) is :ruled_out) == deny(inscriptions, hope)
   claim (stone.fit(hope) is :unread) == (are_blank(name_lines) and are_blank(year_lines))
+
+  surname_fit_follows(stone, name_lines, hope)
+  year_fit_follows(stone, year_lines, hope)
+  match_is_confirmed(stone, inscriptions, hope)
+}
+
+proof fn surname_fit_follows(stone: Stone, lines: [List<Char>], hope: Hope) {
+  require are_lineups_of(stone.surname, lines)
+
+  spec best = stone.fit_of(:surname, hope)
+  claim (best is :unread) == are_blank(lines)
+  claim every spelling: Surname {
+    if hope.has_spelling(spelling) and establish(lines, carved(spelling)) { best is :matches }
+  }
+
+  claim (best is :ruled_out) == (every spelling: Surname {
+    not hope.has_spelling(spelling) or exclude(lines, carved(spelling))
+  })
+
+  prove hope.spellings().has(hope.surname)
+  fit.best_fit_follows_readings(stone.surname, lines, hope.candidates(:surname))
+}
+
+proof fn year_fit_follows(stone: Stone, lines: [List<Char>], hope: Hope) {
+  require are_lineups_of(stone.lineups(hope.year_line()), lines)
+
+  spec best = stone.fit_of(hope.year_line(), hope)
+  claim (best is :unread) == are_blank(lines)
+  claim every year: Year {
+    if hope.has_year(year) and establish(lines, carved("{year}")) { best is :matches }
+  }
+
+  claim (best is :ruled_out)
+    == (every year: Year { not hope.has_year(year) or exclude(lines, carved("{year}")) })
+
+  prove hope.years().has(hope.year)
+  fit.best_fit_follows_readings(
+    stone.lineups(hope.year_line()),
+    lines,
+    hope.candidates(hope.year_line()),
+  )
+}
+
+proof fn match_is_confirmed(stone: Stone, inscriptions: [Inscription], hope: Hope) {
+  require is_stone_of(stone, inscriptions)
+  claim if stone.full_match(hope) is some(named) { confirm(inscriptions, hope, named) }
+
+  named = stone.full_match(hope) else return
+  fit.fit_follows_readings(stone.surname, surnames(inscriptions), carved(named.surname))
+  fit.fit_follows_readings(
+    stone.lineups(hope.year_line()),
+    years(inscriptions, hope.event),
+    carved("{named.year}"),
+  )
+}
+
+// Whatever else the family gave, the readings leave only one text for "Confirmed" to name.
+pub proof fn only_one_is_confirmed(
+  inscriptions: [Inscription],
+  hope: Hope,
+  one: Match,
+  other: Match,
+) {
+  require confirm(inscriptions, hope, one) and confirm(inscriptions, hope, other)
+  claim carved(one.surname) == carved(other.surname)
+  claim carved("{one.year}") == carved("{other.year}")
+}
+
+// A family loses nothing by giving another spelling or a wider range.
+pub proof fn asking_for_more_never_hurts(stone: Stone, narrow: Hope, wide: Hope) {
+  require wide.event == narrow.event
+  require every spelling: Surname {
+    not narrow.has_spelling(spelling) or wide.has_spelling(spelling)
+  }
+
+  require every year: Year { not narrow.has_year(year) or wide.has_year(year) }
+  claim fit.is_no_worse(stone.fit(wide), stone.fit(narrow))
+
+  prove narrow.spellings().has(narrow.surname) and narrow.years().has(narrow.year)
+
+  fit.more_candidates_never_hurt(
+    stone.surname,
+    narrow.candidates(:surname),
+    wide.candidates(:surname),
+  )
+  spec line = narrow.year_line()
+  fit.more_candidates_never_hurt(
+    stone.lineups(line),
+    narrow.candidates(line),
+    wide.candidates(line),
+  )
 }
 
 // ## What the claims mean

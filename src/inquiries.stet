@@ -89,20 +89,48 @@ fn tidied(typed: TypedRequest) -> Request {
 
 // Drops the blanks and the repeats, and only then counts what's left.
 fn other_spellings(hope: TypedHope) -> OtherSpellings {
-  var kept = List<Surname>(), seen = Set.of([carved(hope.surname)])
-  for typed in hope.other_spellings {
-    if unicode.trim(typed).is_empty() { continue }
-    spelling = checked_spelling(typed)
-    if seen.add(carved(spelling)) { kept.push(spelling) }
+  // No spelling is made up, and none is lost but for a blank or a repeat.
+  claim if succeeds {
+    every spelling in result { hope.other_spellings.has(spelling) }
   }
 
-  OtherSpellings.of(kept) else fail calls.invalid(
-    "Give up to {max_other_spellings} other spellings, counting any that you ticked. You have {kept.size}.",
-    field: "hope.other_spellings",
-  )
+  claim if succeeds {
+    every typed in hope.other_spellings {
+      unicode.trim(typed).is_empty()
+        or carved(typed) == carved(hope.surname)
+        or (any spelling in result { carved(spelling) == carved(typed) })
+    }
+  }
+
+  first = carved(hope.surname)
+  var kept = List<Surname>()
+  for i, typed in hope.other_spellings {
+    invariant every earlier in hope.other_spellings[..i] {
+      unicode.trim(earlier).is_empty()
+        or carved(earlier) == first
+        or (any spelling in kept { carved(spelling) == carved(earlier) })
+    }
+
+    if unicode.trim(typed).is_empty() { continue }
+    spelling = checked_spelling(typed)
+    characters = carved(spelling)
+    if characters == first or kept.any(it => carved(it) == characters) { continue }
+    if kept.size == max_other_spellings {
+      fail calls.invalid(
+        "Give up to {max_other_spellings} other spellings, counting any that you ticked.",
+        field: "hope.other_spellings",
+      )
+    }
+
+    kept.push(spelling)
+  }
+
+  OtherSpellings(kept)
 }
 
 fn checked_spelling(typed: Str) -> Surname {
+  claim if succeeds { result == typed }
+
   if Surname.of(typed) is some(spelling) and lettering.has_a_letter(spelling) { return spelling }
   fail calls.invalid(
     "“{typed}” isn't a surname. A spelling has up to 40 letters, and may have hyphens, spaces and apostrophes.",

@@ -151,7 +151,7 @@ test "a tenth other spelling is refused, and so is one that isn't a surname" wit
   play(() => {
     ann = joined("ann")
     expect saved_spellings(ann, nine_spellings + ["Nowag"]) fails e
-      and e.message == "Give up to 9 other spellings, counting any that you ticked. You have 10."
+      and e.message == "Give up to 9 other spellings, counting any that you ticked."
     for wrong in [Text("Now?k"), "Nowak2", "-", "\u{2bc}", "ż".repeat(41)] {
       expect saved_spellings(ann, ["Nowack", copy wrong]) fails e
         and e.message.starts_with("“{wrong}” isn't a surname.")

@@ -26,7 +26,9 @@ pub view AnswerForm(fit: Fit, full_match: Match?, on.send: Reply) {
             aria-label={finding.label}
             required
           />
-          <span><b>{finding.label}</b> " " <span class="muted">{wording(finding, full_match)}</span></span>
+          <span>
+            <b>{finding.label}</b> " " <span class="muted">{wording(finding, full_match)}</span>
+          </span>
         </label>
       }
     </fieldset>

@@ -98,7 +98,9 @@ view SpellingFields(surname: Str) {
           value={suggestion.spelling}
           aria-label={suggestion.spelling}
         />
-        <span><b>{suggestion.spelling}</b> " " <span class="muted">{suggestion.meaning}</span></span>
+        <span>
+          <b>{suggestion.spelling}</b> " " <span class="muted">{suggestion.meaning}</span>
+        </span>
       </label>
     }
     <LetterArea

@@ -43,7 +43,11 @@ view CaseScreen(number: Int) at "/desk/{number}" in Shell {
           <p class="empty">"The family withdrew this before anyone had read the stone."</p>
         }
         if @case.standing.stage.is_open() {
-          <Decision case={@case} fit={@combined.fit(@case.request.hope)} full_match={@combined.full_match(@case.request.hope)}/>
+          <Decision
+            case={@case}
+            fit={@combined.fit(@case.request.hope)}
+            full_match={@combined.full_match(@case.request.hope)}
+          />
         }
       </div>
       <aside class="stack">

@@ -23,12 +23,7 @@ pub view Comparison(readings: [ShownReading], hope: Hope? = none) {
         </p>
       }
       for lineup in lineups key lineup.cells.size {
-        <Grid
-          line={line}
-          cells={lineup.cells}
-          readings={readings}
-          hope={hope}
-        />
+        <Grid line={line} cells={lineup.cells} readings={readings} hope={hope}/>
       }
     }
     <p class="legend muted">
