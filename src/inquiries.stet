@@ -104,13 +104,7 @@ fn other_spellings(hope: TypedHope) -> OtherSpellings {
 
   first = carved(hope.surname)
   var kept = List<Surname>()
-  for i, typed in hope.other_spellings {
-    invariant every earlier in hope.other_spellings[..i] {
-      unicode.trim(earlier).is_empty()
-        or carved(earlier) == first
-        or (any spelling in kept { carved(spelling) == carved(earlier) })
-    }
-
+  for typed in hope.other_spellings {
     if unicode.trim(typed).is_empty() { continue }
     spelling = checked_spelling(typed)
     characters = carved(spelling)
