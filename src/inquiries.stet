@@ -2,7 +2,7 @@
 import calls
 import time
 import unicode
-import server/backend { Tx, User }
+import server/backend { After, Tx, User }
 import server/private_rows { Private }
 import ../share/lettering { Surname, carved }
 import ../share/request { Hope, OtherSpellings, Request, max_other_spellings }
@@ -54,21 +54,30 @@ export query mine(user: User, db: State) -> List<OwnInquiry> {
 
 export query one(user: User, db: State, number: Int) -> OwnInquiry { shown(db, user, number) }
 
-// Returns the new inquiry's number.
-export mutation ask(user: User, edit db: State, edit tx: Tx, request: TypedRequest) -> Int {
-  access.check_may_ask(db, user, tx.user_id, tx.now)
-  if not lettering.has_a_letter(request.hope.surname) {
-    fail calls.invalid("A surname needs at least one letter.", field: "hope.surname")
-  }
+// Returns the new inquiry's number. There may be any number of blanks and repeats to drop, so
+// that's done before the change, where it holds up nobody else's save.
+export mutation ask(_user: User, request: TypedRequest) -> After<NewInquiry, Int> {
+  After(NewInquiry { request: tidied(request) })
+}
 
-  if request.hope.year > time.date(tx.now).year {
-    fail calls.invalid("That year hasn't come yet.", field: "hope.year")
-  }
+data NewInquiry { request: Request }
 
-  number = db.requests.size() + 1
-  db.requests.insert(number, Private(tx.user_id, Asked { request: tidied(request), at: tx.now }))
-  db.inquiries.insert(number, Inquiry { stage: :received, changed_at: tx.now })
-  number
+NewInquiry is backend.Change {
+  fn save(self, user: User, edit db: State, edit tx: Tx) -> Int {
+    access.check_may_ask(db, user, tx.user_id, tx.now)
+    if not lettering.has_a_letter(@request.hope.surname) {
+      fail calls.invalid("A surname needs at least one letter.", field: "hope.surname")
+    }
+
+    if @request.hope.year > time.date(tx.now).year {
+      fail calls.invalid("That year hasn't come yet.", field: "hope.year")
+    }
+
+    number = db.requests.size() + 1
+    db.requests.insert(number, Private(tx.user_id, Asked { request: @request, at: tx.now }))
+    db.inquiries.insert(number, Inquiry { stage: :received, changed_at: tx.now })
+    number
+  }
 }
 
 fn tidied(typed: TypedRequest) -> Request {
