@@ -27,7 +27,7 @@ figcaption::before { content: ""; display: block; height: 0.9rem; margin: -0.6re
 .years { display: flex; justify-content: center; gap: 2rem }
 
 .carving { display: flex; flex-wrap: wrap; align-items: center; justify-content: center; gap: 0.1em; font-size: 1.35rem; font-weight: 600; text-shadow: 0 1px 0 var(--carved-edge) }
-.surname .carving { font-size: max(1rem, 96cqi / var(--letters)) }
+.surname .carving { font-size: max(1rem, 84cqi / var(--letters)) }
 
 .character { display: inline-block; min-width: 0.35em; white-space: pre }
 .unread { min-width: 0.7em; border-radius: 40%; background: var(--worn); font-weight: 400; opacity: 0.6 }
