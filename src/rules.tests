@@ -77,6 +77,16 @@ test "a request is in its family's name, and never changes" {
   expect broken_by("ann", :admin, db => db.requests.remove(1)) == rule
 }
 
+test "nobody can add a spelling or widen the range of a request" {
+  rule = "a request is in its family's name, and never changes"
+  wider = each(
+    asking_for("Nowak", 1912, other_spellings: ["Nowal"]),
+    asking_for("Nowak", 1912, give_or_take: 1),
+  )
+  changed = Private("ann", Asked { request: saved_request(wider), at: Moment.epoch() })
+  expect broken_by("ann", :admin, db => db.requests.put(1, changed)) == rule
+}
+
 test "inquiries are numbered in order" {
   rule = "inquiries are numbered in order"
   expect broken_by("bo", :family, db => db.requests.put(each(0, 6), request_by("bo"))) == rule
