@@ -62,6 +62,7 @@ The brief is silent on these. Each line says what the app does until the owner d
   exact. A range stops at the year 1000, since a year has four digits.
 - A family may give up to nine other spellings, each under the rules for a surname. Blanks, and
   repeats that come to the same characters, are dropped before counting. The first of each is kept.
+- Other spellings are typed one on each line, or with commas or semicolons between them.
 - The form suggests Polish forms of the surname, and not of its other spellings. None starts ticked,
   a ticked one counts among the nine, and one that's no longer suggested isn't sent.
 - A name in -ski, -cki or -dzki, or -ska, -cka or -dzka, gets the other sex's form and the family's
