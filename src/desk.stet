@@ -143,6 +143,12 @@ export mutation answer(
 fn judged(db: State, staff: Staff, number: Int) -> (Fit, Match?) {
   claim if succeeds { (result.0 is :matches) == (result.1 is not none) }
   claim if succeeds and result.1 is some(named) { rules.is_full_match(db, number, named) }
+  claim if succeeds {
+    every named: Match {
+      if rules.is_full_match(db, number, named) { result.0 is :matches }
+    }
+  }
+
   claim if succeeds { (result.0 is :ruled_out) == rules.is_ruled_out(db, number) }
 
   hope = access.any_request(db, staff, number).request.hope
