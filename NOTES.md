@@ -3,10 +3,12 @@
 ## Open questions
 The brief is silent on these. Each line says what the app does until the owner decides otherwise.
 
-- **May a range reach into the future,** as 2026 give or take 5 does? Yes. Only the year itself
-  can't be in the future, and every year in the range is compared.
-- **Is a left-out form pointed out when the first spelling doesn't fit, but another one could?** No.
-  It's only pointed out when none of the spellings fits.
+- **May a cemetery's note have a name or a year that a family hopes for,** as in "Mrs Wiśniewska has
+  the key"? The ticket doesn't limit what a note says, but volunteers read it at the grave, so rule 1
+  comes first. Such a note is refused while that inquiry is with volunteers there. If the note came
+  first, volunteers can't be sent until it's reworded.
+- **Should a note be checked against closed inquiries too?** It isn't, since their graves don't show
+  it, and a busy cemetery would soon have no name or year left to use.
 
 ## Rules that always hold
 
@@ -16,14 +18,14 @@ The brief is silent on these. Each line says what the app does until the owner d
 | A visitor | Join, and sign in | See any inquiry |
 | A family historian (anyone who joins) | Ask about a grave, follow or withdraw their own inquiries, and read their answers | See anyone else's inquiry, or learn who read the stone |
 | A volunteer | Also see the graves that need a visit, and save one reading on each visit | See what another family wrote or was told |
-| An editor | See every inquiry and reading, send volunteers, answer, and appoint volunteers | Read a stone, or change a reading |
+| An editor | See every inquiry and reading, send volunteers, answer, write a cemetery's note, and appoint volunteers | Read a stone, or change a reading |
 | An admin | Do what an editor does, and appoint editors and admins | The same |
 
 ### Reading blind
 1. A volunteer never sees the spellings or years that someone else gave, nor how many there are, nor
    their message or answer.
 2. Directions for volunteers never have any of the spellings as a word, or any year in the range as
-   a number.
+   a number. Nor does the cemetery's note, while the inquiry is with volunteers.
 3. A volunteer sees the readings from a visit only after saving their own, on that visit or a later
    one. An inquiry's visits are numbered in order, and once a visit has a reading, its directions
    never change, nor whether it was to the same stone or a different grave.
@@ -55,11 +57,19 @@ The brief is silent on these. Each line says what the app does until the owner d
     it follows today's rules.
 15. Giving another spelling or a wider range never makes a fit worse.
 
+### A cemetery's note
+16. Only an editor can write, change or clear a cemetery's note.
+17. A grave never shows another cemetery's note. An inquiry's cemetery is the one that the editor
+    named for its latest visit, whatever the family typed.
+18. Saving a note starts no visit, changes no reading, fit or answer, and doesn't stop a volunteer
+    from saving what they're typing.
+
 ## Other rules that people will notice
 - A family gives either the year of birth or the year of death, which can't be in the future.
   Volunteers read both, and aren't told which one matters.
 - The year is exact, or give or take 1 to 5 years, with both ends included. The form starts at
-  exact. A range stops at the year 1000, since a year has four digits.
+  exact. A range stops at the year 1000, since a year has four digits. It may reach into the future,
+  as 2026 give or take 5 does.
 - A family may give up to nine other spellings, each under the rules for a surname. Blanks, and
   repeats that come to the same characters, are dropped before counting. The first of each is kept.
 - Other spellings are typed one on each line, or with commas or semicolons between them.
@@ -87,6 +97,15 @@ The brief is silent on these. Each line says what the app does until the owner d
   like a form of the name is refused too, as "lewo" is for Lew.
 - That check has no override. If the cemetery has the family's name, or the grave's number is the
   hoped-for year, the editor describes the place in other words.
+- A cemetery may have one note, of up to 500 characters of plain text. Its line breaks are kept, and
+  each counts as a character. Saving a blank one clears it.
+- An editor sees and edits the note on any inquiry that has had volunteers sent, open or closed. If
+  another editor has changed it meanwhile, the save is stopped, and what was typed is kept.
+- A volunteer sees the current note, headed "About this cemetery", only while the grave is waiting
+  for their reading. Families don't see it with their inquiries.
+- A note gets the same check as directions, for every inquiry that's with volunteers at its cemetery.
+  If it stops volunteers from being sent, the editor can reword it on that screen.
+- A note stays with its cemetery when an inquiry moves to another, or the name is corrected.
 - Directions can be corrected until that visit has a reading. After that, new ones start a new visit.
 - For each visit after the first, the editor says whether it's to the same stone or a different
   grave, and can correct that like the directions. The form starts at the same stone, or for a
@@ -122,8 +141,8 @@ The brief is silent on these. Each line says what the app does until the owner d
 - A disputed character could fit only if one of its readers saw the hoped-for letter.
 - A name that differs only by accent marks, by -ski and -ska, or by both, doesn't fit, but the near
   miss is pointed out.
-- If no spelling fits, each suggested form that would match or could fit is pointed out as a near
-  miss. The fit stays as it is.
+- Only if no spelling fits, each suggested form that would match or could fit is pointed out as a
+  near miss. The fit stays as it is.
 - A full match is answered "Confirmed", or "Possible" if the editor doubts it. One clear reading is
   enough for a match. If nothing of the surname or the year was legible, the only answer is
   "Couldn't be read". Otherwise it's "Possible" or "Couldn't be read", or "Not a match" if the
