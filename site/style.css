@@ -46,7 +46,7 @@ input.capitals { height: 2.9rem; font-family: var(--font-heading); font-size: 1.
 
 .facts { display: grid; gap: 0.75rem }
 .facts dt { color: var(--muted-foreground); font-size: 0.85em }
-#answer h2, fieldset label, dialog p { overflow-wrap: anywhere }
+#answer h2, .note-form h2, fieldset label, dialog p { overflow-wrap: anywhere }
 .facts dd, .prose { white-space: pre-line; overflow-wrap: anywhere }
 
 /* Cards that are each one link. */

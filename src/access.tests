@@ -210,7 +210,7 @@ test "no request breaks a rule" (seed: request_search.Seed) with scenarios {
   request_search.run(play, seed, set_up_users)
 }
 
-const not_for_volunteers = "/_calls/people/* /_calls/desk/* /_calls/queue/*"
+const not_for_volunteers = "/_calls/people/* /_calls/desk/* /_calls/queue/* /_calls/cemeteries/*"
 
 // This is called for each of two users, on one server. If the test can't make an export work, it
 // prints a line to add here, and a release waits for that.
@@ -231,7 +231,10 @@ fn set_up_users(name: Str) -> Customer {
   Customer {
     people: [user],
     staff: [copy admin, clerk, copy reader],  // They may see every user's data.
-    staff_only: ["/_calls/people/*", "/_calls/desk/*", "/_calls/queue/*", "/_calls/visits/*"],
+    staff_only: [
+      "/_calls/people/*", "/_calls/desk/*", "/_calls/queue/*", "/_calls/visits/*",
+      "/_calls/cemeteries/*",
+    ],
     refused: [(signed_out, "/_calls/account/me"), (reader, not_for_volunteers)],
     leavers: [(leaver, admin.new_call(Server.people.set_disabled(leaver_id, true)))],
   }

@@ -3,6 +3,7 @@ import calls { Seen }
 import server/backend { Staff, Tx }
 import server/private_rows { Private }
 import ../share/brief { Brief }
+import ../share/cemetery { CemeteryNote }
 import ../share/destination { Destination }
 import ../share/finding { Finding }
 import ../share/fit { Fit }
@@ -33,6 +34,7 @@ pub data Standing {
 pub data CaseVisit { key number: Int, brief: Brief, destination: Destination, requested_at: Moment }
 
 // `readings` are those that count. `set_aside` may be of several graves, so it's never combined.
+// `cemetery_note` isn't part of the standing, so that saving one stops no decision.
 pub data Case {
   standing: Standing,
   request: Request,
@@ -42,6 +44,7 @@ pub data Case {
   readings: List<ShownReading>,
   set_aside: List<ShownReading>,
   answer: ShownAnswer?,
+  cemetery_note: CemeteryNote?,
 }
 
 fn standing(db: State, number: Int, inquiry: Inquiry) -> Standing {
@@ -74,6 +77,7 @@ export query one(staff: Staff, db: State, number: Int) -> Case {
     set_aside: readings.shown(db, number, access.set_aside_for_editor(db, staff, number), staff.id),
     answer: access.any_answer(db, staff, number)
       .map(it => answers.shown(db, it, asked.request.hope)),
+    cemetery_note: db.note_for(number),
   }
 }
 

@@ -4,6 +4,7 @@ import server/http
 import ./account
 import ./account_mail
 import ./answer_mail
+import ./cemeteries
 import ./desk
 import ./inquiries
 import ./people
@@ -22,6 +23,7 @@ pub fn config() -> http.Config {
 // A file's add_routes serves its queries and mutations.
 pub fn add(edit router: backend.Router) {
   account.add_routes(edit router)
+  cemeteries.add_routes(edit router)
   desk.add_routes(edit router)
   inquiries.add_routes(edit router)
   people.add_routes(edit router)

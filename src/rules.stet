@@ -116,6 +116,10 @@ pub fn editors_are_remembered(before: State, after: State, tx: Tx) -> Bool {
   })
 }
 
+pub fn notes_are_by_editors(before: State, after: State, tx: Tx) -> Bool {
+  after.cemetery_notes.all_changes(before.cemetery_notes, (_, _, _) => is_editor(tx))
+}
+
 pub fn answers_are_fixed(before: State, after: State, tx: Tx) -> Bool {
   after.answers.all_changes(before.answers, (number, old_answer, new_answer) => {
     answer = new_answer else return false

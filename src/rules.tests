@@ -46,6 +46,7 @@ fn sample_state() -> State {
   db.readings.insert((1, 1, "bo"), reading_by("bo"))
   db.readings.insert((3, 1, "bo"), reading_by("bo", surname: "NOWAK"))
   db.former_editors.insert("ida", 1)
+  db.cemetery_notes.insert("powązki", "Use the north gate.")
   db
 }
 
@@ -200,6 +201,17 @@ test "what a former editor has seen isn't forgotten" {
   expect broken_by("ida", :volunteer, db => db.former_editors.put("ida", 4)) == rule
   expect broken_by("ewa", :admin, db => db.former_editors.put("ida", 0)) == rule
   expect broken_by("ewa", :admin, db => db.former_editors.remove("ida")) == rule
+}
+
+test "only an editor writes, changes or clears a cemetery's note" {
+  rule = "only an editor writes, changes or clears a cemetery's note"
+  role = each(Role.all)
+  expected: Text? = if role is :editor | :admin { none } else { rule }
+  for key in ["powązki", "rakowicki"] {
+    expect broken_by("ann", role, db => db.cemetery_notes.put(key, "Ring first.")) == expected
+  }
+
+  expect broken_by("ann", role, db => db.cemetery_notes.remove("powązki")) == expected
 }
 
 fn force_answer(edit db: State, number: Int, finding: Finding, family: Str = "ann") {

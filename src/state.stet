@@ -5,10 +5,11 @@ import server/private_rows { Private }
 import server/saved_state
 import server/store
 import ../share/brief { Brief }
+import ../share/cemetery { CemeteryNote, cemetery_key }
 import ../share/destination { Destination }
 import ../share/finding { Finding }
 import ../share/inscription { Inscription }
-import ../share/request { Match, Note, Request }
+import ../share/request { Cemetery, Match, Note, Request }
 import ../share/roles { Role }
 import ../share/stage { Stage }
 import ./rules
@@ -75,6 +76,8 @@ pub type State {
   pub answers: store.Table<Int, Private<Answer>> = store.Table(),
   // For someone who was once an editor, the number of the last inquiry that they could open.
   pub former_editors: store.Table<Text, Int> = store.Table(),
+  // By `cemetery_key`. A cemetery that has no note has no row.
+  pub cemetery_notes: store.Table<Text, CemeteryNote> = store.Table(),
 }
 
 pub State is store.Tables
@@ -107,6 +110,7 @@ pub State is saved_state.Stored {
       readings: _,
       answers: _,
       former_editors: _,
+      cemetery_notes: _,
     } = after
 
     kept_names = tx.keeps_rule(
@@ -190,6 +194,12 @@ pub State is saved_state.Stored {
       rules.editors_are_remembered(before, after, tx),
     )
     proved require kept_editors
+
+    kept_notes = tx.keeps_rule(
+      "only an editor writes, changes or clears a cemetery's note",
+      rules.notes_are_by_editors(before, after, tx),
+    )
+    proved require kept_notes
   }
 }
 
@@ -212,6 +222,18 @@ pub fn State.latest_numbers_asked(self, family_id: Str) -> List<Int> {
 pub fn State.reading_count(self, number: Int, visit: Int) -> Int {
   @readings.count_under((number, visit))
 }
+
+pub fn State.note_at(self, cemetery: Str) -> CemeteryNote? {
+  @cemetery_notes.get(cemetery_key(cemetery))
+}
+
+// An inquiry's cemetery is the one that the editor named for its latest visit.
+pub fn State.cemetery_of(self, number: Int) -> Cemetery? {
+  inquiry = try @inquiries.get(number)
+  @visits.get((number, inquiry.visit))?.brief.cemetery
+}
+
+pub fn State.note_for(self, number: Int) -> CemeteryNote? { @note_at(try @cemetery_of(number)) }
 
 // The numbers of the visits that were to a different grave, in order.
 pub fn State.changes_of_grave(self, number: Int) -> List<Int> {

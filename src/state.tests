@@ -2,7 +2,7 @@
 import test_tabs { css }
 import server/scenarios { run_command, start }
 import ../share/lettering { Surname, Year }
-import ../share/request { Cemetery, LifeEvent, Plot }
+import ../share/request { LifeEvent, Plot }
 import ./account { signed_in }
 import ./answers { expect_unsupported }
 import ./desk { brief_with }
@@ -135,5 +135,17 @@ test "an inquiry that was already saved has one spelling and an exact year, and 
     expect tab.texts(css(".near-miss"))
       == ["A near miss: Łukasiewiczowa (a wife or widow) would match, but wasn't asked for."]
     expect_unsupported(editor, 5, :confirmed)
+  })
+}
+
+test "data that was already saved opens with no notes, and can be given one"
+    with scenarios, test_tabs {
+  after_an_upgrade(() => {
+    tab = signed_in("admin").open_tab("/desk/1")
+    expect tab.value("Cemetery note") == ""
+    tab.type("Cemetery note", "Ring first.")
+    tab.click("Save note")
+    tab.visit("/desk/4")
+    expect tab.value("Cemetery note") == "Ring first."
   })
 }

@@ -8,6 +8,7 @@ import ./comparison { Comparison, ReadingLog }
 import ./decision { Decision }
 import ./labels { Fact, RequestFacts, StatusLabel }
 import ./layout { Shell }
+import ./note_form { NoteForm }
 import ./verdict { Verdict }
 
 view CaseScreen(number: Int) at "/desk/{number}" in Shell {
@@ -48,6 +49,9 @@ view CaseScreen(number: Int) at "/desk/{number}" in Shell {
             fit={@combined.fit(@case.request.hope)}
             full_match={@combined.full_match(@case.request.hope)}
           />
+        }
+        if @case.standing.brief is some(brief) {
+          <NoteForm cemetery={brief.cemetery} note={@case.cemetery_note else ""}/>
         }
       </div>
       <aside class="stack">

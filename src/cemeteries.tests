@@ -1,0 +1,195 @@
+import tasks
+import test_tabs { css, role }
+import server/scenarios { TestClient, anonymous, kill, start, wait }
+import ../share/brief { Brief }
+import ../share/destination { Destination }
+import ../share/typed_request { TypedRequest }
+import ./account { joined, signed_in }
+import ./answers { answer }
+import ./desk { as_seen, brief_with }
+import ./inquiries { asking_for }
+import ./main { play }
+import ./people { invited }
+import ./visits { read_stone, volunteer }
+
+const tarnow = "Stary Cmentarz, Tarnów"
+const rakowicki = "Cmentarz Rakowicki, Kraków"
+const locked = "The side gate is locked after 4 pm."
+const open_all_day = "The side gate is open all day."
+
+pub fn send_to(
+  editor: TestClient,
+  number: Int,
+  cemetery: Cemetery,
+  destination: Destination = :same_stone,
+) {
+  brief = Brief { ..brief_with(""), cemetery }
+  editor.send(Server.desk.send_volunteers(as_seen(editor, number), brief, destination))
+}
+
+fn note_on(editor: TestClient, number: Int) -> CemeteryNote? {
+  editor.send(Server.desk.one(number)).cemetery_note
+}
+
+// Saves a note as the form on that inquiry would.
+pub fn write_note(editor: TestClient, number: Int, note: CemeteryNote) {
+  case = editor.send(Server.desk.one(number))
+  brief = case.standing.brief else panic("volunteers were sent")
+  change = Edit.of<CemeteryNote>(case.cemetery_note else "", note)
+  _ = editor.send(Server.cemeteries.save_note(brief.cemetery, change))
+}
+
+// Inquiries 1 and 2 are at Tarnów, which has a note, and 3 is at Rakowicki. The family typed Tarnów
+// for all three. Returns the family and the editor.
+fn three_graves() -> (TestClient, TestClient) {
+  (ann, editor) = (joined("ann"), signed_in("admin"))
+  for cemetery in [tarnow, "stary  cmentarz, TARNÓW", rakowicki] {
+    send_to(
+      editor,
+      ann.send(Server.inquiries.ask(asking_for("Wiśniewska", 1912))),
+      Cemetery(cemetery),
+    )
+  }
+
+  write_note(editor, 1, locked)
+  (ann, editor)
+}
+
+// ## What an editor does
+
+test "an editor writes a note on one inquiry, and finds it on the others at that cemetery"
+    with scenarios, test_tabs {
+  play(() => {
+    (ann, editor) = three_graves()
+    tab = editor.open_tab("/desk/1")
+    expect tab.has_text(css(".note-form"), "shared by all the graves at this cemetery")
+    tab.type("Cemetery note", "Side gate.\nAsk for the key.")
+    tab.click("Save note")
+    tab.visit("/desk/2")
+    expect tab.value("Cemetery note") == "Side gate.\nAsk for the key."
+    tab.visit("/desk/3")
+    expect tab.texts(css(".note-form h2")) == ["Note for {rakowicki}"]
+    expect tab.value("Cemetery note") == ""
+
+    tab.visit("/desk/{ann.send(Server.inquiries.ask(asking_for("Wiśniewska", 1912)))}")
+    expect tab.count(css(".note-form")) == 0
+  })
+}
+
+test "a note of 500 characters is saved, one of 501 is refused, and a blank one clears it"
+    with scenarios, test_tabs {
+  blank = each("", "   ", "\n\u{a0}\n")
+  play(() => {
+    (_, editor) = three_graves()
+    longest = ["ż", "ó", "ł"].map(letter => letter.repeat(166)).join("\n")
+    tab = editor.open_tab("/desk/1")
+    tab.type("Cemetery note", longest)
+    tab.click("Save note")
+    expect longest.char_count() == 500 and note_on(editor, 2) == longest
+
+    tab.type("Cemetery note", "{longest}.")
+    tab.click("Save note")
+    expect tab.texts(css(".field-error")) == ["Keep the note to 500 characters."]
+    expect note_on(editor, 2) == longest
+
+    tab.type("Cemetery note", blank)
+    tab.click("Save note")
+    expect note_on(editor, 2) is none and tab.value("Cemetery note") == ""
+  })
+}
+
+test "an editor's save is stopped if another has changed the note, and their typing stays"
+    with scenarios, test_tabs {
+  has_heard = each(true, false)
+  play(() => {
+    (_, editor) = three_graves()
+    (first, second) = (editor.open_tab("/desk/1"), invited("ewa", :editor).0.open_tab("/desk/2"))
+    second.type("Cemetery note", "Ring first.")
+    if not has_heard { second.set_network(:offline) }
+    first.type("Cemetery note", open_all_day)
+    first.click("Save note")
+    if has_heard { wait(15s) }
+    second.set_network(:ok)
+    second.click("Save note")
+    wait(15s)
+    expect second.value("Cemetery note") == "Ring first."
+    expect second.has_text(css(".note-form"), open_all_day)
+    expect note_on(editor, 1) == open_all_day
+  })
+}
+
+test "of two editors who save a note at once, only one succeeds" with scenarios {
+  play(() => {
+    editors = [three_graves().1, invited("ewa", :editor).0]
+    notes: List<CemeteryNote> = [open_all_day, "Ring first."]
+    simulate(only: [], () => {
+      replies = tasks.map_index(2, i => {
+        editors[i].post_call(Server.cemeteries.save_note(tarnow, Edit.of(locked, notes[i])))
+      })
+
+      expect replies.count(reply => reply.status() == 200) == 1
+      expect note_on(editors[0], 2) == notes[if replies[0].status() == 200 { 0 } else { 1 }]
+    })
+  })
+}
+
+test "what was typed for one cemetery is never saved for the one that the inquiry moves to"
+    with scenarios, test_tabs {
+  has_heard = each(true, false)
+  play(() => {
+    (_, editor) = three_graves()
+    tab = invited("ewa", :editor).0.open_tab("/desk/1")
+    tab.type("Cemetery note", open_all_day)
+    if not has_heard { tab.set_network(:offline) }
+    send_to(editor, 1, rakowicki)
+    if has_heard { wait(15s) }
+    tab.set_network(:ok)
+    tab.click("Save note")
+    expect note_on(editor, 3) is none
+    expect note_on(editor, 2) == open_all_day or tab.has_text(css("body"), "“{open_all_day}”")
+  })
+}
+
+test "saving a note doesn't stop an answer that's being written" with scenarios, test_tabs {
+  play(() => {
+    (ann, editor) = three_graves()
+    read_stone(volunteer("bo"), 1, "WIŚNIE????", died: "1912")
+    tab = editor.open_tab("/desk/1")
+    tab.click(role(:radio, "Possible"))
+    tab.type("Message to the family", "It may be her.")
+    tab.type("Cemetery note", open_all_day)
+    tab.click("Save note")
+    tab.click("Send answer")
+    tab.click("Send")
+    expect ann.send(Server.inquiries.one(1)).outcome?.answer.message == "It may be her."
+  })
+}
+
+test "only an editor can save or clear a note" with scenarios {
+  note = each<CemeteryNote>(open_all_day, "")
+  play(() => {
+    (ann, editor) = three_graves()
+    saving = Server.cemeteries.save_note(tarnow, Edit.of(locked, note))
+    for other in [ann, volunteer("bo")] {
+      expect other.send(saving) fails e and e.kind is :forbidden
+    }
+
+    expect anonymous().send(saving) fails e and e.kind is :signed_out
+    expect note_on(editor, 1) == locked
+  })
+}
+
+test "a note can be changed from a closed inquiry, which stays as it was"
+    with scenarios, test_tabs {
+  is_answered = each(true, false)
+  play(() => {
+    (ann, editor) = three_graves()
+    read_stone(volunteer("bo"), 1, "WIŚNIEWSKA", died: "1912")
+    if is_answered { answer(editor, 1, :confirmed) } else { ann.send(Server.inquiries.withdraw(1)) }
+    before = editor.send(Server.desk.one(1))
+    tab = editor.open_tab("/desk/1")
+    tab.type("Cemetery note", open_all_day)
+    tab.click("Save note")
+    expect editor.send(Server.desk.one(1)) == desk.Case { ..before, cemetery_note: open_all_day }
+  })
+}
