@@ -4,12 +4,19 @@ import unicode
 import server/backend { Staff }
 import ../share/cemetery { CemeteryNote, cemetery_key }
 import ../share/request { Cemetery }
+import ./access
+import ./giveaway
 import ./state { State }
+
+// This is blank if the cemetery has none.
+export query read_note(_staff: Staff, db: State, cemetery: Cemetery) -> CemeteryNote {
+  db.note_at(cemetery) else ""
+}
 
 // This takes the cemetery that the editor saw, and not an inquiry, which may have been sent to
 // another since.
 export mutation save_note(
-  _staff: Staff,
+  staff: Staff,
   edit db: State,
   cemetery: Cemetery,
   change: Edit<CemeteryNote>,
@@ -18,6 +25,13 @@ export mutation save_note(
   if unicode.trim(note).is_empty() {
     db.cemetery_notes.remove(cemetery_key(cemetery))
     return ""
+  }
+
+  for number in db.numbers_visiting_at(cemetery_key(cemetery)) {
+    word = giveaway.find(note, access.any_request(db, staff, number).request.hope) else continue
+    fail calls.invalid(
+      "“{word}” would tell volunteers what the family hopes to find in inquiry no. {number}. Put it another way."
+    )
   }
 
   db.cemetery_notes.put(cemetery_key(cemetery), note)

@@ -193,3 +193,89 @@ test "a note can be changed from a closed inquiry, which stays as it was"
     expect editor.send(Server.desk.one(1)) == desk.Case { ..before, cemetery_note: open_all_day }
   })
 }
+
+// ## Reading blind
+
+fn ask_for_kowalski(family: TestClient) -> Int {
+  asking = asking_for("Schmidt", 1850, other_spellings: ["Kowalski"], give_or_take: 2)
+  family.send(Server.inquiries.ask(asking))
+}
+
+test "a note can't have a spelling or a year of any inquiry that's with volunteers there"
+    with scenarios, test_tabs {
+  word = each("Schmidt", "Kowalskich", "1852")
+  play(() => {
+    (ann, editor) = three_graves()
+    send_to(editor, ask_for_kowalski(ann), "STARY CMENTARZ, TARNÓW")
+    note = CemeteryNote("For the key, say {word}.")
+    tab = editor.open_tab("/desk/1")
+    tab.type("Cemetery note", note)
+    tab.click("Save note")
+    expect tab.texts(css(".note-form .form-error")) == [
+      "“{word}” would tell volunteers what the family hopes to find in inquiry no. 4. Put it another way.",
+    ]
+    expect tab.value("Cemetery note") == note and note_on(editor, 1) == locked
+
+    write_note(editor, 3, note)
+    ann.send(Server.inquiries.withdraw(4))
+    tab.click("Save note")
+    expect note_on(editor, 1) == note
+  })
+}
+
+test "volunteers aren't sent to a note that has the name, until the editor rewords it"
+    with scenarios, test_tabs {
+  play(() => {
+    (ann, editor) = three_graves()
+    write_note(editor, 3, "Mr Kowalski has the key.")
+    send_to(editor, 3, tarnow)  // No inquiry is left at Rakowicki.
+    tab = editor.open_tab("/desk/{ask_for_kowalski(ann)}")
+    tab.type("Cemetery and town", rakowicki)
+    tab.click(role(:button, "Send volunteers"))
+    expect tab.texts(css(".form-error")) == [
+      "“Kowalski” in that cemetery's note would tell volunteers what the family hopes to find. Reword the note below, and then send them.",
+    ]
+    expect ann.send(Server.inquiries.one(4)).stage is :received
+    expect tab.value("Cemetery note") == "Mr Kowalski has the key."
+
+    tab.type("Cemetery note", "The sexton has the key.")
+    tab.click("Save note")
+    tab.click(role(:button, "Send volunteers"))
+    expect ann.send(Server.inquiries.one(4)).stage is :visiting
+    expect tab.value("Cemetery note") == "The sexton has the key."
+  })
+}
+
+test "a correction or another visit can't bring a grave to a note that has its year"
+    with scenarios {
+  was_read = each(false, true)
+  play(() => {
+    (ann, editor) = three_graves()
+    write_note(editor, 3, "The gate's code is 1848.")
+    send_to(editor, ask_for_kowalski(ann), tarnow)
+    if was_read { read_stone(volunteer("bo"), 4, "KOW?????") }
+    expect send_to(editor, 4, rakowicki) fails e
+      and "{e}".contains("“1848” in that cemetery's note")
+    expect note_on(editor, 4) == locked
+  })
+}
+
+test "a note that has a name races the volunteers who'd look for it, and only one is saved"
+    with scenarios {
+  note_goes = each(0, 1)
+  play(() => {
+    ((ann, editor), (ewa, _)) = (three_graves(), invited("ewa", :editor))
+    seen = as_seen(editor, ask_for_kowalski(ann))
+    sending = Server.desk.send_volunteers(seen, brief_with(""), :same_stone)
+    saving = Server.cemeteries.save_note(tarnow, Edit.of(locked, "Mr Kowalski has the key."))
+    simulate(only: [], () => {
+      replies = tasks.map_index(2, i => if i == note_goes {
+        ewa.post_call(saving)
+      } else {
+        editor.post_call(sending)
+      })
+
+      expect replies.map(reply => reply.status()).sorted() == [200, 400]
+    })
+  })
+}

@@ -3,7 +3,7 @@ import calls { Seen }
 import server/backend { Staff, Tx }
 import server/private_rows { Private }
 import ../share/brief { Brief }
-import ../share/cemetery { CemeteryNote }
+import ../share/cemetery { CemeteryNote, telling_note }
 import ../share/destination { Destination }
 import ../share/finding { Finding }
 import ../share/fit { Fit }
@@ -105,7 +105,9 @@ export mutation send_volunteers(
 ) {
   number = seen.value.number
   inquiry = undecided(db, staff, seen)
-  check_gives_nothing_away(brief, access.any_request(db, staff, number).request.hope)
+  hope = access.any_request(db, staff, number).request.hope
+  check_gives_nothing_away(brief, hope)
+  if db.note_at(brief.cemetery) is some(note) { check_note_gives_nothing_away(note, hope) }
   is_correction = inquiry.visit > 0 and db.reading_count(number, inquiry.visit) == 0
   visit = if is_correction { inquiry.visit } else { inquiry.visit + 1 }
   db.visits.put((number, visit), Visit { brief, requested_at: tx.now, destination })
@@ -120,6 +122,16 @@ fn check_gives_nothing_away(brief: Brief, hope: Hope) {
     "“{word}” would tell volunteers what the family hopes to find. Put it another way.",
     field: field,
   )
+}
+
+// Leaving the note off just this grave would give the hope away too.
+fn check_note_gives_nothing_away(note: Str, hope: Hope) {
+  claim succeeds == (giveaway.find(note, hope) is none)
+
+  word = giveaway.find(note, hope) else return
+  fail calls.invalid(
+    "“{word}” in that cemetery's note would tell volunteers what the family hopes to find. Reword the note below, and then send them."
+  ).with_code(telling_note)
 }
 
 export mutation answer(

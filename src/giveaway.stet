@@ -54,7 +54,7 @@ pub fn find_in_brief(brief: Brief, hope: Hope) -> (Text, Text)? {
 
 // Returns a word or number in `text` that would tell a volunteer what's hoped for. A character that
 // can't be seen may stand between two words or inside one, so both are tried.
-fn find(text: Str, hope: Hope) -> Text? {
+pub fn find(text: Str, hope: Hope) -> Text? {
   parts = hope.spellings().flat_map(spelling => name_parts(spelling))
   years = hope.years().map(year => "{year}")
   cleaned = as_it_looks(text)

@@ -120,6 +120,25 @@ pub fn notes_are_by_editors(before: State, after: State, tx: Tx) -> Bool {
   after.cemetery_notes.all_changes(before.cemetery_notes, (_, _, _) => is_editor(tx))
 }
 
+// A note and a grave can meet in two ways: the note is written, or volunteers are sent.
+pub fn notes_are_blind(before: State, after: State) -> Bool {
+  after.cemetery_notes.all_changes(before.cemetery_notes, (key, _, new_note) => {
+    note = new_note else return true
+    after.numbers_visiting_at(key).all(number => gives_nothing_away(after, note, number))
+  })
+    and after.visits.all_changes(before.visits, ((number, _), _, new_visit) => {
+      visit = new_visit else return true
+      note = after.note_at(visit.brief.cemetery) else return true
+      gives_nothing_away(after, note, number)
+    })
+}
+
+pub fn gives_nothing_away(db: State, note: Str, number: Int) -> Bool {
+  stored = db.requests.get(number) else return false
+  asked = inside(stored) else return false
+  giveaway.find(note, asked.request.hope) is none
+}
+
 pub fn answers_are_fixed(before: State, after: State, tx: Tx) -> Bool {
   after.answers.all_changes(before.answers, (number, old_answer, new_answer) => {
     answer = new_answer else return false

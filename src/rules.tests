@@ -2,6 +2,8 @@
 // rule were weakened or removed.
 import server/private_rows { Private }
 import server/saved_state
+import ../share/brief { Brief }
+import ../share/cemetery { CemeteryNote }
 import ../share/finding { Finding }
 import ../share/lettering { NameLine }
 import ../share/stage { Stage }
@@ -212,6 +214,20 @@ test "only an editor writes, changes or clears a cemetery's note" {
   }
 
   expect broken_by("ann", role, db => db.cemetery_notes.remove("powązki")) == expected
+}
+
+test "a cemetery's note has no name or year that's being looked for there" {
+  rule = "a cemetery's note has no name or year that's being looked for there"
+  (tarnow, telling) = ("stary cmentarz, tarnów", each<CemeteryNote>("Ask Mr Nowak.", "Code 1912"))
+  expect broken_by("ewa", :editor, db => db.cemetery_notes.put(tarnow, "Ring first.")) is none
+  expect broken_by("ewa", :editor, db => db.cemetery_notes.put(tarnow, telling)) == rule
+  expect broken_by("ewa", :editor, db => db.cemetery_notes.put("powązki", telling)) is none
+
+  var noted = sample_state()
+  moved = Visit { ..visit_with(""), brief: Brief { ..brief_with(""), cemetery: "POWĄZKI" } }
+  expect broken_from(noted, "ewa", :editor, db => db.visits.put((3, 2), moved)) is none
+  noted.cemetery_notes.put("powązki", telling)
+  expect broken_from(noted, "ewa", :editor, db => db.visits.put((3, 2), moved)) == rule
 }
 
 fn force_answer(edit db: State, number: Int, finding: Finding, family: Str = "ann") {

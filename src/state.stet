@@ -200,6 +200,12 @@ pub State is saved_state.Stored {
       rules.notes_are_by_editors(before, after, tx),
     )
     proved require kept_notes
+
+    kept_blind_notes = tx.keeps_rule(
+      "a cemetery's note has no name or year that's being looked for there",
+      rules.notes_are_blind(before, after),
+    )
+    proved require kept_blind_notes
   }
 }
 
@@ -234,6 +240,12 @@ pub fn State.cemetery_of(self, number: Int) -> Cemetery? {
 }
 
 pub fn State.note_for(self, number: Int) -> CemeteryNote? { @note_at(try @cemetery_of(number)) }
+
+// The inquiries that are with volunteers at the cemetery that has this key.
+pub fn State.numbers_visiting_at(self, key: Str) -> List<Int> {
+  visiting = @inquiries.all_with_key(it => it.stage, Stage.visiting.name).keys()
+  visiting.filter(number => @cemetery_of(number) is some(name) and cemetery_key(name) == key)
+}
 
 // The numbers of the visits that were to a different grave, in order.
 pub fn State.changes_of_grave(self, number: Int) -> List<Int> {

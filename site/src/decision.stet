@@ -3,11 +3,14 @@ import calls
 import widgets/dialog
 import widgets/tabs
 import widgets/toasts
+import ../../share/cemetery { telling_note }
 import ../../share/fit { Fit }
-import ../../share/request { Match }
+import ../../share/request { Cemetery, Match }
+import ../../src/cemeteries
 import ../../src/desk { Case }
 import ./answer { AnswerForm, Reply }
 import ./brief_form { BriefForm, VisitPlan }
+import ./note_form { NoteForm }
 
 type Choice = answer | visit
 
@@ -15,8 +18,17 @@ pub view Decision(case: Case, fit: Fit, full_match: Match?) {
   live decision = calls.deciding_on(case.standing)
   var choice = if case.standing.reading_count > 0 { Choice.answer } else { Choice.visit }
 
+  // A cemetery whose note stopped volunteers from being sent. No other inquiry may be there to
+  // reword it on.
+  var cemetery_to_reword: Cemetery? = none
+
   fn send_volunteers(plan: VisitPlan) {
-    await Server.desk.send_volunteers(@decision.seen, plan.brief, plan.destination)
+    await Server.desk.send_volunteers(@decision.seen, plan.brief, plan.destination) catch e {
+      if e.code == telling_note { @cemetery_to_reword = plan.brief.cemetery }
+      fail e
+    }
+
+    @cemetery_to_reword = none
     toasts.show("The grave is on the volunteers' list.", kind: :success)
   }
 
@@ -55,4 +67,11 @@ pub view Decision(case: Case, fit: Fit, full_match: Match?) {
       </div>
     </tabs.Panel>
   </div>
+  if @cemetery_to_reword is some(cemetery) { <NoteToReword cemetery={cemetery}/> }
+}
+
+view NoteToReword(cemetery: Cemetery) {
+  live note = Server.cemeteries.read_note(cemetery)
+
+  if @note is some(note) { <NoteForm cemetery={cemetery} note={note}/> }
 }
