@@ -3,6 +3,7 @@
 import calls
 import server/backend { Staff, User }
 import server/private_rows { Private }
+import ../share/cemetery { CemeteryNote }
 import ../share/inscription { Inscription }
 import ../share/roles { Role }
 import ../share/stage { Stage }
@@ -194,6 +195,11 @@ pub fn numbers_read(db: State, user: User) -> List<Int> {
   }
 
   numbers
+}
+
+// A volunteer sees the cemetery's note while the grave is waiting for their reading.
+pub fn note_for_volunteer(db: State, user: User, number: Int) -> CemeteryNote? {
+  if reading_refusal(db, user.id, user.role, number) is none { db.note_for(number) } else { none }
 }
 
 // A volunteer sees the readings up to their own latest visit. While another is wanted from them

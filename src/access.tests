@@ -1,13 +1,16 @@
+import calls { Edit }
 import server/access_test { Customer }
 import server/request_search
 import server/scenarios { anonymous }
 import server/two_worlds
+import ../share/cemetery { CemeteryNote }
 import ../share/finding { Finding }
 import ../share/roles { Role }
 import ../share/typed_request { TypedRequest }
 import ./account { joined, signed_in }
 import ./answers { answer }
-import ./desk { as_seen, grave_to_visit, request_visit }
+import ./cemeteries { write_note }
+import ./desk { as_seen, brief_with, grave_to_visit, request_visit }
 import ./inquiries { asking_for }
 import ./main { play }
 import ./people { invited }
@@ -106,6 +109,7 @@ test "a family can't tell who read their stone, even if they volunteer themselve
     (ann, editor) = (volunteer("ann"), signed_in("admin"))
     (bo, cy, di) = (volunteer("bo"), volunteer("cy"), volunteer("di"))
     number = grave_to_visit(ann)
+    write_note(editor, number, "Ring first.")
     saving = Server.visits.save_reading(errand(bo, number), carving("NOWAK", died: "1912"), "Bo")
 
     // Cy joined between the other two, and disagrees, so the order of the letters could tell.
@@ -127,6 +131,7 @@ test "neither the family nor the next grave's reader can tell what was set aside
   two_worlds.run(play, worlds => {
     (ann, bo, cy, editor) = (joined("ann"), volunteer("bo"), volunteer("cy"), signed_in("admin"))
     number = grave_to_visit(ann)
+    write_note(editor, number, "Ring first.")
     seen = errand(bo, number)
     _ = worlds.secretly_either(
       owner: copy editor,
@@ -188,11 +193,32 @@ test "a volunteer can't tell whether an inquiry was answered or withdrawn" with 
   })
 }
 
+test "only editors, and volunteers who are wanted there, can tell what a cemetery's note says"
+    with scenarios {
+  set_time_limit(5m)
+  two_worlds.run(play, worlds => {
+    (ann, bo, cy, editor) = (joined("ann"), volunteer("bo"), volunteer("cy"), signed_in("admin"))
+    number = grave_to_visit(cy)
+    read_stone(bo, number, "NOWAK", died: "1912")
+    cemetery = brief_with("").cemetery
+    _ = worlds.secretly_either(
+      owner: copy editor,
+      outsiders: [ann, bo, copy cy, anonymous()],
+      () => editor.post_call(Server.cemeteries.save_note(cemetery, Edit.of("", "Ring first."))),
+      () => editor.post_call(Server.cemeteries.save_note(cemetery, Edit.of("", " "))),
+    )
+
+    _ = cy.post_call(Server.cemeteries.read_note(cemetery))
+    answer(editor, number, :confirmed)
+  })
+}
+
 test "only editors can tell what a member's email address is" with scenarios {
   set_time_limit(5m)
   two_worlds.run(play, worlds => {
     (admin, (bo, _), cy) = (signed_in("admin"), invited("bo"), volunteer("cy"))
     number = grave_to_visit(bo)
+    write_note(admin, number, "Ring first.")
     _ = worlds.secretly_either(
       owner: copy admin,
       outsiders: [bo, copy cy, anonymous()],
@@ -227,6 +253,7 @@ fn set_up_users(name: Str) -> Customer {
     answer(admin, number, finding)
   }
 
+  write_note(admin, 1, CemeteryNote("Ring {name} first."))
   admin.send(Server.people.set_role(invited("moved-{name}", :editor).1, :volunteer))
   Customer {
     people: [user],

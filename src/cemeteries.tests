@@ -1,8 +1,9 @@
 import tasks
-import test_tabs { css, role }
+import test_tabs { BrowserTab, css, role }
 import server/scenarios { TestClient, anonymous, kill, start, wait }
 import ../share/brief { Brief }
 import ../share/destination { Destination }
+import ../share/fit { Fit }
 import ../share/typed_request { TypedRequest }
 import ./account { joined, signed_in }
 import ./answers { answer }
@@ -10,6 +11,7 @@ import ./desk { as_seen, brief_with }
 import ./inquiries { asking_for }
 import ./main { play }
 import ./people { invited }
+import ./readings { listed }
 import ./visits { read_stone, volunteer }
 
 const tarnow = "Stary Cmentarz, Tarnów"
@@ -191,6 +193,106 @@ test "a note can be changed from a closed inquiry, which stays as it was"
     tab.type("Cemetery note", open_all_day)
     tab.click("Save note")
     expect editor.send(Server.desk.one(1)) == desk.Case { ..before, cemetery_note: open_all_day }
+  })
+}
+
+// ## What volunteers and families see
+
+// Returns the note's heading and its text, or nothing if the grave has neither.
+fn about(tab: BrowserTab, number: Int) -> List<Text> {
+  tab.visit("/graves/{number}")
+  expect tab.is_visible("What can you read?")
+  tab.texts(css("#cemetery-note > *"))
+}
+
+const heading = "About this cemetery"
+
+test "each grave shows its own cemetery's note, before and after a restart"
+    with scenarios, test_tabs {
+  restarts = each(false, true)
+  play(() => {
+    ((_, editor), bo) = (three_graves(), volunteer("bo"))
+    if restarts {
+      kill()
+      start([])
+    }
+
+    tab = bo.open_tab("/")
+    expect about(tab, 1) == [heading, locked] and about(tab, 2) == [heading, locked]
+    expect tab.texts(css("main h2")) == [heading, "What can you read?"]
+    expect about(tab, 3).is_empty() and not tab.is_visible(heading)
+    expect editor.open_tab("/desk/2").value("Cemetery note") == locked
+  })
+}
+
+test "a later grave shows the note of the cemetery that the editor named"
+    with scenarios, test_tabs {
+  play(() => {
+    (ann, editor) = three_graves()
+    asking = TypedRequest { ..asking_for("Wiśniewska", 1912), cemetery: "the old cemetery" }
+    send_to(editor, ann.send(Server.inquiries.ask(asking)), tarnow)
+    send_to(editor, ann.send(Server.inquiries.ask(asking)), "Stary Cmentarz, Tarnow")
+    tab = volunteer("bo").open_tab("/")
+    expect about(tab, 4) == [heading, locked] and about(tab, 5).is_empty()
+  })
+}
+
+test "a volunteer who is typing sees a changed note, and saves at the first try"
+    with scenarios, test_tabs {
+  note = each<CemeteryNote>(open_all_day, "")
+  reloads = each(false, true)
+  play(() => {
+    ((_, editor), bo) = (three_graves(), volunteer("bo"))
+    read_stone(bo, 1, "WIŚNIE????", died: "1912")
+    tab = volunteer("cy").open_tab("/graves/1")
+    tab.type("Surname", "????IEWSKA")
+    tab.type("Year of death", "1912")
+    write_note(editor, 1, note)
+    if reloads { tab.reload() } else { wait(15s) }
+    expect tab.texts(css("#cemetery-note p")).join("") == note
+    expect tab.is_visible(heading) == (note != "")
+    expect tab.value("Surname") == "????IEWSKA" and tab.value("Year of death") == "1912"
+
+    tab.click("Save my reading")
+    tab.click("Save")
+    expect editor.send(Server.desk.one(1)).visits.size == 1
+    expect listed(editor, 1) == (some(Fit.matches), 2)
+    for field in [tab, bo.open_tab("/graves/1")] {
+      expect field.has_text(css("main"), "Your reading is saved") and not field.is_visible(heading)
+    }
+  })
+}
+
+test "a grave that moves to another cemetery shows only that one's note" with scenarios, test_tabs {
+  play(() => {
+    ((_, editor), bo) = (three_graves(), volunteer("bo"))
+    read_stone(bo, 1, "WIŚNIE????", died: "1912")
+    write_note(editor, 3, "Use the north gate.")
+    send_to(editor, 1, rakowicki, destination: :different_grave)
+    tab = bo.open_tab("/")
+    expect about(tab, 1) == [heading, "Use the north gate."] and about(tab, 2) == [heading, locked]
+    expect note_on(editor, 1) == "Use the north gate."
+  })
+}
+
+test "a note is plain text, and keeps its line breaks" with scenarios, test_tabs {
+  play(() => {
+    ((_, editor), bo) = (three_graves(), volunteer("bo"))
+    write_note(editor, 1, "<b>Gate</b>\n\nKey")
+    expect bo.send(Server.visits.one(1)).cemetery_note == "<b>Gate</b>\n\nKey"
+    expect bo.open_tab("/graves/1").texts(css("#cemetery-note .prose")) == ["<b>Gate</b> Key"]
+  })
+}
+
+test "a family isn't sent the note, before or after their answer" with scenarios, test_tabs {
+  play(() => {
+    (ann, editor) = three_graves()
+    tab = ann.open_tab("/inquiries/1")
+    read_stone(volunteer("bo"), 1, "WIŚNIEWSKA", died: "1912")
+    answer(editor, 1, :confirmed)
+    tab.reload()
+    expect tab.texts(css("#answer .badge")) == ["Confirmed"]
+    expect not tab.received_text().contains(locked)
   })
 }
 

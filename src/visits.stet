@@ -5,6 +5,7 @@ import calls { Seen }
 import server/backend { Tx, User }
 import server/private_rows { Private }
 import ../share/brief { Brief }
+import ../share/cemetery { CemeteryNote }
 import ../share/inscription { Inscription }
 import ../share/request { Note }
 import ./access
@@ -26,7 +27,9 @@ pub data Grave {
 }
 
 pub data Graves { to_read: List<Grave>, read: List<Grave> }
-pub data GraveDetail { grave: Grave, readings: List<ShownReading> }
+
+// `cemetery_note` isn't part of the errand, so that a change to it stops nobody's reading.
+pub data GraveDetail { grave: Grave, cemetery_note: CemeteryNote?, readings: List<ShownReading> }
 
 fn grave(db: State, user: User, number: Int) -> Grave {
   inquiry = access.inquiry_to_visit(db, user, number)
@@ -74,6 +77,7 @@ export query one(user: User, db: State, number: Int) -> GraveDetail {
 
   GraveDetail {
     grave: grave(db, user, number),
+    cemetery_note: access.note_for_volunteer(db, user, number),
     readings: readings.shown(db, number, access.readings_for_volunteer(db, user, number), user.id),
   }
 }

@@ -19,6 +19,12 @@ view GraveScreen(number: Int) at "/graves/{number}" in Shell {
     if not @errand.brief.directions.is_blank() {
       <p class="directions prose">{@errand.brief.directions}</p>
     }
+    if @detail.cemetery_note is some(note) {
+      <div class="card stack" id="cemetery-note">
+        <h2>"About this cemetery"</h2>
+        <p class="prose" dir="auto">{note}</p>
+      </div>
+    }
     if @detail.grave.is_wanted {
       <ReadingForm errand={@errand}/>
     } else {
