@@ -1,10 +1,13 @@
 // Plays generated steps on the server and on a plain model of NOTES.md. The proofs say what's never
 // saved, and this also checks that all that the rules allow is accepted and shown.
-import calls { Seen }
+import calls { Edit, Seen }
 import server/scenarios { TestClient }
+import ../share/brief { Brief }
+import ../share/cemetery { CemeteryNote }
 import ../share/destination { Destination }
 import ../share/finding { Finding }
 import ../share/lettering { NameLine, YearLine }
+import ../share/request { Cemetery }
 import ../share/roles { Role }
 import ../share/stage { Stage }
 import ./account { signed_in }
@@ -12,7 +15,7 @@ import ./desk { as_seen, brief_with }
 import ./inquiries { asking_for }
 import ./main { play }
 import ./people { invited }
-import ./visits { Errand, carving }
+import ./visits { Errand, GraveDetail, carving }
 
 type Person = ann | bo | cy
 type Which = oldest | newest
@@ -28,9 +31,31 @@ table Sight | surname: Str | died: Str {
 // A family asks for Żak and 1912. They may also allow Zak, and a year either way.
 data Wish { allows_plain: Bool, allows_later: Bool }
 
+// Names that have the same `ground` are of one cemetery.
+table Place  | cemetery: Str             | ground: Int {
+  tarnow     | "Stary Cmentarz, Tarnów"  | 0
+  shouted    | "stary  cmentarz, TARNÓW" | 0
+  unaccented | "Stary Cmentarz, Tarnow"  | 1
+}
+
+fn Place.brief(self) -> Brief { Brief { ..brief_with(""), cemetery: Cemetery(@cemetery) } }
+
+table Wording | note: Str {
+  blank       | " "
+  gate        | "Use the north gate."
+  later       | "The gate's code is 1913."
+}
+
+fn Wording.gives_away(self, wish: Wish) -> Bool { self is :later and wish.allows_later }
+
+fn Wording.shown(self) -> Text? {
+  if self is :blank { none } else { Text(@note) }
+}
+
 type Step =
   | ask(Person, Wish)
-  | send(Which, Destination)
+  | send(Which, Destination, Place)
+  | write(Place, Wording)
   | read(Person, Which, Sight)
   | confirm(Which)
   | deny(Which)
@@ -49,6 +74,7 @@ data Case {
   insiders: List<Person>,
   stage: Stage = :received,
   visit: Int = 0,
+  place: Place? = none,
   reads: List<Read> = [],
   moves: List<Int> = [],
 }
@@ -72,7 +98,10 @@ fn Case.can_be_denied(self) -> Bool {
   (is_plain and not @wish.allows_plain) or (is_later and not @wish.allows_later)
 }
 
-data Model { roles: List<Role>, cases: List<Case> = [] }
+// `notes` has one for each ground.
+data Model { roles: List<Role>, cases: List<Case> = [], notes: List<Wording> = [:blank, :blank] }
+
+fn Model.note(self, case: Case) -> Text? { @notes[(try case.place).ground].shown() }
 
 fn Model.is_editor(self, person: Person) -> Bool { @roles[Int(person)] is :editor | :admin }
 
@@ -102,14 +131,21 @@ fn Model.take_step(edit self, step: Step) -> Bool {
       insiders = Person.all.filter(it => it == family or @is_editor(it))
       @cases.push(Case { family, wish, insiders })
     }
-    :send(which, destination) => {
+    :send(which, destination, place) => {
       edit case = @cases[@number(which) - 1]
       if case.stage is :answered | :withdrawn { return false }
+      if @notes[place.ground].gives_away(case.wish) { return false }
+      case.place = place
       if case.visit == 0 or case.reads.any(it => it.visit == case.visit) { case.visit += 1 }
       visit = case.visit
       case.moves.retain(move => move != visit)
       if destination is :different_grave { case.moves.push(visit) }
       case.stage = :visiting
+    }
+    :write(place, wording) => {
+      there = @cases.filter(it => it.stage is :visiting and it.place?.ground == place.ground)
+      if there.any(it => wording.gives_away(it.wish)) { return false }
+      @notes[place.ground] = wording
     }
     :read(reader, which, sight) => {
       if not @may_read(reader, @cases[@number(which) - 1]) { return false }
@@ -153,14 +189,21 @@ fn Cast.take_step(self, step: Step, model: Model) -> Int {
       asking = asking_for("Żak", 1912, other_spellings: other_spellings, give_or_take: give_or_take)
       @clients[Int(family)].post_call(Server.inquiries.ask(asking))
     }
-    :send(which, destination) => {
+    :send(which, destination, place) => {
       seen = as_seen(@admin, model.number(which))
-      @admin.post_call(Server.desk.send_volunteers(seen, brief_with(""), destination))
+      @admin.post_call(Server.desk.send_volunteers(seen, place.brief(), destination))
+    }
+    :write(place, wording) => {
+      cemetery = place.brief().cemetery
+      change =
+        Edit.of(@admin.send(Server.cemeteries.read_note(cemetery)), CemeteryNote(wording.note))
+      @admin.post_call(Server.cemeteries.save_note(cemetery, change))
     }
     :read(reader, which, sight) => {
       number = model.number(which)
-      visit = as_seen(@admin, number).value.visit
-      seen = Seen.of(Errand { number, visit, brief: brief_with("") })
+      standing = as_seen(@admin, number).value
+      brief = standing.brief else brief_with("")
+      seen = Seen.of(Errand { number, visit: standing.visit, brief })
       inscription = carving(NameLine(sight.surname), died: YearLine(sight.died))
       @clients[Int(reader)].post_call(Server.visits.save_reading(seen, inscription, ""))
     }
@@ -187,18 +230,26 @@ fn Cast.expect_to_see(self, model: Model) {
     expect (at_desk.standing.stage, at_desk.standing.visit) == (case.stage, case.visit)
     expect at_desk.readings.map(it => it.visit) == case.counted().map(it => it.visit)
     expect at_desk.set_aside.size == case.reads.size - case.counted().size
+    expect at_desk.cemetery_note == model.note(case)
     for person in Person.all {
-      expect surnames_or_refusal(@clients[Int(person)], index + 1) == model.shown(person, case)
+      note = if model.may_read(person, case) { model.note(case) } else { none }
+      detail = grave_or_refusal(@clients[Int(person)], index + 1)
+      expect detail.map(surnames_in) == model.shown(person, case)
+      expect detail?.cemetery_note == note
     }
   }
 }
 
-fn surnames_or_refusal(reader: TestClient, number: Int) -> List<Text>? {
+fn grave_or_refusal(reader: TestClient, number: Int) -> GraveDetail? {
   detail = reader.send(Server.visits.one(number)) catch e {
     expect e.kind is :forbidden
     return none
   }
 
+  detail
+}
+
+fn surnames_in(detail: GraveDetail) -> List<Text> {
   detail.readings.map(it => Text(it.inscription.surname)).sorted()
 }
 
@@ -222,7 +273,11 @@ fn expect_agreement(steps: [Step]) {
 
 test "the server agrees with a plain model of its rules" (wish: Wish, steps: Steps) with scenarios {
   set_time_limit(5m)
-  opening: List<Step> = [:ask(:ann, wish), :send(:oldest, :same_stone), :read(:bo, :oldest, :start)]
+  opening: List<Step> = [
+    :ask(:ann, wish),
+    :send(:oldest, :same_stone, :tarnow),
+    :read(:bo, :oldest, :start),
+  ]
   expect_agreement(opening + steps)
 }
 
@@ -233,7 +288,7 @@ test "the server allows the same answers as the model, for every wish" with scen
   first = each(Sight.all)
   var steps = List<Step>()
   for second in Sight.all {
-    steps.extend([:ask(:ann, wish), :send(:newest, :same_stone)])
+    steps.extend([:ask(:ann, wish), :send(:newest, :same_stone, :tarnow)])
     steps.extend([:read(:bo, :newest, first), :read(:cy, :newest, second)])
     steps.extend([:confirm(:newest), :deny(:newest)])
   }
