@@ -39,7 +39,7 @@ aside h2 { font-size: 1.15rem }
 aside h2:not(:first-child) { margin-top: 1rem }
 .flow > hgroup { margin-bottom: 1.5rem }
 .directions { max-width: 46rem; padding: 0.25rem 1rem; border-inline-start: 3px solid var(--primary) }
-#cemetery-note { --gap: 0.5rem; max-width: 46rem }
+#cemetery-note { --gap: 0.5rem }
 #cemetery-note h2 { font-size: 1.15rem }
 
 .beside-stone { display: grid; gap: 2rem; grid-template-columns: minmax(0, 1fr); align-items: center }

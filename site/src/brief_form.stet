@@ -45,7 +45,7 @@ pub view BriefForm(case: Case, on.send: VisitPlan) {
     }
   >
     <p class="muted">
-      "Volunteers see only these three fields. Leave out anything that hints at the name or the year, or at what others have read."
+      "Volunteers see only these three fields, and the cemetery's note. Leave out anything that hints at the name or the year, or at what others have read."
     </p>
     <div class="fields">
       <Field

@@ -32,10 +32,8 @@ pub view NoteForm(cemetery: Cemetery, note: CemeteryNote) {
           placeholder="Which gate to use, when it's locked, and where to get the key"
         ></textarea>
       </label>
-    </div>
-    <footer>
-      <button>"Save note"</button>
       <small class="muted">"Up to 500 characters. Save it blank to clear it."</small>
-    </footer>
+    </div>
+    <footer><button>"Save note"</button></footer>
   </form>
 }
