@@ -21,6 +21,10 @@ export mutation save_note(
   cemetery: Cemetery,
   change: Edit<CemeteryNote>,
 ) -> CemeteryNote {
+  // No visit, reading or answer changes, and nor does another cemetery's note.
+  claim identical(db, State { ..old db, cemetery_notes: db.cemetery_notes })
+  claim db.cemetery_notes.differs_only_at(old db.cemetery_notes, cemetery_key(cemetery))
+
   note = change.over(db.note_at(cemetery) else "")
   if unicode.trim(note).is_empty() {
     db.cemetery_notes.remove(cemetery_key(cemetery))

@@ -243,6 +243,15 @@ pub fn State.note_for(self, number: Int) -> CemeteryNote? { @note_at(try @cemete
 
 // The inquiries that are with volunteers at the cemetery that has this key.
 pub fn State.numbers_visiting_at(self, key: Str) -> List<Int> {
+  // The rules and the code both call this, so only this claim would notice a mistake in it.
+  claim every number: Int {
+    result.has(number)
+      == (@inquiries.row(number) is some(inquiry)
+        and inquiry.stage is :visiting
+        and @visits.row((number, inquiry.visit)) is some(visit)
+        and cemetery_key(visit.brief.cemetery) == key)
+  }
+
   visiting = @inquiries.all_with_key(it => it.stage, Stage.visiting.name).keys()
   visiting.filter(number => @cemetery_of(number) is some(name) and cemetery_key(name) == key)
 }

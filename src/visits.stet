@@ -5,7 +5,7 @@ import calls { Seen }
 import server/backend { Tx, User }
 import server/private_rows { Private }
 import ../share/brief { Brief }
-import ../share/cemetery { CemeteryNote }
+import ../share/cemetery { CemeteryNote, cemetery_key }
 import ../share/inscription { Inscription }
 import ../share/request { Note }
 import ./access
@@ -74,6 +74,13 @@ export query one(user: User, db: State, number: Int) -> GraveDetail {
   claim if succeeds {
     every shown in result.readings { db.counts(number, shown.visit) }
   }
+
+  // The note is that of the cemetery which the page names, and only comes with the reading form.
+  claim if succeeds and result.grave.is_wanted {
+    result.cemetery_note == db.cemetery_notes.row(cemetery_key(result.grave.errand.brief.cemetery))
+  }
+
+  claim if succeeds and not result.grave.is_wanted { result.cemetery_note is none }
 
   GraveDetail {
     grave: grave(db, user, number),
