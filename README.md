@@ -17,40 +17,48 @@ Open http://127.0.0.1:8081 and sign in as that admin, who is also an editor. Inv
     stet release        # writes a release of the server, with the page in it, to out/
 
 ## What's proved
-About readings:
-- Each letter of the Polish alphabet is compared as its own capital, in its own place, so Ł is never L, and Ż, Ź and Z are three letters. This starts from the text once its spaces have been evened out and each separate accent has been joined to its letter, which is only tested.
-- Every length that was read gets its own lineup. In it, a character is settled exactly when someone read it and nobody read another, and a disagreement lists all that was read.
-- One spelling or year matches exactly when someone read each hoped-for character, and no reading has anything legible that contradicts it.
-- One spelling or year is ruled out exactly when something of its line is legible, and each legible reading either has the wrong length, or has the right one and there's a place where a character was read and nobody read the hoped-for one. Gaps alone never rule a name out.
-- A stone matches exactly when one of the family's spellings and one year in their range both do, each by itself, so nothing is pieced together from two. It's ruled out exactly when every spelling is, or every year is. A spelling is compared with each reading's surname, and a year with its year of birth or of death, whichever the family meant.
-- No two spellings or years with different characters can both be confirmed.
+### Readings
+These, and the rules for answers below, start from text whose spaces have been evened out, and whose separate accents have been joined to their letters. That step is only tested.
+- Each letter of the Polish alphabet is compared as its own capital, so Ł is never L, and Ż, Ź and Z are three letters.
+- Readings of each length are lined up by themselves. A character is settled exactly when someone read it and nobody read another. A disagreement lists all that was read.
+- A spelling or a year matches exactly when someone read each of its characters, and nothing legible in any reading contradicts it.
+- A spelling or a year is ruled out in just two cases. Either there are legible readings and none has its length, or those of its length have a place where a character was read and nobody read the hoped-for one. Gaps alone never rule a name out.
+- A stone matches exactly when one of the family's spellings and one year in their range both do. Nothing is pieced together from two spellings or two years. The year is that of birth or of death, whichever the family meant.
+- A stone is ruled out exactly when every spelling is, or every year is.
+- The same readings can't confirm two different spellings, or two different years.
 - Giving another spelling or a wider range never makes a stone's fit worse.
-- Dropping blanks and repeats from the other spellings loses no other one, and makes none up. That each blank and repeat is dropped, and that what's left is what gets saved, are only tested.
-- The readings that count are all those since the latest visit to a different grave, and none from before it. That's proved of the function that fetches them for every screen and for an answer. That each screen combines just those is only tested.
+- Tidying a family's other spellings drops nothing but blanks and repeats, and makes none up. That it drops all of those, and that the rest are saved, is only tested.
+- The readings that count are all those since the latest visit to a different grave, and none from before it. That each screen combines just those is only tested.
 
-About every change to the saved data, whichever call makes it. These are also checked as each change is saved, apart from who gives a role and that losing one is recorded. They say nothing of rows that an earlier release saved, and they take Stet's store on trust.
-- A request is saved in its family's name, under the next number, and never changes, so nobody can add a spelling later. Only they can withdraw it.
-- A request is refused if its account's last 50 were all saved in the past 24 hours. The figure of 50, and finding those requests, are only tested.
+### What can be saved
+These hold for every call that changes the data. They say nothing of what an earlier release saved, and they take Stet's store and sign-in on trust. All but the two about roles are also checked as each change is saved.
+- What a family asks is saved in their name, under the next number. It never changes, so nobody can add a spelling later. Only they can withdraw it.
+- An account can't ask again if its last 50 inquiries were all saved in the past 24 hours. The figure of 50, and finding those inquiries, are only tested.
 - Only an editor sends volunteers or answers. An answer never changes, and a closed inquiry stays closed.
-- "Confirmed" is only saved with a spelling and a year that its family gave, and that the readings that count match in full. No other answer names any. "Not a match" is only saved if those readings rule the stone out, as described above. Both start from the characters that the text was turned into.
-- An inquiry's visit number only goes up, by one, and only when an editor saves that visit's directions. Directions, and the choice of the same stone or a different grave, can only be changed for the visit that's open, and only until it has a reading.
-- A reading is its reader's own, is for the visit that's open, and is never changed or removed.
-- A reading never comes from the family, from an editor, or from someone who is on record as having been an editor since the inquiry came in.
-- Whoever loses the editor's or the admin's role is put on that record, for every inquiry so far, and the record is never removed or lowered. All this goes by account, so it can't tell that one person has two.
-- Only an admin gives either role, apart from the admin that ADMIN_EMAIL adds.
-- Directions are never saved if the search for the hoped-for spellings and years finds one. The search itself is only tested, as is that it covers them all, and what it misses is listed below.
-- Only an editor writes, changes or clears a cemetery's note.
-- A note is never saved if that search finds in it a spelling or a year of an inquiry that's with volunteers at its cemetery, and volunteers are never sent to a cemetery whose note has one of theirs.
+- "Confirmed" names a spelling and a year that the family gave, and that the readings that count match in full. No other answer names any.
+- "Not a match" is only saved if the readings that count rule the stone out.
+- An inquiry's visits are numbered in order, and each begins with an editor's directions. Those, and the choice of the same stone or a different grave, can only be changed for the open visit, and only until it has a reading.
+- A reading is its reader's own, is for the open visit, and is never changed or removed.
+- A reading never comes from the family, from an editor, or from someone who has been an editor since the inquiry came in. This goes by account, so it can't tell that one person has two.
 - Only an editor can set someone else's name.
+- Only an admin makes someone an editor or an admin, apart from the admin that ADMIN_EMAIL adds.
+- An editor or an admin who is made a volunteer or a family historian goes on record as having seen every inquiry so far. No change of role undoes that.
 
-About a cemetery's note. Which names are the same cemetery is only tested.
-- The call that saves one changes no inquiry, visit, reading or answer, and no other cemetery's note.
-- A grave that's waiting for a volunteer's reading is sent with the current note of the cemetery in its directions, if there is one. Any other grave is sent with none.
+### Directions and a cemetery's note
+The app searches both for the hoped-for spellings and years. It's proved that nothing is saved if it finds one, but not that it always finds them. The search is only tested, and its known misses are listed below. Which names are the same cemetery is only tested too.
+- Directions aren't saved if the search finds one of that inquiry's spellings or years.
+- A note isn't saved if the search finds a spelling or a year of any inquiry that's with volunteers at its cemetery. Nor are volunteers sent to a cemetery if the search finds one of that inquiry's in its note.
+- Only an editor writes, changes or clears a note.
+- Saving a note changes no inquiry, visit, reading or answer, and no other cemetery's note.
+- A volunteer who opens a grave that's waiting for their reading gets the current note of the cemetery in its directions, if it has one. Any other grave comes with no note. Which graves are waiting, and which note an editor is shown, are only tested.
 
-About what people are sent:
-- The volunteers' three calls never open a request or an answer, and only the one that opens a grave opens readings. The compiler checks this.
-- Opening a grave gives the same reply or refusal whatever any family wrote or was told, their spellings and range included, and so does opening an inquiry, for anyone but its own family. This says nothing of the editors' calls, or of how long a reply takes.
-- A grave only shows readings from visits up to one on which that volunteer has saved their own, and none that were set aside. The function that fetches them gives only that inquiry's. Those that fetch a family's readings, and the number set aside, give none until they've been answered.
+### What people are sent
+These are about the server's replies to families and volunteers. They say nothing of the editors' calls, or of how long a reply takes.
+- Listing the graves, opening one and saving a reading never look at what a family wrote or was told. Of those, only opening a grave looks at what was read.
+- A volunteer who opens a grave gets the same reply or refusal, whatever any family wrote or was told. That doesn't cover what an editor puts in the directions or the note, and the editor's form starts with the cemetery and grave that the family typed.
+- Someone who tries to open another family's inquiry learns nothing of what that family wrote or was told.
+- A volunteer sees a visit's readings only once they've saved their own for that inquiry, on that visit or a later one. Readings that were set aside aren't sent to them.
+- A family isn't given the readings, or the number set aside, until they've been answered. That's proved of the two functions that fetch those, and only tested of the reply as a whole.
 
 ## What's only tested
 - That a letter of any other alphabet keeps its accent marks too. The test tries every letter in Unicode.
