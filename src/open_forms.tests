@@ -1,9 +1,9 @@
 // What happens to a form that's open while someone else changes what it rests on.
 import test_tabs { BrowserTab, css, role }
-import server/scenarios { TestClient, becomes_true }
+import server/scenarios { TestClient, becomes_true, wait }
 import ../share/brief { Brief }
 import ../share/destination { Destination }
-import ../share/request { Plot }
+import ../share/request { Note, Plot }
 import ./account { joined, sign_in_by_form, signed_in }
 import ./desk { as_seen, brief_with, grave_to_visit, request_visit }
 import ./inquiries { asking_for }
@@ -16,9 +16,13 @@ pub fn send_to_plot(editor: TestClient, number: Int, plot: Plot, destination: De
   editor.send(Server.desk.send_volunteers(as_seen(editor, number), brief, destination))
 }
 
-fn end_session(tab: BrowserTab, id: Text) {
+fn disable_and_enable(id: Text) {
   admin = signed_in("admin")
   for is_disabled in [true, false] { admin.send(Server.people.set_disabled(id, is_disabled)) }
+}
+
+fn end_session(tab: BrowserTab, id: Text) {
+  disable_and_enable(id)
   expect becomes_true(1m, () => tab.is_visible("Your session has ended."))
 }
 
@@ -88,5 +92,158 @@ test "after signing in again, an editor doesn't confirm past a new reading"
     tab.click("Send answer")
     tab.click("Send")
     expect admin.send(Server.desk.one(number)).answer?.finding == :confirmed
+  })
+}
+
+// ## Any form, any change, and any way for the page to hear of it
+
+table Form   | field: Str              | typed: Str     | accept: Str? {
+  reading    | "Surname"               | "NOW??"        | "Save"
+  directions | "Directions"            | "Take a torch" | none
+  answer     | "Message to the family" | "It's gone."   | "Send"
+}
+
+// Bo opens the form and fills it in. Returns the tab, and Bo's id.
+fn Form.open(self, number: Int) -> (BrowserTab, Text) {
+  (bo, id) = invited("bo", if self is :reading { :volunteer } else { :editor })
+  tab = bo.open_tab(if self is :reading { "/graves/{number}" } else { "/desk/{number}" })
+  @fill_in(tab)
+  (tab, id)
+}
+
+fn Form.fill_in(self, tab: BrowserTab) {
+  if self is :answer {
+    tab.click(role(:tab, "Answer the family"))
+    tab.click(role(:radio, "Couldn't be read"))
+  }
+
+  tab.type(@field, @typed)
+}
+
+fn Form.press_save(self, tab: BrowserTab) {
+  tab.click(match self {
+    :reading => css("#reading .primary")
+    :directions => css("form:has([name=directions]) .primary")
+    :answer => "Send answer"
+  })
+
+  if @accept is some(label) { tab.click(label) }
+  reconnect(tab)
+}
+
+// A save that was pressed offline is then sent, before the page has heard any news.
+fn reconnect(tab: BrowserTab) {
+  tab.set_network(:ok)
+  wait(10s)
+}
+
+fn Form.is_saved(self, editor: TestClient) -> Bool {
+  case = editor.send(Server.desk.one(1))
+  match self {
+    :reading => case.readings.any(it => it.inscription.surname == @typed)
+    :directions => case.standing.brief?.directions == @typed
+    :answer => case.answer is not none
+  }
+}
+
+fn Form.expect_one_stop(self, tab: BrowserTab, editor: TestClient) {
+  @press_save(tab)
+  expect not @is_saved(editor)
+  expect was_stopped(tab) and tab.value(@field) == @typed
+  @press_save(tab)
+  expect @is_saved(editor)
+}
+
+type Change = nothing | directions | new_reading | new_visit
+
+fn Change.make(self, editor: TestClient) {
+  if self is :directions { request_visit(editor, 1, directions: "Behind the oak") }
+  if self is :new_reading | :new_visit { read_stone(volunteer("cy"), 1, "?????") }
+  if self is :new_visit { send_to_plot(editor, 1, "Grave 9", :different_grave) }
+}
+
+// One volunteer's reading doesn't rest on another's.
+table Form.rests_on(self, change: Change) -> Bool {
+  _        | :nothing     => false
+  :reading | :new_reading => false
+  _        | _            => true
+}
+
+type News =
+  | arrives
+  | comes_with_the_save
+  | comes_with_a_sign_in
+  | arrives_before_a_sign_in
+  | comes_with_a_sign_in_after_a_press
+  | comes_with_a_saved_note
+
+test "a save is stopped once if what it rests on has changed, and otherwise not at all"
+    with scenarios, test_tabs {
+  set_time_limit(3m)
+  (form, change, news) = (each(Form.all), each(Change.all), each(News.all))
+  if form is :reading and news is :comes_with_a_saved_note { return }
+  play(() => {
+    (number, admin) = (grave_to_visit(joined("ann")), signed_in("admin"))
+    (tab, id) = form.open(number)
+    match news {
+      :arrives | :arrives_before_a_sign_in => {}
+      :comes_with_a_sign_in => end_session(tab, id)
+      else => tab.set_network(:offline)
+    }
+
+    change.make(admin)
+    wait(15s)
+    if news is :arrives_before_a_sign_in { end_session(tab, id) }
+    if news is :comes_with_a_sign_in_after_a_press { disable_and_enable(id) }
+    if news is :comes_with_a_saved_note {
+      tab.type("Cemetery note", "Ring first.")
+      tab.click("Save note")
+      reconnect(tab)
+    }
+
+    if news is :comes_with_a_sign_in_after_a_press { form.press_save(tab) }
+    if news is not :arrives | :comes_with_the_save | :comes_with_a_saved_note {
+      sign_in_by_form(tab, "bo", "a-password")
+    }
+
+    if form.rests_on(change) { return form.expect_one_stop(tab, admin) }
+    form.press_save(tab)
+    expect form.is_saved(admin)
+  })
+}
+
+// They may have followed the directions that were shown in between.
+test "a change that was shown stops a save, even if it has been undone" with scenarios, test_tabs {
+  form = each(Form.all)
+  play(() => {
+    (number, admin) = (grave_to_visit(joined("ann")), signed_in("admin"))
+    tab = form.open(number).0
+    for directions in ["Behind the oak", ""] {
+      request_visit(admin, number, directions: Note(directions))
+      wait(15s)
+    }
+
+    form.expect_one_stop(tab, admin)
+  })
+}
+
+test "an editor's own directions don't stop their next save, but what follows them does"
+    with scenarios, test_tabs {
+  (form, change) = (each(Form.directions, Form.answer), each(Change.all))
+  play(() => {
+    (number, admin) = (grave_to_visit(joined("ann")), signed_in("admin"))
+    tab = form.open(number).0
+    tab.click(role(:tab, "Correct the directions"))
+    tab.type("Directions", "By the wall")
+    tab.set_network(:late_reply(3s))
+    tab.click(role(:button, "Correct the directions"))
+    expect becomes_true(2s, () => as_seen(admin, number).value.brief?.directions == "By the wall")
+    change.make(admin)
+    wait(15s)
+
+    form.fill_in(tab)
+    if form.rests_on(change) { return form.expect_one_stop(tab, admin) }
+    form.press_save(tab)
+    expect form.is_saved(admin)
   })
 }
