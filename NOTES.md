@@ -64,6 +64,11 @@ The brief is silent on these. Each line says what the app does until the owner d
 18. Saving a note starts no visit, changes no reading, fit or answer, and doesn't stop a volunteer
     from saving what they're typing.
 
+### Open forms
+19. If what a reading, directions or an answer rest on changes while the form is open, the first save
+    is stopped, with the reason and the typing kept. That holds whether or not the person signed in
+    again, or saved something else, meanwhile.
+
 ## Other rules that people will notice
 - A family gives either the year of birth or the year of death, which can't be in the future.
   Volunteers read both, and aren't told which one matters.
@@ -119,6 +124,7 @@ The brief is silent on these. Each line says what the app does until the owner d
   reading of a different grave isn't a second look.
 - If the directions change while a volunteer is typing, their first save is stopped. If they come
   back to the page after the change, what they'd typed is quoted, and isn't put back in the form.
+- A change that has been undone only stops a save if the page showed it.
 - A visit stays open to every volunteer until the editor answers or asks for another. They can see
   how many readings it has.
 - While a volunteer is wanted for another visit, the earlier readings are hidden from them.

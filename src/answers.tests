@@ -81,7 +81,7 @@ test "an editor needn't confirm a match from two places that were said to be one
     number = grave_to_visit(ann)
     read_stone(volunteer("bo"), number, "NOWAK", died: "????")
     elsewhere = Brief { ..brief_with("The plots were renumbered."), plot: "Section 9" }
-    editor.send(Server.desk.send_volunteers(as_seen(editor, number), elsewhere, :same_stone))
+    _ = editor.send(Server.desk.send_volunteers(as_seen(editor, number), elsewhere, :same_stone))
     tab = editor.open_tab("/desk/{number}")
     expect tab.count(css("#places")) == 0
     read_stone(volunteer("cy"), number, "?????", died: "1912")

@@ -26,7 +26,7 @@ pub fn send_to(
   destination: Destination = :same_stone,
 ) {
   brief = Brief { ..brief_with(""), cemetery }
-  editor.send(Server.desk.send_volunteers(as_seen(editor, number), brief, destination))
+  _ = editor.send(Server.desk.send_volunteers(as_seen(editor, number), brief, destination))
 }
 
 fn note_on(editor: TestClient, number: Int) -> CemeteryNote? {

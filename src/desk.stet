@@ -95,6 +95,7 @@ fn undecided(db: State, staff: Staff, seen: Seen<Standing>) -> Inquiry {
 }
 
 // Asks for a new visit. If nobody has been on the latest one yet, this corrects that instead.
+// Returns the standing as it was saved, so that the page can tell this change from anyone else's.
 export mutation send_volunteers(
   staff: Staff,
   edit db: State,
@@ -102,7 +103,7 @@ export mutation send_volunteers(
   seen: Seen<Standing>,
   brief: Brief,
   destination: Destination,
-) {
+) -> Standing {
   number = seen.value.number
   inquiry = undecided(db, staff, seen)
   hope = access.any_request(db, staff, number).request.hope
@@ -111,7 +112,9 @@ export mutation send_volunteers(
   is_correction = inquiry.visit > 0 and db.reading_count(number, inquiry.visit) == 0
   visit = if is_correction { inquiry.visit } else { inquiry.visit + 1 }
   db.visits.put((number, visit), Visit { brief, requested_at: tx.now, destination })
-  db.inquiries.put(number, Inquiry { stage: :visiting, visit, changed_at: tx.now })
+  sent = Inquiry { stage: :visiting, visit, changed_at: tx.now }
+  db.inquiries.put(number, sent)
+  standing(db, number, sent)
 }
 
 fn check_gives_nothing_away(brief: Brief, hope: Hope) {

@@ -24,7 +24,7 @@ pub fn request_visit(
   directions: Note = "",
   destination: Destination = :same_stone,
 ) {
-  editor.send(
+  _ = editor.send(
     Server.desk.send_volunteers(as_seen(editor, number), brief_with(directions), destination)
   )
 }

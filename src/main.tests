@@ -202,7 +202,7 @@ test "however a volunteer comes back to changed directions, one press doesn't sa
     tab.type("Surname", "NOW??")
     if comeback is :goes_back { tab.click("Graves") }
     if not has_heard { tab.set_network(:offline) }
-    editor.send(Server.desk.send_volunteers(as_seen(editor, number), second, :same_stone))
+    _ = editor.send(Server.desk.send_volunteers(as_seen(editor, number), second, :same_stone))
     wait(20s)
     tab.set_network(:ok)
     match comeback {

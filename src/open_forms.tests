@@ -13,7 +13,7 @@ import ./visits { read_stone, volunteer }
 
 pub fn send_to_plot(editor: TestClient, number: Int, plot: Plot, destination: Destination) {
   brief = Brief { ..brief_with(""), plot }
-  editor.send(Server.desk.send_volunteers(as_seen(editor, number), brief, destination))
+  _ = editor.send(Server.desk.send_volunteers(as_seen(editor, number), brief, destination))
 }
 
 fn disable_and_enable(id: Text) {

@@ -17,7 +17,7 @@ import ./visits { carving, errand, read_stone, surnames_shown, volunteer }
 
 fn send_elsewhere(editor: TestClient, number: Int, destination: Destination) {
   brief = Brief { ..brief_with(""), plot: "Section 9" }
-  editor.send(Server.desk.send_volunteers(as_seen(editor, number), brief, destination))
+  _ = editor.send(Server.desk.send_volunteers(as_seen(editor, number), brief, destination))
 }
 
 // The fit and the count of readings, as the editors' list has them.

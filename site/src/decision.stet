@@ -1,5 +1,4 @@
 // Where an editor decides between answering and sending volunteers.
-import calls
 import widgets/dialog
 import widgets/tabs
 import widgets/toasts
@@ -9,13 +8,14 @@ import ../../share/request { Cemetery, Match }
 import ../../src/cemeteries
 import ../../src/desk { Case }
 import ./answer { AnswerForm, Reply }
+import ./basis { resting_on }
 import ./brief_form { BriefForm, VisitPlan }
 import ./note_form { NoteForm }
 
 type Choice = answer | visit
 
 pub view Decision(case: Case, fit: Fit, full_match: Match?) {
-  live decision = calls.deciding_on(case.standing)
+  live decision = resting_on(case.standing)
   var choice = if case.standing.reading_count > 0 { Choice.answer } else { Choice.visit }
 
   // A cemetery whose note stopped volunteers from being sent. No other inquiry may be there to
@@ -23,7 +23,10 @@ pub view Decision(case: Case, fit: Fit, full_match: Match?) {
   var cemetery_to_reword: Cemetery? = none
 
   fn send_volunteers(plan: VisitPlan) {
-    await Server.desk.send_volunteers(@decision.seen, plan.brief, plan.destination) catch e {
+    await @decision.save(seen => {
+      saved = await Server.desk.send_volunteers(seen, plan.brief, plan.destination)
+      @decision.start_from(saved)
+    }) catch e {
       if e.code == telling_note { @cemetery_to_reword = plan.brief.cemetery }
       fail e
     }
@@ -40,7 +43,7 @@ pub view Decision(case: Case, fit: Fit, full_match: Match?) {
     }
 
     if await dialog.confirm(question, detail: detail, accept: "Send") {
-      await Server.desk.answer(@decision.seen, reply.finding, reply.message)
+      await @decision.save(seen => await Server.desk.answer(seen, reply.finding, reply.message))
       toasts.show("The answer has been sent.", kind: :success)
     }
   }

@@ -1,5 +1,4 @@
 // The form in which a volunteer types what they can read, beside a stone that shows it.
-import calls
 import widgets/dialog
 import ../../share/collation { Lineup, line_up }
 import ../../share/inscription { Inscription, Line }
@@ -7,12 +6,13 @@ import ../../share/lettering { carved, spelled }
 import ../../share/request { Note }
 import ../../share/stone { Stone }
 import ../../src/visits { Errand }
+import ./basis { resting_on }
 import ./headstone { Headstone }
 import ./layout { Field }
 import ./letter_field { LetterField }
 
 pub view ReadingForm(errand: Errand) {
-  live decision = calls.deciding_on(errand)
+  live decision = resting_on(errand)
 
   // The page only puts typing back in a form with the same key, so it can't come back under other
   // directions. If they change while the form is open, `decision` stops the save.
@@ -24,7 +24,7 @@ pub view ReadingForm(errand: Errand) {
 
   fn save(inscription: Inscription, remarks: Note) {
     if inscription.is_blank() or await is_sure(inscription) {
-      await Server.visits.save_reading(@decision.seen, inscription, remarks)
+      await @decision.save(seen => await Server.visits.save_reading(seen, inscription, remarks))
     }
   }
 
