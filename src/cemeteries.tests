@@ -4,10 +4,12 @@ import server/scenarios { TestClient, anonymous, kill, start, wait }
 import ../share/brief { Brief }
 import ../share/destination { Destination }
 import ../share/fit { Fit }
+import ../share/lettering { Surname }
+import ../share/request { Note, Plot }
 import ../share/typed_request { TypedRequest }
 import ./account { joined, signed_in }
 import ./answers { answer }
-import ./desk { as_seen, brief_with }
+import ./desk { as_seen, brief_with, grave_to_visit }
 import ./inquiries { asking_for }
 import ./main { play }
 import ./people { invited }
@@ -322,6 +324,35 @@ test "a note can't have a spelling or a year of any inquiry that's with voluntee
     ann.send(Server.inquiries.withdraw(4))
     tab.click("Save note")
     expect note_on(editor, 1) == note
+  })
+}
+
+test "a quoted reading is refused in the directions, the plot and the note, unless it shows little"
+    with scenarios {
+  (surname, text, quoted) = each<(Surname, Text, Text?)>(
+    ("Nowak-Kowalska", "Last read as NOW?K?KOWAL?KA. Please look again.", "NOW?K?KOWAL?KA"),
+    ("O'Brien", "O?BR?EN", "O?BR?EN"),
+    ("Weißmann", "WEI?MANN", "WEI?MANN"),
+    ("Nowak", "Last read as 19?2r.", "19?2"),
+    ("Nowak-Kowalska", "N???K?????????", none),
+    ("Nowak", "Last read as ????? and 1???r.", none),
+    ("Nowak", "Is the gate open? Row 1, grave 9.", none),
+  )
+
+  play(() => {
+    (number, editor) = (grave_to_visit(joined("ann"), surname: surname), signed_in("admin"))
+    var replies = [brief_with(Note(text)), Brief { ..brief_with(""), plot: Plot(text) }].map(
+      brief => {
+        editor.post_call(Server.desk.send_volunteers(as_seen(editor, number), brief, :same_stone))
+      }
+    )
+
+    writing = Server.cemeteries.save_note(tarnow, Edit.of<CemeteryNote>("", CemeteryNote(text)))
+    replies.push(editor.post_call(writing))
+    for reply in replies {
+      expect reply.status() == if quoted is none { 200 } else { 400 }
+      if quoted is some(stretch) { expect reply.contains("“{stretch}” would tell volunteers") }
+    }
   })
 }
 
