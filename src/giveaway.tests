@@ -1,4 +1,6 @@
-import ../share/lettering { Surname, Year }
+import ../share/collation { line_up }
+import ../share/fit
+import ../share/lettering { Surname, Year, carved }
 
 fn found(surname: Surname, text: Str) -> Text? {
   find(text, Hope { surname, event: :died, year: 1912 })
@@ -188,6 +190,66 @@ test "any surname and year are found when spaced out, run in, underlined or give
     var worn = copy whole
     worn[gap_at % worn.size] = "?"
     expect find("Is it {worn.join("")}?", hope) is not none
+  }
+}
+
+// How a family may type a character, and how a volunteer who can read it may.
+const typings: List<(Text, Text)> = [
+  ("n", "N"), ("o", "o"), ("w", "W"), ("ż", "Z\u{307}"), ("ł", "Ł"), ("ß", "ẞ"), ("ĳ", "Ĳ"),
+  ("ŉ", "ŉ"), ("й", "Й"), ("ς", "Σ"), ("ש", "ש"), ("한", "한"),
+  ("-", "-"), ("-", " – "), (" - ", "‑"), ("'", "’"), ("ʼ", "'"), (" ", " "), (" ", "\n\u{a0}"),
+]
+
+data Carving { typing: u8, wear: u8 }
+type Carvings = List<Carving> where 1 <= it.size <= 40
+
+// This asks the desk's own comparison what fits, and knows nothing of how the search works.
+fn gives_away(reading: Str, hoped: Str) -> Bool {
+  characters = carved(reading)
+  fit.line_fit(line_up([copy characters]), carved(hoped)) is :possible
+    and 2 * characters.count(it => it != '?') > characters.size
+}
+
+test "any reading that could fit a spelling and shows most of it is found, whatever is next to it" (
+  carvings: Carvings,
+  before: Text,
+  after: Text,
+) {
+  var name = "", reading = ""
+  for carving in carvings {
+    (asked, read_as) = typings[Int(carving.typing) % typings.size]
+    name.add(asked)
+    reading.add(if carving.wear % 3 == 1 { "?" } else { read_as })
+  }
+
+  spelling = Surname.of(name) else return
+  if not gives_away(reading, spelling) { return }
+  for hope in [
+    Hope { surname: spelling, event: :died, year: 1912 },
+    Hope { surname: "Schmidt", event: :died, year: 1912, other_spellings: [spelling] },
+  ] {
+    for next in ["", " ", "x", "7", "?", "-"] {
+      expect find("{before}{next}{reading}{next}{after}", hope) is not none
+    }
+  }
+}
+
+fn with_gaps(whole: Str, gaps: Int) -> Text {
+  var worn = ""
+  for i, character in whole.chars.list() {
+    worn.push_char(if (gaps >> i) & 1 == 1 { '?' } else { character })
+  }
+
+  worn
+}
+
+test "a reading that's run into other text is found just if it shows more than half" {
+  hope = Hope { surname: "Weißmann", event: :died, year: 1912, give_or_take: 1 }
+  for whole in ["WEIßMANN", "1911", "1912", "1913"] {
+    for gaps in 1..(1 << whole.char_count()) {
+      reading = with_gaps(whole, gaps)
+      expect (find("zm{reading}r.", hope) is not none) == gives_away(reading, whole)
+    }
   }
 }
 
