@@ -25,7 +25,9 @@ The brief is silent on these. Each line says what the app does until the owner d
 1. A volunteer never sees the spellings or years that someone else gave, nor how many there are, nor
    their message or answer.
 2. Directions for volunteers never have any of the spellings as a word, or any year in the range as
-   a number. Nor does the cemetery's note, while the inquiry is with volunteers.
+   a number. Nor do they quote a reading: a stretch of text that has a ?, would be a spelling or a
+   year with its gaps filled, and shows more than half of it, whatever stands next to it. The same
+   goes for the cemetery's note, while the inquiry is with volunteers.
 3. A volunteer sees the readings from a visit only after saving their own, on that visit or a later
    one. An inquiry's visits are numbered in order, and once a visit has a reading, its directions
    never change, nor whether it was to the same stone or a different grave.

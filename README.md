@@ -83,7 +83,10 @@ A cemetery's note gets the same check. The editor has to watch for these:
 - In a note, the name or year of an inquiry that has closed, or that isn't with volunteers at that cemetery. A volunteer may also notice which word was taken out of a note just before a new grave appeared.
 - A hint, a translation, another inquiry's name or year, or a quoted reading that differs from the name or year, or shows no more than half of it.
 - A spelling or an alphabet that the family didn't give, as in "Nowack" for Nowak, "Mueller" for Müller or "Kowalski" for Ковальскій.
-- A name that's broken up or run into another word with no capital, as in "No wak" or "jannowak", and a longer name that's made from it, such as "Nowakowski".
+- A name that's broken up, as in "No wak", and a longer name that's made from it, such as "Nowakowski".
+- A name that's run into another word, unless a small letter and then a capital show the join. So "JanNowak" is found, but not "JNowak", "ŚPNowak", "NOWAKJan" or "jannowak".
+- A year or a reading that's spaced out, as in "1 9 1 2" or "N O W ? K".
+- A name that's encoded in a link, as in "Wi%C5%9Bniewska", or that's on the linked page.
 - An irregular Polish form, such as "Chrztu" for Chrzest, and the endings of other languages, apart from the English plural.
 - A part of a double name that has only one or two letters.
 - A year that's shortened, in words, in Roman numerals or inside a number that doesn't have eight digits, as in "'12" or "191203".

@@ -3,6 +3,7 @@
 import text_search
 import unicode
 import ../share/brief { Brief }
+import ../share/lettering { carved, spelled }
 import ../share/request { Hope }
 
 // The endings that a surname takes in Polish. Here and below, letters are written without their
@@ -63,7 +64,9 @@ pub fn find(text: Str, hope: Hope) -> Text? {
     if find_year(written, years) is some(number) { return number }
   }
 
-  find_with_gaps(cleaned, parts + years)
+  if find_word_with_gaps(cleaned, parts + years) is some(word) { return word }
+  if find_reading(text, hope) is some(reading) { return reading }
+  if cleaned == text { none } else { find_reading(cleaned, hope) }
 }
 
 // Text that's pasted from a web page may have soft hyphens, stress marks, or letters and digits in
@@ -126,8 +129,37 @@ fn find_year(text: Str, years: [Text]) -> Text? {
   none
 }
 
-// An editor who asks for another visit may quote a reading, as in "NOW?K".
-fn find_with_gaps(text: Str, secrets: [Text]) -> Text? {
+// An editor who asks for another visit may quote a reading, as in "NOW?K". This finds any stretch
+// that has a ?, would be a spelling or a year with its gaps filled, and shows more than half of it.
+// It goes by the characters that a reading is compared by, so a ? may be a hyphen, a space or a ß.
+fn find_reading(text: Str, hope: Hope) -> Text? {
+  if not text.has('?') { return none }
+  characters = carved(text)
+  written = each_plain(characters)
+  for candidate in hope.candidates(:surname) + hope.candidates(hope.year_line()) {
+    hoped = each_plain(candidate)
+    for end in hoped.size..=written.size {
+      start = end - hoped.size
+      if is_telling_copy(written[start..end], hoped) { return spelled(characters[start..end]) }
+    }
+  }
+
+  none
+}
+
+fn each_plain(characters: [Char]) -> List<Text> { characters.map(it => plain("{it}")) }
+
+fn is_telling_copy(stretch: [Text], hoped: [Text]) -> Bool {
+  var gaps = 0
+  for i, character in stretch {
+    if character == "?" { gaps += 1 } else if character != hoped[i] { return false }
+  }
+
+  gaps > 0 and 2 * gaps < hoped.size
+}
+
+// A word by itself may also be the start of a reading, or half of a double name's.
+fn find_word_with_gaps(text: Str, secrets: [Text]) -> Text? {
   for word in unicode.split_where(text, it => not (is_in_word(it) or it.is_digit() or it == '?')) {
     if word.has('?') and secrets.any(secret => shows_most_of(plain(word), secret)) { return word }
   }

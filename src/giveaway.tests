@@ -151,6 +151,12 @@ test "a name or year that's in plain sight is found, however it's set out" {
   expect found("O'Brien", "Oʼbrien") is not none and found("OʼBrien", "O'Brien") is not none
 }
 
+test "a reading is found without its accents, in another style, cut short or as half a name" {
+  text =
+    each("xWISN?EWSKA-KOWALSKAx", "zm19？2r", "xWIŚ\u{ad}N?EWSKA?KOWAL?KAx", "WIŚNIE?", "KOWAL?KA")
+  expect found("Wiśniewska-Kowalska", text) is not none
+}
+
 type Letter = Int where 0 <= it < 32
 type Letters = List<Letter> where 1 <= it.size <= 40
 
@@ -299,10 +305,24 @@ test "a surname in any alphabet is found in capitals" {
 // README.md lists these. If the search learns to find one, take it out of both places.
 test "what the search is known to miss" {
   for (surname, text) in [
-    ("Nowak", "Nowack"), ("Müller", "Mueller"), ("Ковальскій", "Kowalski"),
-    ("Nowak", "No wak"), ("Nowak", "jannowak"), ("Nowak", "Nowakowski"),
-    ("Chrzest", "Chrztu"), ("Ковальскій", "Ковальского"), ("Oś-Nowak", "Oś"),
-    ("Nowak", "'12"), ("Nowak", "MCMXII"), ("Nowak", "191203"),
+    ("Nowak", "Nowack"),
+    ("Müller", "Mueller"),
+    ("Ковальскій", "Kowalski"),
+    ("Nowak", "No wak"),
+    ("Nowak", "jannowak"),
+    ("Nowak", "Nowakowski"),
+    ("Nowak", "JNowak"),
+    ("Nowak", "ŚPNowak"),
+    ("Nowak", "NOWAKJan"),
+    ("Nowak", "1 9 1 2"),
+    ("Nowak", "N O W ? K"),
+    ("Wiśniewska", "https://graves.example/Wi%C5%9Bniewska"),
+    ("Chrzest", "Chrztu"),
+    ("Ковальскій", "Ковальского"),
+    ("Oś-Nowak", "Oś"),
+    ("Nowak", "'12"),
+    ("Nowak", "MCMXII"),
+    ("Nowak", "191203"),
   ] {
     expect found(Surname(surname), text) is none
   }
