@@ -1,7 +1,7 @@
 import test_tabs { BrowserTab, css, role }
 import server/scenarios { TestClient, wait }
 import ../share/lettering { Surname, Year }
-import ../share/request { Note }
+import ../share/request { Note, Plot }
 import ../share/typed_request { TypedRequest }
 import ./account { joined, signed_in }
 import ./answers { answer, stone_read_as }
@@ -27,6 +27,11 @@ pub fn request_visit(
   _ = editor.send(
     Server.desk.send_volunteers(as_seen(editor, number), brief_with(directions), destination)
   )
+}
+
+pub fn send_to_plot(editor: TestClient, number: Int, plot: Plot, destination: Destination) {
+  brief = Brief { ..brief_with(""), plot }
+  _ = editor.send(Server.desk.send_volunteers(as_seen(editor, number), brief, destination))
 }
 
 // Has a family ask about a grave and the admin send volunteers. Returns the inquiry's number.
@@ -340,6 +345,39 @@ test "another visit starts at the same stone, and a changed place makes the edit
     tab.click(role(:radio, choice.label))
     tab.click(role(:button, "Ask for another visit"))
     expect destinations(editor, number) == [:same_stone, choice] and chosen(tab) == [choice]
+  })
+}
+
+// "Grave 7" has one reading, and the editor has the form for another visit open.
+fn after_grave_seven(editor: TestClient) -> BrowserTab {
+  number = joined("ann").send(Server.inquiries.ask(asking_for("Nowak", 1912)))
+  send_to_plot(editor, number, "Grave 7", :same_stone)
+  read_stone(volunteer("bo"), number, "NOW??")
+  tab = editor.open_tab("/desk/{number}")
+  tab.click(role(:tab, "Ask for another visit"))
+  tab
+}
+
+test "a changed plot clears a click on the same stone, but not one on a different grave"
+    with scenarios, test_tabs {
+  choice = each(Destination.all)
+  play(() => {
+    editor = signed_in("admin")
+    tab = after_grave_seven(editor)
+    tab.click(role(:radio, choice.label))
+    tab.type("Directions", "Take a torch")
+    expect chosen(tab) == [choice]
+
+    tab.type("Section, row and grave", "Grave 9")
+    if choice is :same_stone {
+      expect chosen(tab).is_empty()
+      tab.click(role(:button, "Ask for another visit"))
+      expect destinations(editor, 1).size == 1
+      tab.click(role(:radio, choice.label))
+    }
+
+    tab.click(role(:button, "Ask for another visit"))
+    expect destinations(editor, 1) == [:same_stone, choice]
   })
 }
 

@@ -1,20 +1,13 @@
 // What happens to a form that's open while someone else changes what it rests on.
 import test_tabs { BrowserTab, css, role }
 import server/scenarios { TestClient, becomes_true, wait }
-import ../share/brief { Brief }
-import ../share/destination { Destination }
-import ../share/request { Note, Plot }
+import ../share/request { Note }
 import ./account { joined, sign_in_by_form, signed_in }
-import ./desk { as_seen, brief_with, grave_to_visit, request_visit }
+import ./desk { as_seen, grave_to_visit, request_visit, send_to_plot }
 import ./inquiries { asking_for }
 import ./main { play }
 import ./people { invited }
 import ./visits { read_stone, volunteer }
-
-pub fn send_to_plot(editor: TestClient, number: Int, plot: Plot, destination: Destination) {
-  brief = Brief { ..brief_with(""), plot }
-  _ = editor.send(Server.desk.send_volunteers(as_seen(editor, number), brief, destination))
-}
 
 fn disable_and_enable(id: Text) {
   admin = signed_in("admin")
