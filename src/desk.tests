@@ -381,6 +381,72 @@ test "a changed plot clears a click on the same stone, but not one on a differen
   })
 }
 
+table PlaceField | label: Str               | first: Str               | second: Str | third: Str {
+  cemetery       | "Cemetery and town"      | "Stary Cmentarz, Tarnów" | "Powązki"   | "Lublin"
+  plot           | "Section, row and grave" | "Grave 7"                | "Grave 9"   | "Grave 8"
+}
+
+fn PlaceField.texts(self) -> List<Text> { [@first, @second, @third] }
+
+type Pick = Int where 0 <= it < 3
+
+type FormStep =
+  | click(Destination)
+  | retype(PlaceField, Pick)
+  | add_directions
+  | reload
+  | another_editor_sends(Pick, Destination)
+
+// A scene only gets a few runs, so each has many steps.
+type FormSteps = List<FormStep> where 40 <= it.size <= 60
+
+fn place_in(tab: BrowserTab) -> List<Text> { PlaceField.all.map(field => tab.value(field.label)) }
+
+fn expect_choice_follows_place(steps: [FormStep]) {
+  play(() => {
+    editor = signed_in("admin")
+    tab = after_grave_seven(editor)
+    var clicked: Destination? = none
+    var saved_place = place_in(tab), saved_choice = Destination.same_stone
+    for step in steps {
+      place = place_in(tab)
+      match step {
+        :click(choice) => {
+          tab.click(role(:radio, choice.label))
+          clicked = choice
+        }
+        :retype(field, pick) => tab.type(field.label, field.texts()[pick])
+        :add_directions => tab.type("Directions", "Take a torch")
+        :reload => {
+          tab.reload()
+          tab.click(css("[role=tab]:last-of-type"))
+
+          // The page may have started the form afresh.
+          if place_in(tab) == saved_place and chosen(tab) == [saved_choice] { clicked = none }
+        }
+        :another_editor_sends(pick, choice) => {
+          saved_place[1] = PlaceField.plot.texts()[pick]
+          saved_choice = choice
+          send_to_plot(editor, 1, Plot(saved_place[1]), choice)
+          wait(15s)
+        }
+      }
+
+      if place_in(tab) != place and clicked == :same_stone { clicked = none }
+      usual = if place_in(tab) == saved_place { some(saved_choice) } else { none }
+      expected = if clicked is none { usual } else { clicked }
+      expect chosen(tab) == Destination.all.filter(it => it == expected)
+    }
+  })
+}
+
+test "the same stone is only ever ticked for the place that it was chosen or saved for" (
+  steps: FormSteps,
+) with scenarios, test_tabs {
+  set_time_limit(5m)
+  expect_choice_follows_place(steps)
+}
+
 test "a correction starts at the saved choice, and the next visit at the same stone"
     with scenarios, test_tabs {
   play(() => {
