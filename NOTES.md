@@ -117,7 +117,8 @@ The brief is silent on these. Each line says what the app does until the owner d
 - For each visit after the first, the editor says whether it's to the same stone or a different
   grave, and can correct that like the directions. The form starts at the same stone, or for a
   correction at what was saved. A changed cemetery or plot clears that, so the editor has to choose.
-  Visits that an earlier release saved are to the same stone.
+  It also clears a click on "The same stone", whichever editor changed it, but not one on "A
+  different grave". Visits that an earlier release saved are to the same stone.
 - A different grave sets aside all the earlier readings. Going back to an earlier grave is another
   change of grave, and doesn't bring its readings back.
 - Only editors see readings that were set aside, each by itself. With its answer, the family is told

@@ -76,6 +76,7 @@ These are about the server's replies to families and volunteers. They say nothin
 - The form only suggests regular Polish forms, by a name's last letters. Irregular forms have to be typed, such as Wróblowa for Wróbel or Sikorzyna for Sikora, and some suggestions won't be good Polish.
 - If the form for asking is reloaded after a suggestion has been ticked, what was typed is quoted in a notice, and isn't put back in its fields.
 - If an editor reloads after another has changed the note, or the inquiry moves to another cemetery while they type, what they'd typed is quoted in a notice, and isn't put back in the field.
+- If an editor changes the cemetery or plot, chooses the stone and then reloads, what they'd typed is quoted in a notice, and isn't put back in its fields.
 - A worn hyphen has to be typed as a ? with no spaces, as the reading form says. NOWAK ? KOWALSKA keeps its spaces, so that reading alone doesn't fit Nowak-Kowalska.
 
 ## What the check on directions misses

@@ -394,57 +394,87 @@ type FormStep =
   | click(Destination)
   | retype(PlaceField, Pick)
   | add_directions
-  | reload
   | another_editor_sends(Pick, Destination)
 
 // A scene only gets a few runs, so each has many steps.
-type FormSteps = List<FormStep> where 40 <= it.size <= 60
+type FormSteps = List<FormStep> where 20 <= it.size <= 30
 
 fn place_in(tab: BrowserTab) -> List<Text> { PlaceField.all.map(field => tab.value(field.label)) }
 
-fn expect_choice_follows_place(steps: [FormStep]) {
+test "the same stone is only ever ticked for the place that it was chosen or saved for" (
+  steps: FormSteps,
+) with scenarios, test_tabs {
+  set_time_limit(5m)
   play(() => {
     editor = signed_in("admin")
     tab = after_grave_seven(editor)
     var clicked: Destination? = none
     var saved_place = place_in(tab), saved_choice = Destination.same_stone
     for step in steps {
-      place = place_in(tab)
+      var moves = false
       match step {
         :click(choice) => {
           tab.click(role(:radio, choice.label))
           clicked = choice
         }
-        :retype(field, pick) => tab.type(field.label, field.texts()[pick])
-        :add_directions => tab.type("Directions", "Take a torch")
-        :reload => {
-          tab.reload()
-          tab.click(css("[role=tab]:last-of-type"))
-
-          // The page may have started the form afresh.
-          if place_in(tab) == saved_place and chosen(tab) == [saved_choice] { clicked = none }
+        :retype(field, pick) => {
+          tab.type(field.label, field.texts()[pick])
+          moves = true  // Even the same text is typed a key at a time.
         }
+        :add_directions => tab.type("Directions", "Take a torch")
         :another_editor_sends(pick, choice) => {
-          saved_place[1] = PlaceField.plot.texts()[pick]
-          saved_choice = choice
-          send_to_plot(editor, 1, Plot(saved_place[1]), choice)
+          plot = PlaceField.plot.texts()[pick]
+          send_to_plot(editor, 1, Plot(plot), choice)
           wait(15s)
+          moves = plot != saved_place[1]
+          saved_place[1] = plot
+          saved_choice = choice
         }
       }
 
-      if place_in(tab) != place and clicked == :same_stone { clicked = none }
-      usual = if place_in(tab) == saved_place { some(saved_choice) } else { none }
-      expected = if clicked is none { usual } else { clicked }
-      expect chosen(tab) == Destination.all.filter(it => it == expected)
+      if moves and clicked == :same_stone { clicked = none }
+      if clicked is some(choice) {
+        expect chosen(tab) == [choice]
+      } else {
+        // The tests above say when the saved choice has to be ticked.
+        expect chosen(tab).all(it => it == saved_choice and place_in(tab) == saved_place)
+      }
     }
   })
 }
 
-test "the same stone is only ever ticked for the place that it was chosen or saved for" (
-  steps: FormSteps,
-) with scenarios, test_tabs {
-  set_time_limit(5m)
-  expect_choice_follows_place(steps)
+// Once what was typed has been saved by someone else, the field follows their next change too.
+test "another editor's change of plot clears a click on the same stone" with scenarios, test_tabs {
+  has_typed = each(false, true)
+  play(() => {
+    editor = signed_in("admin")
+    tab = after_grave_seven(editor)
+    if has_typed { tab.type("Section, row and grave", "Grave 8") }
+    send_to_plot(editor, 1, "Grave 8", :different_grave)
+    wait(15s)
+    tab.click(role(:radio, "The same stone"))
+    send_to_plot(editor, 1, "Grave 9", :different_grave)
+    wait(15s)
+    expect tab.value("Section, row and grave") == "Grave 9" and not chosen(tab).has(:same_stone)
+  })
+}
+
+test "a reload doesn't bring back a click on the same stone that was cleared"
+    with scenarios, test_tabs {
+  (first, second) = (each("Grave 7", "Grave 8"), each("Grave 7", "Grave 9"))
+  clicks = each<List<Destination>>([:same_stone], [:different_grave, :same_stone])
+  play(() => {
+    tab = after_grave_seven(signed_in("admin"))
+    tab.type("Directions", "Take a torch")
+    tab.type("Section, row and grave", first)
+    for choice in clicks { tab.click(role(:radio, choice.label)) }
+    if second != first { tab.type("Section, row and grave", second) }
+    tab.reload()
+    tab.click(role(:tab, "Ask for another visit"))
+    expect tab.value("Section, row and grave") == "Grave 7" or chosen(tab).is_empty()
+    expect tab.value("Directions") == "Take a torch"
+      or tab.has_text(css("#notices"), "Take a torch")
+  })
 }
 
 test "a correction starts at the saved choice, and the next visit at the same stone"

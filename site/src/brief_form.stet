@@ -6,6 +6,8 @@ import ./layout { Field }
 
 pub data VisitPlan { brief: Brief, destination: Destination }
 
+data Place { cemetery: Text, plot: Text }
+
 pub fn purpose(standing: Standing) -> Str {
   if standing.visit == 0 { return "Send volunteers" }
   if standing.reading_count == 0 { "Correct the directions" } else { "Ask for another visit" }
@@ -28,8 +30,10 @@ pub view BriefForm(case: Case, on.send: VisitPlan) {
   // These are none until the editor types in their fields.
   var typed_cemetery: Text? = none
   var typed_plot: Text? = none
-  live has_moved = (@typed_cemetery is some(cemetery) and cemetery != @suggested.cemetery)
-    or (@typed_plot is some(plot) and plot != @suggested.plot)
+  live place = Place {
+    cemetery: @typed_cemetery else @suggested.cemetery,
+    plot: @typed_plot else @suggested.plot,
+  }
 
   fn send(brief: Brief, destination: Destination) {
     await on.send(VisitPlan { brief, destination })
@@ -77,7 +81,8 @@ pub view BriefForm(case: Case, on.send: VisitPlan) {
       <DestinationField
         key={planned_visit(case.standing)}
         standing={case.standing}
-        has_moved={@has_moved}
+        place={@place}
+        saved_place={Place { cemetery: @suggested.cemetery, plot: @suggested.plot }}
       />
     } else {
       <input type="hidden" name="destination" value={Destination.same_stone.name}/>
@@ -86,7 +91,7 @@ pub view BriefForm(case: Case, on.send: VisitPlan) {
   </form>
 }
 
-view DestinationField(standing: Standing, has_moved: Bool) {
+view DestinationField(standing: Standing, place: Place, saved_place: Place) {
   // A correction starts at what was saved, so that mending a typo doesn't undo the choice.
   live usual = if standing.reading_count == 0 {
     standing.destination
@@ -98,12 +103,15 @@ view DestinationField(standing: Standing, has_moved: Bool) {
     <legend>"Is this visit to the stone that was last read?"</legend>
     for destination in Destination.all {
       <label>
+        // A click outlasts any default, so "The same stone" starts over whenever this editor or
+        // another changes the place.
         <input
+          key={if destination is :same_stone { some((place, saved_place)) } else { none }}
           type="radio"
           name="destination"
           value={destination.name}
           aria-label={destination.label}
-          checked={not has_moved and @usual == destination}
+          checked={place == saved_place and @usual == destination}
           required
         />
         <span><b>{destination.label}</b> " " <span class="muted">{destination.meaning}</span></span>
