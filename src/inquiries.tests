@@ -270,3 +270,36 @@ test "a refusal says what's wrong, and leaves the form as it was" with scenarios
     expect first_hope(ann).spellings().size == 10 and first_hope(ann).give_or_take == 5
   })
 }
+
+// ## Alphabets
+
+test "a spelling that mixes alphabets is refused at its own field" with scenarios, test_tabs {
+  mixed = "Ковальск\u{69}й"  // with a Latin i
+  (surname, other, beside) =
+    each((mixed, "", "div:has(> label > input)"), ("Kowalski", mixed, "fieldset"))
+  play(() => {
+    ann = joined("ann")
+    tab = form_for(ann, surname)
+    tab.type("Other spellings", other)
+    tab.click("Send inquiry")
+    expect ann.send(Server.inquiries.mine()).is_empty()
+    expect tab.texts(css("{beside} > .field-error")) == [
+      "“{mixed}” mixes alphabets, with Latin and Cyrillic letters in one word. Type each word in one alphabet.",
+    ]
+    expect tab.value("Surname") == surname and tab.value("Other spellings") == other
+  })
+}
+
+test "each spelling, and each word of one, may have its own alphabet" with scenarios {
+  play(() => {
+    ann = joined("ann")
+    for asking in [
+      asking_for("Kowalski", 1912, other_spellings: ["Ковальскій"]),
+      asking_for("Nowak-Ковальская", 1912),
+    ] {
+      _ = ann.send(Server.inquiries.ask(asking))
+    }
+
+    expect ann.send(Server.inquiries.mine()).size == 2
+  })
+}

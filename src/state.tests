@@ -4,10 +4,11 @@ import server/scenarios { run_command, start }
 import ../share/lettering { Surname, Year }
 import ../share/request { LifeEvent, Plot }
 import ./account { signed_in }
-import ./answers { expect_unsupported }
-import ./desk { brief_with }
+import ./answers { answer, expect_unsupported }
+import ./desk { brief_with, request_visit }
 import ./main
 import ./visits { carving }
+import ./inquiries
 
 // That release's visits had no destination, and it had no rule about "Not a match".
 data EarlierVisit { brief: Brief, requested_at: Moment }
@@ -47,6 +48,8 @@ fn add_earlier_rows(edit db: EarlierState, admin_id: Str) {
     (3, "\u{2bc}", 1912),
     (4, "Nowak", 1912),
     (5, "Łukasiewicz", 1887),
+    (6, "Ковальск\u{69}й", 1912),
+    (7, "Ковальскій", 1912),
   ] {
     hope = EarlierHope { surname: Surname(surname), event: :died, year }
     request = EarlierRequest { hope, cemetery: "Tarnów", plot: "", message: "" }
@@ -59,6 +62,8 @@ fn add_earlier_rows(edit db: EarlierState, admin_id: Str) {
     (2, 1, carving("NOWA?", died: "1912")),
     (4, 1, carving("NOWAK", died: "1912")),
     (5, 1, carving("ŁUKASIEWICZOWA", died: "1887")),
+    (6, 1, carving("КОВАЛЬСК\u{49}Й", died: "1912")),
+    (7, 1, carving("КОВАЛЬСК\u{49}Й", died: "1912")),
   ] {
     brief = Brief { ..brief_with(""), plot: "Section {visit}" }
     db.visits.insert((number, visit), EarlierVisit { brief, requested_at: at })
@@ -71,11 +76,14 @@ fn add_earlier_rows(edit db: EarlierState, admin_id: Str) {
 
   db.inquiries.insert(1, Inquiry { stage: :visiting, visit: 2, changed_at: at })
   db.inquiries.insert(3, Inquiry { stage: :received, changed_at: at })
-  db.inquiries.insert(5, Inquiry { stage: :visiting, visit: 1, changed_at: at })
+  for number in 5..=7 {
+    db.inquiries.insert(number, Inquiry { stage: :visiting, visit: 1, changed_at: at })
+  }
+
   for (number, finding) in [(2, Finding.different), (4, Finding.confirmed)] {
     db.inquiries.insert(number, Inquiry { stage: :answered, visit: 1, changed_at: at })
-    answer = EarlierAnswer { finding, message: "", editor_id: admin_id, at }
-    db.answers.insert(number, Private(admin_id, answer))
+    sent = EarlierAnswer { finding, message: "", editor_id: admin_id, at }
+    db.answers.insert(number, Private(admin_id, sent))
   }
 }
 
@@ -135,6 +143,22 @@ test "an inquiry that was already saved has one spelling and an exact year, and 
     expect tab.texts(css(".near-miss"))
       == ["A near miss: Łukasiewiczowa (a wife or widow) would match, but wasn't asked for."]
     expect_unsupported(editor, 5, :confirmed)
+  })
+}
+
+test "a spelling and a reading that mix alphabets keep their fit, and can still be answered"
+    with scenarios, test_tabs {
+  (number, headline, finding) = each(
+    (6, "The reading matches in full", Finding.confirmed),
+    (7, "The reading doesn't fit", Finding.different),
+  )
+
+  after_an_upgrade(() => {
+    editor = signed_in("admin")
+    expect editor.open_tab("/desk/{number}").texts(css("#verdict h2")) == [headline]
+    request_visit(editor, number)
+    answer(editor, number, finding)
+    expect editor.send(Server.inquiries.one(number)).outcome?.answer.finding == finding
   })
 }
 

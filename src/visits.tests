@@ -1,5 +1,6 @@
 import test_tabs { css }
 import server/scenarios { TestClient }
+import ../share/fit { Fit }
 import ../share/lettering { NameLine, YearLine }
 import ../share/roles { Role }
 import ./account { joined, signed_in }
@@ -7,6 +8,7 @@ import ./desk { grave_to_visit, request_visit }
 import ./inquiries { asking_for }
 import ./main { play }
 import ./people { invited }
+import ./readings { listed }
 
 pub fn volunteer(name: Str) -> TestClient { invited(name, :volunteer).0 }
 
@@ -195,6 +197,31 @@ test "a volunteer's lists have the graves that wait, and those that they've read
     expect tab.count(css("#to-read li")) == 2
     tab.type("Cemetery or town", "Lublin")
     expect tab.is_visible("No grave is waiting there.")
+  })
+}
+
+test "a surname that mixes alphabets is refused, and a ? takes the missing letter's place"
+    with scenarios, test_tabs {
+  mixed = each("КОВАЛЬСК\u{49}Й", "КОВАЛЬС?\u{49}Й")  // with a Latin I
+  play(() => {
+    (number, editor) = (grave_to_visit(joined("ann"), surname: "Ковальскій"), signed_in("admin"))
+    tab = volunteer("bo").open_tab("/graves/{number}")
+    tab.type("Surname", mixed)
+    tab.type("Year of death", "1912")
+    tab.click("Save my reading")
+    tab.click("Save")
+    expect editor.send(Server.desk.one(number)).readings.is_empty()
+    expect tab.texts(css("div:has(> label > #surname) > .field-error")) == [
+      "This mixes alphabets, with Latin and Cyrillic letters in one word. Type a ? for a letter that your keyboard lacks.",
+    ]
+    expect tab.value("Surname") == mixed and tab.value("Year of death") == "1912"
+
+    tab.type("Surname", "КОВАЛЬСК?Й")
+    tab.click("Save my reading")
+    tab.click("Save")
+    expect listed(editor, number) == (some(Fit.possible), 1)
+    read_stone(volunteer("cy"), number, "КОВАЛЬСКІЙ")
+    expect listed(editor, number) == (some(Fit.matches), 2)
   })
 }
 
