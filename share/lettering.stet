@@ -73,6 +73,27 @@ pub fn spelled(characters: [Char]) -> Text { characters.map(character => "{chara
 
 pub fn has_a_letter(typed: Str) -> Bool { carved(typed).any(unicode.is_letter) }
 
+// Whether one word has both Latin and Cyrillic letters. Many of those look alike, but never match.
+// This isn't in a type's `where`, since what an earlier release saved still has to open.
+pub fn mixes_alphabets(typed: Str) -> Bool {
+  spec line = carved(typed)
+  claim result == (any end in 0..=line.size { is_mixed_word_before(line, end) })
+
+  var has_latin = false, has_cyrillic = false
+  for at, character in carved(typed) {
+    invariant has_latin == is_in_word_before(line, at, :latin)
+    invariant has_cyrillic == is_in_word_before(line, at, :cyrillic)
+    invariant every end in 0..=at { not is_mixed_word_before(line, end) }
+
+    if character is ' ' | '-' { (has_latin, has_cyrillic) = (false, false) }
+    if unicode.script(character) is :latin { has_latin = true }
+    if unicode.script(character) is :cyrillic { has_cyrillic = true }
+    if has_latin and has_cyrillic { return true }
+  }
+
+  false
+}
+
 fn is_name_line(typed: Str) -> Bool {
   if not is_short(typed) { return false }
   characters = carved(typed)
@@ -94,6 +115,19 @@ fn is_short(typed: Str) -> Bool { typed.size <= 10 * max_letters }
 // What was typed, once Unicode's own rules have evened out its spaces and joined each accent to its
 // letter.
 pub fn composed(typed: Str) -> List<Char> { unicode.nfc(evenly_spaced(typed)).chars.list() }
+
+spec fn is_mixed_word_before(line: [Char], end: Int) -> Bool {
+  is_in_word_before(line, end, :latin) and is_in_word_before(line, end, :cyrillic)
+}
+
+// Whether a letter of this script comes before `end`, with no space or hyphen in between.
+spec fn is_in_word_before(line: [Char], end: Int, script: unicode.Script) -> Bool {
+  any i in 0..line.size {
+    i < end
+      and unicode.script(line[i]) == script
+      and (every j in 0..line.size { j <= i or j >= end or line[j] is not ' ' | '-' })
+  }
+}
 
 // This is none for a character that isn't in the Polish alphabet. Q, V and X count as in it.
 pub fn polish_capital(character: Char) -> Char? {

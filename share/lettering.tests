@@ -139,3 +139,17 @@ test "a reading may have gaps or be blank, and a year has four characters" {
   expect YearLine.of(each("", "1912", " 19?2 ", "????")) is not none
   expect YearLine.of(each("912", "19123", "19I2", "1 12")) is none
 }
+
+test "only a space or a hyphen ends a word, however it's typed" {
+  for (first, second) in [("Łoś", "Жук"), ("жук", "z\u{307}")] {
+    for between in ["", "?", "'", "’", "\u{2bc}", "ש"] {
+      expect mixes_alphabets("{first}{between}{second}")
+      expect not mixes_alphabets("{first}{between}{first}")
+    }
+
+    for between in [" ", "\u{a0}", "-", " - ", "–", "‑"] {
+      expect not mixes_alphabets("{first}{between}{second}")
+      expect mixes_alphabets("{first}{between}{second}{first}")
+    }
+  }
+}

@@ -3,6 +3,7 @@
 import server/private_rows { Private }
 import server/saved_state { Tx }
 import ../share/inscription { Inscription }
+import ../share/lettering { mixes_alphabets }
 import ../share/request { Match }
 import ../share/roles { Role }
 import ../share/stone
@@ -108,6 +109,20 @@ pub fn readers_are_blind(before: State, after: State, tx: Tx) -> Bool {
     saw_as_editor = before.former_editors.get(reader_id) is some(last) and number <= last
     tx.role == Role.volunteer.rank and not saw_as_editor and not before.is_family(reader_id, number)
   })
+}
+
+// A letter that only looks like the right one would rule out the right stone.
+pub fn alphabets_are_unmixed(before: State, after: State) -> Bool {
+  after.requests.all_changes(before.requests, (_, _, new_request) => {
+    stored = new_request else return true
+    asked = inside(stored) else return false
+    asked.request.hope.spellings().all(spelling => not mixes_alphabets(spelling))
+  })
+    and after.readings.all_changes(before.readings, (_, _, new_reading) => {
+      stored = new_reading else return true
+      reading = inside(stored) else return false
+      not mixes_alphabets(reading.inscription.surname)
+    })
 }
 
 pub fn editors_are_remembered(before: State, after: State, tx: Tx) -> Bool {

@@ -5,7 +5,7 @@ import server/saved_state
 import ../share/brief { Brief }
 import ../share/cemetery { CemeteryNote }
 import ../share/finding { Finding }
-import ../share/lettering { NameLine }
+import ../share/lettering { NameLine, Surname }
 import ../share/stage { Stage }
 import ../share/request { Note }
 import ./desk { brief_with }
@@ -88,6 +88,21 @@ test "nobody can add a spelling or widen the range of a request" {
   )
   changed = Private("ann", Asked { request: saved_request(wider), at: Moment.epoch() })
   expect broken_by("ann", :admin, db => db.requests.put(1, changed)) == rule
+}
+
+test "no word of a new spelling or reading mixes Latin and Cyrillic" {
+  rule = "no word of a new spelling or reading mixes Latin and Cyrillic"
+  mixed = "Now\u{430}k"  // with a Cyrillic а
+  for asking in [
+    asking_for(Surname(mixed), 1912),
+    asking_for("Nowak", 1912, other_spellings: ["Новак", mixed]),
+  ] {
+    asked = Private("bo", Asked { request: saved_request(asking), at: Moment.epoch() })
+    expect broken_by("bo", :family, db => db.requests.put(5, asked)) == rule
+  }
+
+  reading = reading_by("cy", surname: NameLine(mixed))
+  expect broken_by("cy", :volunteer, db => db.readings.put((1, 1, "cy"), reading)) == rule
 }
 
 test "inquiries are numbered in order" {

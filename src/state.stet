@@ -175,6 +175,12 @@ pub State is saved_state.Stored {
     )
     proved require kept_readers
 
+    kept_alphabets = tx.keeps_rule(
+      "no word of a new spelling or reading mixes Latin and Cyrillic",
+      rules.alphabets_are_unmixed(before, after),
+    )
+    proved require kept_alphabets
+
     kept_answers =
       tx.keeps_rule("an editor answers the family once", rules.answers_are_fixed(before, after, tx))
     proved require kept_answers
