@@ -40,6 +40,7 @@ These hold for every call that changes the data. They say nothing of what an ear
 - An inquiry's visits are numbered in order, and each begins with an editor's directions. Those, and the choice of the same stone or a different grave, can only be changed for the open visit, and only until it has a reading.
 - A reading is its reader's own, is for the open visit, and is never changed or removed.
 - A reading never comes from the family, from an editor, or from someone who has been an editor since the inquiry came in. This goes by account, so it can't tell that one person has two.
+- No new spelling, and no new reading's surname, has both Latin and Cyrillic letters in one word. Only a space or a hyphen ends a word.
 - Only an editor can set someone else's name.
 - Only an admin makes someone an editor or an admin, apart from the admin that ADMIN_EMAIL adds.
 - An editor or an admin who is made a volunteer or a family historian goes on record as having seen every inquiry so far. No change of role undoes that.
@@ -77,6 +78,8 @@ These are about the server's replies to families and volunteers. They say nothin
 - If the form for asking is reloaded after a suggestion has been ticked, what was typed is quoted in a notice, and isn't put back in its fields.
 - If an editor reloads after another has changed the note, or the inquiry moves to another cemetery while they type, what they'd typed is quoted in a notice, and isn't put back in the field.
 - If an editor changes the cemetery or plot, chooses the stone and then reloads, what they'd typed is quoted in a notice, and isn't put back in its fields.
+- A whole word in the wrong alphabet isn't caught. Latin KOT doesn't fit Cyrillic КОТ, though they look the same, and "Not a match" is then accepted. Nor is a look-alike from a third alphabet, such as Greek.
+- A ? doesn't end a word, so NOWAK?КОВАЛЬСКАЯ is refused as mixing alphabets, even if the ? is a worn hyphen.
 - A worn hyphen has to be typed as a ? with no spaces, as the reading form says. NOWAK ? KOWALSKA keeps its spaces, so that reading alone doesn't fit Nowak-Kowalska.
 
 ## What the check on directions misses

@@ -69,6 +69,7 @@ NewInquiry is backend.Change {
       fail calls.invalid("A surname needs at least one letter.", field: "hope.surname")
     }
 
+    check_alphabets(@request.hope)
     if @request.hope.year > time.date(tx.now).year {
       fail calls.invalid("That year hasn't come yet.", field: "hope.year")
     }
@@ -78,6 +79,16 @@ NewInquiry is backend.Change {
     db.inquiries.insert(number, Inquiry { stage: :received, changed_at: tx.now })
     number
   }
+}
+
+fn check_alphabets(hope: Hope) {
+  claim succeeds == hope.spellings().all(spelling => not lettering.mixes_alphabets(spelling))
+
+  mixed = hope.spellings().first_where(it => lettering.mixes_alphabets(it)) else return
+  fail calls.invalid(
+    "“{mixed}” mixes alphabets, with Latin and Cyrillic letters in one word. Type each word in one alphabet.",
+    field: if mixed == hope.surname { "hope.surname" } else { "hope.other_spellings" },
+  )
 }
 
 fn tidied(typed: TypedRequest) -> Request {

@@ -7,6 +7,7 @@ import server/private_rows { Private }
 import ../share/brief { Brief }
 import ../share/cemetery { CemeteryNote, cemetery_key }
 import ../share/inscription { Inscription }
+import ../share/lettering
 import ../share/request { Note }
 import ./access
 import ./readings { ShownReading }
@@ -106,6 +107,13 @@ export mutation save_reading(
   seen.check_unchanged(Errand { number, visit: inquiry.visit, brief: visit.brief })
   if inscription.is_blank() and remarks.is_blank() {
     fail calls.invalid("Type what you can read, or say here why you can't.", field: "remarks")
+  }
+
+  if lettering.mixes_alphabets(inscription.surname) {
+    fail calls.invalid(
+      "This mixes alphabets, with Latin and Cyrillic letters in one word. Type a ? for a letter that your keyboard lacks.",
+      field: "inscription.surname",
+    )
   }
 
   reading = Reading { inscription, remarks, at: tx.now }
