@@ -4,6 +4,10 @@
 // for the person's own change. Signing in again is a mutation, and so is saving a cemetery's note.
 import calls { Seen }
 
+// These are what the server's `Seen.check_unchanged` fails with.
+const changed_elsewhere = "changed_elsewhere"
+const reason = "That didn't go through, because this has changed since you saw it. Please check it and try again."
+
 pub helper resting_on<T: Owned + Copy + Equal>(shown: T) {
   // What the form opened with, or what the person has since saved or been told to check.
   var known = shown
@@ -36,10 +40,12 @@ pub helper resting_on<T: Owned + Copy + Equal>(shown: T) {
   // `send` gives the Seen to a mutation that checks it.
   pub fn save(send: fn(Seen<T>) fails calls.CallError) {
     {
-      Seen.of(false).check_unchanged(@has_changed)
+      if @has_changed { fail calls.invalid(reason).with_code(changed_elsewhere) }
+
+      // allow(unchecked-edit): no refresh changes `known`, unless the person has been stopped.
       await send(Seen.of(@known))
     } catch e {
-      if e.code == "changed_elsewhere" { @was_stopped = true }
+      if e.code == changed_elsewhere { @was_stopped = true }
       fail e
     }
   }
