@@ -1,20 +1,40 @@
 // What needs a real layout. These tests run in Chromium.
-import test_tabs { BrowserTab, css }
-import server/scenarios
-import ../share/lettering { NameLine, Surname }
-import ../share/request { Plot }
+import calls { Edit }
+import test_tabs { BrowserTab, css, role }
+import server/scenarios { TestClient }
+import ../share/brief { Brief }
+import ../share/cemetery { CemeteryNote }
+import ../share/destination { Destination }
+import ../share/lettering { NameLine, Surname, YearLine }
+import ../share/request { Cemetery, Note, Plot }
+import ../share/typed_request { TypedRequest }
 import ./account { joined, signed_in }
 import ./answers { answer }
-import ./desk { send_to_plot }
+import ./cemeteries { write_note }
+import ./desk { as_seen, send_to_plot }
 import ./inquiries { asking_for }
 import ./main { play }
-import ./visits { read_stone, volunteer }
+import ./state { UserName }
+import ./visits { carving, errand, read_stone, volunteer }
+import ./people
 
 const phone_width = 390
 
 fn expect_to_fit(tab: BrowserTab) {
   tab.resize(phone_width, 800)
   expect not tab.overflows_horizontally(css("html"))
+
+  // These would cut off or scroll what's too wide for them, and leave the page as it is.
+  for box in [
+    "main",
+    "dialog",
+    "#notices",
+    ".card",
+    "table:not(.grid)",
+    ":has(> table:not(.grid))",
+  ] {
+    expect tab.count(css(box)) == 0 or not tab.overflows_horizontally(css(box))
+  }
 }
 
 test "on a phone, only the table of readings scrolls sideways" with scenarios, test_tabs {
@@ -41,4 +61,94 @@ test "on a phone, only the table of readings scrolls sideways" with scenarios, t
     answer(editor, number, :possible)
     expect_to_fit(ann.open_tab("/inquiries/{number}"))
   })
+}
+
+fn expect_all_to_fit(tab: BrowserTab, addresses: [Str]) {
+  for address in addresses {
+    tab.visit(address)
+    expect_to_fit(tab)
+  }
+}
+
+// The longest text that a field takes, with nowhere to break a line.
+fn longest(filler: Str, length: Int) -> Text { filler.repeat(length / filler.char_count()) }
+
+test "no screen is wider than a phone, whatever anyone has typed" with scenarios, test_tabs {
+  set_time_limit(5m)
+  filler = each("M", "ش", "m\u{a0}")
+  (place, note) = (longest(filler, 150), Note(longest(filler, 2_000)))
+  brief = Brief { cemetery: Cemetery(place), plot: Plot(place), directions: note }
+  stem = "W".repeat(34)
+  play(() => {
+    (ann, bo, cy, editor) = (joined("ann"), volunteer("bo"), volunteer("cy"), signed_in("admin"))
+    name = UserName(longest(filler, 100))
+    for person in [ann, bo, cy, editor] {
+      _ = person.send(Server.account.rename(Edit.of(person.send(Server.account.me()).name, name)))
+    }
+
+    editor.send(Server.people.invite(name, "{"m".repeat(60)}@{"m".repeat(60)}.example", :editor))
+
+    // The family's form, with suggestions, a refusal, and typing that's quoted after a reload.
+    family = ann.open_tab("/inquiries/new")
+    family.type("Surname", "{stem}K")
+    family.click(role(:checkbox, "{stem}KOWIE"))
+    family.type("Other spellings", place)
+    family.type("Year", "1912")
+    family.type("Cemetery and town", place)
+    family.click("Send inquiry")
+    expect family.count(css(".field-error")) == 1
+    expect_to_fit(family)
+    family.reload()
+    expect_to_fit(family)
+
+    other_spellings = ["Ж".repeat(40), "{stem}WWWWWW"]
+    number = ann.send(Server.inquiries.ask(TypedRequest {
+      hope: asking_for(Surname("{stem}K"), 1912, other_spellings: other_spellings).hope,
+      cemetery: brief.cemetery,
+      plot: brief.plot,
+      message: note,
+    }))
+
+    // The editor's form, with a refusal that quotes the name.
+    office = editor.open_tab("/desk/{number}")
+    office.type("Directions", "{stem}K")
+    office.click(role(:button, "Send volunteers"))
+    expect office.count(css(".field-error")) == 1
+    expect_to_fit(office)
+    expect_all_to_fit(office, ["/desk", "/people", "/account"])
+
+    // Bo's first reading is set aside, and the next two disagree in every place.
+    send(editor, number, brief, :same_stone)
+    write_note(editor, number, CemeteryNote(longest(filler, 500)))
+    field = bo.open_tab("/graves")
+    expect_all_to_fit(field, ["/graves", "/graves/{number}"])
+    field.type("Surname", "Щ".repeat(40))
+    field.click("Save my reading")
+    expect_to_fit(field)
+    field.click("Save")
+    send(editor, number, brief, :different_grave)
+    for (reader, surname, year) in [(bo, "{stem}KOWIE", "1912"), (cy, "M".repeat(39), "2023")] {
+      inscription = carving(NameLine(surname), died: YearLine(year), born: YearLine(year))
+      reader.send(Server.visits.save_reading(errand(reader, number), inscription, note))
+    }
+
+    expect_all_to_fit(field, ["/graves", "/graves/{number}"])
+    expect_all_to_fit(family, ["/inquiries", "/inquiries/{number}"])
+    expect_all_to_fit(office, ["/desk", "/desk/{number}"])
+
+    // Another editor's note is quoted in the form, and the family's name in the dialog.
+    office.type("Cemetery note", "Ring first.")
+    write_note(editor, number, CemeteryNote(longest(filler, 400)))
+    office.click("Save note")
+    office.click(role(:radio, "Possible"))
+    office.click("Send answer")
+    expect_to_fit(office)
+    editor.send(Server.desk.answer(as_seen(editor, number), :possible, note))
+    expect_all_to_fit(office, ["/desk?pile=closed", "/desk/{number}"])
+    expect_all_to_fit(family, ["/inquiries", "/inquiries/{number}"])
+  })
+}
+
+fn send(editor: TestClient, number: Int, brief: Brief, destination: Destination) {
+  _ = editor.send(Server.desk.send_volunteers(as_seen(editor, number), brief, destination))
 }
