@@ -75,6 +75,10 @@ The brief is silent on these. Each line says what the app does until the owner d
 20. A new reading's surname, or a family's spelling, never has both Latin and Cyrillic letters in one
     word. Only a space or a hyphen ends a word. What an earlier release saved is compared as it is.
 
+### Phones
+21. No screen is wider than a phone, whatever anyone has typed. Only a table of readings scrolls
+    sideways.
+
 ## Other rules that people will notice
 - A family gives either the year of birth or the year of death, which can't be in the future.
   Volunteers read both, and aren't told which one matters.

@@ -20,12 +20,16 @@
   }
 }
 
-h1 { font-size: 2rem; overflow-wrap: anywhere }
+/* Anyone may type a word or a link that's wider than a phone. */
+body { overflow-wrap: anywhere }
+
+h1 { font-size: 2rem }
 h2 { font-family: var(--font-heading); font-size: 1.35rem; letter-spacing: 0 }
 main.narrow { max-width: 37rem }
 .brand { font-family: var(--font-heading); font-size: 1.15rem }
 
 .account { display: flex; align-items: center; gap: 0.5rem; color: inherit; text-decoration: none; line-height: 1.15 }
+.account .wide-only { max-width: 18vw; overflow: hidden; text-overflow: ellipsis; white-space: nowrap }
 .account small { display: block; color: var(--muted-foreground) }
 
 /* Fields that share a line while there's room. */
@@ -48,12 +52,11 @@ input.capitals { height: 2.9rem; font-family: var(--font-heading); font-size: 1.
 
 .facts { display: grid; gap: 0.75rem }
 .facts dt { color: var(--muted-foreground); font-size: 0.85em }
-#answer h2, .note-form h2, fieldset label, dialog p { overflow-wrap: anywhere }
-.facts dd, .prose { white-space: pre-line; overflow-wrap: anywhere }
+.facts dd, .prose { white-space: pre-line }
 
 /* Cards that are each one link. */
 .tiles { display: grid; gap: 1rem; grid-template-columns: repeat(auto-fill, minmax(min(19rem, 100%), 1fr)); padding: 0; list-style: none }
-.tiles > li { position: relative; display: flex; flex-direction: column; gap: 0.35rem; margin: 0; overflow-wrap: anywhere }
+.tiles > li { position: relative; display: flex; flex-direction: column; gap: 0.35rem; margin: 0 }
 .tiles > li:hover { border-color: var(--primary) }
 .tiles h2, .tiles p, .steps h2, .steps p { margin: 0 }
 .tiles a { color: inherit; text-decoration: none }

@@ -21,6 +21,9 @@ import ./people
 const phone_width = 390
 
 fn expect_to_fit(tab: BrowserTab) {
+  // A phone that's held sideways also shows the person's name.
+  tab.resize(844, phone_width)
+  expect not tab.overflows_horizontally(css("html"))
   tab.resize(phone_width, 800)
   expect not tab.overflows_horizontally(css("html"))
 
@@ -115,7 +118,9 @@ test "no screen is wider than a phone, whatever anyone has typed" with scenarios
     office.click(role(:button, "Send volunteers"))
     expect office.count(css(".field-error")) == 1
     expect_to_fit(office)
-    expect_all_to_fit(office, ["/desk", "/people", "/account"])
+    expect_all_to_fit(office, ["/people", "/account", "/desk"])
+    office.type(css("[type=search]"), place)
+    expect_to_fit(office)
 
     // Bo's first reading is set aside, and the next two disagree in every place.
     send(editor, number, brief, :same_stone)

@@ -1,7 +1,8 @@
 .comparison { display: flex; flex-wrap: wrap; gap: 1.25rem 2.5rem }
 .comparison > * { flex-basis: 100%; min-width: 0; max-width: 100% }
 .comparison > :has(.born, .died) { flex-basis: auto }
-.scroller { overflow-x: auto }
+/* Without a position, the text for screen readers would escape the scrolling and widen the page. */
+.scroller { position: relative; overflow-x: auto }
 .length { margin-top: -0.75rem }
 
 .grid { width: auto; border-collapse: separate; border-spacing: 2px }
@@ -15,7 +16,7 @@
 .reading .gap { background: none; color: var(--muted-foreground) }
 .reading .clash, .swatch.clash { background: var(--clash) }
 
-.combined th, .hoped th { color: inherit; font-weight: 600 }
+.combined th, .hoped th { color: inherit; font-weight: 600; overflow-wrap: normal }
 .combined td { height: 2.6rem; box-shadow: inset 0 0 0 1px var(--input); font-weight: 700 }
 .combined .filled, .swatch.filled { box-shadow: none; outline: 1px dashed var(--input); outline-offset: -1px; font-weight: 400 }
 
