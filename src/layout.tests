@@ -1,6 +1,6 @@
 // What needs a real layout. These tests run in Chromium.
 import calls { Edit }
-import test_tabs { BrowserTab, css, role }
+import test_tabs { BrowserTab, css, open_tab, role }
 import server/scenarios { TestClient }
 import ../share/brief { Brief }
 import ../share/cemetery { CemeteryNote }
@@ -71,6 +71,21 @@ fn expect_all_to_fit(tab: BrowserTab, addresses: [Str]) {
     tab.visit(address)
     expect_to_fit(tab)
   }
+}
+
+test "the welcome screen's caption keeps each reading on one line, at any width"
+    with scenarios, test_tabs {
+  set_time_limit(2m)
+  play(() => {
+    tab = open_tab("/")
+    expect tab.texts(css("figcaption"))
+      == ["Say that one volunteer reads W?ŚNI??SK?, and another ?ISN??WS?A."]
+    for width in [1280, phone_width] + List.filled_by(30, i => 300 + 20 * i) {
+      tab.resize(width, 800)
+      readings = tab.bounding_boxes(css("figcaption .quoted"))
+      expect readings.size == 2 and readings.all(box => box.height < 20.0)
+    }
+  })
 }
 
 // The longest text that a field takes, with nowhere to break a line.

@@ -42,10 +42,9 @@ view GraveScreen(number: Int) at "/graves/{number}" in Shell {
         <div class="with-aside">
           <Comparison readings={@detail.readings}/>
           <aside class="stack">
-            <Headstone
-              stone={stone.combine(@detail.readings.map(it => it.inscription))}
-              caption="From {@detail.readings.size.with_noun("reading", "readings")}"
-            />
+            <Headstone stone={stone.combine(@detail.readings.map(it => it.inscription))}>
+              "From {@detail.readings.size.with_noun("reading", "readings")}"
+            </Headstone>
             <ReadingLog readings={@detail.readings}/>
           </aside>
         </div>

@@ -3,7 +3,7 @@ import ../../share/collation { Cell, Lineup }
 import ../../share/inscription { Line }
 import ../../share/stone { Stone }
 
-pub view Headstone(stone: Stone, caption: Str) {
+pub view Headstone(stone: Stone, children: view()) {
   live longest = stone.surname.map(lineup => lineup.cells.size).max() else 0
 
   <figure class="headstone">
@@ -15,7 +15,7 @@ pub view Headstone(stone: Stone, caption: Str) {
         <CarvedLine line={:died} lineups={stone.died}/>
       </div>
     </div>
-    <figcaption>{caption}</figcaption>
+    <figcaption>children()</figcaption>
   </figure>
 }
 

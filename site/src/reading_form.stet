@@ -59,7 +59,7 @@ pub view ReadingForm(errand: Errand) {
       </div>
       <footer><button class="primary">"Save my reading"</button></footer>
     </form>
-    <Headstone stone={@preview} caption="You'll see other readings once you've saved yours."/>
+    <Headstone stone={@preview}>"You'll see other readings once you've saved yours."</Headstone>
   </div>
 }
 

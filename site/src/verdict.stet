@@ -12,7 +12,7 @@ pub view Verdict(stone: Stone, hope: Hope, reading_count: Int) {
   live overall = stone.fit(hope)
 
   <div class="card beside-stone" id="verdict">
-    <Headstone stone={stone} caption="From {reading_count.with_noun("reading", "readings")}"/>
+    <Headstone stone={stone}>"From {reading_count.with_noun("reading", "readings")}"</Headstone>
     <div class="stack">
       <h2>{headline(@overall)}</h2>
       <dl class="facts">

@@ -20,10 +20,9 @@ pub view Welcome() {
       </p>
     </hgroup>
     <div class="beside-stone">
-      <Headstone
-        stone={@example}
-        caption="Say that one volunteer reads W?ŚNI??SK?, and another ?ISN??WS?A."
-      />
+      <Headstone stone={@example}>
+        "Say that one volunteer reads " <span class="quoted">"W?ŚNI??SK?"</span> ", and another " <span class="quoted">"?ISN??WS?A"</span> "."
+      </Headstone>
       <SignInForm/>
     </div>
   </main>
