@@ -74,6 +74,7 @@ input.capitals { height: 2.9rem; font-family: var(--font-heading); font-size: 1.
 .welcome { max-width: 58rem; padding-top: 8vh }
 .welcome hgroup { max-width: 38rem; margin: 0 auto 2rem; text-align: center; font-size: 1.1rem }
 .welcome h1 { font-size: 2.75rem }
+.welcome .quoted { white-space: nowrap }
 
 .sign-in { width: 100%; max-width: 24rem; margin-inline: auto }
 .signed-out { visibility: hidden }
