@@ -277,6 +277,19 @@ test "a grave that moves to another cemetery shows only that one's note" with sc
   })
 }
 
+test "a note of only a zero-width space is blank, and clears the old one"
+    with scenarios, test_tabs {
+  play(() => {
+    (_, editor) = three_graves()
+    write_note(editor, 1, "Use the north gate.")
+    tab = editor.open_tab("/desk/1")
+    tab.type("Cemetery note", "\u{200b}")
+    tab.click("Save note")
+    expect note_on(editor, 1) is none and tab.value("Cemetery note") == ""
+    expect about(volunteer("bo").open_tab("/"), 1).is_empty()
+  })
+}
+
 test "a note is plain text, and keeps its line breaks" with scenarios, test_tabs {
   play(() => {
     ((_, editor), bo) = (three_graves(), volunteer("bo"))
