@@ -1,0 +1,54 @@
+// Text that shows nothing counts as blank, and any other is kept as it was typed.
+import test_tabs { css }
+import server/scenarios
+import ../share/cemetery { CemeteryNote }
+import ../share/request { Note }
+import ./account { joined, signed_in }
+import ./cemeteries { write_note }
+import ./desk { as_seen, grave_to_visit, request_visit }
+import ./main { play }
+import ./visits { carving, errand, volunteer }
+
+// Spaces, joiners, marks of direction, a soft hyphen, fillers, a selector, a tag and a control.
+const unseen = " \n\u{a0}\u{3000}\u{200b}\u{200c}\u{200d}\u{2060}\u{feff}\u{200e}\u{202b}\u{2068}\u{ad}\u{34f}\u{3164}\u{fe0f}\u{e0020}\u{1}"
+
+// Each of them alone, and all of them together.
+fn unseen_texts() -> List<Text> { unseen.chars.map(it => "{it}") + [Text(unseen)] }
+
+test "a note is cleared just if it shows nothing" with scenarios {
+  play(() => {
+    (number, editor) = (grave_to_visit(joined("ann")), signed_in("admin"))
+    for blank in unseen_texts() {
+      for shown in ["ż", ".", "🔑", ""] {
+        note = CemeteryNote("{blank}{shown}{blank}")
+        write_note(editor, number, note)
+        expect editor.send(Server.desk.one(number)).cemetery_note
+          == if shown.is_empty() { none } else { some(note) }
+      }
+    }
+  })
+}
+
+test "a remark that shows nothing doesn't explain an empty reading" with scenarios {
+  play(() => {
+    (number, bo) = (grave_to_visit(joined("ann")), volunteer("bo"))
+    for blank in unseen_texts() {
+      expect bo.send(
+        Server.visits.save_reading(errand(bo, number), carving(""), Note(blank))
+      ) fails e and e.message == "Type what you can read, or say here why you can't."
+    }
+  })
+}
+
+test "directions, a remark or a message that show nothing get no box or heading"
+    with scenarios, test_tabs {
+  play(() => {
+    (number, editor, bo) = (grave_to_visit(joined("ann")), signed_in("admin"), volunteer("bo"))
+    request_visit(editor, number, directions: unseen)
+    bo.send(Server.visits.save_reading(errand(bo, number), carving("NOW??"), unseen))
+    editor.send(Server.desk.answer(as_seen(editor, number), :possible, unseen))
+    for tab in [bo.open_tab("/graves/{number}"), editor.open_tab("/desk/{number}")] {
+      expect tab.count(css(".prose")) == 0 and tab.count(css("dt", text: "Directions")) == 0
+    }
+  })
+}
