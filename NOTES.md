@@ -114,6 +114,8 @@ The brief is silent on these. Each line says what the app does until the owner d
   hoped-for year, the editor describes the place in other words.
 - A cemetery may have one note, of up to 500 characters of plain text. Its line breaks are kept, and
   each counts as a character. Saving a blank one clears it.
+- A note, directions, a remark or a message is blank if it has only spaces and characters that can't
+  be seen, such as a zero-width space.
 - An editor sees and edits the note on any inquiry that has had volunteers sent, open or closed. If
   another editor has changed it meanwhile, the save is stopped, and what was typed is kept.
 - A volunteer sees the current note, headed "About this cemetery", only while the grave is waiting

@@ -1,7 +1,7 @@
 // The note that editors keep for each cemetery.
 import calls { Edit }
-import unicode
 import server/backend { Staff }
+import ../share/blank { looks_blank }
 import ../share/cemetery { CemeteryNote, cemetery_key }
 import ../share/request { Cemetery }
 import ./access
@@ -26,7 +26,7 @@ export mutation save_note(
   claim db.cemetery_notes.differs_only_at(old db.cemetery_notes, cemetery_key(cemetery))
 
   note = change.over(db.note_at(cemetery) else "")
-  if unicode.trim(note).is_empty() {
+  if looks_blank(note) {
     db.cemetery_notes.remove(cemetery_key(cemetery))
     return ""
   }

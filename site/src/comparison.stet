@@ -1,5 +1,6 @@
 // Readings lined up character by character, with what they add up to underneath.
 import locale
+import ../../share/blank { looks_blank }
 import ../../share/collation { Cell, Lineup }
 import ../../share/fit { Mark }
 import ../../share/inscription { Inscription, Line }
@@ -127,7 +128,7 @@ pub view ReadingLog(readings: [ShownReading], is_set_aside: Bool = false) {
           <small>"Visit {reading.visit} · {locale.moment_date(reading.at)}"</small>
           if reading.is_second_look { <small>"Read after seeing the earlier readings"</small> }
           if is_set_aside { <SpelledOut inscription={reading.inscription}/> }
-          if not reading.remarks.is_blank() { <p class="prose">"“{reading.remarks}”"</p> }
+          if not looks_blank(reading.remarks) { <p class="prose">"“{reading.remarks}”"</p> }
         </div>
       </li>
     }

@@ -1,4 +1,5 @@
 // One grave, as a volunteer sees it: first the form, and afterward everyone's readings.
+import ../../share/blank { looks_blank }
 import ../../share/stone
 import ../../src/visits
 import ./comparison { Comparison, ReadingLog }
@@ -14,12 +15,15 @@ view GraveScreen(number: Int) at "/graves/{number}" in Shell {
   <main class="flow">
     <hgroup>
       <h1>{@errand.brief.cemetery}</h1>
-      <p>{["No. {number}", @errand.brief.plot].filter(part => not part.is_blank()).join(" · ")}</p>
+      <p>
+        {["No. {number}", @errand.brief.plot].filter(part => not looks_blank(part)).join(" · ")}
+      </p>
     </hgroup>
-    if not @errand.brief.directions.is_blank() {
+    if not looks_blank(@errand.brief.directions) {
       <p class="directions prose">{@errand.brief.directions}</p>
     }
-    if @detail.cemetery_note is some(note) {
+    // An earlier release could save a note that shows nothing.
+    if @detail.cemetery_note is some(note) and not looks_blank(note) {
       <div class="card stack" id="cemetery-note">
         <h2>"About this cemetery"</h2>
         <p class="prose" dir="auto">{note}</p>

@@ -1,4 +1,5 @@
 // Small pieces that several screens show.
+import ../../share/blank { looks_blank }
 import ../../share/finding { Finding }
 import ../../share/fit { Fit }
 import ../../share/pile { Status }
@@ -35,7 +36,7 @@ pub view FindingBadge(finding: Finding) {
 
 // One line of a <dl class="facts">, which is left out if there's nothing to say.
 pub view Fact(name: Str, text: Str) {
-  if not text.is_blank() { <div><dt>{name}</dt><dd>{text}</dd></div> }
+  if not looks_blank(text) { <div><dt>{name}</dt><dd>{text}</dd></div> }
 }
 
 // The screen's heading has the surname and the year, which is all there is to a plain request.

@@ -21,7 +21,10 @@ pub view Welcome() {
     </hgroup>
     <div class="beside-stone">
       <Headstone stone={@example}>
-        "Say that one volunteer reads " <span class="quoted">"W?ŚNI??SK?"</span> ", and another " <span class="quoted">"?ISN??WS?A"</span> "."
+        "Say that one volunteer reads "
+        <span class="quoted">"W?ŚNI??SK?"</span>
+        ", and another "
+        <span class="quoted">"?ISN??WS?A"</span> "."
       </Headstone>
       <SignInForm/>
     </div>
