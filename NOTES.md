@@ -1,14 +1,7 @@
 # Notes
 
 ## Open questions
-The brief is silent on these. Each line says what the app does until the owner decides otherwise.
-
-- **May a cemetery's note have a name or a year that a family hopes for,** as in "Mrs Wiśniewska has
-  the key"? The ticket doesn't limit what a note says, but volunteers read it at the grave, so rule 1
-  comes first. Such a note is refused while that inquiry is with volunteers there. If the note came
-  first, volunteers can't be sent until it's reworded.
-- **Should a note be checked against closed inquiries too?** It isn't, since their graves don't show
-  it, and a busy cemetery would soon have no name or year left to use.
+There are none.
 
 ## Rules that always hold
 
@@ -110,6 +103,8 @@ The brief is silent on these. Each line says what the app does until the owner d
 - The check on directions ignores case, accent marks and the usual Polish endings, so "Nowaków" is
   refused for Nowak, "Kozłów" for Kozioł and "Kowalski" for Kowalskich. An ordinary word that looks
   like a form of the name is refused too, as "lewo" is for Lew.
+- A word with a ? is also refused if it shows most of either half of a double name, or is the start
+  of a spelling or a year and shows most of it.
 - That check has no override. If the cemetery has the family's name, or the grave's number is the
   hoped-for year, the editor describes the place in other words.
 - A cemetery may have one note, of up to 500 characters of plain text. Its line breaks are kept, and
@@ -120,8 +115,10 @@ The brief is silent on these. Each line says what the app does until the owner d
   another editor has changed it meanwhile, the save is stopped, and what was typed is kept.
 - A volunteer sees the current note, headed "About this cemetery", only while the grave is waiting
   for their reading. Families don't see it with their inquiries.
-- A note gets the same check as directions, for every inquiry that's with volunteers at its cemetery.
-  If it stops volunteers from being sent, the editor can reword it on that screen.
+- A note gets the same check as directions, for every inquiry that's with volunteers at its cemetery,
+  so "Mrs Wiśniewska has the key" is refused while she's hoped for there. Closed inquiries aren't
+  checked. If the note came first, volunteers can't be sent until it's reworded, which the editor
+  can do on that screen.
 - A note stays with its cemetery when an inquiry moves to another, or the name is corrected.
 - Directions can be corrected until that visit has a reading. After that, new ones start a new visit.
 - For each visit after the first, the editor says whether it's to the same stone or a different
@@ -167,7 +164,7 @@ The brief is silent on these. Each line says what the app does until the owner d
   "Couldn't be read". Otherwise it's "Possible" or "Couldn't be read", or "Not a match" if the
   reading doesn't fit.
 - The editor sees which spelling and year "Confirmed" names before sending it.
-- Searching a pile of the editors' list finds an inquiry by any of its spellings.
+- Searching a pile of the editors' list finds an inquiry by any of its spellings, as it was typed.
 - The editor is warned if the readings that count come from visits whose cemetery or plot differs.
 - A family is mailed a link when they're answered, and only then sees the combined reading.
 - Volunteers are told that an inquiry has closed, but not how, since that would reveal the name.

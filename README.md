@@ -9,12 +9,14 @@ It needs Node 22.15 or later.
 
     ADMIN_EMAIL=you@example.com ADMIN_PASSWORD=a-long-password stet run --watch
 
-Open http://127.0.0.1:8081 and sign in as that admin, who is also an editor. Invite volunteers and editors on the People screen. Anyone else can join as a family historian. With no mail settings, each code and link is printed instead of mailed. Admins can demote or disable each other.
+Open http://127.0.0.1:8081 and sign in as that admin, who is also an editor. Invite volunteers and editors on the People screen. Anyone else can join as a family historian. With no mail settings, each code and link is printed instead of mailed. Admins can demote or disable each other. Disabling someone doesn't withdraw the invitations that they've sent, even one that makes an admin, so look for those on the People screen and withdraw them too.
 
     stet test           # checks the code and runs its tests
     stet prove          # proves its claims
     stet accept         # records the stored types, after they change
     stet release        # writes a release of the server, with the page in it, to out/
+
+The tests of layout run in Chromium. Without it, add `--skip-without-chromium` to `stet test`.
 
 ## What's proved
 ### Readings
@@ -46,7 +48,7 @@ These hold for every call that changes the data. They say nothing of what an ear
 - An editor or an admin who is made a volunteer or a family historian goes on record as having seen every inquiry so far. No change of role undoes that.
 
 ### Directions and a cemetery's note
-The app searches both for the hoped-for spellings and years. It's proved that nothing is saved if it finds one, but not that it always finds them. The search is only tested, and its known misses are listed below. Which names are the same cemetery is only tested too.
+The app searches both for the hoped-for spellings and years, and for quoted readings of them. It's proved that nothing is saved if it finds one, but not that it always finds them. The search is only tested, and its known misses are listed below. Which names are the same cemetery is only tested too.
 - Directions aren't saved if the search finds one of that inquiry's spellings or years.
 - A note isn't saved if the search finds a spelling or a year of any inquiry that's with volunteers at its cemetery. Nor are volunteers sent to a cemetery if the search finds one of that inquiry's in its note.
 - Only an editor writes, changes or clears a note.
@@ -66,14 +68,19 @@ These are about the server's replies to families and volunteers. They say nothin
 - That the ways of typing a hyphen or an apostrophe come to the same characters.
 - That no call at all tells a volunteer or a former editor what's hoped for, what others have read or how an inquiry closed, that none tells a family who read their stone or what was set aside, and that families are kept apart. These tests play a scene twice with different secrets, and compare every reply.
 - That the desk only takes an answer that the fit allows, apart from "Confirmed" and "Not a match". The table of what each fit allows is proved never to force a yes or a no. Whether two visits were to one stone rests on the editor's word.
+- That the search finds a quoted reading which has a ?, could fit a spelling or a year, and shows more than half of it. Generated readings are judged by the desk's own comparison, and put between any two texts.
+- That a reading, directions or an answer are stopped once if what they rest on has changed, even after signing in again. Each form is tried with each kind of change, and each way that the page can hear of it.
+- That a changed cemetery or plot clears "The same stone", on generated runs of clicking and retyping.
+- That no screen is wider than a phone. Chromium opens the screens at 390 pixels, with the longest text in each field.
 - That a note is saved as it was typed, that a blank one clears it, that another editor's change stops a save, that a new note stops no reading, and that families aren't sent it.
 - The list of readings that were set aside, their number, and which readings are second looks.
 - The suggested forms of a surname, the near misses, and the list of years that fit.
-- That what an earlier release saved still opens, with its visits all to the same stone, no notes, one spelling and an exact year, and that its "Confirmed" names those.
+- That what an earlier release saved still opens, with its visits all to the same stone, no notes, one spelling and an exact year, and that its "Confirmed" names those. Any spelling or reading there that mixes alphabets keeps its fit.
 - That what the rules allow is accepted. Generated runs of asking with or without another spelling and a range, sending to either grave at either of two cemeteries, writing notes, reading, confirming, denying, withdrawing and changing roles are compared with a plain model.
 - Everything on the page, the editors' piles, mail, the rest of accounts and roles, and what happens in a race, on a bad network or in a crash.
 
 ## Limits
+- The editors' search goes by a spelling as it was typed. So "Nowak-Kowalska" doesn't find an inquiry for "Nowak - Kowalska", though "Kowalska" does.
 - The form only suggests regular Polish forms, by a name's last letters. Irregular forms have to be typed, such as Wróblowa for Wróbel or Sikorzyna for Sikora, and some suggestions won't be good Polish.
 - If the form for asking is reloaded after a suggestion has been ticked, what was typed is quoted in a notice, and isn't put back in its fields.
 - If an editor reloads after another has changed the note, or the inquiry moves to another cemetery while they type, what they'd typed is quoted in a notice, and isn't put back in the field.
@@ -98,7 +105,7 @@ A cemetery's note gets the same check. The editor has to watch for these:
 ## Where things are
 - share/ has what both sides use. Start with lettering, collation and fit.stet.
 - src/ is the server. state.stet and rules.stet have the data and its rules, access.stet says who may see what, and privacy.stet has the proofs about secrets. Families call inquiries.stet, volunteers visits.stet, and editors queue.stet, desk.stet and cemeteries.stet.
-- site/ is the page, which starts in site/src/app.stet.
+- site/ is the page, which starts in site/src/app.stet. A form that rests on what others can change uses site/src/basis.stet, and not `calls.deciding_on`.
 
 The page uses Stet's look, data table, tabs, dialogs, menus and toasts. The lined-up readings are a plain table and not extra/data_table, since their columns are positions in a word, which mustn't be sorted, hidden or folded into cards. They don't use extra/diff_view either, which compares two texts by words and shifts them to fit. Each spelling's fit is a plain list, since there's nothing to sort or search. Other spellings are typed in a textarea and not in the combobox's MultiSelect, which gives the Polish letter keys no way to type into it, and whose chips wouldn't come back after a reload.
 
