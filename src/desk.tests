@@ -443,6 +443,19 @@ test "the same stone is only ever ticked for the place that it was chosen or sav
   })
 }
 
+test "a click on a different grave stays, even if that was already ticked"
+    with scenarios, test_tabs {
+  play(() => {
+    editor = signed_in("admin")
+    tab = after_grave_seven(editor)
+    send_to_plot(editor, 1, "Grave 8", :different_grave)
+    tab.reload()
+    tab.click(role(:radio, "A different grave"))
+    tab.type("Section, row and grave", "Grave 9")
+    expect chosen(tab) == [:different_grave]
+  })
+}
+
 // Once what was typed has been saved by someone else, the field follows their next change too.
 test "another editor's change of plot clears a click on the same stone" with scenarios, test_tabs {
   has_typed = each(false, true)

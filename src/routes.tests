@@ -26,6 +26,7 @@ table Sight | surname: Str | died: Str {
   whole     | "żak"        | "1912"
   plain     | "ZAK"        | "1912"
   later     | "żak"        | "1913"
+  mixed     | "Ż\u{410}K"  | "1912"  // with a Cyrillic А
 }
 
 // A family asks for Żak and 1912. They may also allow Zak, and a year either way.
@@ -42,14 +43,16 @@ fn Place.brief(self) -> Brief { Brief { ..brief_with(""), cemetery: Cemetery(@ce
 
 table Wording | note: Str {
   blank       | " "
+  unseen      | "\u{200b}"
+  quoted      | "Last read as 19?3r."
   gate        | "Use the north gate."
   later       | "The gate's code is 1913."
 }
 
-fn Wording.gives_away(self, wish: Wish) -> Bool { self is :later and wish.allows_later }
+fn Wording.gives_away(self, wish: Wish) -> Bool { self is :later | :quoted and wish.allows_later }
 
 fn Wording.shown(self) -> Text? {
-  if self is :blank { none } else { Text(@note) }
+  if self is :blank | :unseen { none } else { Text(@note) }
 }
 
 type Step =
@@ -148,7 +151,7 @@ fn Model.take_step(edit self, step: Step) -> Bool {
       @notes[place.ground] = wording
     }
     :read(reader, which, sight) => {
-      if not @may_read(reader, @cases[@number(which) - 1]) { return false }
+      if sight is :mixed or not @may_read(reader, @cases[@number(which) - 1]) { return false }
       edit case = @cases[@number(which) - 1]
       case.reads.push(Read { visit: case.visit, reader, sight })
     }
