@@ -80,7 +80,7 @@ These are about the server's replies to families and volunteers. They say nothin
 - Everything on the page, the editors' piles, mail, the rest of accounts and roles, and what happens in a race, on a bad network or in a crash.
 
 ## Limits
-- The editors' search goes by a spelling as it was typed. So "Nowak-Kowalska" doesn't find an inquiry for "Nowak - Kowalska", though "Kowalska" does.
+- The editors' search looks in one pile of their list, and finds an inquiry by any of its spellings, as it was typed. So "Nowak-Kowalska" doesn't find an inquiry for "Nowak - Kowalska", though "Kowalska" does.
 - The form only suggests regular Polish forms, by a name's last letters. Irregular forms have to be typed, such as Wróblowa for Wróbel or Sikorzyna for Sikora, and some suggestions won't be good Polish.
 - If the form for asking is reloaded after a suggestion has been ticked, what was typed is quoted in a notice, and isn't put back in its fields.
 - If an editor reloads after another has changed the note, or the inquiry moves to another cemetery while they type, what they'd typed is quoted in a notice, and isn't put back in the field.
@@ -88,6 +88,7 @@ These are about the server's replies to families and volunteers. They say nothin
 - A whole word in the wrong alphabet isn't caught. Latin KOT doesn't fit Cyrillic КОТ, though they look the same, and "Not a match" is then accepted. Nor is a look-alike from a third alphabet, such as Greek.
 - A ? doesn't end a word, so NOWAK?КОВАЛЬСКАЯ is refused as mixing alphabets, even if the ? is a worn hyphen.
 - A worn hyphen has to be typed as a ? with no spaces, as the reading form says. NOWAK ? KOWALSKA keeps its spaces, so that reading alone doesn't fit Nowak-Kowalska.
+- The desk goes by account. Someone with two can get round the limit of 50 inquiries, or read a stone from one after seeing the name from the other.
 
 ## What the check on directions misses
 A cemetery's note gets the same check. The editor has to watch for these:
