@@ -88,6 +88,10 @@ These are about the server's replies to families and volunteers. They say nothin
 - A whole word in the wrong alphabet isn't caught. Latin KOT doesn't fit Cyrillic КОТ, though they look the same, and "Not a match" is then accepted. Nor is a look-alike from a third alphabet, such as Greek.
 - A ? doesn't end a word, so NOWAK?КОВАЛЬСКАЯ is refused as mixing alphabets, even if the ? is a worn hyphen.
 - A worn hyphen has to be typed as a ? with no spaces, as the reading form says. NOWAK ? KOWALSKA keeps its spaces, so that reading alone doesn't fit Nowak-Kowalska.
+- One miscounted reading can allow "Not a match". If Wiśniewska's only legible reading is WIŚNIE???, with nine characters in place of ten, the stone doesn't fit.
+- Directions that an earlier release saved aren't checked again, so volunteers may still be shown some that today's check would refuse.
+- The editors' list shows the cemetery that the family typed, even once volunteers have been sent to another. So it doesn't show which inquiries share a note.
+- A family that's answered while their account is disabled gets no mail about it, even once the account is enabled again. The answer is on their inquiry's page.
 - The desk goes by account. Someone with two can get round the limit of 50 inquiries, or read a stone from one after seeing the name from the other.
 
 ## What the check on directions misses
