@@ -7,15 +7,16 @@ import ../share/cemetery { CemeteryNote }
 import ../share/finding { Finding }
 import ../share/roles { Role }
 import ../share/typed_request { TypedRequest }
-import ./account { joined, signed_in }
-import ./answers { answer }
-import ./cemeteries { write_note }
-import ./desk { as_seen, brief_with, grave_to_visit, request_visit }
-import ./inquiries { asking_for }
-import ./main { play }
-import ./people { invited }
-import ./visits { carving, errand, read_stone, volunteer }
+import ./cemeteries
+import ./desk
+import ./helpers {
+  answer, as_seen, asking_for, brief_with, carving, errand, grave_to_visit, invited, joined, play,
+  read_stone, request_visit, signed_in, volunteer, write_note,
+}
+import ./inquiries
+import ./people
 import ./queue
+import ./visits
 
 // This fails if a user can see or change what's another's, or use what's only for staff. It finds
 // each export by itself, so keep it when you replace the example. If the app is meant to share

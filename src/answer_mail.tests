@@ -1,8 +1,5 @@
 import server/scenarios { checkpoint, kill, last_as_reply, start, wait }
-import ./account { joined, signed_in }
-import ./answers { answer }
-import ./desk { grave_to_visit }
-import ./main { play }
+import ./helpers { answer, grave_to_visit, joined, play, signed_in }
 
 test "the family is mailed a link to their answer, and nobody else is" with scenarios {
   play(() => {

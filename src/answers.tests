@@ -1,25 +1,14 @@
 import test_tabs { css, role }
-import server/scenarios { TestClient, kill, start }
-import ../share/brief { Brief }
+import server/scenarios { kill, start }
 import ../share/lettering { NameLine, Surname, YearLine }
-import ../share/typed_request { TypedRequest }
-import ./account { joined, signed_in }
-import ./desk { as_seen, brief_with, grave_to_visit, request_visit }
-import ./inquiries { asking_for }
-import ./main { play }
-import ./people { invited }
-import ./readings { listed }
-import ./visits { read_stone, volunteer }
+import ./desk
+import ./helpers {
+  answer, as_seen, asking_for, brief_with, expect_unsupported, grave_to_visit, invited, joined,
+  listed, play, read_stone, request_visit, signed_in, stone_read_as, volunteer,
+}
+import ./inquiries
 import ./queue
-
-pub fn answer(editor: TestClient, number: Int, finding: Finding) {
-  editor.send(Server.desk.answer(as_seen(editor, number), finding, ""))
-}
-
-pub fn expect_unsupported(editor: TestClient, number: Int, finding: Finding) {
-  expect editor.send(Server.desk.answer(as_seen(editor, number), finding, "")) fails e
-    and e.message == "The readings don't support that answer."
-}
+import ./visits
 
 test "an editor answers, and the family sees that with the stone" with scenarios, test_tabs {
   play(() => {
@@ -80,8 +69,7 @@ test "an editor needn't confirm a match from two places that were said to be one
     (ann, editor) = (joined("ann"), signed_in("admin"))
     number = grave_to_visit(ann)
     read_stone(volunteer("bo"), number, "NOWAK", died: "????")
-    elsewhere = Brief { ..brief_with("The plots were renumbered."), plot: "Section 9" }
-    _ = editor.send(Server.desk.send_volunteers(as_seen(editor, number), elsewhere, :same_stone))
+    request_visit(editor, number, plot: "Section 9", directions: "The plots were renumbered.")
     tab = editor.open_tab("/desk/{number}")
     expect tab.count(css("#places")) == 0
     read_stone(volunteer("cy"), number, "?????", died: "1912")
@@ -173,18 +161,6 @@ test "neither the family nor a volunteer can use the desk" with scenarios {
 }
 
 // ## Other spellings, and a range of years
-
-// Has a family ask, and a volunteer save each surname and year of death. Returns the inquiry's
-// number.
-pub fn stone_read_as(family: TestClient, asking: TypedRequest, readings: [(Str, Str)]) -> Int {
-  number = family.send(Server.inquiries.ask(asking))
-  request_visit(signed_in("admin"), number)
-  for i, (surname, died) in readings {
-    read_stone(volunteer("reader-{number}-{i}"), number, NameLine(surname), died: YearLine(died))
-  }
-
-  number
-}
 
 test "another spelling and a nearby year are confirmed, but not a year outside the range"
     with scenarios {

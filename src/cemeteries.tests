@@ -2,45 +2,24 @@ import tasks
 import test_tabs { BrowserTab, css, role }
 import server/scenarios { TestClient, anonymous, kill, start, wait }
 import ../share/brief { Brief }
-import ../share/destination { Destination }
 import ../share/fit { Fit }
 import ../share/lettering { Surname }
 import ../share/request { Note, Plot }
 import ../share/typed_request { TypedRequest }
-import ./account { joined, signed_in }
-import ./answers { answer }
-import ./desk { as_seen, brief_with, grave_to_visit }
-import ./inquiries { asking_for }
-import ./main { play }
-import ./people { invited }
-import ./readings { listed }
-import ./visits { read_stone, volunteer }
+import ./desk
+import ./helpers {
+  answer, as_seen, asking_for, brief_with, grave_to_visit, invited, joined, listed, play,
+  read_stone, request_visit, signed_in, tarnow, volunteer, write_note,
+}
+import ./inquiries
+import ./visits
 
-const tarnow = "Stary Cmentarz, Tarnów"
 const rakowicki = "Cmentarz Rakowicki, Kraków"
 const locked = "The side gate is locked after 4 pm."
 const open_all_day = "The side gate is open all day."
 
-pub fn send_to(
-  editor: TestClient,
-  number: Int,
-  cemetery: Cemetery,
-  destination: Destination = :same_stone,
-) {
-  brief = Brief { ..brief_with(""), cemetery }
-  _ = editor.send(Server.desk.send_volunteers(as_seen(editor, number), brief, destination))
-}
-
 fn note_on(editor: TestClient, number: Int) -> CemeteryNote? {
   editor.send(Server.desk.one(number)).cemetery_note
-}
-
-// Saves a note as the form on that inquiry would.
-pub fn write_note(editor: TestClient, number: Int, note: CemeteryNote) {
-  case = editor.send(Server.desk.one(number))
-  brief = case.standing.brief else panic("volunteers were sent")
-  change = Edit.of<CemeteryNote>(case.cemetery_note else "", note)
-  _ = editor.send(Server.cemeteries.save_note(brief.cemetery, change))
 }
 
 // Inquiries 1 and 2 are at Tarnów, which has a note, and 3 is at Rakowicki. The family typed Tarnów
@@ -48,10 +27,10 @@ pub fn write_note(editor: TestClient, number: Int, note: CemeteryNote) {
 fn three_graves() -> (TestClient, TestClient) {
   (ann, editor) = (joined("ann"), signed_in("admin"))
   for cemetery in [tarnow, "stary  cmentarz, TARNÓW", rakowicki] {
-    send_to(
+    request_visit(
       editor,
       ann.send(Server.inquiries.ask(asking_for("Wiśniewska", 1912))),
-      Cemetery(cemetery),
+      cemetery: Cemetery(cemetery),
     )
   }
 
@@ -145,7 +124,7 @@ test "what was typed for one cemetery is never saved for the one that the inquir
     tab = invited("ewa", :editor).0.open_tab("/desk/1")
     tab.type("Cemetery note", open_all_day)
     if not has_heard { tab.set_network(:offline) }
-    send_to(editor, 1, rakowicki)
+    request_visit(editor, 1, cemetery: rakowicki)
     if has_heard { wait(15s) }
     tab.set_network(:ok)
     tab.click("Save note")
@@ -232,8 +211,12 @@ test "a later grave shows the note of the cemetery that the editor named"
   play(() => {
     (ann, editor) = three_graves()
     asking = TypedRequest { ..asking_for("Wiśniewska", 1912), cemetery: "the old cemetery" }
-    send_to(editor, ann.send(Server.inquiries.ask(asking)), tarnow)
-    send_to(editor, ann.send(Server.inquiries.ask(asking)), "Stary Cmentarz, Tarnow")
+    request_visit(editor, ann.send(Server.inquiries.ask(asking)), cemetery: tarnow)
+    request_visit(
+      editor,
+      ann.send(Server.inquiries.ask(asking)),
+      cemetery: "Stary Cmentarz, Tarnow",
+    )
     tab = volunteer("bo").open_tab("/")
     expect about(tab, 4) == [heading, locked] and about(tab, 5).is_empty()
   })
@@ -270,7 +253,7 @@ test "a grave that moves to another cemetery shows only that one's note" with sc
     ((_, editor), bo) = (three_graves(), volunteer("bo"))
     read_stone(bo, 1, "WIŚNIE????", died: "1912")
     write_note(editor, 3, "Use the north gate.")
-    send_to(editor, 1, rakowicki, destination: :different_grave)
+    request_visit(editor, 1, cemetery: rakowicki, destination: :different_grave)
     tab = bo.open_tab("/")
     expect about(tab, 1) == [heading, "Use the north gate."] and about(tab, 2) == [heading, locked]
     expect note_on(editor, 1) == "Use the north gate."
@@ -323,7 +306,7 @@ test "a note can't have a spelling or a year of any inquiry that's with voluntee
   word = each("Schmidt", "Kowalskich", "1852")
   play(() => {
     (ann, editor) = three_graves()
-    send_to(editor, ask_for_kowalski(ann), "STARY CMENTARZ, TARNÓW")
+    request_visit(editor, ask_for_kowalski(ann), cemetery: "STARY CMENTARZ, TARNÓW")
     note = CemeteryNote("For the key, say {word}.")
     tab = editor.open_tab("/desk/1")
     tab.type("Cemetery note", note)
@@ -374,7 +357,7 @@ test "volunteers aren't sent to a note that has the name, until the editor rewor
   play(() => {
     (ann, editor) = three_graves()
     write_note(editor, 3, "Mr Kowalski has the key.")
-    send_to(editor, 3, tarnow)  // No inquiry is left at Rakowicki.
+    request_visit(editor, 3, cemetery: tarnow)  // No inquiry is left at Rakowicki.
     tab = editor.open_tab("/desk/{ask_for_kowalski(ann)}")
     tab.type("Cemetery and town", rakowicki)
     tab.click(role(:button, "Send volunteers"))
@@ -398,9 +381,9 @@ test "a correction or another visit can't bring a grave to a note that has its y
   play(() => {
     (ann, editor) = three_graves()
     write_note(editor, 3, "The gate's code is 1848.")
-    send_to(editor, ask_for_kowalski(ann), tarnow)
+    request_visit(editor, ask_for_kowalski(ann), cemetery: tarnow)
     if was_read { read_stone(volunteer("bo"), 4, "KOW?????") }
-    expect send_to(editor, 4, rakowicki) fails e
+    expect request_visit(editor, 4, cemetery: rakowicki) fails e
       and "{e}".contains("“1848” in that cemetery's note")
     expect note_on(editor, 4) == locked
   })

@@ -1,5 +1,5 @@
 import ../share/lettering { NameLine, Surname, YearLine }
-import ./visits { carving }
+import ./helpers { carving }
 
 // The proofs show that this module and share/stone.stet agree with one description of a full match.
 // These cases were worked out by hand, in case that description is wrong.

@@ -1,45 +1,13 @@
 import test_tabs { BrowserTab, css, role }
 import server/scenarios { TestClient, wait }
-import ../share/lettering { Surname, Year }
 import ../share/request { Note, Plot }
 import ../share/typed_request { TypedRequest }
-import ./account { joined, signed_in }
-import ./answers { answer, stone_read_as }
-import ./inquiries { asking_for }
-import ./main { play }
-import ./people { invited }
-import ./visits { carving, errand, read_stone, surnames_shown, volunteer }
-
-pub fn brief_with(directions: Note) -> Brief {
-  Brief { cemetery: "Stary Cmentarz, Tarnów", plot: "Section 4, row 2", directions }
+import ./helpers {
+  answer, as_seen, asking_for, brief_with, carving, errand, grave_to_visit, invited, joined, play,
+  read_stone, request_visit, signed_in, stone_read_as, surnames_shown, volunteer,
 }
-
-pub fn as_seen(editor: TestClient, number: Int) -> Seen<Standing> {
-  Seen.of(editor.send(Server.desk.one(number)).standing)
-}
-
-pub fn request_visit(
-  editor: TestClient,
-  number: Int,
-  directions: Note = "",
-  destination: Destination = :same_stone,
-) {
-  _ = editor.send(
-    Server.desk.send_volunteers(as_seen(editor, number), brief_with(directions), destination)
-  )
-}
-
-pub fn send_to_plot(editor: TestClient, number: Int, plot: Plot, destination: Destination) {
-  brief = Brief { ..brief_with(""), plot }
-  _ = editor.send(Server.desk.send_volunteers(as_seen(editor, number), brief, destination))
-}
-
-// Has a family ask about a grave and the admin send volunteers. Returns the inquiry's number.
-pub fn grave_to_visit(family: TestClient, surname: Surname = "Nowak", year: Year = 1912) -> Int {
-  number = family.send(Server.inquiries.ask(asking_for(surname, year)))
-  request_visit(signed_in("admin"), number)
-  number
-}
+import ./inquiries
+import ./visits
 
 test "an editor sends volunteers, once the name is out of the directions"
     with scenarios, test_tabs {
@@ -351,7 +319,7 @@ test "another visit starts at the same stone, and a changed place makes the edit
 // "Grave 7" has one reading, and the editor has the form for another visit open.
 fn after_grave_seven(editor: TestClient) -> BrowserTab {
   number = joined("ann").send(Server.inquiries.ask(asking_for("Nowak", 1912)))
-  send_to_plot(editor, number, "Grave 7", :same_stone)
+  request_visit(editor, number, plot: "Grave 7")
   read_stone(volunteer("bo"), number, "NOW??")
   tab = editor.open_tab("/desk/{number}")
   tab.click(role(:tab, "Ask for another visit"))
@@ -424,7 +392,7 @@ test "the same stone is only ever ticked for the place that it was chosen or sav
         :add_directions => tab.type("Directions", "Take a torch")
         :another_editor_sends(pick, choice) => {
           plot = PlaceField.plot.texts()[pick]
-          send_to_plot(editor, 1, Plot(plot), choice)
+          request_visit(editor, 1, plot: Plot(plot), destination: choice)
           wait(15s)
           moves = plot != saved_place[1]
           saved_place[1] = plot
@@ -448,7 +416,7 @@ test "a click on a different grave stays, even if that was already ticked"
   play(() => {
     editor = signed_in("admin")
     tab = after_grave_seven(editor)
-    send_to_plot(editor, 1, "Grave 8", :different_grave)
+    request_visit(editor, 1, plot: "Grave 8", destination: :different_grave)
     tab.reload()
     tab.click(role(:radio, "A different grave"))
     tab.type("Section, row and grave", "Grave 9")
@@ -463,10 +431,10 @@ test "another editor's change of plot clears a click on the same stone" with sce
     editor = signed_in("admin")
     tab = after_grave_seven(editor)
     if has_typed { tab.type("Section, row and grave", "Grave 8") }
-    send_to_plot(editor, 1, "Grave 8", :different_grave)
+    request_visit(editor, 1, plot: "Grave 8", destination: :different_grave)
     wait(15s)
     tab.click(role(:radio, "The same stone"))
-    send_to_plot(editor, 1, "Grave 9", :different_grave)
+    request_visit(editor, 1, plot: "Grave 9", destination: :different_grave)
     wait(15s)
     expect tab.value("Section, row and grave") == "Grave 9" and not chosen(tab).has(:same_stone)
   })

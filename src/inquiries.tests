@@ -1,27 +1,8 @@
 import test_tabs { BrowserTab, css, role }
 import server/scenarios { TestClient, anonymous, kill, start, wait }
 import ../share/lettering { Surname, Year }
-import ../share/request { Leeway, LifeEvent }
-import ./account { joined }
-import ./main { play }
-
-pub fn asking_for(
-  surname: Surname,
-  year: Year,
-  event: LifeEvent = :died,
-  other_spellings: List<Text> = [],
-  give_or_take: Leeway = 0,
-) -> TypedRequest {
-  TypedRequest {
-    hope: TypedHope { surname, event, year, other_spellings, give_or_take },
-    cemetery: "Stary Cmentarz, Tarnów",
-    plot: "Section 4, row 2",
-    message: "",
-  }
-}
-
-// What's saved for a family that asks for this.
-pub fn saved_request(typed: TypedRequest) -> Request { tidied(typed) }
+import ../share/request { Leeway }
+import ./helpers { asking_for, joined, play }
 
 test "a family asks about a grave, and is told of a mistake first" with scenarios, test_tabs {
   play(() => {
@@ -176,9 +157,7 @@ test "a year is give or take 5 at most" with scenarios {
 }
 
 fn range_of(year: Year, give_or_take: Leeway) -> List<Int> {
-  saved_request(asking_for("Nowak", year, give_or_take: give_or_take)).hope
-    .years()
-    .map(it => Int(it))
+  tidied(asking_for("Nowak", year, give_or_take: give_or_take)).hope.years().map(it => Int(it))
 }
 
 test "a range has both of its ends, and only years of four digits" {

@@ -1,22 +1,21 @@
 // What needs a real layout. These tests run in Chromium.
 import calls { Edit }
 import test_tabs { BrowserTab, css, open_tab, role }
-import server/scenarios { TestClient }
-import ../share/brief { Brief }
+import server/scenarios
 import ../share/cemetery { CemeteryNote }
-import ../share/destination { Destination }
 import ../share/lettering { NameLine, Surname, YearLine }
 import ../share/request { Cemetery, Note, Plot }
 import ../share/typed_request { TypedRequest }
-import ./account { joined, signed_in }
-import ./answers { answer }
-import ./cemeteries { write_note }
-import ./desk { as_seen, send_to_plot }
-import ./inquiries { asking_for }
-import ./main { play }
-import ./state { UserName }
-import ./visits { carving, errand, read_stone, volunteer }
+import ./account
+import ./desk
+import ./helpers {
+  answer, as_seen, asking_for, carving, errand, joined, play, read_stone, request_visit, signed_in,
+  volunteer, write_note,
+}
+import ./inquiries
 import ./people
+import ./state { UserName }
+import ./visits
 
 const phone_width = 390
 
@@ -51,7 +50,7 @@ test "on a phone, only the table of readings scrolls sideways" with scenarios, t
   play(() => {
     (ann, bo, editor) = (joined("ann"), volunteer("bo"), signed_in("admin"))
     number = ann.send(Server.inquiries.ask(asking_for(Surname("{start}A"), 1912)))
-    send_to_plot(editor, number, Plot(plot), :same_stone)
+    request_visit(editor, number, plot: Plot(plot))
     read_stone(bo, number, NameLine("{start}A"))
     read_stone(volunteer("cy"), number, NameLine("{start}I"))
     for tab in [bo.open_tab("/graves/{number}"), editor.open_tab("/desk/{number}")] {
@@ -95,7 +94,7 @@ test "no screen is wider than a phone, whatever anyone has typed" with scenarios
   set_time_limit(5m)
   filler = each("M", "ش", "m\u{a0}")
   (place, note) = (longest(filler, 150), Note(longest(filler, 2_000)))
-  brief = Brief { cemetery: Cemetery(place), plot: Plot(place), directions: note }
+  (cemetery, plot) = (Cemetery(place), Plot(place))
   stem = "W".repeat(34)
   play(() => {
     (ann, bo, cy, editor) = (joined("ann"), volunteer("bo"), volunteer("cy"), signed_in("admin"))
@@ -122,8 +121,8 @@ test "no screen is wider than a phone, whatever anyone has typed" with scenarios
     other_spellings = ["Ж".repeat(40), "{stem}WWWWWW"]
     number = ann.send(Server.inquiries.ask(TypedRequest {
       hope: asking_for(Surname("{stem}K"), 1912, other_spellings: other_spellings).hope,
-      cemetery: brief.cemetery,
-      plot: brief.plot,
+      cemetery,
+      plot,
       message: note,
     }))
 
@@ -138,7 +137,7 @@ test "no screen is wider than a phone, whatever anyone has typed" with scenarios
     expect_to_fit(office)
 
     // Bo's first reading is set aside, and the next two disagree in every place.
-    send(editor, number, brief, :same_stone)
+    request_visit(editor, number, cemetery: cemetery, plot: plot, directions: note)
     write_note(editor, number, CemeteryNote(longest(filler, 500)))
     field = bo.open_tab("/graves")
     expect_all_to_fit(field, ["/graves", "/graves/{number}"])
@@ -146,7 +145,14 @@ test "no screen is wider than a phone, whatever anyone has typed" with scenarios
     field.click("Save my reading")
     expect_to_fit(field)
     field.click("Save")
-    send(editor, number, brief, :different_grave)
+    request_visit(
+      editor,
+      number,
+      cemetery: cemetery,
+      plot: plot,
+      directions: note,
+      destination: :different_grave,
+    )
     for (reader, surname, year) in [(bo, "{stem}KOWIE", "1912"), (cy, "M".repeat(39), "2023")] {
       inscription = carving(NameLine(surname), died: YearLine(year), born: YearLine(year))
       reader.send(Server.visits.save_reading(errand(reader, number), inscription, note))
@@ -167,8 +173,4 @@ test "no screen is wider than a phone, whatever anyone has typed" with scenarios
     expect_all_to_fit(office, ["/desk?pile=closed", "/desk/{number}"])
     expect_all_to_fit(family, ["/inquiries", "/inquiries/{number}"])
   })
-}
-
-fn send(editor: TestClient, number: Int, brief: Brief, destination: Destination) {
-  _ = editor.send(Server.desk.send_volunteers(as_seen(editor, number), brief, destination))
 }

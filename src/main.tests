@@ -1,27 +1,15 @@
-// Scenes run the real main on a simulated network, disk and clock. Those in this file are about
-// what happens between people, and when something fails.
+// What happens between people, and when something fails.
 import tasks
 import test_tabs { css, role }
 import server/scenarios { becomes_true, kill, start, wait }
 import ../share/brief { Brief }
-import ./account { joined, signed_in }
-import ./desk { as_seen, brief_with, grave_to_visit, request_visit }
-import ./inquiries { asking_for }
-import ./people { invited }
-import ./visits { carving, errand, read_stone, surnames_shown, volunteer }
-
-// Starts the server and runs a scene. Put any settings that the server needs here, as in "LIMIT=5".
-pub fn play(scene: fn()) {
-  settings: [Str] = [
-    "ADMIN_EMAIL=admin@example.com",
-    "ADMIN_PASSWORD=a-password",
-    "SMTP={scenarios.mail_relay_address("smtp")}",
-    "MAIL_FROM=app@example.com",
-    "SITE_URL=https://app.example",
-  ]
-
-  scenarios.run(main, settings: settings, scene)
+import ./desk
+import ./helpers {
+  as_seen, asking_for, brief_with, carving, errand, grave_to_visit, invited, joined, play,
+  read_stone, request_visit, signed_in, surnames_shown, volunteer,
 }
+import ./inquiries
+import ./visits
 
 // ## At the same time
 

@@ -2,12 +2,13 @@
 import test_tabs { BrowserTab, css, role }
 import server/scenarios { TestClient, becomes_true, wait }
 import ../share/request { Note }
-import ./account { joined, sign_in_by_form, signed_in }
-import ./desk { as_seen, grave_to_visit, request_visit, send_to_plot }
-import ./inquiries { asking_for }
-import ./main { play }
-import ./people { invited }
-import ./visits { read_stone, volunteer }
+import ./desk
+import ./helpers {
+  as_seen, asking_for, grave_to_visit, invited, joined, play, read_stone, request_visit,
+  sign_in_by_form, signed_in, volunteer,
+}
+import ./inquiries
+import ./people
 
 fn disable_and_enable(id: Text) {
   admin = signed_in("admin")
@@ -27,13 +28,16 @@ test "after signing in again, a reading of one grave isn't saved for another"
   play(() => {
     (editor, (bo, bo_id)) = (signed_in("admin"), invited("bo", :volunteer))
     number = joined("ann").send(Server.inquiries.ask(asking_for("Nowak", 1912)))
-    send_to_plot(editor, number, "Grave 7", :same_stone)
+    request_visit(editor, number, plot: "Grave 7")
     read_stone(volunteer("cy"), number, "Z????????")
     tab = bo.open_tab("/graves/{number}")
     tab.type("Surname", "ZIELIŃSKI")
     tab.type("Year of death", "1887")
     end_session(tab, bo_id)
-    if moves { send_to_plot(editor, number, "Grave 9", :different_grave) }
+    if moves {
+      request_visit(editor, number, plot: "Grave 9", destination: :different_grave)
+    }
+
     sign_in_by_form(tab, "bo", "a-password")
 
     if moves {
@@ -152,7 +156,9 @@ type Change = nothing | directions | new_reading | new_visit
 fn Change.make(self, editor: TestClient) {
   if self is :directions { request_visit(editor, 1, directions: "Behind the oak") }
   if self is :new_reading | :new_visit { read_stone(volunteer("cy"), 1, "?????") }
-  if self is :new_visit { send_to_plot(editor, 1, "Grave 9", :different_grave) }
+  if self is :new_visit {
+    request_visit(editor, 1, plot: "Grave 9", destination: :different_grave)
+  }
 }
 
 // One volunteer's reading doesn't rest on another's.

@@ -1,11 +1,10 @@
 import test_tabs { css, role }
 import server/scenarios { wait }
-import ./account { joined, signed_in }
-import ./answers { stone_read_as }
-import ./desk { grave_to_visit, request_visit }
-import ./inquiries { asking_for }
-import ./main { play }
-import ./visits { read_stone, volunteer }
+import ./helpers {
+  asking_for, grave_to_visit, joined, play, read_stone, request_visit, signed_in, stone_read_as,
+  volunteer,
+}
+import ./inquiries
 
 test "the desk sorts inquiries by whose turn it is" with scenarios, test_tabs {
   play(() => {

@@ -1,31 +1,17 @@
 // Which readings count, once volunteers have been sent to more than one grave.
 import tasks
 import test_tabs { css, role }
-import server/scenarios { TestClient, kill, start, wait }
-import ../share/brief { Brief }
+import server/scenarios { kill, start, wait }
 import ../share/destination { Destination }
 import ../share/finding { Finding }
 import ../share/fit { Fit }
-import ../share/pile { Pile }
-import ./account { joined, signed_in }
-import ./answers { answer, expect_unsupported }
-import ./desk { as_seen, brief_with, grave_to_visit, request_visit }
+import ./desk
+import ./helpers {
+  answer, as_seen, brief_with, carving, errand, expect_unsupported, grave_to_visit, joined, listed,
+  play, read_stone, request_visit, signed_in, surnames_shown, volunteer,
+}
 import ./inquiries
-import ./main { play }
-import ./queue
-import ./visits { carving, errand, read_stone, surnames_shown, volunteer }
-
-fn send_elsewhere(editor: TestClient, number: Int, destination: Destination) {
-  brief = Brief { ..brief_with(""), plot: "Section 9" }
-  _ = editor.send(Server.desk.send_volunteers(as_seen(editor, number), brief, destination))
-}
-
-// The fit and the count of readings, as the editors' list has them.
-pub fn listed(editor: TestClient, number: Int) -> (Fit?, Int) {
-  entries = Pile.all.flat_map(pile => editor.send(Server.queue.list(pile)).entries)
-  entry = entries.first_where(it => it.number == number) else panic("not listed")
-  (entry.fit, entry.reading_count)
-}
+import ./visits
 
 test "a surname at one grave and a year at another don't make a match" with scenarios, test_tabs {
   play(() => {
@@ -54,7 +40,7 @@ test "the same two readings match if the second visit was to the same stone" wit
   play(() => {
     (number, editor) = (grave_to_visit(joined("ann")), signed_in("admin"))
     read_stone(volunteer("bo"), number, "NOWAK", died: "????")
-    send_elsewhere(editor, number, destination)
+    request_visit(editor, number, plot: "Section 9", destination: destination)
     read_stone(volunteer("cy"), number, "?????", died: "1912")
     expect listed(editor, number) == expected
   })
@@ -65,7 +51,7 @@ test "the right grave is confirmed after a visit to the wrong one" with scenario
     (ann, bo, editor) = (joined("ann"), volunteer("bo"), signed_in("admin"))
     number = grave_to_visit(ann)
     read_stone(bo, number, "ZIELIŃSKI", died: "1955")
-    send_elsewhere(editor, number, :different_grave)
+    request_visit(editor, number, plot: "Section 9", destination: :different_grave)
     expect surnames_shown(bo, number).is_empty()
     read_stone(bo, number, "NOW??", died: "1912")
     read_stone(volunteer("cy"), number, "??WAK", died: "1912")
@@ -99,7 +85,7 @@ test "correcting the choice brings the earlier readings back" with scenarios, te
     (ann, editor) = (joined("ann"), signed_in("admin"))
     number = grave_to_visit(ann)
     read_stone(volunteer("bo"), number, "ZIELIŃSKI", died: "1955")
-    send_elsewhere(editor, number, :different_grave)
+    request_visit(editor, number, plot: "Section 9", destination: :different_grave)
     tab = editor.open_tab("/desk/{number}")
     expect tab.is_visible("No reading has been saved since the change of grave.")
     tab.click(role(:tab, "Answer the family"))
@@ -124,10 +110,10 @@ test "a visit to the same stone keeps a disagreement, and what was set aside sta
   play(() => {
     (number, bo, editor) = (grave_to_visit(joined("ann")), volunteer("bo"), signed_in("admin"))
     read_stone(bo, number, "ZIELIŃSKI", died: "1955")
-    send_elsewhere(editor, number, :different_grave)
+    request_visit(editor, number, plot: "Section 9", destination: :different_grave)
     read_stone(bo, number, "NOWAK", died: "1912")
     read_stone(volunteer("cy"), number, "NOWAX", died: "1912")
-    send_elsewhere(editor, number, :same_stone)
+    request_visit(editor, number, plot: "Section 9", destination: :same_stone)
     read_stone(bo, number, "NOWAK", died: "1912")
 
     expect listed(editor, number) == (some(:possible), 3)
@@ -164,7 +150,7 @@ test "an inquiry that closes before the new grave is read shows nobody the old s
     (ann, bo, editor) = (joined("ann"), volunteer("bo"), signed_in("admin"))
     number = grave_to_visit(ann)
     for reader in [copy bo, volunteer("cy")] { read_stone(reader, number, "ZIELIŃSKI") }
-    send_elsewhere(editor, number, :different_grave)
+    request_visit(editor, number, plot: "Section 9", destination: :different_grave)
     answer(editor, number, :unreadable)
 
     (family, field) = (ann.open_tab("/inquiries/{number}"), bo.open_tab("/graves/{number}"))

@@ -10,12 +10,8 @@ import ../share/lettering { NameLine, YearLine }
 import ../share/request { Cemetery }
 import ../share/roles { Role }
 import ../share/stage { Stage }
-import ./account { signed_in }
-import ./desk { as_seen, brief_with }
-import ./inquiries { asking_for }
-import ./main { play }
-import ./people { invited }
-import ./visits { Errand, GraveDetail, carving }
+import ./helpers { as_seen, asking_for, brief_with, carving, invited, play, signed_in }
+import ./visits { Errand, GraveDetail }
 
 type Person = ann | bo | cy
 type Which = oldest | newest

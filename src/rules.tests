@@ -6,15 +6,16 @@ import ../share/brief { Brief }
 import ../share/cemetery { CemeteryNote }
 import ../share/finding { Finding }
 import ../share/lettering { NameLine, Surname }
+import ../share/request { Hope, Note, Request }
 import ../share/stage { Stage }
-import ../share/request { Note }
-import ./desk { brief_with }
-import ./inquiries { asking_for, saved_request }
+import ./helpers { brief_with, carving }
 import ./state { Answer, Asked, Inquiry, Reading, Visit }
-import ./visits { carving }
 
-fn request_by(family: Str, year: Int = 1912) -> Private<Asked> {
-  Private(family, Asked { request: saved_request(asking_for("Nowak", year)), at: Moment.epoch() })
+const nowak = Hope { surname: "Nowak", event: :died, year: 1912 }
+
+fn request_by(family: Str, hope: Hope = nowak, at: Moment = Moment.epoch()) -> Private<Asked> {
+  request = Request { hope, cemetery: "Tarnów", plot: "", message: "" }
+  Private(family, Asked { request, at })
 }
 
 fn at_stage(stage: Stage, visit: Int = 1) -> Inquiry {
@@ -76,28 +77,26 @@ test "a request is in its family's name, and never changes" {
   rule = "a request is in its family's name, and never changes"
   expect broken_by("bo", :family, db => db.requests.put(5, request_by("bo"))) is none
   expect broken_by("bo", :admin, db => db.requests.put(5, request_by("ann"))) == rule
-  expect broken_by("ann", :admin, db => db.requests.put(1, request_by("ann", year: 1913))) == rule
+  changed = request_by("ann", hope: Hope { ..nowak, year: 1913 })
+  expect broken_by("ann", :admin, db => db.requests.put(1, changed)) == rule
   expect broken_by("ann", :admin, db => db.requests.remove(1)) == rule
 }
 
 test "nobody can add a spelling or widen the range of a request" {
   rule = "a request is in its family's name, and never changes"
-  wider = each(
-    asking_for("Nowak", 1912, other_spellings: ["Nowal"]),
-    asking_for("Nowak", 1912, give_or_take: 1),
-  )
-  changed = Private("ann", Asked { request: saved_request(wider), at: Moment.epoch() })
+  wider = each(Hope { ..nowak, other_spellings: ["Nowal"] }, Hope { ..nowak, give_or_take: 1 })
+  changed = request_by("ann", hope: wider)
   expect broken_by("ann", :admin, db => db.requests.put(1, changed)) == rule
 }
 
 test "no word of a new spelling or reading mixes Latin and Cyrillic" {
   rule = "no word of a new spelling or reading mixes Latin and Cyrillic"
   mixed = "Now\u{430}k"  // with a Cyrillic а
-  for asking in [
-    asking_for(Surname(mixed), 1912),
-    asking_for("Nowak", 1912, other_spellings: ["Новак", mixed]),
+  for hope in [
+    Hope { ..nowak, surname: Surname(mixed) },
+    Hope { ..nowak, other_spellings: ["Новак", Surname(mixed)] },
   ] {
-    asked = Private("bo", Asked { request: saved_request(asking), at: Moment.epoch() })
+    asked = request_by("bo", hope: hope)
     expect broken_by("bo", :family, db => db.requests.put(5, asked)) == rule
   }
 
@@ -119,11 +118,7 @@ test "an account can only ask so often in a day" {
     for number in [50, 51] { db.requests.put(number, request_by("ann")) }
   })
 
-  backdated = Private("ann", Asked {
-    request: saved_request(asking_for("Nowak", 1912)),
-    at: Moment.epoch() - 24h,
-  })
-
+  backdated = request_by("ann", at: Moment.epoch() - 24h)
   expect broken_from(busy, "ann", :family, db => db.requests.put(50, backdated)) == rule
   busy.requests.insert(50, request_by("ann"))
   expect broken_from(busy, "ann", :admin, db => db.requests.put(51, request_by("ann"))) == rule
@@ -276,8 +271,15 @@ test "only a full match is confirmed" {
 test "a confirmation names what the stone has, and no other answer names anything" {
   rule = "only a full match is confirmed"
   var loose = sample_state()
-  request = saved_request(asking_for("Nowack", 1911, other_spellings: ["Nowak"], give_or_take: 1))
-  loose.requests.put(3, Private("ann", Asked { request, at: Moment.epoch() }))
+  hope = Hope {
+    ..nowak,
+    surname: "Nowack",
+    year: 1911,
+    other_spellings: ["Nowak"],
+    give_or_take: 1,
+  }
+
+  loose.requests.put(3, request_by("ann", hope: hope))
   right = Match { surname: "Nowak", year: 1912 }
   (finding, named, expected) = each<(Finding, Match?, Text?)>(
     (Finding.confirmed, some(right), none),

@@ -3,12 +3,10 @@ import test_tabs { css }
 import server/scenarios { run_command, start }
 import ../share/lettering { Surname, Year }
 import ../share/request { LifeEvent, Plot }
-import ./account { signed_in }
-import ./answers { answer, expect_unsupported }
-import ./desk { brief_with, request_visit }
-import ./main
-import ./visits { carving }
+import ./desk
+import ./helpers { answer, brief_with, carving, expect_unsupported, request_visit, signed_in }
 import ./inquiries
+import ./main
 
 // That release's visits had no destination, and it had no rule about "Not a match".
 data EarlierVisit { brief: Brief, requested_at: Moment }

@@ -3,11 +3,12 @@ import test_tabs { css }
 import server/scenarios
 import ../share/cemetery { CemeteryNote }
 import ../share/request { Note }
-import ./account { joined, signed_in }
-import ./cemeteries { write_note }
-import ./desk { as_seen, grave_to_visit, request_visit }
-import ./main { play }
-import ./visits { carving, errand, volunteer }
+import ./desk
+import ./helpers {
+  as_seen, carving, errand, grave_to_visit, joined, play, request_visit, signed_in, volunteer,
+  write_note,
+}
+import ./visits
 
 // Spaces, joiners, marks of direction, a soft hyphen, fillers, a selector, a tag and a control.
 const unseen = " \n\u{a0}\u{3000}\u{200b}\u{200c}\u{200d}\u{2060}\u{feff}\u{200e}\u{202b}\u{2068}\u{ad}\u{34f}\u{3164}\u{fe0f}\u{e0020}\u{1}"

@@ -1,38 +1,14 @@
 import test_tabs { css }
 import server/scenarios { TestClient }
 import ../share/fit { Fit }
-import ../share/lettering { NameLine, YearLine }
 import ../share/roles { Role }
-import ./account { joined, signed_in }
-import ./desk { grave_to_visit, request_visit }
-import ./inquiries { asking_for }
-import ./main { play }
-import ./people { invited }
-import ./readings { listed }
-
-pub fn volunteer(name: Str) -> TestClient { invited(name, :volunteer).0 }
-
-pub fn errand(reader: TestClient, number: Int) -> Seen<Errand> {
-  Seen.of(reader.send(Server.visits.one(number)).grave.errand)
+import ./desk
+import ./helpers {
+  asking_for, carving, errand, grave_to_visit, invited, joined, listed, play, read_stone,
+  request_visit, signed_in, surnames_shown, volunteer,
 }
-
-pub fn carving(surname: NameLine, died: YearLine = "", born: YearLine = "") -> Inscription {
-  Inscription { surname, born, died }
-}
-
-pub fn read_stone(
-  reader: TestClient,
-  number: Int,
-  surname: NameLine,
-  died: YearLine = "",
-  born: YearLine = "",
-) {
-  reader.send(Server.visits.save_reading(errand(reader, number), carving(surname, died, born), ""))
-}
-
-pub fn surnames_shown(reader: TestClient, number: Int) -> List<Text> {
-  reader.send(Server.visits.one(number)).readings.map(it => Text(it.inscription.surname))
-}
+import ./inquiries
+import ./people
 
 fn numbers_to_read(reader: TestClient) -> List<Int> {
   reader.send(Server.visits.list()).to_read.map(grave => grave.errand.number)
