@@ -63,19 +63,6 @@ test "directions are refused for any spelling, and any year in the range" with s
   })
 }
 
-test "an editor can't overwrite directions that they haven't seen" with scenarios {
-  play(() => {
-    (number, editor) = (grave_to_visit(joined("ann")), signed_in("admin"))
-    stale = as_seen(editor, number)
-    request_visit(invited("ewa", :editor).0, number, directions: "By the gate")
-    expect editor.send(
-      Server.desk.send_volunteers(stale, brief_with("By the wall"), :same_stone)
-    ) fails e and e.code == "changed_elsewhere"
-    expect editor.send(Server.desk.one(number)).visits.map(it => it.brief.directions)
-      == ["By the gate"]
-  })
-}
-
 test "volunteers aren't sent for an inquiry that has been withdrawn" with scenarios {
   play(() => {
     (ann, editor) = (joined("ann"), signed_in("admin"))
@@ -511,19 +498,5 @@ test "a changed place still makes the editor choose after a reload" with scenari
     tab.type("Section, row and grave", "Section 9")
     tab.reload()
     expect tab.value("Section, row and grave") == "Section 9" and chosen(tab).is_empty()
-  })
-}
-
-test "an editor can't decide without having seen a corrected choice" with scenarios {
-  play(() => {
-    (number, editor) = (grave_to_visit(joined("ann")), signed_in("admin"))
-    read_stone(volunteer("bo"), number, "NOW??")
-    request_visit(editor, number)
-    stale = as_seen(editor, number)
-    request_visit(invited("ewa", :editor).0, number, destination: :different_grave)
-    expect editor.send(Server.desk.answer(stale, :unreadable, "")) fails e
-      and e.code == "changed_elsewhere"
-    expect editor.send(Server.desk.send_volunteers(stale, brief_with(""), :same_stone)) fails e
-      and e.code == "changed_elsewhere"
   })
 }

@@ -1,14 +1,176 @@
 // What happens to a form that's open while someone else changes what it rests on.
 import test_tabs { BrowserTab, css, role }
 import server/scenarios { TestClient, becomes_true, wait }
+import ../share/brief { Brief }
 import ../share/request { Note }
 import ./desk
 import ./helpers {
-  as_seen, asking_for, grave_to_visit, invited, joined, play, read_stone, request_visit,
-  sign_in_by_form, signed_in, volunteer,
+  as_seen, asking_for, brief_with, carving, errand, grave_to_visit, invited, joined, play,
+  read_stone, request_visit, sign_in_by_form, signed_in, surnames_shown, volunteer,
 }
 import ./inquiries
 import ./people
+import ./visits
+
+fn was_stopped(tab: BrowserTab) -> Bool { tab.has_text(css("body"), "has changed since") }
+
+// ## What the server refuses
+
+test "a reading is refused if the directions have changed, or the inquiry has closed"
+    with scenarios {
+  play(() => {
+    (ann, bo) = (joined("ann"), volunteer("bo"))
+    number = grave_to_visit(ann)
+    saving = Server.visits.save_reading(errand(bo, number), carving("NOWAK"), "")
+    request_visit(signed_in("admin"), number, directions: "The other gate")
+    expect bo.send(saving) fails e and e.code == "changed_elsewhere"
+    ann.send(Server.inquiries.withdraw(number))
+    expect bo.send(saving) fails e and e.message == "This grave isn't waiting for a visit."
+  })
+}
+
+test "an editor can't overwrite directions that they haven't seen" with scenarios {
+  play(() => {
+    (number, editor) = (grave_to_visit(joined("ann")), signed_in("admin"))
+    stale = as_seen(editor, number)
+    request_visit(invited("ewa", :editor).0, number, directions: "By the gate")
+    expect editor.send(
+      Server.desk.send_volunteers(stale, brief_with("By the wall"), :same_stone)
+    ) fails e and e.code == "changed_elsewhere"
+    expect editor.send(Server.desk.one(number)).visits.map(it => it.brief.directions)
+      == ["By the gate"]
+  })
+}
+
+test "an editor can't decide without having seen a corrected choice" with scenarios {
+  play(() => {
+    (number, editor) = (grave_to_visit(joined("ann")), signed_in("admin"))
+    read_stone(volunteer("bo"), number, "NOW??")
+    request_visit(editor, number)
+    stale = as_seen(editor, number)
+    request_visit(invited("ewa", :editor).0, number, destination: :different_grave)
+    expect editor.send(Server.desk.answer(stale, :unreadable, "")) fails e
+      and e.code == "changed_elsewhere"
+    expect editor.send(Server.desk.send_volunteers(stale, brief_with(""), :same_stone)) fails e
+      and e.code == "changed_elsewhere"
+  })
+}
+
+// ## A screen that's left open
+
+test "an editor is stopped once if a reading comes in as they write" with scenarios, test_tabs {
+  play(() => {
+    (ann, cy) = (joined("ann"), volunteer("cy"))
+    number = grave_to_visit(ann)
+    read_stone(volunteer("bo"), number, "NOW??")
+    tab = signed_in("admin").open_tab("/desk/{number}")
+    tab.click(role(:radio, "Possible"))
+    tab.type("Message to the family", "It may be him.")
+    read_stone(cy, number, "???I?")
+    expect becomes_true(15s, () => tab.is_visible("The reading doesn't fit"))
+
+    tab.click("Send answer")
+    tab.click("Send")
+    expect tab.has_text(css("body"), "has changed since")
+    expect ann.send(Server.inquiries.one(number)).outcome is none
+    expect tab.value("Message to the family") == "It may be him."
+    tab.click("Send answer")
+    tab.click("Send")
+    expect ann.send(Server.inquiries.one(number)).stage is :answered
+  })
+}
+
+test "an editor asks for another visit, and the volunteer's form comes back"
+    with scenarios, test_tabs {
+  play(() => {
+    (number, bo) = (grave_to_visit(joined("ann")), volunteer("bo"))
+    read_stone(bo, number, "NOW??")
+    (field, office) =
+      (bo.open_tab("/graves/{number}"), signed_in("admin").open_tab("/desk/{number}"))
+    expect field.texts(css(".reading")) == ["You N O W ? ?"]
+    office.click(role(:tab, "Ask for another visit"))
+    office.type("Directions", "Try a torch at dusk.")
+    office.click(role(:button, "Ask for another visit"))
+    expect office.texts(css("header .status")) == ["Awaiting a visit"]
+
+    expect becomes_true(15s, () => field.is_visible("Try a torch at dusk."))
+    expect field.count(css(".reading")) == 0
+    field.type("Surname", "???ak")
+    field.click("Save my reading")
+    field.click("Save")
+    expect field.texts(css(".reading")) == ["You N O W ? ?", "You, again ? ? ? A K"]
+  })
+}
+
+test "a volunteer is told if the inquiry closes while they're at the grave"
+    with scenarios, test_tabs {
+  play(() => {
+    ann = joined("ann")
+    tab = volunteer("bo").open_tab("/graves/{grave_to_visit(ann)}")
+    tab.type("Surname", "NOW??")
+    ann.send(Server.inquiries.withdraw(1))
+    expect becomes_true(15s, () => tab.is_visible("This grave isn't waiting for a visit."))
+  })
+}
+
+// ## Coming back to a form
+
+test "what was typed at one grave isn't put back in the form for another"
+    with scenarios, test_tabs {
+  play(() => {
+    (number, editor) = (grave_to_visit(joined("ann")), signed_in("admin"))
+    tab = volunteer("bo").open_tab("/graves/{number}")
+    tab.type("Surname", "NOW??")
+    tab.reload()
+    expect tab.value("Surname") == "NOW??"
+
+    request_visit(editor, number, directions: "Not that one, but the next")
+    tab.reload()
+    expect tab.value("Surname") == "" and tab.has_text(css("body"), "You had typed: “NOW??”")
+  })
+}
+
+type Comeback = stays | reloads | opens_again | goes_back
+
+test "however a volunteer comes back to changed directions, one press doesn't save what they'd typed"
+    with scenarios, test_tabs {
+  set_time_limit(2m)
+  (comeback, has_heard) = (each(Comeback.all), each(false, true))
+  first = brief_with("")
+  second = each(
+    Brief { ..first, cemetery: "Powązki" },
+    Brief { ..first, plot: "Section 9" },
+    brief_with("The next one"),
+  )
+
+  play(() => {
+    (number, bo, editor) = (grave_to_visit(joined("ann")), volunteer("bo"), signed_in("admin"))
+    var tab = bo.open_tab("/graves/{number}")
+    tab.type("Surname", "NOW??")
+    if comeback is :goes_back { tab.click("Graves") }
+    if not has_heard { tab.set_network(:offline) }
+    _ = editor.send(Server.desk.send_volunteers(as_seen(editor, number), second, :same_stone))
+    wait(20s)
+    tab.set_network(:ok)
+    match comeback {
+      :stays => {}
+      :reloads => tab.reload()
+      :opens_again => {
+        tab.close()
+        tab = bo.open_tab("/graves/{number}")
+      }
+      :goes_back => tab.back()
+    }
+
+    wait(20s)
+    expect tab.value("Surname") == "NOW??" or tab.has_text(css("body"), "“NOW??”")
+    tab.click("Save my reading")
+    if tab.is_visible(role(:button, "Save")) { tab.click("Save") }
+    expect surnames_shown(bo, number).is_empty()
+  })
+}
+
+// ## Signing in again
 
 fn disable_and_enable(id: Text) {
   admin = signed_in("admin")
@@ -19,8 +181,6 @@ fn end_session(tab: BrowserTab, id: Text) {
   disable_and_enable(id)
   expect becomes_true(1m, () => tab.is_visible("Your session has ended."))
 }
-
-fn was_stopped(tab: BrowserTab) -> Bool { tab.has_text(css("body"), "has changed since") }
 
 test "after signing in again, a reading of one grave isn't saved for another"
     with scenarios, test_tabs {

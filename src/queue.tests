@@ -1,10 +1,11 @@
 import test_tabs { css, role }
-import server/scenarios { wait }
+import server/scenarios { becomes_true, wait }
 import ./helpers {
-  asking_for, grave_to_visit, joined, play, read_stone, request_visit, signed_in, stone_read_as,
-  volunteer,
+  asking_for, grave_to_visit, invited, joined, play, read_stone, request_visit, signed_in,
+  stone_read_as, volunteer,
 }
 import ./inquiries
+import ./people
 
 test "the desk sorts inquiries by whose turn it is" with scenarios, test_tabs {
   play(() => {
@@ -60,5 +61,19 @@ test "a search finds an inquiry by any of its spellings" with scenarios, test_ta
 test "an empty desk says so" with scenarios, test_tabs {
   play(() => {
     expect signed_in("admin").open_tab("/").is_visible("Nothing is waiting for an editor.")
+  })
+}
+
+test "a desk that's left open isn't sent new inquiries once its editor is demoted"
+    with scenarios, test_tabs {
+  play(() => {
+    (ann, (ewa, ewa_id)) = (joined("ann"), invited("ewa", :editor))
+    tab = ewa.open_tab("/desk")
+    _ = ann.send(Server.inquiries.ask(asking_for("Nowak", 1912)))
+    expect becomes_true(15s, () => tab.received_text().contains("Nowak"))
+    signed_in("admin").send(Server.people.set_role(ewa_id, :volunteer))
+    _ = ann.send(Server.inquiries.ask(asking_for("Kowalski", 1912)))
+    wait(1m)
+    expect not tab.received_text().contains("Kowalski")
   })
 }

@@ -109,19 +109,6 @@ test "an empty reading needs a remark" with scenarios {
   })
 }
 
-test "a reading is refused if the directions have changed, or the inquiry has closed"
-    with scenarios {
-  play(() => {
-    (ann, bo) = (joined("ann"), volunteer("bo"))
-    number = grave_to_visit(ann)
-    saving = Server.visits.save_reading(errand(bo, number), carving("NOWAK"), "")
-    request_visit(signed_in("admin"), number, directions: "The other gate")
-    expect bo.send(saving) fails e and e.code == "changed_elsewhere"
-    ann.send(Server.inquiries.withdraw(number))
-    expect bo.send(saving) fails e and e.message == "This grave isn't waiting for a visit."
-  })
-}
-
 // ## Through the page
 
 test "a volunteer types a reading with the Polish keys, checks it and saves it"
