@@ -1,3 +1,4 @@
+// What an editor may answer, and what the family is then told.
 import test_tabs { css, role }
 import server/scenarios { kill, start }
 import ../share/lettering { NameLine, Surname, YearLine }
@@ -9,6 +10,8 @@ import ./helpers {
 import ./inquiries
 import ./queue
 import ./visits
+
+// ## What the family is told
 
 test "an editor answers, and the family sees that with the stone" with scenarios, test_tabs {
   play(() => {
@@ -45,6 +48,31 @@ test "an editor answers, and the family sees that with the stone" with scenarios
     expect office.texts(css("tbody .status")) == ["Answered: Possible"]
   })
 }
+
+test "the editor sees which spelling and year the stone has, and the family is told them"
+    with scenarios, test_tabs {
+  (asking, surname, died) = each(
+    (asking_for("Nowak", 1912, other_spellings: ["Nowakowa"], give_or_take: 2), "NOWAKOWA", "1914"),
+    (asking_for("Schak", 1912, other_spellings: ["Żak", "Zak"]), "ZAK", "1912"),
+  )
+
+  told = "The stone has {surname} and {died}."
+  play(() => {
+    ann = joined("ann")
+    number = stone_read_as(ann, asking, [(surname, died)])
+    office = signed_in("admin").open_tab("/desk/{number}")
+    expect office.texts(css("[name=finding] label"))[0] == "Confirmed {told}"
+    office.click(role(:radio, "Confirmed"))
+    office.click("Send answer")
+    expect office.has_text(css("dialog"), told)
+    office.click("Send")
+    for tab in [office, ann.open_tab("/inquiries/{number}")] {
+      expect tab.texts(css("#answer h2")) == [told]
+    }
+  })
+}
+
+// ## Which answers the readings allow
 
 test "a stone is confirmed only once every character is settled" with scenarios {
   play(() => {
@@ -132,6 +160,46 @@ test "with no readings, an editor can only say that it couldn't be read" with sc
   })
 }
 
+test "another spelling and a nearby year are confirmed, but not a year outside the range"
+    with scenarios {
+  play(() => {
+    ann = joined("ann")
+    asking = asking_for("Nowak", 1912, other_spellings: ["Nowakowa"], give_or_take: 2)
+    inside = stone_read_as(ann, asking, [("NOW???WA", "19?4"), ("???AKO??", "1?14")])
+    outside = stone_read_as(ann, asking, [("NOW???WA", "1915"), ("???AKO??", "1915")])
+    kill()
+    start([])
+
+    editor = signed_in("admin")
+    expect listed(editor, inside).0 == :matches and listed(editor, outside).0 == :ruled_out
+    expect_unsupported(editor, inside, :different)
+    answer(editor, inside, :confirmed)
+    expect_unsupported(editor, outside, :confirmed)
+    answer(editor, outside, :different)
+  })
+}
+
+test "a stone that could be either of two spellings or years gets neither a yes nor a no"
+    with scenarios {
+  play(() => {
+    (ann, editor) = (joined("ann"), signed_in("admin"))
+    majer = asking_for("Majer", 1910, other_spellings: ["Meyer"], give_or_take: 2)
+    nowak = asking_for("Nowak", 1915, other_spellings: ["Nowakowa"], give_or_take: 5)
+    for number in [
+      stone_read_as(ann, majer, [("MAJER", "1910"), ("MEYER", "1910")]),
+      stone_read_as(ann, majer, [("MAJER", "1909"), ("MAJER", "1910")]),
+      stone_read_as(ann, nowak, [("NOWAK", "1915"), ("NOWAKOWA", "1915")]),
+      stone_read_as(ann, nowak, [("NOWAK", "191?")]),
+    ] {
+      expect listed(editor, number).0 == :possible
+      expect_unsupported(editor, number, :confirmed)
+      expect_unsupported(editor, number, :different)
+    }
+  })
+}
+
+// ## Who may answer, and when
+
 test "an answer is final" with scenarios {
   play(() => {
     (ann, bo, editor) = (joined("ann"), volunteer("bo"), signed_in("admin"))
@@ -156,69 +224,6 @@ test "neither the family nor a volunteer can use the desk" with scenarios {
       expect other.send(Server.desk.answer(seen, :unreadable, "")) fails e and e.kind is :forbidden
       expect other.send(Server.desk.send_volunteers(seen, brief_with(""), :same_stone)) fails e
         and e.kind is :forbidden
-    }
-  })
-}
-
-// ## Other spellings, and a range of years
-
-test "another spelling and a nearby year are confirmed, but not a year outside the range"
-    with scenarios {
-  play(() => {
-    ann = joined("ann")
-    asking = asking_for("Nowak", 1912, other_spellings: ["Nowakowa"], give_or_take: 2)
-    inside = stone_read_as(ann, asking, [("NOW???WA", "19?4"), ("???AKO??", "1?14")])
-    outside = stone_read_as(ann, asking, [("NOW???WA", "1915"), ("???AKO??", "1915")])
-    kill()
-    start([])
-
-    editor = signed_in("admin")
-    expect listed(editor, inside).0 == :matches and listed(editor, outside).0 == :ruled_out
-    expect_unsupported(editor, inside, :different)
-    answer(editor, inside, :confirmed)
-    expect_unsupported(editor, outside, :confirmed)
-    answer(editor, outside, :different)
-  })
-}
-
-test "the editor sees which spelling and year the stone has, and the family is told them"
-    with scenarios, test_tabs {
-  (asking, surname, died) = each(
-    (asking_for("Nowak", 1912, other_spellings: ["Nowakowa"], give_or_take: 2), "NOWAKOWA", "1914"),
-    (asking_for("Schak", 1912, other_spellings: ["Żak", "Zak"]), "ZAK", "1912"),
-  )
-
-  told = "The stone has {surname} and {died}."
-  play(() => {
-    ann = joined("ann")
-    number = stone_read_as(ann, asking, [(surname, died)])
-    office = signed_in("admin").open_tab("/desk/{number}")
-    expect office.texts(css("[name=finding] label"))[0] == "Confirmed {told}"
-    office.click(role(:radio, "Confirmed"))
-    office.click("Send answer")
-    expect office.has_text(css("dialog"), told)
-    office.click("Send")
-    for tab in [office, ann.open_tab("/inquiries/{number}")] {
-      expect tab.texts(css("#answer h2")) == [told]
-    }
-  })
-}
-
-test "a stone that could be either of two spellings or years gets neither a yes nor a no"
-    with scenarios {
-  play(() => {
-    (ann, editor) = (joined("ann"), signed_in("admin"))
-    majer = asking_for("Majer", 1910, other_spellings: ["Meyer"], give_or_take: 2)
-    nowak = asking_for("Nowak", 1915, other_spellings: ["Nowakowa"], give_or_take: 5)
-    for number in [
-      stone_read_as(ann, majer, [("MAJER", "1910"), ("MEYER", "1910")]),
-      stone_read_as(ann, majer, [("MAJER", "1909"), ("MAJER", "1910")]),
-      stone_read_as(ann, nowak, [("NOWAK", "1915"), ("NOWAKOWA", "1915")]),
-      stone_read_as(ann, nowak, [("NOWAK", "191?")]),
-    ] {
-      expect listed(editor, number).0 == :possible
-      expect_unsupported(editor, number, :confirmed)
-      expect_unsupported(editor, number, :different)
     }
   })
 }

@@ -1,15 +1,13 @@
 import tasks
 import test_tabs { BrowserTab, css, role }
 import server/scenarios { TestClient, anonymous, kill, start, wait }
-import ../share/brief { Brief }
 import ../share/fit { Fit }
-import ../share/lettering { Surname }
-import ../share/request { Note, Plot }
+import ../share/request { Note }
 import ../share/typed_request { TypedRequest }
 import ./desk
 import ./helpers {
-  answer, as_seen, asking_for, brief_with, grave_to_visit, invited, joined, listed, play,
-  read_stone, request_visit, signed_in, tarnow, volunteer, write_note,
+  answer, as_seen, asking_for, brief_with, invited, joined, listed, play, read_stone, request_visit,
+  signed_in, tarnow, volunteer, write_note,
 }
 import ./inquiries
 import ./visits
@@ -260,19 +258,6 @@ test "a grave that moves to another cemetery shows only that one's note" with sc
   })
 }
 
-test "a note of only a zero-width space is blank, and clears the old one"
-    with scenarios, test_tabs {
-  play(() => {
-    (_, editor) = three_graves()
-    write_note(editor, 1, "Use the north gate.")
-    tab = editor.open_tab("/desk/1")
-    tab.type("Cemetery note", "\u{200b}")
-    tab.click("Save note")
-    expect note_on(editor, 1) is none and tab.value("Cemetery note") == ""
-    expect about(volunteer("bo").open_tab("/"), 1).is_empty()
-  })
-}
-
 test "a note is plain text, and keeps its line breaks" with scenarios, test_tabs {
   play(() => {
     ((_, editor), bo) = (three_graves(), volunteer("bo"))
@@ -320,35 +305,6 @@ test "a note can't have a spelling or a year of any inquiry that's with voluntee
     ann.send(Server.inquiries.withdraw(4))
     tab.click("Save note")
     expect note_on(editor, 1) == note
-  })
-}
-
-test "a quoted reading is refused in the directions, the plot and the note, unless it shows little"
-    with scenarios {
-  (surname, text, quoted) = each<(Surname, Text, Text?)>(
-    ("Nowak-Kowalska", "Last read as NOW?K?KOWAL?KA. Please look again.", "NOW?K?KOWAL?KA"),
-    ("O'Brien", "O?BR?EN", "O?BR?EN"),
-    ("Weißmann", "WEI?MANN", "WEI?MANN"),
-    ("Nowak", "Last read as 19?2r.", "19?2"),
-    ("Nowak-Kowalska", "N???K?????????", none),
-    ("Nowak", "Last read as ????? and 1???r.", none),
-    ("Nowak", "Is the gate open? Row 1, grave 9.", none),
-  )
-
-  play(() => {
-    (number, editor) = (grave_to_visit(joined("ann"), surname: surname), signed_in("admin"))
-    var replies = [brief_with(Note(text)), Brief { ..brief_with(""), plot: Plot(text) }].map(
-      brief => {
-        editor.post_call(Server.desk.send_volunteers(as_seen(editor, number), brief, :same_stone))
-      }
-    )
-
-    writing = Server.cemeteries.save_note(tarnow, Edit.of<CemeteryNote>("", CemeteryNote(text)))
-    replies.push(editor.post_call(writing))
-    for reply in replies {
-      expect reply.status() == if quoted is none { 200 } else { 400 }
-      if quoted is some(stretch) { expect reply.contains("“{stretch}” would tell volunteers") }
-    }
   })
 }
 

@@ -1,13 +1,20 @@
+// What an editor does and sees on one inquiry, up to the answer.
+import calls { Edit }
 import test_tabs { css, role }
 import server/scenarios { wait }
-import ../share/request { Note }
+import ../share/cemetery { CemeteryNote }
+import ../share/lettering { Surname }
+import ../share/request { Note, Plot }
 import ../share/typed_request { TypedRequest }
+import ./cemeteries
 import ./helpers {
   answer, as_seen, asking_for, brief_with, carving, errand, grave_to_visit, invited, joined, play,
-  read_stone, request_visit, signed_in, stone_read_as, surnames_shown, volunteer,
+  read_stone, request_visit, signed_in, stone_read_as, surnames_shown, tarnow, volunteer,
 }
 import ./inquiries
 import ./visits
+
+// ## Sending volunteers
 
 test "an editor sends volunteers, once the name is out of the directions"
     with scenarios, test_tabs {
@@ -63,12 +70,64 @@ test "directions are refused for any spelling, and any year in the range" with s
   })
 }
 
+test "a quoted reading is refused in the directions, the plot and the note, unless it shows little"
+    with scenarios {
+  (surname, text, quoted) = each<(Surname, Text, Text?)>(
+    ("Nowak-Kowalska", "Last read as NOW?K?KOWAL?KA. Please look again.", "NOW?K?KOWAL?KA"),
+    ("O'Brien", "O?BR?EN", "O?BR?EN"),
+    ("Weißmann", "WEI?MANN", "WEI?MANN"),
+    ("Nowak", "Last read as 19?2r.", "19?2"),
+    ("Nowak-Kowalska", "N???K?????????", none),
+    ("Nowak", "Last read as ????? and 1???r.", none),
+    ("Nowak", "Is the gate open? Row 1, grave 9.", none),
+  )
+
+  play(() => {
+    (number, editor) = (grave_to_visit(joined("ann"), surname: surname), signed_in("admin"))
+    var replies = [brief_with(Note(text)), Brief { ..brief_with(""), plot: Plot(text) }].map(
+      brief => {
+        editor.post_call(Server.desk.send_volunteers(as_seen(editor, number), brief, :same_stone))
+      }
+    )
+
+    writing = Server.cemeteries.save_note(tarnow, Edit.of<CemeteryNote>("", CemeteryNote(text)))
+    replies.push(editor.post_call(writing))
+    for reply in replies {
+      expect reply.status() == if quoted is none { 200 } else { 400 }
+      if quoted is some(stretch) { expect reply.contains("“{stretch}” would tell volunteers") }
+    }
+  })
+}
+
 test "volunteers aren't sent for an inquiry that has been withdrawn" with scenarios {
   play(() => {
     (ann, editor) = (joined("ann"), signed_in("admin"))
     number = grave_to_visit(ann)
     ann.send(Server.inquiries.withdraw(number))
     expect request_visit(editor, number) fails e and "{e}".contains("The family has withdrawn")
+  })
+}
+
+// ## What was asked, and how the readings fit it
+
+test "the editor and the family see all the spellings and the range" with scenarios, test_tabs {
+  play(() => {
+    ann = joined("ann")
+    asking = asking_for(
+      "Nowak",
+      1850,
+      event: :born,
+      other_spellings: ["Nowakowa", "Novak"],
+      give_or_take: 3,
+    )
+    number = ann.send(Server.inquiries.ask(asking))
+    for tab in [
+      signed_in("admin").open_tab("/desk/{number}"),
+      ann.open_tab("/inquiries/{number}"),
+    ] {
+      expect tab.texts(css("aside dl > div"))[..2]
+        == ["Spellings Nowak, Nowakowa, Novak", "Year of birth 1850, give or take 3: 1847 to 1853"]
+    }
   })
 }
 
@@ -111,94 +170,6 @@ test "a year of birth isn't compared with the year of death" with scenarios, tes
     tab = editor.open_tab("/desk/{number}")
     expect tab.texts(css("#verdict h2")) == ["The reading doesn't fit"]
     expect tab.texts(css(".born .mark-differs")) == ["9"]
-  })
-}
-
-test "another visit adds to the readings, and each volunteer reads it blind" with scenarios {
-  play(() => {
-    (editor, bo, cy) = (signed_in("admin"), volunteer("bo"), volunteer("cy"))
-    number = grave_to_visit(joined("ann"))
-    read_stone(bo, number, "NOW??")
-    request_visit(editor, number, directions: "Take a torch")
-    read_stone(cy, number, "???AK")
-    expect surnames_shown(cy, number) == ["NOW??", "???AK"]
-      and surnames_shown(bo, number).is_empty()
-    read_stone(bo, number, "NOWI?")
-    case = editor.send(Server.desk.one(number))
-    expect case.visits.map(it => it.brief.directions) == ["", "Take a torch"]
-    expect case.readings.map(it => (it.visit, it.is_second_look))
-      == [(1, false), (2, false), (2, true)]
-  })
-}
-
-test "closing an inquiry doesn't show a volunteer the visit that they missed" with scenarios {
-  play(() => {
-    (ann, bo) = (joined("ann"), volunteer("bo"))
-    number = grave_to_visit(ann)
-    read_stone(bo, number, "NOW??")
-    request_visit(signed_in("admin"), number)
-    read_stone(volunteer("cy"), number, "???AK")
-    ann.send(Server.inquiries.withdraw(number))
-    expect surnames_shown(bo, number) == ["NOW??"]
-  })
-}
-
-test "the editor and the volunteers see the readings from every visit" with scenarios, test_tabs {
-  play(() => {
-    (ann, bo, editor) = (joined("ann"), volunteer("bo"), signed_in("admin"))
-    number = grave_to_visit(ann)
-    bo.send(Server.visits.save_reading(errand(bo, number), carving("NOW??"), "Moss"))
-    wait(1s)
-    read_stone(volunteer("al"), number, "N????")
-    wait(24h)
-    request_visit(editor, number, directions: "Take a torch")
-    read_stone(bo, number, "???AK")
-
-    (office, field) = (editor.open_tab("/desk/{number}"), bo.open_tab("/graves/{number}"))
-    expect office.texts(css("aside li")) == [
-      "bo Visit 1 · Mar 1, 2027 “Moss”",
-      "al Visit 1 · Mar 1, 2027",
-      "bo, again Visit 2 · Mar 2, 2027 Read after seeing the earlier readings",
-    ]
-    place = "Stary Cmentarz, Tarnów Section 4, row 2"
-    expect office.texts(css("aside dd")) == [
-      "Stary Cmentarz, Tarnów", "Section 4, row 2", "Mar 1, 2027",
-      "Mar 1, 2027", place,
-      "Mar 2, 2027", "The same stone", place, "Take a torch",
-    ]
-    expect office.count(css("#places")) == 0
-    for tab in [office, field] {
-      expect tab.texts(css(".carving")) == ["N O W A K"]
-      expect tab.texts(css("figcaption")) == ["From 3 readings"]
-    }
-
-    expect field.has_text(css(".alert"), "the editor can see it")
-    ann.send(Server.inquiries.withdraw(number))
-    field.reload()
-    expect field.has_text(css(".alert"), "the inquiry is closed")
-  })
-}
-
-// ## Other spellings, and a range of years
-
-test "the editor and the family see all the spellings and the range" with scenarios, test_tabs {
-  play(() => {
-    ann = joined("ann")
-    asking = asking_for(
-      "Nowak",
-      1850,
-      event: :born,
-      other_spellings: ["Nowakowa", "Novak"],
-      give_or_take: 3,
-    )
-    number = ann.send(Server.inquiries.ask(asking))
-    for tab in [
-      signed_in("admin").open_tab("/desk/{number}"),
-      ann.open_tab("/inquiries/{number}"),
-    ] {
-      expect tab.texts(css("aside dl > div"))[..2]
-        == ["Spellings Nowak, Nowakowa, Novak", "Year of birth 1850, give or take 3: 1847 to 1853"]
-    }
   })
 }
 
@@ -262,5 +233,72 @@ test "a form that the family left out is pointed out, and the fit stays as it is
         == ["A near miss: Nowakowa (a wife or widow) could fit, but wasn't asked for."]
       expect tab.texts(css("#verdict dd"))[1] == "Doesn't fit No year from 1908 to 1912 fits."
     }
+  })
+}
+
+// ## Another visit
+
+test "another visit adds to the readings, and each volunteer reads it blind" with scenarios {
+  play(() => {
+    (editor, bo, cy) = (signed_in("admin"), volunteer("bo"), volunteer("cy"))
+    number = grave_to_visit(joined("ann"))
+    read_stone(bo, number, "NOW??")
+    request_visit(editor, number, directions: "Take a torch")
+    read_stone(cy, number, "???AK")
+    expect surnames_shown(cy, number) == ["NOW??", "???AK"]
+      and surnames_shown(bo, number).is_empty()
+    read_stone(bo, number, "NOWI?")
+    case = editor.send(Server.desk.one(number))
+    expect case.visits.map(it => it.brief.directions) == ["", "Take a torch"]
+    expect case.readings.map(it => (it.visit, it.is_second_look))
+      == [(1, false), (2, false), (2, true)]
+  })
+}
+
+test "closing an inquiry doesn't show a volunteer the visit that they missed" with scenarios {
+  play(() => {
+    (ann, bo) = (joined("ann"), volunteer("bo"))
+    number = grave_to_visit(ann)
+    read_stone(bo, number, "NOW??")
+    request_visit(signed_in("admin"), number)
+    read_stone(volunteer("cy"), number, "???AK")
+    ann.send(Server.inquiries.withdraw(number))
+    expect surnames_shown(bo, number) == ["NOW??"]
+  })
+}
+
+test "the editor and the volunteers see the readings from every visit" with scenarios, test_tabs {
+  play(() => {
+    (ann, bo, editor) = (joined("ann"), volunteer("bo"), signed_in("admin"))
+    number = grave_to_visit(ann)
+    bo.send(Server.visits.save_reading(errand(bo, number), carving("NOW??"), "Moss"))
+    wait(1s)
+    read_stone(volunteer("al"), number, "N????")
+    wait(24h)
+    request_visit(editor, number, directions: "Take a torch")
+    read_stone(bo, number, "???AK")
+
+    (office, field) = (editor.open_tab("/desk/{number}"), bo.open_tab("/graves/{number}"))
+    expect office.texts(css("aside li")) == [
+      "bo Visit 1 · Mar 1, 2027 “Moss”",
+      "al Visit 1 · Mar 1, 2027",
+      "bo, again Visit 2 · Mar 2, 2027 Read after seeing the earlier readings",
+    ]
+    place = "Stary Cmentarz, Tarnów Section 4, row 2"
+    expect office.texts(css("aside dd")) == [
+      "Stary Cmentarz, Tarnów", "Section 4, row 2", "Mar 1, 2027",
+      "Mar 1, 2027", place,
+      "Mar 2, 2027", "The same stone", place, "Take a torch",
+    ]
+    expect office.count(css("#places")) == 0
+    for tab in [office, field] {
+      expect tab.texts(css(".carving")) == ["N O W A K"]
+      expect tab.texts(css("figcaption")) == ["From 3 readings"]
+    }
+
+    expect field.has_text(css(".alert"), "the editor can see it")
+    ann.send(Server.inquiries.withdraw(number))
+    field.reload()
+    expect field.has_text(css(".alert"), "the inquiry is closed")
   })
 }

@@ -1,5 +1,5 @@
 // Text that shows nothing counts as blank, and any other is kept as it was typed.
-import test_tabs { css }
+import test_tabs { BrowserTab, css }
 import server/scenarios
 import ../share/cemetery { CemeteryNote }
 import ../share/request { Note }
@@ -16,6 +16,10 @@ const unseen = " \n\u{a0}\u{3000}\u{200b}\u{200c}\u{200d}\u{2060}\u{feff}\u{200e
 // Each of them alone, and all of them together.
 fn unseen_texts() -> List<Text> { unseen.chars.map(it => "{it}") + [Text(unseen)] }
 
+fn expect_no_note(grave: BrowserTab) {
+  expect grave.is_visible("What can you read?") and grave.count(css("#cemetery-note")) == 0
+}
+
 test "a note is cleared just if it shows nothing" with scenarios {
   play(() => {
     (number, editor) = (grave_to_visit(joined("ann")), signed_in("admin"))
@@ -27,6 +31,20 @@ test "a note is cleared just if it shows nothing" with scenarios {
           == if shown.is_empty() { none } else { some(note) }
       }
     }
+  })
+}
+
+test "a note of only a zero-width space is blank, and clears the old one"
+    with scenarios, test_tabs {
+  play(() => {
+    (number, editor) = (grave_to_visit(joined("ann")), signed_in("admin"))
+    write_note(editor, number, "Use the north gate.")
+    tab = editor.open_tab("/desk/{number}")
+    tab.type("Cemetery note", "\u{200b}")
+    tab.click("Save note")
+    expect editor.send(Server.desk.one(number)).cemetery_note is none
+    expect tab.value("Cemetery note") == ""
+    expect_no_note(volunteer("bo").open_tab("/graves/{number}"))
   })
 }
 

@@ -1,4 +1,5 @@
-// What needs a real layout. These tests run in Chromium.
+// How the screens fit a phone, and other widths. These tests need a real browser, so they run in
+// Chromium.
 import calls { Edit }
 import test_tabs { BrowserTab, css, open_tab, role }
 import server/scenarios
