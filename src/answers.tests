@@ -160,6 +160,24 @@ test "with no readings, an editor can only say that it couldn't be read" with sc
   })
 }
 
+test "a remark alone counts as a reading, and leaves only one answer" with scenarios, test_tabs {
+  play(() => {
+    (number, editor) = (grave_to_visit(joined("ann")), signed_in("admin"))
+    office = editor.open_tab("/desk/{number}")
+    expect office.texts(role(:tab)) == ["Answer the family", "Correct the directions"]
+    field = volunteer("bo").open_tab("/graves/{number}")
+    field.type("Remarks", "The stone has fallen.")
+    field.click("Save my reading")
+    expect field.count(css("dialog")) == 0 and field.has_text(css("main"), "Your reading is saved")
+
+    office.reload()
+    expect office.texts(css("#verdict h2")) == ["Nothing could be made out"]
+    expect listed(editor, number).1 == 1
+    expect office.texts(css("[name=finding] b")) == ["Couldn't be read"]
+    expect office.texts(role(:tab)) == ["Answer the family", "Ask for another visit"]
+  })
+}
+
 test "another spelling and a nearby year are confirmed, but not a year outside the range"
     with scenarios {
   play(() => {

@@ -56,6 +56,28 @@ test "the name and the year are refused in every field of a brief" with scenario
   })
 }
 
+test "a refusal is at the cemetery, or else the plot, the directions, or the cemetery's note"
+    with scenarios {
+  play(() => {
+    editor = signed_in("admin")
+    number = joined("ann").send(Server.inquiries.ask(asking_for("Nowak", 1912)))
+    _ = editor.send(Server.cemeteries.save_note("Drugi", Edit.of("", "Ask Mr Nowak")))
+    seen = as_seen(editor, number)
+    var brief = Brief { cemetery: "Nowak", plot: "1912", directions: "Nowaka" }
+    expect editor.send(Server.desk.send_volunteers(seen, brief, :same_stone)) fails e
+      and e.field == "cemetery"
+    brief.cemetery = "Drugi"
+    expect editor.send(Server.desk.send_volunteers(seen, brief, :same_stone)) fails e
+      and e.field == "plot"
+    brief.plot = "4"
+    expect editor.send(Server.desk.send_volunteers(seen, brief, :same_stone)) fails e
+      and e.field == "directions"
+    brief.directions = ""
+    expect editor.send(Server.desk.send_volunteers(seen, brief, :same_stone)) fails e
+      and e.message.starts_with("“Nowak” in that cemetery's note")
+  })
+}
+
 test "directions are refused for any spelling, and any year in the range" with scenarios {
   play(() => {
     asking = asking_for("Schmidt", 1912, other_spellings: ["Kowalski"], give_or_take: 2)

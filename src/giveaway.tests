@@ -157,6 +157,19 @@ test "a reading is found without its accents, in another style, cut short or as 
   expect found("Wiśniewska-Kowalska", text) is not none
 }
 
+test "one thing is quoted: a name, or else a year, a word with gaps, or any other stretch" {
+  expect found("Nowak", "now?k, 1912, Nowaka") == "Nowaka"
+  expect found("Nowak", "now?k, 1912") == "1912"
+  expect found("Nowak", "now?k") == "now?k"
+  expect found("Nowak", "xnow?kx") == "NOW?K"
+  expect found("Nowak", "19?2 xnow?kx") == "19?2"
+}
+
+test "half of a double name with a gap is only found as a word by itself" {
+  expect found("Nowak-Kowalska", "KOWAL?KA") == "KOWAL?KA"
+  expect found("Nowak-Kowalska", each("xKOWAL?KAx", "NOW?K?K???????")) is none
+}
+
 type Letter = Int where 0 <= it < 32
 type Letters = List<Letter> where 1 <= it.size <= 40
 

@@ -282,3 +282,43 @@ test "each spelling, and each word of one, may have its own alphabet" with scena
     expect ann.send(Server.inquiries.mine()).size == 2
   })
 }
+
+// ## Which reason is given
+
+test "only the first reason is given, and the daily limit comes after the other spellings' own"
+    with scenarios {
+  is_at_limit = each(false, true)
+  mixed: Surname = "Ковальск\u{69}й"  // with a Latin i
+  before_limit: List<(TypedRequest, Text)> = [
+    (asking_for(mixed, 2999, other_spellings: ["Now?k"]), "“Now?k” isn't a surname."),
+    (asking_for("\u{2bc}", 2999, other_spellings: [mixed, "'"]), "“'” isn't a surname."),
+    (asking_for(mixed, 2999, other_spellings: nine_spellings + ["-", "Nowag"]), "“-” isn't"),
+    (asking_for(mixed, 2999, other_spellings: nine_spellings + ["Nowag", "-"]), "Give up to 9"),
+  ]
+
+  after_limit: List<(TypedRequest, Text)> = [
+    (asking_for("\u{2bc}", 2999, other_spellings: [mixed]), "A surname needs at least one letter."),
+    (asking_for(mixed, 2999), "“{mixed}” mixes alphabets"),
+    (asking_for(mixed, 2999, other_spellings: ["Now\u{430}k"]), "“{mixed}” mixes alphabets"),
+    (asking_for("Nowak", 2999, other_spellings: [mixed]), "“{mixed}” mixes alphabets"),
+    (asking_for("Nowak", 2999), "That year hasn't come yet."),
+  ]
+
+  play(() => {
+    ann = joined("ann")
+    if is_at_limit {
+      for _ in 1..=50 {
+        _ = ann.send(Server.inquiries.ask(asking_for("Nowak", 1912)))
+      }
+    }
+
+    for (asking, reason) in before_limit {
+      expect ann.send(Server.inquiries.ask(asking)) fails e and e.message.starts_with(reason)
+    }
+
+    for (asking, reason) in after_limit {
+      expect ann.send(Server.inquiries.ask(asking)) fails e
+        and e.message.starts_with(if is_at_limit { "You can send up to 50" } else { reason })
+    }
+  })
+}

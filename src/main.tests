@@ -1,14 +1,52 @@
-// What happens when people act at the same time, and when something fails.
+// The whole desk: one inquiry from end to end, people who act at the same time, and things that
+// fail.
 import tasks
-import test_tabs { css }
+import test_tabs { css, open_tab, role }
 import server/scenarios { kill, start, wait }
 import ./desk
 import ./helpers {
-  as_seen, asking_for, carving, errand, grave_to_visit, invited, joined, play, read_stone,
-  request_visit, signed_in, surnames_shown, volunteer,
+  as_seen, asking_for, carving, errand, grave_to_visit, invited, join_by_form, joined, play,
+  read_stone, request_visit, signed_in, surnames_shown, tarnow, volunteer,
 }
 import ./inquiries
 import ./visits
+
+// README.md takes a newcomer through these steps, so change the two together.
+test "an inquiry goes from asking to the answer" with scenarios, test_tabs {
+  play(() => {
+    family = open_tab("/", browser: "ann")
+    join_by_form(family, "Ann")
+    family.click("Ask about a grave")
+    family.type("Surname", "Wiśniewska")
+    family.type("Year", "1912")
+    family.type("Cemetery and town", tarnow)
+    family.click("Send inquiry")
+
+    (bo, cy, office) = (volunteer("bo"), volunteer("cy"), signed_in("admin").open_tab("/"))
+    office.click("Wiśniewska, died 1912")
+    office.click(role(:button, "Send volunteers"))
+    for (reader, surname, died, fit) in [
+      (bo, "WI?NIE???A", "19?2", "Could fit"),
+      (cy, "??ŚNIEWSK?", "1?12", "Matches"),
+    ] {
+      field = reader.open_tab("/")
+      field.click(tarnow)
+      field.type("Surname", surname)
+      field.type("Year of death", died)
+      field.click("Save my reading")
+      field.click("Save")
+      office.click("Desk")
+      expect office.texts(css("tbody .badge")) == [fit]
+    }
+
+    office.click("Wiśniewska, died 1912")
+    office.click(role(:radio, "Confirmed"))
+    office.click("Send answer")
+    office.click("Send")
+    family.reload()
+    expect family.texts(css("#answer h2")) == ["The stone has WIŚNIEWSKA and 1912."]
+  })
+}
 
 // ## At the same time
 

@@ -2,7 +2,7 @@ import test_tabs { css, role }
 import server/scenarios { becomes_true, wait }
 import ./helpers {
   asking_for, grave_to_visit, invited, joined, play, read_stone, request_visit, signed_in,
-  stone_read_as, volunteer,
+  stone_read_as, tarnow, volunteer,
 }
 import ./inquiries
 import ./people
@@ -55,6 +55,31 @@ test "a search finds an inquiry by any of its spellings" with scenarios, test_ta
         "Nowak, died 1912 ± 2 Or Nowakowa, Novák 2 Stary Cmentarz, Tarnów ann Readings in 2 Matches now",
       ]
     }
+  })
+}
+
+test "the desk lists the cemetery that the family typed, wherever volunteers were sent"
+    with scenarios, test_tabs {
+  play(() => {
+    (ann, editor) = (joined("ann"), signed_in("admin"))
+    family = ann.open_tab("/inquiries/new")
+    family.type("Surname", "Nowak")
+    family.type("Other spellings", "Nowack; Novak;;nowak")
+    family.type("Year", "1912")
+    family.type("Cemetery and town", "the old cemetery")
+    family.click("Send inquiry")
+    expect ann.send(Server.inquiries.one(1)).request.hope.spellings()
+      == ["Nowak", "Nowack", "Novak"]
+
+    request_visit(editor, 1, cemetery: tarnow)
+    expect volunteer("bo").open_tab("/").has_text(css("#to-read"), tarnow)
+    office = editor.open_tab("/desk?pile=out")
+    expect office.has_text(css("tbody"), "the old cemetery")
+    expect not office.has_text(css("tbody"), tarnow)
+
+    ann.send(Server.inquiries.withdraw(1))
+    office.visit("/desk/1")
+    expect office.is_visible("The family withdrew this before anyone had read the stone.")
   })
 }
 
