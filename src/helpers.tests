@@ -30,8 +30,11 @@ import ./queue
 import ./reset
 import ./visits { Errand }
 
-// Starts the server and runs a scene. Put any settings that the server needs here, as in "LIMIT=5".
-pub fn play(scene: fn()) {
+// Starts the server and runs a scene.
+pub fn play(scene: fn()) { play_on(main.main, scene) }
+
+// Put any settings that the server needs here, as in "LIMIT=5".
+pub fn play_on(server: concurrent fn() -> u8, scene: fn()) {
   settings: [Str] = [
     "ADMIN_EMAIL=admin@example.com",
     "ADMIN_PASSWORD=a-password",
@@ -40,7 +43,7 @@ pub fn play(scene: fn()) {
     "SITE_URL=https://app.example",
   ]
 
-  scenarios.run(main.main, settings: settings, scene)
+  scenarios.run(server, settings: settings, scene)
 }
 
 // Where a grave is, unless a test says otherwise.

@@ -1,13 +1,18 @@
 // Text that shows nothing counts as blank, and any other is kept as it was typed.
 import test_tabs { BrowserTab, css }
+import server/members
+import server/saved_state
 import server/scenarios
-import ../share/cemetery { CemeteryNote }
+import ../share/cemetery { CemeteryNote, cemetery_key }
 import ../share/request { Note }
+import ../share/roles { Role }
 import ./desk
 import ./helpers {
-  as_seen, carving, errand, grave_to_visit, joined, play, request_visit, signed_in, volunteer,
-  write_note,
+  as_seen, carving, errand, grave_to_visit, joined, play, play_on, request_visit, signed_in, tarnow,
+  volunteer, write_note,
 }
+import ./main
+import ./state { database }
 import ./visits
 
 // Spaces, joiners, marks of direction, a soft hyphen, fillers, a selector, a tag and a control.
@@ -45,6 +50,33 @@ test "a note of only a zero-width space is blank, and clears the old one"
     expect editor.send(Server.desk.one(number)).cemetery_note is none
     expect tab.value("Cemetery note") == ""
     expect_no_note(volunteer("bo").open_tab("/graves/{number}"))
+  })
+}
+
+// No call saves such a note any more, so this puts one in the store before the server starts.
+fn main_with_an_unseen_note() -> u8 {
+  save_an_unseen_note() catch _ { return 1 }
+  main.main()
+}
+
+fn save_an_unseen_note() {
+  with saved_state.Store = database.open(state.store_options) {
+    members.add_admin_from_env_with(
+      "ADMIN_EMAIL",
+      "ADMIN_PASSWORD",
+      database,
+      Role.admin.rank,
+      (draft, _) => draft.state.cemetery_notes.insert(cemetery_key(tarnow), "\u{200b}"),
+    )
+  }
+}
+
+test "an earlier release's note of only a zero-width space gets no heading"
+    with scenarios, test_tabs {
+  play_on(main_with_an_unseen_note, () => {
+    (number, bo) = (grave_to_visit(joined("ann")), volunteer("bo"))
+    expect bo.send(Server.visits.one(number)).cemetery_note == "\u{200b}"
+    expect_no_note(bo.open_tab("/graves/{number}"))
   })
 }
 
