@@ -1,11 +1,11 @@
 // Finds any hoped-for spelling or year in text that's meant for volunteers. Unlike the comparison
 // of readings, this ignores accent marks and endings, since "Wisniewscy" gives away "Wiśniewska".
-import text_search
 import unicode
 import ../share/brief { Brief }
 import ../share/lettering { carved, spelled }
 import ../share/request { Hope }
 import ./declension
+import ./plain_text { as_it_looks, is_in_word, plain, split_at_capitals, words_in }
 
 // Returns the name of a field that gives the hope away, and the word in it that does.
 pub fn find_in_brief(brief: Brief, hope: Hope) -> (Text, Text)? {
@@ -31,29 +31,6 @@ pub fn find(text: Str, hope: Hope) -> Text? {
   if find_word_with_gaps(cleaned, parts + years) is some(word) { return word }
   if find_reading(text, hope) is some(reading) { return reading }
   if cleaned == text { none } else { find_reading(cleaned, hope) }
-}
-
-// Text that's pasted from a web page may have soft hyphens, stress marks, or letters and digits in
-// other styles.
-fn as_it_looks(text: Str) -> Text {
-  unicode
-    .split_where(
-      unicode.nfkc(text),
-      it => unicode.is_default_ignorable(it) or unicode.mark_category(it) is not none,
-    )
-    .join("")
-}
-
-// A file's name or a link may have "JanNowak".
-fn split_at_capitals(text: Str) -> Text {
-  var spaced = "", follows_small_letter = false
-  for character in text.chars {
-    if follows_small_letter and unicode.is_upper(character) { spaced.push(' ') }
-    spaced.push_char(character)
-    follows_small_letter = unicode.is_lower(character)
-  }
-
-  spaced
 }
 
 fn find_name(text: Str, stems: [Text]) -> Text? {
@@ -141,19 +118,6 @@ fn shows_most_of(word: Str, secret: Str) -> Bool {
 
   2 * shown > hidden.size
 }
-
-fn words_in(text: Str) -> List<Text> {
-  unicode
-    .split_where(unicode.nfc(text), it => not is_in_word(it))
-    .filter(word => not word.is_empty())
-    .map(word => Text(word))
-}
-
-// Unicode counts the apostrophe on a Ukrainian keyboard as a letter.
-fn is_in_word(character: Char) -> Bool { unicode.is_letter(character) and character != 'ʼ' }
-
-// text_search leaves some rare capitals as they are, so the case is evened out first.
-fn plain(word: Str) -> Text { text_search.fold(unicode.fold_full(word)) }
 
 // Either half of a double name gives it away, but a particle such as "de" doesn't. Nor does it
 // help to run the parts together, as in "OBrien".

@@ -1,3 +1,4 @@
+import text_search
 import ../share/collation { line_up }
 import ../share/fit
 import ../share/lettering { Surname, Year, carved }
