@@ -2,10 +2,10 @@
 // of readings, this ignores accent marks and endings, since "Wisniewscy" gives away "Wiśniewska".
 import unicode
 import ../share/brief { Brief }
-import ../share/lettering { carved, spelled }
 import ../share/request { Hope }
 import ./declension
-import ./plain_text { as_it_looks, is_in_word, plain, split_at_capitals, words_in }
+import ./plain_text { as_it_looks, plain, split_at_capitals, words_in }
+import ./quoted_readings
 
 // Returns the name of a field that gives the hope away, and the word in it that does.
 pub fn find_in_brief(brief: Brief, hope: Hope) -> (Text, Text)? {
@@ -16,21 +16,29 @@ pub fn find_in_brief(brief: Brief, hope: Hope) -> (Text, Text)? {
   none
 }
 
-// Returns a word or number in `text` that would tell a volunteer what's hoped for. A character that
-// can't be seen may stand between two words or inside one, so both are tried.
+// Returns one thing in `text` that would tell a volunteer what's hoped for. That's quoted in the
+// refusal, so the order of these searches shows.
 pub fn find(text: Str, hope: Hope) -> Text? {
   parts = hope.spellings().flat_map(spelling => name_parts(spelling))
   stems = parts.flat_map(part => declension.stems_of(part))
   years = hope.years().map(year => "{year}")
   cleaned = as_it_looks(text)
-  for written in [Text(text), copy cleaned, split_at_capitals(cleaned)] {
-    if find_name(written, stems) is some(word) { return word }
-    if find_year(written, years) is some(number) { return number }
+
+  // A name or a year has to stand by itself, and each version parts the text in other places. A
+  // character that can't be seen parts two words as typed, but no longer breaks one up once it's
+  // cleaned. The last version parts "JanNowak".
+  for version in [Text(text), copy cleaned, split_at_capitals(cleaned)] {
+    if find_name(version, stems) is some(word) { return word }
+    if find_year(version, years) is some(number) { return number }
   }
 
-  if find_word_with_gaps(cleaned, parts + years) is some(word) { return word }
-  if find_reading(text, hope) is some(reading) { return reading }
-  if cleaned == text { none } else { find_reading(cleaned, hope) }
+  // This gets the version in which no separate accent or soft hyphen breaks a word up.
+  if quoted_readings.find_word(cleaned, parts + years) is some(word) { return word }
+
+  // A stretch needn't stand by itself, so no capitals are split for it. It does need a spelling's
+  // exact length, which cleaning can spoil, as Ĳ becomes IJ, or restore, as a soft hyphen goes.
+  if quoted_readings.find_stretch(text, hope) is some(stretch) { return stretch }
+  if cleaned == text { none } else { quoted_readings.find_stretch(cleaned, hope) }
 }
 
 fn find_name(text: Str, stems: [Text]) -> Text? {
@@ -67,56 +75,6 @@ fn find_year(text: Str, years: [Text]) -> Text? {
   }
 
   none
-}
-
-// An editor who asks for another visit may quote a reading, as in "NOW?K". This finds any stretch
-// that has a ?, would be a spelling or a year with its gaps filled, and shows more than half of it.
-// It goes by the characters that a reading is compared by, so a ? may be a hyphen, a space or a ß.
-fn find_reading(text: Str, hope: Hope) -> Text? {
-  if not text.has('?') { return none }
-  characters = carved(text)
-  written = each_plain(characters)
-  for candidate in hope.candidates(:surname) + hope.candidates(hope.year_line()) {
-    hoped = each_plain(candidate)
-    for end in hoped.size..=written.size {
-      start = end - hoped.size
-      if is_telling_copy(written[start..end], hoped) { return spelled(characters[start..end]) }
-    }
-  }
-
-  none
-}
-
-fn each_plain(characters: [Char]) -> List<Text> { characters.map(it => plain("{it}")) }
-
-fn is_telling_copy(stretch: [Text], hoped: [Text]) -> Bool {
-  var gaps = 0
-  for i, character in stretch {
-    if character == "?" { gaps += 1 } else if character != hoped[i] { return false }
-  }
-
-  gaps > 0 and 2 * gaps < hoped.size
-}
-
-// A word by itself may also be the start of a reading, or half of a double name's.
-fn find_word_with_gaps(text: Str, secrets: [Text]) -> Text? {
-  for word in unicode.split_where(text, it => not (is_in_word(it) or it.is_digit() or it == '?')) {
-    if word.has('?') and secrets.any(secret => shows_most_of(plain(word), secret)) { return word }
-  }
-
-  none
-}
-
-fn shows_most_of(word: Str, secret: Str) -> Bool {
-  hidden = secret.chars.list()
-  var shown = 0
-  for i, character in word.chars.list() {
-    if character == '?' { continue }
-    if hidden.get(i) != character { return false }
-    shown += 1
-  }
-
-  2 * shown > hidden.size
 }
 
 // Either half of a double name gives it away, but a particle such as "de" doesn't. Nor does it

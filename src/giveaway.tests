@@ -158,6 +158,11 @@ test "a reading is found without its accents, in another style, cut short or as 
   expect found("Wiśniewska-Kowalska", text) is not none
 }
 
+test "a reading is found whether cleaning the text spoils its length or restores it" {
+  expect found("Ĳssel", "xĲS?ELx") == "ĲS?EL"
+  expect found("Nowak", "xNO\u{ad}W?Kx") == "NOW?K"
+}
+
 test "one thing is quoted: a name, or else a year, a word with gaps, or any other stretch" {
   expect found("Nowak", "now?k, 1912, Nowaka") == "Nowaka"
   expect found("Nowak", "now?k, 1912") == "1912"
