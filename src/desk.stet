@@ -7,6 +7,7 @@ import ../share/cemetery { CemeteryNote, telling_note }
 import ../share/destination { Destination }
 import ../share/finding { Finding }
 import ../share/fit { Fit }
+import ../share/planned_visit { PlannedVisit }
 import ../share/request { Hope, Match, Note, Request }
 import ../share/stage { Stage }
 import ../share/stone
@@ -109,8 +110,7 @@ export mutation send_volunteers(
   hope = access.any_request(db, staff, number).request.hope
   check_gives_nothing_away(brief, hope)
   if db.note_at(brief.cemetery) is some(note) { check_note_gives_nothing_away(note, hope) }
-  is_correction = inquiry.visit > 0 and db.reading_count(number, inquiry.visit) == 0
-  visit = if is_correction { inquiry.visit } else { inquiry.visit + 1 }
+  visit = PlannedVisit.after(inquiry.visit, db.reading_count(number, inquiry.visit)).number
   db.visits.put((number, visit), Visit { brief, requested_at: tx.now, destination })
   sent = Inquiry { stage: :visiting, visit, changed_at: tx.now }
   db.inquiries.put(number, sent)

@@ -1,28 +1,15 @@
 // The form in which an editor tells volunteers where to go.
 import ../../share/brief { Brief }
 import ../../share/destination { Destination }
-import ../../src/desk { Case, Standing }
+import ../../share/planned_visit { PlannedVisit }
+import ../../src/desk { Case }
 import ./layout { Field }
 
-pub data VisitPlan { brief: Brief, destination: Destination }
+pub data BriefFields { brief: Brief, destination: Destination }
 
 data Place { cemetery: Text, plot: Text }
 
-pub fn purpose(standing: Standing) -> Str {
-  if standing.visit == 0 { return "Send volunteers" }
-  if standing.reading_count == 0 { "Correct the directions" } else { "Ask for another visit" }
-}
-
-// The number of the visit that the form asks for, or corrects.
-fn planned_visit(standing: Standing) -> Int {
-  if standing.visit > 0 and standing.reading_count == 0 {
-    standing.visit
-  } else {
-    standing.visit + 1
-  }
-}
-
-pub view BriefForm(case: Case, on.send: VisitPlan) {
+pub view BriefForm(case: Case, planned: PlannedVisit, on.send: BriefFields) {
   // The family's message isn't copied in, since it's likely to name the person.
   live suggested = case.standing.brief
     else Brief { cemetery: case.request.cemetery, plot: case.request.plot, directions: "" }
@@ -35,8 +22,15 @@ pub view BriefForm(case: Case, on.send: VisitPlan) {
     plot: @typed_plot else @suggested.plot,
   }
 
+  // A correction starts at what was saved, so that mending a typo doesn't undo the choice.
+  live usual_destination = if planned.purpose is :correction {
+    case.standing.destination
+  } else {
+    some(Destination.same_stone)
+  }
+
   fn send(brief: Brief, destination: Destination) {
-    await on.send(VisitPlan { brief, destination })
+    await on.send(BriefFields { brief, destination })
   }
 
   // allow(unchecked-edit): it's sent with a Seen that has the directions which it replaces.
@@ -77,28 +71,22 @@ pub view BriefForm(case: Case, on.send: VisitPlan) {
         ></textarea>
       </label>
     </div>
-    if planned_visit(case.standing) > 1 {
+    if planned.number > 1 {
       <DestinationField
-        key={planned_visit(case.standing)}
-        standing={case.standing}
+        key={planned.number}
+        usual={@usual_destination}
         place={@place}
         saved_place={Place { cemetery: @suggested.cemetery, plot: @suggested.plot }}
       />
     } else {
       <input type="hidden" name="destination" value={Destination.same_stone.name}/>
     }
-    <footer><button class="primary">{purpose(case.standing)}</button></footer>
+    <footer><button class="primary">{planned.purpose.label}</button></footer>
   </form>
 }
 
-view DestinationField(standing: Standing, place: Place, saved_place: Place) {
-  // A correction starts at what was saved, so that mending a typo doesn't undo the choice.
-  live usual = if standing.reading_count == 0 {
-    standing.destination
-  } else {
-    some(Destination.same_stone)
-  }
-
+// `usual` is ticked until the editor clicks, or changes the place.
+view DestinationField(usual: Destination?, place: Place, saved_place: Place) {
   <fieldset name="destination">
     <legend>"Is this visit to the stone that was last read?"</legend>
     for destination in Destination.all {
@@ -111,7 +99,7 @@ view DestinationField(standing: Standing, place: Place, saved_place: Place) {
           name="destination"
           value={destination.name}
           aria-label={destination.label}
-          checked={place == saved_place and @usual == destination}
+          checked={place == saved_place and usual == destination}
           required
         />
         <span><b>{destination.label}</b> " " <span class="muted">{destination.meaning}</span></span>

@@ -4,30 +4,32 @@ import widgets/tabs
 import widgets/toasts
 import ../../share/cemetery { telling_note }
 import ../../share/fit { Fit }
+import ../../share/planned_visit { PlannedVisit }
 import ../../share/request { Cemetery, Match }
 import ../../src/cemeteries
 import ../../src/desk { Case }
 import ./answer { AnswerForm, Reply }
 import ./basis { resting_on }
-import ./brief_form { BriefForm, VisitPlan }
+import ./brief_form { BriefForm, BriefFields }
 import ./note_form { NoteForm }
 
 type Choice = answer | visit
 
 pub view Decision(case: Case, fit: Fit, full_match: Match?) {
   live decision = resting_on(case.standing)
+  live planned = PlannedVisit.after(case.standing.visit, case.standing.reading_count)
   var choice = if case.standing.reading_count > 0 { Choice.answer } else { Choice.visit }
 
   // A cemetery whose note stopped volunteers from being sent. No other inquiry may be there to
   // reword it on.
   var cemetery_to_reword: Cemetery? = none
 
-  fn send_volunteers(plan: VisitPlan) {
+  fn send_volunteers(fields: BriefFields) {
     await @decision.save(seen => {
-      saved = await Server.desk.send_volunteers(seen, plan.brief, plan.destination)
+      saved = await Server.desk.send_volunteers(seen, fields.brief, fields.destination)
       @decision.start_from(saved)
     }) catch e {
-      if e.code == telling_note { @cemetery_to_reword = plan.brief.cemetery }
+      if e.code == telling_note { @cemetery_to_reword = fields.brief.cemetery }
       fail e
     }
 
@@ -57,7 +59,7 @@ pub view Decision(case: Case, fit: Fit, full_match: Match?) {
       on.select={@choice = value}
     >
       view label(tab) {
-        if tab is :answer { "Answer the family" } else { "{brief_form.purpose(case.standing)}" }
+        if tab is :answer { "Answer the family" } else { "{@planned.purpose.label}" }
       }
     </tabs.Tabs>
     // Both forms stay drawn, so that a look at one doesn't lose what's typed in the other.
@@ -66,7 +68,7 @@ pub view Decision(case: Case, fit: Fit, full_match: Match?) {
         <AnswerForm fit={fit} full_match={full_match} on.send={await send_answer(value)}/>
       </div>
       <div hidden={@choice is not :visit}>
-        <BriefForm case={case} on.send={await send_volunteers(value)}/>
+        <BriefForm case={case} planned={@planned} on.send={await send_volunteers(value)}/>
       </div>
     </tabs.Panel>
   </div>
