@@ -1,5 +1,5 @@
 // The form in which an editor tells volunteers where to go.
-import ../../share/brief { Brief }
+import ../../share/brief { Brief, Place }
 import ../../share/destination { Destination }
 import ../../share/planned_visit { PlannedVisit }
 import ../../src/desk { Case }
@@ -7,20 +7,27 @@ import ./layout { Field }
 
 pub data BriefFields { brief: Brief, destination: Destination }
 
-data Place { cemetery: Text, plot: Text }
+// The place that's in the form. Until the editor types in a field, it follows what's saved.
+helper typed_over(saved: Place) {
+  // These can't be one record, since a reload only quotes typing that has changed a record.
+  var cemetery: Text? = none
+  var plot: Text? = none
+  pub live place = Place { cemetery: @cemetery else saved.cemetery, plot: @plot else saved.plot }
+
+  pub fn set_cemetery(text: Str) { @cemetery = text }
+  pub fn set_plot(text: Str) { @plot = text }
+
+  pub fn reset() {
+    @cemetery = none
+    @plot = none
+  }
+}
 
 pub view BriefForm(case: Case, planned: PlannedVisit, on.send: BriefFields) {
   // The family's message isn't copied in, since it's likely to name the person.
-  live suggested = case.standing.brief
+  live saved = case.standing.brief
     else Brief { cemetery: case.request.cemetery, plot: case.request.plot, directions: "" }
-
-  // These are none until the editor types in their fields.
-  var typed_cemetery: Text? = none
-  var typed_plot: Text? = none
-  live place = Place {
-    cemetery: @typed_cemetery else @suggested.cemetery,
-    plot: @typed_plot else @suggested.plot,
-  }
+  live typed = typed_over(@saved.place())
 
   // A correction starts at what was saved, so that mending a typo doesn't undo the choice.
   live usual_destination = if planned.purpose is :correction {
@@ -38,8 +45,7 @@ pub view BriefForm(case: Case, planned: PlannedVisit, on.send: BriefFields) {
     on.submit={
       await send(form)
       form.reset()
-      @typed_cemetery = none
-      @typed_plot = none
+      @typed.reset()
     }
   >
     <p class="muted">
@@ -49,15 +55,15 @@ pub view BriefForm(case: Case, planned: PlannedVisit, on.send: BriefFields) {
       <Field
         label="Cemetery and town"
         name="cemetery"
-        value={@suggested.cemetery}
-        on.input={@typed_cemetery = value}
+        value={@saved.cemetery}
+        on.input={@typed.set_cemetery(value)}
         required
       />
       <Field
         label="Section, row and grave"
         name="plot"
-        value={@suggested.plot}
-        on.input={@typed_plot = value}
+        value={@saved.plot}
+        on.input={@typed.set_plot(value)}
       />
     </div>
     <div>
@@ -66,7 +72,7 @@ pub view BriefForm(case: Case, planned: PlannedVisit, on.send: BriefFields) {
         <textarea
           name="directions"
           rows="3"
-          value={@suggested.directions}
+          value={@saved.directions}
           placeholder="How to find the stone, and which name to read if it has several"
         ></textarea>
       </label>
@@ -75,8 +81,8 @@ pub view BriefForm(case: Case, planned: PlannedVisit, on.send: BriefFields) {
       <DestinationField
         key={planned.number}
         usual={@usual_destination}
-        place={@place}
-        saved_place={Place { cemetery: @suggested.cemetery, plot: @suggested.plot }}
+        place={@typed.place}
+        saved_place={@saved.place()}
       />
     } else {
       <input type="hidden" name="destination" value={Destination.same_stone.name}/>

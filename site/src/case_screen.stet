@@ -1,5 +1,6 @@
 // One inquiry, as an editor sees it.
 import locale
+import ../../share/brief { Place }
 import ../../share/pile { Status }
 import ../../share/stone
 import ../../src/desk { Case, CaseVisit }
@@ -75,9 +76,9 @@ view CaseScreen(number: Int) at "/desk/{number}" in Shell {
   </main>
 }
 
-fn places_read(case: Case) -> Set<(Text, Text)> {
+fn places_read(case: Case) -> Set<Place> {
   visited = case.visits.filter(visit => case.readings.any(it => it.visit == visit.number))
-  Set.of(visited.map(visit => (Text(visit.brief.cemetery), Text(visit.brief.plot))))
+  Set.of(visited.map(visit => visit.brief.place()))
 }
 
 view VisitFacts(visit: CaseVisit) {
