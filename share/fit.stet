@@ -77,7 +77,7 @@ pub table together(surname: Fit, year: Fit) -> Fit {
 // This says what a line's fit is from the readings alone.
 pub proof fn fit_follows_readings(lineups: [Lineup], lines: [List<Char>], hoped: [Char]) {
   require are_lineups_of(lineups, lines)
-  claim (line_fit(lineups, hoped) is :unread) == are_blank(lines)
+  claim (line_fit(lineups, hoped) is :unread) == have_only_gaps(lines)
   claim (line_fit(lineups, hoped) is :matches) == establish(lines, hoped)
   claim (line_fit(lineups, hoped) is :ruled_out) == exclude(lines, hoped)
 
@@ -95,12 +95,12 @@ pub proof fn best_fit_follows_readings(
   require are_lineups_of(lineups, lines) and candidates.size > 0
 
   spec best = best_fit(lineups, candidates)
-  claim (best is :unread) == are_blank(lines)
+  claim (best is :unread) == have_only_gaps(lines)
   claim (best is :matches) == (any hoped in candidates { establish(lines, hoped) })
   claim (best is :ruled_out) == (every hoped in candidates { exclude(lines, hoped) })
 
   prove every hoped in candidates {
-    (line_fit(lineups, hoped) is :unread) == are_blank(lines)
+    (line_fit(lineups, hoped) is :unread) == have_only_gaps(lines)
       and (line_fit(lineups, hoped) is :matches) == establish(lines, hoped)
       and (line_fit(lineups, hoped) is :ruled_out) == exclude(lines, hoped)
   } by {
@@ -124,7 +124,7 @@ proof fn faithful_cells_sum_up(cells: [Cell], lines: [List<Char>], hoped: [Char]
 
 // What each of lineup_fit's three tests says about the readings of that lineup's length.
 spec fn sums_up(cells: [Cell], lines: [List<Char>], hoped: [Char]) -> Bool {
-  none_legible = every line in lines { line.size != cells.size or is_blank(line) }
+  none_legible = every line in lines { line.size != cells.size or has_only_gaps(line) }
   if is_illegible(cells) != none_legible { return false }
   if cells.size != hoped.size { return true }
   none_differs = every line in lines { line.size != cells.size or is_worn_copy(line, hoped) }
@@ -140,12 +140,12 @@ pub proof fn a_match_is_uncontested(lines: [List<Char>], hoped: [Char]) {
   }
 
   claim if is_match {
-    every line in lines { is_blank(line) or is_worn_copy(line, hoped) }
+    every line in lines { has_only_gaps(line) or is_worn_copy(line, hoped) }
   }
 }
 
 pub proof fn wear_never_rules_a_name_out(lines: [List<Char>], hoped: [Char]) {
-  require every line in lines { is_blank(line) or is_worn_copy(line, hoped) }
+  require every line in lines { has_only_gaps(line) or is_worn_copy(line, hoped) }
   claim line_fit(line_up(lines), hoped) is not :ruled_out
 
   prove every lineup in line_up(lines) { lineup_fit(lineup.cells, hoped) is not :ruled_out } by {
@@ -155,7 +155,7 @@ pub proof fn wear_never_rules_a_name_out(lines: [List<Char>], hoped: [Char]) {
 
 proof fn worn_copies_leave_room(cells: [Cell], lines: [List<Char>], hoped: [Char]) {
   require is_faithful(cells, lines)
-  require every line in lines { is_blank(line) or is_worn_copy(line, hoped) }
+  require every line in lines { has_only_gaps(line) or is_worn_copy(line, hoped) }
   claim is_illegible(cells) or leaves_room(cells, hoped)
 }
 
@@ -184,15 +184,15 @@ spec fn leaves_room(cells: [Cell], hoped: [Char]) -> Bool {
     })
 }
 
-pub spec fn are_blank(lines: [List<Char>]) -> Bool {
-  every line in lines { is_blank(line) }
+pub spec fn have_only_gaps(lines: [List<Char>]) -> Bool {
+  every line in lines { has_only_gaps(line) }
 }
 
 // Someone read each hoped-for character, and nobody read anything else.
 pub spec fn establish(lines: [List<Char>], hoped: [Char]) -> Bool {
   hoped.size > 0
     and cover(lines, hoped)
-    and (every line in lines { is_blank(line) or is_worn_copy(line, hoped) })
+    and (every line in lines { has_only_gaps(line) or is_worn_copy(line, hoped) })
 }
 
 spec fn cover(lines: [List<Char>], hoped: [Char]) -> Bool {
@@ -201,9 +201,9 @@ spec fn cover(lines: [List<Char>], hoped: [Char]) -> Bool {
 
 // Something was legible, and each line that has something legible stands against what's hoped for.
 pub spec fn exclude(lines: [List<Char>], hoped: [Char]) -> Bool {
-  not are_blank(lines)
+  not have_only_gaps(lines)
     and (every line in lines {
-      is_blank(line) or line.size != hoped.size or lack_a_character(lines, hoped)
+      has_only_gaps(line) or line.size != hoped.size or lack_a_character(lines, hoped)
     })
 }
 
@@ -215,7 +215,8 @@ spec fn lack_a_character(lines: [List<Char>], hoped: [Char]) -> Bool {
   }
 }
 
-pub spec fn is_blank(line: [Char]) -> Bool {
+// This is true of an empty line too.
+pub spec fn has_only_gaps(line: [Char]) -> Bool {
   every i in 0..line.size { line[i] == '?' }
 }
 

@@ -1,7 +1,7 @@
 // What one volunteer read on a stone.
 import ./lettering { NameLine, YearLine }
 
-// A line is blank if it isn't on the stone, or if its characters can't even be counted.
+// A line is empty if it isn't on the stone, or if its characters can't even be counted.
 pub data Inscription { surname: NameLine, born: YearLine, died: YearLine }
 
 pub table Line | label: Str {
@@ -18,4 +18,4 @@ pub fn Inscription.characters(self, line: Line) -> List<Char> {
   })
 }
 
-pub fn Inscription.is_blank(self) -> Bool { Line.all.all(line => @characters(line).is_empty()) }
+pub fn Inscription.is_empty(self) -> Bool { Line.all.all(line => @characters(line).is_empty()) }

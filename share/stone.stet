@@ -1,6 +1,6 @@
 // What all the readings of one stone add up to.
 import ./collation { Lineup, are_lineups_of, line_up }
-import ./fit { Fit, are_blank, best_fit, establish, exclude, line_fit, together }
+import ./fit { Fit, best_fit, establish, exclude, have_only_gaps, line_fit, together }
 import ./inscription { Inscription, Line }
 import ./lettering { Surname, Year, carved }
 import ./request { Hope, LifeEvent, Match }
@@ -64,7 +64,7 @@ pub proof fn fit_follows_inscriptions(stone: Stone, inscriptions: [Inscription],
   }
 
   claim (stone.fit(hope) is :ruled_out) == deny(inscriptions, hope)
-  claim (stone.fit(hope) is :unread) == (are_blank(name_lines) and are_blank(year_lines))
+  claim (stone.fit(hope) is :unread) == (have_only_gaps(name_lines) and have_only_gaps(year_lines))
 
   surname_fit_follows(stone, name_lines, hope)
   year_fit_follows(stone, year_lines, hope)
@@ -75,7 +75,7 @@ proof fn surname_fit_follows(stone: Stone, lines: [List<Char>], hope: Hope) {
   require are_lineups_of(stone.surname, lines)
 
   spec best = stone.fit_of(:surname, hope)
-  claim (best is :unread) == are_blank(lines)
+  claim (best is :unread) == have_only_gaps(lines)
   claim every spelling: Surname {
     if hope.has_spelling(spelling) and establish(lines, carved(spelling)) { best is :matches }
   }
@@ -92,7 +92,7 @@ proof fn year_fit_follows(stone: Stone, lines: [List<Char>], hope: Hope) {
   require are_lineups_of(stone.lineups(hope.year_line()), lines)
 
   spec best = stone.fit_of(hope.year_line(), hope)
-  claim (best is :unread) == are_blank(lines)
+  claim (best is :unread) == have_only_gaps(lines)
   claim every year: Year {
     if hope.has_year(year) and establish(lines, carved("{year}")) { best is :matches }
   }

@@ -1,9 +1,9 @@
 // The note that editors keep for each cemetery.
 import calls { Edit }
 import server/backend { Staff }
-import ../share/blank { looks_blank }
 import ../share/cemetery { CemeteryNote, cemetery_key }
 import ../share/request { Cemetery }
+import ../share/unseen { shows_nothing }
 import ./access
 import ./giveaway
 import ./state { State }
@@ -26,7 +26,7 @@ export mutation save_note(
   claim db.cemetery_notes.differs_only_at(old db.cemetery_notes, cemetery_key(cemetery))
 
   note = change.over(db.note_at(cemetery) else "")
-  if looks_blank(note) {
+  if shows_nothing(note) {
     db.cemetery_notes.remove(cemetery_key(cemetery))
     return ""
   }

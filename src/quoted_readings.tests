@@ -1,5 +1,4 @@
 // Neither search can stand in for the other. giveaway.tests tries the two together.
-import ../share/lettering { Surname }
 
 const plain_words: List<Text> = ["weissmann", "kowalska", "weissmannkowalska", "1912"]
 const double_name = Hope { surname: "Weißmann-Kowalska", event: :died, year: 1912 }

@@ -4,12 +4,12 @@
 import calls { Seen }
 import server/backend { Tx, User }
 import server/private_rows { Private }
-import ../share/blank { looks_blank }
 import ../share/brief { Brief }
 import ../share/cemetery { CemeteryNote, cemetery_key }
 import ../share/inscription { Inscription }
 import ../share/lettering
 import ../share/request { Note }
+import ../share/unseen { shows_nothing }
 import ./access
 import ./readings { ShownReading }
 import ./state { Reading, State }
@@ -106,7 +106,7 @@ export mutation save_reading(
   inquiry = access.inquiry_to_read(db, tx.user_id, tx.role, number)
   visit = db.visits.get((number, inquiry.visit)) else panic("volunteers were sent")
   seen.check_unchanged(Errand { number, visit: inquiry.visit, brief: visit.brief })
-  if inscription.is_blank() and looks_blank(remarks) {
+  if inscription.is_empty() and shows_nothing(remarks) {
     fail calls.invalid("Type what you can read, or say here why you can't.", field: "remarks")
   }
 

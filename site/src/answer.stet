@@ -1,9 +1,9 @@
 // The form in which an editor answers, and the answer as it's shown afterward.
 import locale
-import ../../share/blank { looks_blank }
 import ../../share/finding { Finding }
 import ../../share/fit { Fit }
 import ../../share/request { Match, Note }
+import ../../share/unseen { shows_nothing }
 import ../../src/answers { ShownAnswer }
 import ./labels { FindingBadge }
 
@@ -48,7 +48,7 @@ pub view AnswerCard(answer: ShownAnswer) {
   <article class="card stack" id="answer">
     <div><FindingBadge finding={answer.finding}/></div>
     <h2>{wording(answer.finding, answer.named)}</h2>
-    if not looks_blank(answer.message) { <p class="prose">{answer.message}</p> }
+    if not shows_nothing(answer.message) { <p class="prose">{answer.message}</p> }
     <small class="muted">"{answer.editor}, {locale.moment_date(answer.at)}"</small>
   </article>
 }

@@ -1,12 +1,12 @@
 // Readings lined up character by character, with what they add up to underneath.
 import locale
-import ../../share/blank { looks_blank }
 import ../../share/collation { Cell, Lineup }
 import ../../share/fit { Mark }
 import ../../share/inscription { Inscription, Line }
 import ../../share/lettering { illegible, spelled }
 import ../../share/request { Hope }
 import ../../share/stone
+import ../../share/unseen { shows_nothing }
 import ../../src/readings { ShownReading }
 import ./headstone { Character, visible }
 
@@ -14,7 +14,7 @@ import ./headstone { Character, visible }
 pub view Comparison(readings: [ShownReading], hope: Hope? = none) {
   live combined = stone.combine(readings.map(it => it.inscription))
 
-  if readings.all(it => it.inscription.is_blank()) { return }
+  if readings.all(it => it.inscription.is_empty()) { return }
   <div class="card comparison">
     for line in Line.all {
       lineups = @combined.lineups(line)
@@ -128,7 +128,7 @@ pub view ReadingLog(readings: [ShownReading], is_set_aside: Bool = false) {
           <small>"Visit {reading.visit} · {locale.moment_date(reading.at)}"</small>
           if reading.is_second_look { <small>"Read after seeing the earlier readings"</small> }
           if is_set_aside { <SpelledOut inscription={reading.inscription}/> }
-          if not looks_blank(reading.remarks) { <p class="prose">"“{reading.remarks}”"</p> }
+          if not shows_nothing(reading.remarks) { <p class="prose">"“{reading.remarks}”"</p> }
         </div>
       </li>
     }

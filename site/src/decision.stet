@@ -16,7 +16,7 @@ import ./note_form { NoteForm }
 type Choice = answer | visit
 
 pub view Decision(case: Case, fit: Fit, full_match: Match?) {
-  live decision = resting_on(case.standing)
+  live basis = resting_on(case.standing)
   live planned = PlannedVisit.after(case.standing.visit, case.standing.reading_count)
   var choice = if case.standing.reading_count > 0 { Choice.answer } else { Choice.visit }
 
@@ -25,9 +25,9 @@ pub view Decision(case: Case, fit: Fit, full_match: Match?) {
   var cemetery_to_reword: Cemetery? = none
 
   fn send_volunteers(fields: BriefFields) {
-    await @decision.save(seen => {
+    await @basis.save(seen => {
       saved = await Server.desk.send_volunteers(seen, fields.brief, fields.destination)
-      @decision.start_from(saved)
+      @basis.start_from(saved)
     }) catch e {
       if e.code == telling_note { @cemetery_to_reword = fields.brief.cemetery }
       fail e
@@ -45,7 +45,7 @@ pub view Decision(case: Case, fit: Fit, full_match: Match?) {
     }
 
     if await dialog.confirm(question, detail: detail, accept: "Send") {
-      await @decision.save(seen => await Server.desk.answer(seen, reply.finding, reply.message))
+      await @basis.save(seen => await Server.desk.answer(seen, reply.finding, reply.message))
       toasts.show("The answer has been sent.", kind: :success)
     }
   }

@@ -1,6 +1,6 @@
 // One grave, as a volunteer sees it: first the form, and afterward everyone's readings.
-import ../../share/blank { looks_blank }
 import ../../share/stone
+import ../../share/unseen { shows_nothing }
 import ../../src/visits
 import ./comparison { Comparison, ReadingLog }
 import ./headstone { Headstone }
@@ -16,14 +16,14 @@ view GraveScreen(number: Int) at "/graves/{number}" in Shell {
     <hgroup>
       <h1>{@errand.brief.cemetery}</h1>
       <p>
-        {["No. {number}", @errand.brief.plot].filter(part => not looks_blank(part)).join(" · ")}
+        {["No. {number}", @errand.brief.plot].filter(part => not shows_nothing(part)).join(" · ")}
       </p>
     </hgroup>
-    if not looks_blank(@errand.brief.directions) {
+    if not shows_nothing(@errand.brief.directions) {
       <p class="directions prose">{@errand.brief.directions}</p>
     }
     // An earlier release could save a note that shows nothing.
-    if @detail.cemetery_note is some(note) and not looks_blank(note) {
+    if @detail.cemetery_note is some(note) and not shows_nothing(note) {
       <div class="card stack" id="cemetery-note">
         <h2>"About this cemetery"</h2>
         <p class="prose" dir="auto">{note}</p>

@@ -1,9 +1,9 @@
 // Small pieces that several screens show.
-import ../../share/blank { looks_blank }
 import ../../share/finding { Finding }
 import ../../share/fit { Fit }
 import ../../share/pile { Status }
 import ../../share/request { Request }
+import ../../share/unseen { shows_nothing }
 
 pub view StatusLabel(status: Status, finding: Finding?) {
   <span class="status" class.warning={status is :new} class.success={status is :read}>
@@ -36,7 +36,7 @@ pub view FindingBadge(finding: Finding) {
 
 // One line of a <dl class="facts">, which is left out if there's nothing to say.
 pub view Fact(name: Str, text: Str) {
-  if not looks_blank(text) { <div><dt>{name}</dt><dd>{text}</dd></div> }
+  if not shows_nothing(text) { <div><dt>{name}</dt><dd>{text}</dd></div> }
 }
 
 // The screen's heading has the surname and the year, which is all there is to a plain request.

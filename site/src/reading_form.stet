@@ -12,10 +12,10 @@ import ./layout { Field }
 import ./letter_field { LetterField }
 
 pub view ReadingForm(errand: Errand) {
-  live decision = resting_on(errand)
+  live basis = resting_on(errand)
 
   // The page only puts typing back in a form with the same key, so it can't come back under other
-  // directions. If they change while the form is open, `decision` stops the save.
+  // directions. If they change while the form is open, `basis` stops the save.
   var first_errand = errand
   var surname = ""
   var born = ""
@@ -23,8 +23,8 @@ pub view ReadingForm(errand: Errand) {
   live preview = Stone { surname: alone(@surname), born: alone(@born), died: alone(@died) }
 
   fn save(inscription: Inscription, remarks: Note) {
-    if inscription.is_blank() or await is_sure(inscription) {
-      await @decision.save(seen => await Server.visits.save_reading(seen, inscription, remarks))
+    if inscription.is_empty() or await is_sure(inscription) {
+      await @basis.save(seen => await Server.visits.save_reading(seen, inscription, remarks))
     }
   }
 

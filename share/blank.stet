@@ -1,9 +1,0 @@
-import unicode
-
-// Whether text shows nothing. `is_blank` doesn't count a character that takes no room, such as the
-// zero-width space that comes along with pasted text.
-pub fn looks_blank(text: Str) -> Bool {
-  text.chars.all(it => {
-    it.is_space() or unicode.is_default_ignorable(it) or unicode.category(it) is :control
-  })
-}
