@@ -7,7 +7,9 @@ pub type Cemetery = Text
     "Name the cemetery and its town, in up to 150 characters."
 
 pub type Plot = Text where it.char_count() <= 150, "Keep this to 150 characters."
-pub type Note = Text where it.char_count() <= 2_000, "Keep this to 2,000 characters."
+
+// Directions, a remark or a message.
+pub type Prose = Text where it.char_count() <= 2_000, "Keep this to 2,000 characters."
 
 // A stone usually has two years, and a family may know either one.
 pub table LifeEvent | year_label: Str {
@@ -76,7 +78,7 @@ pub data Match { surname: Surname, year: Year }
 pub fn Match.words(self) -> Text { "The stone has {spelled(carved(@surname))} and {@year}." }
 
 // All of this is kept from volunteers, since a family may write the name anywhere in it.
-pub data Request { hope: Hope, cemetery: Cemetery, plot: Plot, message: Note }
+pub data Request { hope: Hope, cemetery: Cemetery, plot: Plot, message: Prose }
 
 // ## What the claims mean
 

@@ -1,6 +1,6 @@
 // A request as a family sends it, before its other spellings have been checked and counted.
 import ./lettering { Surname, Year }
-import ./request { Cemetery, Leeway, LifeEvent, Note, Plot }
+import ./request { Cemetery, Leeway, LifeEvent, Plot, Prose }
 
 // `other_spellings` may have blanks and repeats.
 pub data TypedHope {
@@ -11,4 +11,4 @@ pub data TypedHope {
   give_or_take: Leeway = 0,
 }
 
-pub data TypedRequest { hope: TypedHope, cemetery: Cemetery, plot: Plot, message: Note }
+pub data TypedRequest { hope: TypedHope, cemetery: Cemetery, plot: Plot, message: Prose }

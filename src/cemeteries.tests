@@ -2,7 +2,6 @@ import tasks
 import test_tabs { BrowserTab, css, role }
 import server/scenarios { TestClient, anonymous, kill, start, wait }
 import ../share/fit { Fit }
-import ../share/request { Note }
 import ../share/typed_request { TypedRequest }
 import ./desk
 import ./helpers {

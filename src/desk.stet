@@ -8,7 +8,7 @@ import ../share/destination { Destination }
 import ../share/finding { Finding }
 import ../share/fit { Fit }
 import ../share/planned_visit { PlannedVisit }
-import ../share/request { Hope, Match, Note, Request }
+import ../share/request { Hope, Match, Prose, Request }
 import ../share/stage { Stage }
 import ../share/stone
 import ./access
@@ -143,7 +143,7 @@ export mutation answer(
   edit tx: Tx,
   seen: Seen<Standing>,
   finding: Finding,
-  message: Note,
+  message: Prose,
 ) {
   number = seen.value.number
   inquiry = undecided(db, staff, seen)

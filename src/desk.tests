@@ -4,7 +4,7 @@ import test_tabs { css, role }
 import server/scenarios { wait }
 import ../share/cemetery { CemeteryNote }
 import ../share/lettering { Surname }
-import ../share/request { Note, Plot }
+import ../share/request { Plot, Prose }
 import ../share/typed_request { TypedRequest }
 import ./cemeteries
 import ./helpers {
@@ -83,7 +83,7 @@ test "directions are refused for any spelling, and any year in the range" with s
     asking = asking_for("Schmidt", 1912, other_spellings: ["Kowalski"], give_or_take: 2)
     (number, editor) = (joined("ann").send(Server.inquiries.ask(asking)), signed_in("admin"))
     for telling in ["grób Kowalskich", "KOWAL??I", "grave 1910", "grave 1914"] {
-      expect request_visit(editor, number, directions: Note(telling)) fails e
+      expect request_visit(editor, number, directions: Prose(telling)) fails e
         and "{e}".contains("would tell volunteers")
     }
 
@@ -106,7 +106,7 @@ test "a quoted reading is refused in the directions, the plot and the note, unle
 
   play(() => {
     (number, editor) = (grave_to_visit(joined("ann"), surname: surname), signed_in("admin"))
-    var replies = [brief_with(Note(text)), Brief { ..brief_with(""), plot: Plot(text) }].map(
+    var replies = [brief_with(Prose(text)), Brief { ..brief_with(""), plot: Plot(text) }].map(
       brief => {
         editor.post_call(Server.desk.send_volunteers(as_seen(editor, number), brief, :same_stone))
       }

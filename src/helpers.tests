@@ -17,7 +17,7 @@ import ../share/inscription { Inscription }
 import ../share/joining { anyone_may_join }
 import ../share/lettering { NameLine, Surname, Year, YearLine }
 import ../share/pile { Pile }
-import ../share/request { Cemetery, Leeway, LifeEvent, Note, Plot }
+import ../share/request { Cemetery, Leeway, LifeEvent, Plot, Prose }
 import ../share/roles { Role }
 import ../share/typed_request { TypedHope, TypedRequest }
 import ./account
@@ -134,7 +134,7 @@ pub fn asking_for(
 
 // ## Editors
 
-pub fn brief_with(directions: Note) -> Brief {
+pub fn brief_with(directions: Prose) -> Brief {
   Brief { cemetery: tarnow, plot: usual_plot, directions }
 }
 
@@ -148,7 +148,7 @@ pub fn request_visit(
   number: Int,
   cemetery: Cemetery = tarnow,
   plot: Plot = usual_plot,
-  directions: Note = "",
+  directions: Prose = "",
   destination: Destination = :same_stone,
 ) {
   brief = Brief { cemetery, plot, directions }

@@ -2,7 +2,7 @@
 import test_tabs { BrowserTab, css, role }
 import server/scenarios { TestClient, becomes_true, wait }
 import ../share/brief { Brief }
-import ../share/request { Note }
+import ../share/request { Prose }
 import ./desk
 import ./helpers {
   as_seen, asking_for, brief_with, carving, errand, grave_to_visit, invited, joined, play,
@@ -378,7 +378,7 @@ test "a change that was shown stops a save, even if it has been undone" with sce
     (number, admin) = (grave_to_visit(joined("ann")), signed_in("admin"))
     tab = form.open(number).0
     for directions in ["Behind the oak", ""] {
-      request_visit(admin, number, directions: Note(directions))
+      request_visit(admin, number, directions: Prose(directions))
       wait(15s)
     }
 

@@ -6,7 +6,7 @@ import ../share/brief { Brief }
 import ../share/cemetery { CemeteryNote }
 import ../share/finding { Finding }
 import ../share/lettering { NameLine, Surname }
-import ../share/request { Hope, Note, Request }
+import ../share/request { Hope, Prose, Request }
 import ../share/stage { Stage }
 import ./helpers { brief_with, carving }
 import ./state { Answer, Asked, Inquiry, Reading, Visit }
@@ -144,7 +144,7 @@ test "the family asks and withdraws, and an editor does the rest" {
   expect broken_by("ann", :volunteer, db => db.inquiries.put(1, touched)) == rule
 }
 
-fn visit_with(directions: Note) -> Visit {
+fn visit_with(directions: Prose) -> Visit {
   Visit { brief: brief_with(directions), requested_at: Moment.epoch() }
 }
 

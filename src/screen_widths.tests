@@ -5,7 +5,7 @@ import test_tabs { BrowserTab, css, open_tab, role }
 import server/scenarios
 import ../share/cemetery { CemeteryNote }
 import ../share/lettering { NameLine, Surname, YearLine }
-import ../share/request { Cemetery, Note, Plot }
+import ../share/request { Cemetery, Plot, Prose }
 import ../share/typed_request { TypedRequest }
 import ./account
 import ./desk
@@ -94,7 +94,7 @@ fn longest(filler: Str, length: Int) -> Text { filler.repeat(length / filler.cha
 test "no screen is wider than a phone, whatever anyone has typed" with scenarios, test_tabs {
   set_time_limit(5m)
   filler = each("M", "ش", "m\u{a0}")
-  (place, note) = (longest(filler, 150), Note(longest(filler, 2_000)))
+  (place, prose) = (longest(filler, 150), Prose(longest(filler, 2_000)))
   (cemetery, plot) = (Cemetery(place), Plot(place))
   stem = "W".repeat(34)
   play(() => {
@@ -124,7 +124,7 @@ test "no screen is wider than a phone, whatever anyone has typed" with scenarios
       hope: asking_for(Surname("{stem}K"), 1912, other_spellings: other_spellings).hope,
       cemetery,
       plot,
-      message: note,
+      message: prose,
     }))
 
     // The editor's form, with a refusal that quotes the name.
@@ -138,7 +138,7 @@ test "no screen is wider than a phone, whatever anyone has typed" with scenarios
     expect_to_fit(office)
 
     // Bo's first reading is set aside, and the next two disagree in every place.
-    request_visit(editor, number, cemetery: cemetery, plot: plot, directions: note)
+    request_visit(editor, number, cemetery: cemetery, plot: plot, directions: prose)
     write_note(editor, number, CemeteryNote(longest(filler, 500)))
     field = bo.open_tab("/graves")
     expect_all_to_fit(field, ["/graves", "/graves/{number}"])
@@ -151,12 +151,12 @@ test "no screen is wider than a phone, whatever anyone has typed" with scenarios
       number,
       cemetery: cemetery,
       plot: plot,
-      directions: note,
+      directions: prose,
       destination: :different_grave,
     )
     for (reader, surname, year) in [(bo, "{stem}KOWIE", "1912"), (cy, "M".repeat(39), "2023")] {
       inscription = carving(NameLine(surname), died: YearLine(year), born: YearLine(year))
-      reader.send(Server.visits.save_reading(errand(reader, number), inscription, note))
+      reader.send(Server.visits.save_reading(errand(reader, number), inscription, prose))
     }
 
     expect_all_to_fit(field, ["/graves", "/graves/{number}"])
@@ -170,7 +170,7 @@ test "no screen is wider than a phone, whatever anyone has typed" with scenarios
     office.click(role(:radio, "Possible"))
     office.click("Send answer")
     expect_to_fit(office)
-    editor.send(Server.desk.answer(as_seen(editor, number), :possible, note))
+    editor.send(Server.desk.answer(as_seen(editor, number), :possible, prose))
     expect_all_to_fit(office, ["/desk?pile=closed", "/desk/{number}"])
     expect_all_to_fit(family, ["/inquiries", "/inquiries/{number}"])
   })

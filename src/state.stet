@@ -9,7 +9,7 @@ import ../share/cemetery { CemeteryNote, cemetery_key }
 import ../share/destination { Destination }
 import ../share/finding { Finding }
 import ../share/inscription { Inscription }
-import ../share/request { Cemetery, Match, Note, Request }
+import ../share/request { Cemetery, Match, Prose, Request }
 import ../share/roles { Role }
 import ../share/stage { Stage }
 import ./rules
@@ -44,7 +44,7 @@ pub data Visit { brief: Brief, requested_at: Moment, destination: Destination = 
 
 // The inquiry's number, the visit's number and the volunteer's id.
 pub type ReadingKey = (Int, Int, Text)
-pub data Reading { inscription: Inscription, remarks: Note, at: Moment }
+pub data Reading { inscription: Inscription, remarks: Prose, at: Moment }
 pub data ReadingIndexes { reader: store.Index<Text> }
 
 pub ReadingIndexes is store.Indexes<ReadingKey, Private<Reading>> {
@@ -54,7 +54,7 @@ pub ReadingIndexes is store.Indexes<ReadingKey, Private<Reading>> {
 // `named` is what a "Confirmed" says that the stone has. An earlier release didn't save that.
 pub data Answer {
   finding: Finding,
-  message: Note,
+  message: Prose,
   editor_id: Text,
   at: Moment,
   named: Match? = none,

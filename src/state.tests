@@ -13,9 +13,9 @@ data EarlierVisit { brief: Brief, requested_at: Moment }
 
 // Its requests had one spelling and an exact year.
 data EarlierHope { surname: Surname, event: LifeEvent, year: Year }
-data EarlierRequest { hope: EarlierHope, cemetery: Cemetery, plot: Plot, message: Note }
+data EarlierRequest { hope: EarlierHope, cemetery: Cemetery, plot: Plot, message: Prose }
 data EarlierAsked { request: EarlierRequest, at: Moment }
-data EarlierAnswer { finding: Finding, message: Note, editor_id: Text, at: Moment }
+data EarlierAnswer { finding: Finding, message: Prose, editor_id: Text, at: Moment }
 
 type EarlierState {
   names: store.Table<Text, UserName> = store.Table(),

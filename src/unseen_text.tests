@@ -4,7 +4,7 @@ import server/members
 import server/saved_state
 import server/scenarios
 import ../share/cemetery { CemeteryNote, cemetery_key }
-import ../share/request { Note }
+import ../share/request { Prose }
 import ../share/roles { Role }
 import ./desk
 import ./helpers {
@@ -85,7 +85,7 @@ test "a remark that shows nothing doesn't explain an empty reading" with scenari
     (number, bo) = (grave_to_visit(joined("ann")), volunteer("bo"))
     for blank in unseen_texts() {
       expect bo.send(
-        Server.visits.save_reading(errand(bo, number), carving(""), Note(blank))
+        Server.visits.save_reading(errand(bo, number), carving(""), Prose(blank))
       ) fails e and e.message == "Type what you can read, or say here why you can't."
     }
   })

@@ -8,7 +8,7 @@ import ../share/brief { Brief }
 import ../share/cemetery { CemeteryNote, cemetery_key }
 import ../share/inscription { Inscription }
 import ../share/lettering
-import ../share/request { Note }
+import ../share/request { Prose }
 import ../share/unseen { shows_nothing }
 import ./access
 import ./readings { ShownReading }
@@ -96,7 +96,7 @@ export mutation save_reading(
   edit tx: Tx,
   seen: Seen<Errand>,
   inscription: Inscription,
-  remarks: Note,
+  remarks: Prose,
 ) {
   claim never uses access.own
   claim never uses access.for_editor

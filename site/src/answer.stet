@@ -2,12 +2,12 @@
 import locale
 import ../../share/finding { Finding }
 import ../../share/fit { Fit }
-import ../../share/request { Match, Note }
+import ../../share/request { Match, Prose }
 import ../../share/unseen { shows_nothing }
 import ../../src/answers { ShownAnswer }
 import ./labels { FindingBadge }
 
-pub data Reply { finding: Finding, message: Note }
+pub data Reply { finding: Finding, message: Prose }
 
 // What the family is told. "Confirmed" says which spelling and which year the stone has.
 fn wording(finding: Finding, named: Match?) -> Text {

@@ -3,7 +3,7 @@ import widgets/dialog
 import ../../share/collation { Lineup, line_up }
 import ../../share/inscription { Inscription, Line }
 import ../../share/lettering { carved, spelled }
-import ../../share/request { Note }
+import ../../share/request { Prose }
 import ../../share/stone { Stone }
 import ../../src/visits { Errand }
 import ./basis { resting_on }
@@ -22,7 +22,7 @@ pub view ReadingForm(errand: Errand) {
   var died = ""
   live preview = Stone { surname: alone(@surname), born: alone(@born), died: alone(@died) }
 
-  fn save(inscription: Inscription, remarks: Note) {
+  fn save(inscription: Inscription, remarks: Prose) {
     if inscription.is_empty() or await is_sure(inscription) {
       await @basis.save(seen => await Server.visits.save_reading(seen, inscription, remarks))
     }
