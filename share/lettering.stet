@@ -9,7 +9,7 @@ const max_letters = 40
 // A form shows the message that follows each `where`.
 //
 // Earlier releases took ʼ for a letter. A request whose surname has no other still has to open, or
-// the server wouldn't start, so it's `inquiries.ask` that refuses a new one.
+// the server wouldn't start, so it's src/intake.stet that refuses a new one.
 pub type Surname = Text
   where is_name_line(it) and (has_a_letter(it) or it.contains("ʼ")) and not it.has('?'),
     "Enter a surname of up to 40 letters. It may have hyphens, spaces and apostrophes."

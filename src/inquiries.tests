@@ -157,7 +157,9 @@ test "a year is give or take 5 at most" with scenarios {
 }
 
 fn range_of(year: Year, give_or_take: Leeway) -> List<Int> {
-  tidied(asking_for("Nowak", year, give_or_take: give_or_take)).hope.years().map(it => Int(it))
+  intake.tidied(asking_for("Nowak", year, give_or_take: give_or_take)).hope
+    .years()
+    .map(it => Int(it))
 }
 
 test "a range has both of its ends, and only years of four digits" {
