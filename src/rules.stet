@@ -4,7 +4,7 @@ import server/private_rows { Private }
 import server/saved_state { Tx }
 import ../share/inscription { Inscription }
 import ../share/lettering { mixes_alphabets }
-import ../share/request { Match }
+import ../share/request { Hope, Match }
 import ../share/roles { Role }
 import ../share/stone
 import ./confirmation
@@ -66,9 +66,8 @@ pub fn stages_are_earned(before: State, after: State, tx: Tx) -> Bool {
 pub fn briefs_are_blind(before: State, after: State, tx: Tx) -> Bool {
   after.visits.all_changes(before.visits, ((number, _), _, new_visit) => {
     visit = new_visit else return false
-    stored = after.requests.get(number) else return false
-    asked = inside(stored) else return false
-    is_editor(tx) and giveaway.find_in_brief(visit.brief, asked.request.hope) is none
+    hope = hope_of(after, number) else return false
+    is_editor(tx) and giveaway.find_in_brief(visit.brief, hope) is none
   })
 }
 
@@ -149,9 +148,8 @@ pub fn notes_are_blind(before: State, after: State) -> Bool {
 }
 
 pub fn gives_nothing_away(db: State, note: Str, number: Int) -> Bool {
-  stored = db.requests.get(number) else return false
-  asked = inside(stored) else return false
-  giveaway.find(note, asked.request.hope) is none
+  hope = hope_of(db, number) else return false
+  giveaway.find(note, hope) is none
 }
 
 pub fn answers_are_fixed(before: State, after: State, tx: Tx) -> Bool {
@@ -173,9 +171,8 @@ pub fn confirmations_are_true(before: State, after: State) -> Bool {
 }
 
 pub fn is_full_match(db: State, number: Int, named: Match) -> Bool {
-  stored = db.requests.get(number) else return false
-  asked = inside(stored) else return false
-  confirmation.is_full_match(inscriptions_on(db, number), asked.request.hope, named)
+  hope = hope_of(db, number) else return false
+  confirmation.is_full_match(inscriptions_on(db, number), hope, named)
 }
 
 pub fn denials_are_true(before: State, after: State) -> Bool {
@@ -186,9 +183,8 @@ pub fn denials_are_true(before: State, after: State) -> Bool {
 }
 
 pub fn is_ruled_out(db: State, number: Int) -> Bool {
-  stored = db.requests.get(number) else return false
-  asked = inside(stored) else return false
-  stone.combine(inscriptions_on(db, number)).fit(asked.request.hope) is :ruled_out
+  hope = hope_of(db, number) else return false
+  stone.combine(inscriptions_on(db, number)).fit(hope) is :ruled_out
 }
 
 // The readings that count. Other modules only name this in claims, since main.stet keeps their code
@@ -197,6 +193,12 @@ pub fn inscriptions_on(db: State, number: Int) -> List<Inscription> {
   first_visit = db.first_counted_visit(number)
   rows = db.readings.all().under(number).to_list().filter(row => row.0.1 >= first_visit)
   rows.map(row => (inside(row.1) else panic("its owner can read it")).inscription)
+}
+
+// The rules read this for themselves, and not through access.stet, which they check.
+fn hope_of(db: State, number: Int) -> Hope? {
+  stored = try db.requests.get(number)
+  inside(stored)?.request.hope
 }
 
 // A rule has to see a row whoever owns it. All that it tells anyone is yes or no.

@@ -12,7 +12,7 @@ import ../share/request { Prose }
 import ../share/unseen { shows_nothing }
 import ./access
 import ./readings { ShownReading }
-import ./state { Reading, State }
+import ./state { Inquiry, Reading, State }
 
 // What a volunteer was asked to do. A reading is refused if this has changed since they saw it,
 // since they may have been at the wrong grave.
@@ -33,12 +33,18 @@ pub data Graves { to_read: List<Grave>, read: List<Grave> }
 // `cemetery_note` isn't part of the errand, so that a change to it stops nobody's reading.
 pub data GraveDetail { grave: Grave, cemetery_note: CemeteryNote?, readings: List<ShownReading> }
 
+// Returns the errand for the inquiry's latest visit, and when it was requested.
+fn latest_errand(db: State, number: Int, inquiry: Inquiry) -> (Errand, Moment) {
+  visit = db.visits.get((number, inquiry.visit)) else panic("volunteers were sent")
+  (Errand { number, visit: inquiry.visit, brief: visit.brief }, visit.requested_at)
+}
+
 fn grave(db: State, user: User, number: Int) -> Grave {
   inquiry = access.inquiry_to_visit(db, user, number)
-  visit = db.visits.get((number, inquiry.visit)) else panic("volunteers were sent")
+  (errand, requested_at) = latest_errand(db, number, inquiry)
   Grave {
-    errand: Errand { number, visit: inquiry.visit, brief: visit.brief },
-    requested_at: visit.requested_at,
+    errand,
+    requested_at,
     reading_count: db.reading_count(number, inquiry.visit),
     is_wanted: access.reading_refusal(db, user.id, user.role, number) is none,
     is_open: inquiry.stage.is_open(),
@@ -104,8 +110,8 @@ export mutation save_reading(
 
   number = seen.value.number
   inquiry = access.inquiry_to_read(db, tx.user_id, tx.role, number)
-  visit = db.visits.get((number, inquiry.visit)) else panic("volunteers were sent")
-  seen.check_unchanged(Errand { number, visit: inquiry.visit, brief: visit.brief })
+  (errand, _) = latest_errand(db, number, inquiry)
+  seen.check_unchanged(errand)
   if inscription.is_empty() and shows_nothing(remarks) {
     fail calls.invalid("Type what you can read, or say here why you can't.", field: "remarks")
   }
