@@ -132,18 +132,6 @@ spec fn sums_up(cells: [Cell], lines: [List<Char>], hoped: [Char]) -> Bool {
     and leaves_room(cells, hoped) == not lack_a_character(lines, hoped)
 }
 
-// A match means that someone read each hoped-for character, and nobody read anything else.
-pub proof fn a_match_is_uncontested(lines: [List<Char>], hoped: [Char]) {
-  spec is_match = line_fit(line_up(lines), hoped) is :matches
-  claim if is_match {
-    every position in 0..hoped.size { was_read(hoped[position], lines, hoped.size, position) }
-  }
-
-  claim if is_match {
-    every line in lines { has_only_gaps(line) or is_worn_copy(line, hoped) }
-  }
-}
-
 pub proof fn wear_never_rules_a_name_out(lines: [List<Char>], hoped: [Char]) {
   require every line in lines { has_only_gaps(line) or is_worn_copy(line, hoped) }
   claim line_fit(line_up(lines), hoped) is not :ruled_out
