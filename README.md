@@ -1,90 +1,70 @@
 # Headstone Desk
 
-The inquiry desk of a Polish cemetery index. A family asks whether a worn headstone has the surname and year that they hope for, and may give other spellings and a range of years. An editor sends volunteers, who aren't told either, and who type what they can read, with a `?` for each illegible character. The app lines the readings up, fills the gaps and marks the disagreements. The editor then answers, or asks for another visit, to the same stone or a different grave. NOTES.md has the rules.
+This is the inquiry desk of a Polish cemetery index. It tells a family whether a worn headstone has the surname and the year that they hope to find.
 
-Editors can keep one note for each cemetery, such as which gate to use, and volunteers see it on every grave that's waiting for them there. Two names are the same cemetery if they differ only in case, or in extra spaces at either end or between words. Any other difference makes another cemetery, so "Stary Cmentarz, Tarnow" and "Stary Cmentarz Tarnów" don't get the note for "Stary Cmentarz, Tarnów". An ó is the same letter whether it was typed as one character or with a separate accent.
+A family asks about a grave, and may give other spellings and a range of years. An editor sends volunteers, who aren't told the name or the year, so that it can't sway what they see. Each types what they can read, with a `?` for each illegible character. The desk lines the readings up, fills the gaps from one another and marks the disagreements. The editor then answers, or asks for another visit, to the same stone or a different grave. Editors can also keep one note for each cemetery, such as which gate to use. NOTES.md has the rules.
 
 ## Starting it
-It needs Node 22.15 or later.
+You need Stet, and Node 22.15 or later. Run this in the project's folder, wait until it prints "ready", and open http://127.0.0.1:8080.
 
-    ADMIN_EMAIL=you@example.com ADMIN_PASSWORD=a-long-password stet run --watch
+    ADMIN_EMAIL=you@example.com ADMIN_PASSWORD=a-long-password stet run
 
-Open http://127.0.0.1:8081 and sign in as that admin, who is also an editor. Invite volunteers and editors on the People screen. Anyone else can join as a family historian. With no mail settings, each code and link is printed instead of mailed. Admins can demote or disable each other. Disabling someone doesn't withdraw the invitations that they've sent, even one that makes an admin, so look for those on the People screen and withdraw them too.
+That adds an admin, who is also an editor, and keeps what's saved in data/. No mail is really sent. Each code and link is printed in this terminal instead, on the lines that have `mail:`.
 
-    stet test           # checks the code and runs its tests
-    stet prove          # proves its claims
-    stet accept         # records the stored types, after they change
-    stet release        # writes a release of the server, with the page in it, to out/
+## One inquiry, from asking to the answer
+You can play every part in one browser, by pressing "Sign out" after each step. Use `a-long-password` for everyone.
 
-The tests of layout run in Chromium. Without it, add `--skip-without-chromium` to `stet test`.
+1. **Ann asks.** Press "Create an account", enter ann@example.com, the name Ann and the password, and press "Join". Copy the code from the terminal, and press "Join" again. Press "Ask about a grave". Enter the surname `Wiśniewska`, the year `1912` and the cemetery `Stary Cmentarz, Tarnów`, and press "Send inquiry".
+2. **The editor sends volunteers.** Sign in as you@example.com. Open "Wiśniewska, died 1912", and press the "Send volunteers" button at the foot of its form. Then go to "People", and invite two volunteers: Bo at bo@example.com, and Cy at cy@example.com. The terminal prints a link for each.
+3. **Bo reads the stone.** Open Bo's link, without its quotation marks, and set the password. Press "Sign in with it", and sign in as bo@example.com. Open the grave, which shows no name or year. Enter the surname `WI?NIE???A` and the year of death `19?2`, and press "Save my reading" and then "Save". If you look as the editor now, the list says "Could fit".
+4. **Cy reads it too.** Do the same with Cy's link and cy@example.com, entering `??ŚNIEWSK?` and `1?12`. Cy only sees Bo's reading after saving.
+5. **The editor answers.** Sign in as you@example.com. The two readings fill each other's gaps, so the list says "Matches". Open the inquiry, choose "Confirmed", and press "Send answer" and then "Send". The terminal prints a link for Ann.
+6. **Ann reads the answer.** Open that link, and sign in as ann@example.com. It says "The stone has WIŚNIEWSKA and 1912."
 
 ## What's proved
-### Readings
-These, and the rules for answers below, start from text whose spaces have been evened out, and whose separate accents have been joined to their letters. That step is only tested.
-- Each letter of the Polish alphabet is compared as its own capital, so Ł is never L, and Ż, Ź and Z are three letters.
-- Readings of each length are lined up by themselves. A character is settled exactly when someone read it and nobody read another. A disagreement lists all that was read.
-- A spelling or a year matches exactly when someone read each of its characters, and nothing legible in any reading contradicts it.
-- A spelling or a year is ruled out in just two cases. Either there are legible readings and none has its length, or those of its length have a place where a character was read and nobody read the hoped-for one. Gaps alone never rule a name out.
-- A stone matches exactly when one of the family's spellings and one year in their range both do. Nothing is pieced together from two spellings or two years. The year is that of birth or of death, whichever the family meant.
-- A stone is ruled out exactly when every spelling is, or every year is.
-- The same readings can't confirm two different spellings, or two different years.
-- Giving another spelling or a wider range never makes a stone's fit worse.
-- Tidying a family's other spellings drops nothing but blanks and repeats, and makes none up. That it drops all of those, and that the rest are saved, is only tested.
-- The readings that count are all those since the latest visit to a different grave, and none from before it. That each screen combines just those is only tested.
+A proof covers every possible input, while a test only tries some. These proofs take Stet's own storage and sign-in on trust, and say nothing of what an earlier release saved.
 
-### What can be saved
-These hold for every call that changes the data. They say nothing of what an earlier release saved, and they take Stet's store and sign-in on trust. All but the two about roles are also checked as each change is saved.
-- What a family asks is saved in their name, under the next number. It never changes, so nobody can add a spelling later. Only they can withdraw it.
-- An account can't ask again if its last 50 inquiries were all saved in the past 24 hours. The figure of 50, and finding those inquiries, are only tested.
-- Only an editor sends volunteers or answers. An answer never changes, and a closed inquiry stays closed.
-- "Confirmed" names a spelling and a year that the family gave, and that the readings that count match in full. No other answer names any.
-- "Not a match" is only saved if the readings that count rule the stone out.
-- An inquiry's visits are numbered in order, and each begins with an editor's directions. Those, and the choice of the same stone or a different grave, can only be changed for the open visit, and only until it has a reading.
-- A reading is its reader's own, is for the open visit, and is never changed or removed.
-- A reading never comes from the family, from an editor, or from someone who has been an editor since the inquiry came in. This goes by account, so it can't tell that one person has two.
-- No new spelling, and no new reading's surname, has both Latin and Cyrillic letters in one word. Only a space or a hyphen ends a word.
-- Only an editor can set someone else's name.
-- Only an admin makes someone an editor or an admin, apart from the admin that ADMIN_EMAIL adds.
-- An editor or an admin who is made a volunteer or a family historian goes on record as having seen every inquiry so far. No change of role undoes that.
+### Readings and answers
+Spaces are first evened out, and separate accents joined to their letters. That step is only tested.
+- Polish letters stay distinct, so Ł is never L, and Ż, Ź and Z are three letters.
+- Only readings of equal length are lined up. A character is settled exactly when someone read it and nobody read another.
+- A stone matches exactly when one whole spelling and one whole year that the family gave were read, and nothing legible contradicts them. "Confirmed" is only saved then, and names those two.
+- A stone is ruled out exactly when the legible readings stand against every spelling, or every year. That means that none has its length, or that those of its length have a place where a character was read and nobody read the hoped-for one. Gaps alone never rule a name out. "Not a match" is only saved for a stone that's ruled out.
+- Giving another spelling or a wider range never makes the fit worse.
+- The readings that count are all those since the latest visit to a different grave, and no others. That each screen combines just those is only tested.
 
-### Directions and a cemetery's note
-The app searches both for the hoped-for spellings and years, and for quoted readings of them. It's proved that nothing is saved if it finds one, but not that it always finds them. The search is only tested, and its known misses are listed below. Which names are the same cemetery is only tested too.
-- Directions aren't saved if the search finds one of that inquiry's spellings or years.
-- A note isn't saved if the search finds a spelling or a year of any inquiry that's with volunteers at its cemetery. Nor are volunteers sent to a cemetery if the search finds one of that inquiry's in its note.
-- Only an editor writes, changes or clears a note.
-- Saving a note changes no inquiry, visit, reading or answer, and no other cemetery's note.
-- A volunteer who opens a grave that's waiting for their reading gets the current note of the cemetery in its directions, if it has one. Any other grave comes with no note. Which graves are waiting, and which note an editor is shown, are only tested.
+### Who can change what
+- What a family asks is saved in their name and never changes, and only they can withdraw it. Tidying their other spellings drops nothing but blanks and repeats. That the rest are saved is only tested.
+- An account can't ask again if its last 50 inquiries were all in the past 24 hours. The figure of 50, and finding those inquiries, are only tested.
+- Only an editor sends volunteers, answers or changes a cemetery's note. An answer never changes, and a closed inquiry stays closed. Saving a note changes nothing but that note.
+- Once a visit has a reading, its directions and its choice of stone never change.
+- A reading is its reader's own, and is never changed or removed. It never comes from the account of the family, of an editor, or of someone who has been an editor since the inquiry came in.
+- No new spelling, and no new reading's surname, has both Latin and Cyrillic letters in one word.
+- Only an editor can set someone else's name. Only an admin appoints an editor or an admin, apart from the one that ADMIN_EMAIL adds.
 
-### What people are sent
-These are about the server's replies to families and volunteers. They say nothing of the editors' calls, or of how long a reply takes.
-- Listing the graves, opening one and saving a reading never look at what a family wrote or was told. Of those, only opening a grave looks at what was read.
-- A volunteer who opens a grave gets the same reply or refusal, whatever any family wrote or was told. That doesn't cover what an editor puts in the directions or the note, and the editor's form starts with the cemetery and grave that the family typed.
+### Who learns what
+These are about what families and volunteers are sent, and not about how long that takes.
+- When a volunteer lists the graves, opens one or saves a reading, the desk never looks at what a family wrote or was told. That doesn't cover what an editor puts in the directions, whose form starts with the cemetery and grave that the family typed, or in a note.
+- Directions are searched for their inquiry's spellings and years, and a note for those of every inquiry that's with volunteers at its cemetery. If the search finds one, the text isn't saved. Nor are volunteers sent if it finds one of that inquiry's in the note. The search itself is only tested, and its known misses are listed below.
+- A volunteer sees a visit's readings only once they've saved their own, on that visit or a later one. They aren't sent readings that were set aside.
+- A volunteer gets a cemetery's current note just with a grave there that's waiting for their reading. Which graves are waiting, and which names are the same cemetery, are only tested.
 - Someone who tries to open another family's inquiry learns nothing of what that family wrote or was told.
-- A volunteer sees a visit's readings only once they've saved their own for that inquiry, on that visit or a later one. Readings that were set aside aren't sent to them.
-- A family isn't given the readings, or the number set aside, until they've been answered. That's proved of the two functions that fetch those, and only tested of the reply as a whole.
 
 ## What's only tested
-- That a letter of any other alphabet keeps its accent marks too. The test tries every letter in Unicode.
-- That the ways of typing a hyphen or an apostrophe come to the same characters.
-- That no call at all tells a volunteer or a former editor what's hoped for, what others have read or how an inquiry closed, that none tells a family who read their stone or what was set aside, and that families are kept apart. These tests play a scene twice with different secrets, and compare every reply.
-- That the desk only takes an answer that the fit allows, apart from "Confirmed" and "Not a match". The table of what each fit allows is proved never to force a yes or a no. Whether two visits were to one stone rests on the editor's word.
-- That the search finds a quoted reading which has a ?, could fit a spelling or a year, and shows more than half of it. Generated readings are judged by the desk's own comparison, and put between any two texts.
-- That a reading, directions or an answer are stopped once if what they rest on has changed, even after signing in again. Each form is tried with each kind of change, and each way that the page can hear of it.
-- That a changed cemetery or plot clears "The same stone", on generated runs of clicking and retyping.
-- That no screen is wider than a phone. Chromium opens the screens at 390 pixels, with the longest text in each field.
-- That a note is saved as it was typed, that a blank one clears it, that another editor's change stops a save, that a new note stops no reading, and that families aren't sent it.
-- The list of readings that were set aside, their number, and which readings are second looks.
-- The suggested forms of a surname, the near misses, and the list of years that fit.
-- That what an earlier release saved still opens, with its visits all to the same stone, no notes, one spelling and an exact year, and that its "Confirmed" names those. Any spelling or reading there that mixes alphabets keeps its fit.
-- That what the rules allow is accepted. Generated runs of asking with or without another spelling and a range, sending to either grave at either of two cemeteries, writing notes, reading, confirming, denying, withdrawing and changing roles are compared with a plain model.
-- Everything on the page, the editors' piles, mail, the rest of accounts and roles, and what happens in a race, on a bad network or in a crash.
+- Nothing else that the desk sends gives a secret away. A volunteer or a former editor can't tell what's hoped for, how an inquiry closed, or anything of a reading that's hidden from them. A family sees no readings until they're answered, and never learns who read their stone or what was set aside.
+- Letters of other alphabets keep their accent marks, and the ways of typing a hyphen or an apostrophe come to the same characters.
+- "Possible" and "Couldn't be read" are only accepted where the fit allows them. Whether two visits were to one stone rests on the editor's word.
+- A reading, directions or an answer are stopped once if what they rest on has changed.
+- A note is saved as it was typed, a blank one clears it, and families aren't sent it.
+- No screen is wider than a phone, even with the longest text in each field.
+- What an earlier release saved still opens. If it had no choice of stone or other spellings, its visits are to the same stone, and its "Confirmed" names the one spelling and exact year. A spelling or a reading there that mixes alphabets keeps its fit.
+- What the rules allow is accepted. Made-up runs of asking, sending, reading and answering are compared with a simple model of the rules.
+- The tests also cover the screens, the suggested forms of a surname, near misses, second looks, mail, the rest of accounts and roles, and what happens when people act at once, the network fails or the server crashes.
 
 ## Limits
 - The editors' search looks in one pile of their list, and finds an inquiry by any of its spellings, as it was typed. So "Nowak-Kowalska" doesn't find an inquiry for "Nowak - Kowalska", though "Kowalska" does.
 - The form only suggests regular Polish forms, by a name's last letters. Irregular forms have to be typed, such as Wróblowa for Wróbel or Sikorzyna for Sikora, and some suggestions won't be good Polish.
-- If the form for asking is reloaded after a suggestion has been ticked, what was typed is quoted in a notice, and isn't put back in its fields.
-- If an editor reloads after another has changed the note, or the inquiry moves to another cemetery while they type, what they'd typed is quoted in a notice, and isn't put back in the field.
-- If an editor changes the cemetery or plot, chooses the stone and then reloads, what they'd typed is quoted in a notice, and isn't put back in its fields.
+- Typing is sometimes quoted in a notice, and isn't put back in its fields. That happens on a reload after a family has ticked a suggestion, after another editor has changed the note, or after an editor has changed the place and then chosen the stone. It also happens to a note if the inquiry moves to another cemetery.
 - A whole word in the wrong alphabet isn't caught. Latin KOT doesn't fit Cyrillic КОТ, though they look the same, and "Not a match" is then accepted. Nor is a look-alike from a third alphabet, such as Greek.
 - A ? doesn't end a word, so NOWAK?КОВАЛЬСКАЯ is refused as mixing alphabets, even if the ? is a worn hyphen.
 - A worn hyphen has to be typed as a ? with no spaces, as the reading form says. NOWAK ? KOWALSKA keeps its spaces, so that reading alone doesn't fit Nowak-Kowalska.
@@ -93,6 +73,7 @@ These are about the server's replies to families and volunteers. They say nothin
 - The editors' list shows the cemetery that the family typed, even once volunteers have been sent to another. So it doesn't show which inquiries share a note.
 - A family that's answered while their account is disabled gets no mail about it, even once the account is enabled again. The answer is on their inquiry's page.
 - The desk goes by account. Someone with two can get round the limit of 50 inquiries, or read a stone from one after seeing the name from the other.
+- Disabling someone doesn't withdraw the invitations that they've sent, even one that makes an admin. Look for those on the People screen, and withdraw them too.
 
 ## What the check on directions misses
 A cemetery's note gets the same check. The editor has to watch for these:
@@ -108,9 +89,20 @@ A cemetery's note gets the same check. The editor has to watch for these:
 - A year that's shortened, in words, in Roman numerals or inside a number that doesn't have eight digits, as in "'12" or "191203".
 
 ## Where things are
-- share/ has what both sides use. Start with lettering, collation and fit.stet.
-- src/ is the server. state.stet and rules.stet have the data and its rules, access.stet says who may see what, and privacy.stet has the proofs about secrets. Families call inquiries.stet, volunteers visits.stet, and editors queue.stet, desk.stet and cemeteries.stet.
+- share/ has what the server and the page both use. Start with lettering.stet, collation.stet and fit.stet.
+- src/ is the server. state.stet and rules.stet have the data and its rules, access.stet says who may see what, and privacy.stet has the proofs about secrets.
+- Families call inquiries.stet, whose checks are in intake.stet. Volunteers call visits.stet, and editors call queue.stet, desk.stet and cemeteries.stet. The check on directions starts in giveaway.stet.
 - site/ is the page, which starts in site/src/app.stet. A form that rests on what others can change uses site/src/basis.stet, and not `calls.deciding_on`.
+- A file's tests are beside it, in one that ends in .tests. Some subjects have a file of their own in src/: open_forms, choice_of_stone, unseen_text and screen_widths. src/routes.tests has the simple model, and src/helpers.tests has the helpers that they all share.
+
+These are the commands for working on it.
+
+    stet test           # checks the code and runs its tests
+    stet prove          # proves its claims
+    stet accept         # records the stored types, after they change
+    stet release        # writes a release of the server, with the page in it, to out/
+
+The tests of screen widths run in Chromium. Without it, add `--skip-without-chromium` to `stet test`. To see your edits as you make them, add `--watch` to `stet run`. The page is then at port 8081, so change 8080 to 8081 in each printed link.
 
 The page uses Stet's look, data table, tabs, dialogs, menus and toasts. The lined-up readings are a plain table and not extra/data_table, since their columns are positions in a word, which mustn't be sorted, hidden or folded into cards. They don't use extra/diff_view either, which compares two texts by words and shifts them to fit. Each spelling's fit is a plain list, since there's nothing to sort or search. Other spellings are typed in a textarea and not in the combobox's MultiSelect, which gives the Polish letter keys no way to type into it, and whose chips wouldn't come back after a reload.
 
